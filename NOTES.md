@@ -1,0 +1,19 @@
+# Notes
+
+## Open questions
+- **What if barred nodes cut a piece in two?** Then no set of relays can both be connected and serve
+  everyone. The spec says that a piece's relays are connected, so the piece keeps one backbone, on
+  the side where it serves the most nodes, and the rest are reported as stranded. The other reading
+  gives each side a backbone of its own. A caller can have that by unlinking the two sides.
+- **Does "locally" limit the time that a repair takes, or what it changes?** It's taken to limit what
+  changes. A new link can make a distant relay unnecessary, so a repair still reads the whole mesh.
+
+## What must always hold
+1. Within each connected piece, a message can get from any relay to any other through relays alone.
+2. Every node is a relay, or is given a neighbor that is one, or is reported as stranded.
+3. Nobody is stranded needlessly: no other choice of connected relays would strand fewer nodes.
+4. No relay is spare. Dropping any one would leave a node unserved, or split the relays.
+5. A node that's barred, or has no energy left, is never a relay.
+6. A repair keeps rules 1 to 5, and changes no relay if the backbone still meets them.
+7. Every round of a rotation keeps rules 1 to 5, and the most tired node rests if others can do its
+   work.

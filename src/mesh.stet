@@ -1,0 +1,88 @@
+// A radio mesh: its nodes, the links between them, and how fit each node is to relay.
+
+// Nodes are numbered from 0.
+pub type Node = Size
+
+// A node's cost, or its remaining energy, in any unit.
+pub type Level = Int where it >= 0
+
+// What the levels of a mesh stand for.
+pub type Measure = cost | energy
+
+pub type Problem = no_such_node(Int) | negative_level(Int)
+
+Problem is Shown {
+  fn text(self) -> Text {
+    match self {
+      :no_such_node(node) => "the mesh has no node {node}"
+      :negative_level(node) => "the cost or energy of node {node} is negative"
+    }
+  }
+}
+
+pub type Mesh {
+  pub readonly measure: Measure,
+  pub readonly levels: List<Level>,
+  pub readonly is_barred: List<Bool>,
+  // Each node's neighbors, in ascending order, so that no result depends on the order of the links.
+  pub readonly neighbors: List<List<Node>>,
+}
+
+// A mesh with a node for each cost. Cheaper nodes are preferred as relays.
+pub fn Mesh.with_costs(costs: [Int], links: [(Int, Int)], barred: [Int] = []) -> Mesh
+    fails Problem {
+  build(:cost, costs, links, barred)
+}
+
+// A mesh with a node for each amount of energy. Nodes with more are preferred as relays, and a node
+// with none can't be one.
+pub fn Mesh.with_energy(energy: [Int], links: [(Int, Int)], barred: [Int] = []) -> Mesh
+    fails Problem {
+  build(:energy, energy, links, barred)
+}
+
+pub fn Mesh.node_count(self) -> Size { @neighbors.size }
+
+pub fn Mesh.can_relay(self, node: Node) -> Bool {
+  require node < @node_count()
+
+  not @is_barred[node] and (@measure == :cost or @levels[node] > 0)
+}
+
+fn build(measure: Measure, levels: [Int], links: [(Int, Int)], barred: [Int]) -> Mesh
+    fails Problem {
+  var checked_levels = List<Level>()
+  for node, level in levels { checked_levels.push(checked_level(level, node)) }
+
+  var is_barred = List.filled(levels.size, false)
+  for node in barred { is_barred[checked_node(node, levels.size)] = true }
+
+  Mesh { measure, levels: checked_levels, is_barred, neighbors: neighbor_lists(levels.size, links) }
+}
+
+fn neighbor_lists(node_count: Size, links: [(Int, Int)]) -> List<List<Node>> fails Problem {
+  var lists = List.filled(node_count, List<Node>())
+  for (one_end, other_end) in links {
+    a = checked_node(one_end, node_count)
+    b = checked_node(other_end, node_count)
+    if a == b { continue }
+    lists[a].push(b)
+    lists[b].push(a)
+  }
+
+  for edit list in lists {
+    list.sort()
+    list.dedup()
+  }
+
+  lists
+}
+
+fn checked_node(node: Int, node_count: Int) -> Node fails Problem {
+  if not 0 <= node < node_count { fail :no_such_node(node) }
+  node
+}
+
+fn checked_level(level: Int, node: Int) -> Level fails Problem {
+  Level.of(level) else fail :negative_level(node)
+}

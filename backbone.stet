@@ -3,9 +3,12 @@
 pub module
 
 import ./src/mesh as meshes
+import ./src/selection
 
 pub type Mesh = meshes.Mesh
 pub type Node = meshes.Node
 pub type Level = meshes.Level
 pub type Measure = meshes.Measure
 pub type Problem = meshes.Problem
+
+pub type Backbone = selection.Backbone

@@ -49,6 +49,34 @@ pub fn Mesh.can_relay(self, node: Node) -> Bool {
   not @is_barred[node] and (@measure == :cost or @levels[node] > 0)
 }
 
+// The nodes that pass a test, in ascending order.
+internal fn Mesh.nodes_where(self, passes: fn(Node) -> Bool) -> List<Node> {
+  var nodes = List<Node>()
+  for node in 0..@node_count() {
+    if passes(node) { nodes.push(node) }
+  }
+
+  nodes
+}
+
+// Orders nodes by how much it hurts to have them relay. It's higher for a node that costs more or
+// has less energy.
+internal fn Mesh.tiredness(self, node: Node) -> Int {
+  match @measure {
+    :cost => @levels[node]
+    :energy => -@levels[node]
+  }
+}
+
+// The price of a node as a relay, to be weighed against the number of nodes that it would serve.
+// Half the energy counts as twice the cost.
+internal fn Mesh.price(self, node: Node) -> F64 {
+  match @measure {
+    :cost => F64(@levels[node])
+    :energy => 1.0 / F64(@levels[node])
+  }
+}
+
 fn build(measure: Measure, levels: [Int], links: [(Int, Int)], barred: [Int]) -> Mesh
     fails Problem {
   var checked_levels = List<Level>()

@@ -1,0 +1,118 @@
+// The rules in NOTES.md, written as plainly as possible, on a mesh that's kept apart from the
+// package's own. Nothing here calls the package, other than to build it and read its answers.
+
+import backbone { Backbone, Measure, Mesh }
+import random
+
+pub data World {
+  measure: Measure,
+  levels: List<Int>,
+  links: List<(Int, Int)>,
+  barred: List<Int> = [],
+}
+
+// Up to `max_nodes` nodes, from scattered to dense. There are few levels, so that ties are common.
+pub fn random_world(edit rng: random.Rng, max_nodes: Size) -> World {
+  size = rng.between(1, max_nodes)
+  link_count = rng.between(0, 3 * size)
+  barred_count = if rng.chance(0.5) { 0 } else { rng.between(0, size / 2) }
+  World {
+    measure: if rng.chance(0.5) { :cost } else { :energy },
+    levels: List.filled_by(size, _ => rng.below(9)),
+    links: List.filled_by(link_count, _ => (rng.below(size), rng.below(size))),
+    barred: List.filled_by(barred_count, _ => rng.below(size)),
+  }
+}
+
+// The nodes whose bits are set.
+pub fn subset(nodes: [Int], bits: Int) -> List<Int> {
+  var chosen = List<Int>()
+  for at, node in nodes {
+    if (bits >> at) & 1 == 1 { chosen.push(node) }
+  }
+
+  chosen
+}
+
+pub fn World.mesh(self) -> Mesh {
+  match @measure {
+    :cost => Mesh.with_costs(@levels, @links, @barred)
+    :energy => Mesh.with_energy(@levels, @links, @barred)
+  }
+}
+
+pub fn World.nodes(self) -> List<Int> { List.filled_by(@levels.size, node => node) }
+
+pub fn World.can_relay(self, node: Int) -> Bool {
+  not @barred.has(node) and not (@measure == :energy and @levels[node] == 0)
+}
+
+pub fn World.are_linked(self, a: Int, b: Int) -> Bool { @links.has((a, b)) or @links.has((b, a)) }
+
+// The nodes that a message from `start` gets to, if it may only visit `through`.
+pub fn World.reached(self, start: Int, through: [Int]) -> List<Int> {
+  var found: List<Int> = [start], at = 0
+  while at < found.size {
+    for node in through {
+      if not found.has(node) and @are_linked(found[at], node) { found.push(node) }
+    }
+
+    at += 1
+  }
+
+  found.sorted()
+}
+
+pub fn World.pieces(self) -> List<List<Int>> {
+  var pieces = List<List<Int>>()
+  for node in @nodes() {
+    if not pieces.any(piece => piece.has(node)) { pieces.push(@reached(node, @nodes())) }
+  }
+
+  pieces
+}
+
+pub fn World.served(self, relays: [Int]) -> List<Int> {
+  @nodes().filter(node => relays.any(relay => relay == node or @are_linked(node, relay)))
+}
+
+pub fn World.is_connected(self, relays: [Int]) -> Bool {
+  relays.is_empty() or @reached(relays[0], relays).size == relays.size
+}
+
+// The most nodes that any connected relays could serve in a piece. More relays never serve fewer,
+// so it's enough to try all that each node can reach.
+pub fn World.most_served(self, piece: [Int]) -> Int {
+  able = piece.filter(node => @can_relay(node))
+  able.map(node => @served(@reached(node, able)).size).max() else 0
+}
+
+// Which of the rules about the set of relays is broken, if any.
+pub fn World.broken_rule(self, relays: [Int]) -> Str? {
+  if relays.any(relay => not @can_relay(relay)) { return "a relay is barred" }
+  for piece in @pieces() {
+    here = relays.filter(relay => piece.has(relay))
+    if not @is_connected(here) { return "the relays are split" }
+    if @served(here).size < @most_served(piece) { return "a node is stranded needlessly" }
+  }
+
+  none
+}
+
+pub fn relays_of(backbone: Backbone) -> List<Int> { backbone.relays().map(relay => Int(relay)) }
+
+pub fn World.expect_rules(self, backbone: Backbone) {
+  relays = relays_of(backbone)
+  expect @broken_rule(relays) is none
+
+  served = @served(relays)
+  expect backbone.stranded().map(node => Int(node)) == @nodes().filter(node => not served.has(node))
+  for node in @nodes() {
+    expect backbone.is_relay(node) == relays.has(node)
+    match backbone.relay_of(node) {
+      some(relay) if relays.has(node) => expect relay == node
+      some(relay) => expect relays.has(relay) and @are_linked(node, relay)
+      none => expect not served.has(node)
+    }
+  }
+}

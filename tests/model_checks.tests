@@ -1,0 +1,17 @@
+// The model judges the package, so it has to be seen to refuse wrong answers.
+
+import ./model { World }
+
+test "the model names the rule that a set of relays breaks" {
+  line = World {
+    measure: :energy,
+    levels: [0, 1, 1, 1, 1],
+    links: [(0, 1), (1, 2), (2, 3), (3, 4)],
+  }
+
+  expect line.broken_rule([1, 2, 3]) is none
+  expect line.broken_rule([0, 1, 2, 3]) == "a relay is barred"
+  expect line.broken_rule([1, 3]) == "the relays are split"
+  expect line.broken_rule([1, 2]) == "a node is stranded needlessly"
+  expect line.broken_rule([]) == "a node is stranded needlessly"
+}

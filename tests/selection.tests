@@ -1,0 +1,74 @@
+import backbone { Backbone, Mesh }
+import random
+import ./model { World, random_world, subset }
+
+// Nodes 0 and 3 can only reach each other through 1 or 2, which are linked too.
+const diamond: List<(Int, Int)> = [(0, 1), (0, 2), (1, 2), (1, 3), (2, 3)]
+
+test "an empty mesh has no relays" {
+  backbone = Backbone(Mesh.with_costs([], []))
+  expect backbone.relays() == [] and backbone.stranded() == []
+}
+
+test "a node with no links is its own relay, unless it's barred" {
+  backbone = Backbone(Mesh.with_costs([1, 1], [], barred: [1]))
+  expect backbone.relays() == [0] and backbone.stranded() == [1]
+  expect backbone.relay_of(0) == 0 and backbone.relay_of(1) is none
+}
+
+test "the cheaper node relays, or the one with more energy" {
+  expect Backbone(Mesh.with_costs([5, 6, 4, 5], diamond)).relays() == [2]
+  expect Backbone(Mesh.with_energy([5, 6, 4, 5], diamond)).relays() == [1]
+}
+
+test "a barred node is served, but never relays" {
+  backbone = Backbone(Mesh.with_costs([5, 1, 5, 5], diamond, barred: [1]))
+  expect backbone.relays() == [2] and backbone.relay_of(1) == 2
+}
+
+test "the nodes behind a barred node are reported as stranded" {
+  line = [(0, 1), (1, 2), (2, 3), (3, 4), (4, 5)]
+  backbone = Backbone(Mesh.with_costs([1, 1, 1, 1, 1, 1], line, barred: [2]))
+  expect backbone.relays() == [3, 4] and backbone.stranded() == [0, 1]
+}
+
+test "a node beside two relays gets the less tired one" {
+  links = [(0, 1), (1, 2), (2, 3), (4, 1), (4, 2)]
+  expect Backbone(Mesh.with_costs([9, 2, 1, 9, 9], links)).relay_of(4) == 2
+  expect Backbone(Mesh.with_energy([1, 9, 8, 1, 1], links)).relay_of(4) == 1
+}
+
+test "levels may be as small or as large as an Int allows" {
+  most = Int.max_value()
+  expect Backbone(Mesh.with_costs([most, most, 0, most], diamond)).relays() == [2]
+  expect Backbone(Mesh.with_energy([0, 1, most, 0], diamond)).relays() == [2]
+}
+
+test "every mesh of five nodes keeps the rules, whichever nodes are barred" {
+  set_time_limit(120s)
+  pairs = [(0, 1), (0, 2), (0, 3), (0, 4), (1, 2), (1, 3), (1, 4), (2, 3), (2, 4), (3, 4)]
+  for link_bits in 0..1 << 10 {
+    links = subset(List.filled_by(10, at => at), link_bits).map(at => pairs[at])
+    for barred_bits in 0..1 << 5 {
+      barred = subset([0, 1, 2, 3, 4], barred_bits)
+      world = World { measure: :cost, levels: [3, 1, 9, 1, 4], links, barred }
+      world.expect_rules(Backbone(world.mesh()))
+    }
+  }
+}
+
+test "a random mesh keeps the rules" (seed: u64) {
+  var rng = random.new(seed)
+  world = random_world(edit rng, max_nodes: 24)
+  world.expect_rules(Backbone(world.mesh()))
+}
+
+test "the order and direction of the links make no difference" (seed: u64) {
+  var rng = random.new(seed)
+  world = random_world(edit rng, max_nodes: 24)
+  var links = world.links.map(((a, b)) => (b, a))
+  rng.shuffle(edit links)
+  before = Backbone(world.mesh())
+  after = Backbone(World { ..world, links }.mesh())
+  expect world.nodes().all(node => before.relay_of(node) == after.relay_of(node))
+}

@@ -68,6 +68,11 @@ internal fn Mesh.tiredness(self, node: Node) -> Int {
   }
 }
 
+// Of two nodes that are equally tired, the one with fewer links comes first, as it can serve fewer.
+internal fn Mesh.most_tired_first(self, nodes: [Node]) -> List<Node> {
+  nodes.sorted_by(node => (-@tiredness(node), @neighbors[node].size))
+}
+
 // The price of a node as a relay, to be weighed against the number of nodes that it would serve.
 // Half the energy counts as twice the cost.
 internal fn Mesh.price(self, node: Node) -> F64 {

@@ -4,6 +4,7 @@ import ./assign { assign }
 import ./grow { grow }
 import ./islands
 import ./mesh { Mesh, Node }
+import ./prune { prune }
 
 pub type Backbone {
   pub readonly mesh: Mesh,
@@ -15,6 +16,7 @@ pub type Backbone {
 pub fn Backbone.new(take mesh: Mesh) -> Backbone {
   var is_relay = List.filled(mesh.node_count(), false)
   grow(mesh, islands.candidates(mesh), edit is_relay)
+  prune(mesh, mesh.most_tired_first(mesh.nodes_where(node => is_relay[node])), edit is_relay)
   assigned = assign(mesh, is_relay)
   Backbone { mesh, assigned }
 }

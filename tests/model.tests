@@ -94,6 +94,10 @@ pub fn World.broken_rule(self, relays: [Int]) -> Str? {
     here = relays.filter(relay => piece.has(relay))
     if not @is_connected(here) { return "the relays are split" }
     if @served(here).size < @most_served(piece) { return "a node is stranded needlessly" }
+    for relay in here {
+      others = here.filter(other => other != relay)
+      if @is_connected(others) and @served(others) == @served(here) { return "a relay is spare" }
+    }
   }
 
   none

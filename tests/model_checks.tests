@@ -13,5 +13,6 @@ test "the model names the rule that a set of relays breaks" {
   expect line.broken_rule([0, 1, 2, 3]) == "a relay is barred"
   expect line.broken_rule([1, 3]) == "the relays are split"
   expect line.broken_rule([1, 2]) == "a node is stranded needlessly"
+  expect line.broken_rule([1, 2, 3, 4]) == "a relay is spare"
   expect line.broken_rule([]) == "a node is stranded needlessly"
 }

@@ -38,6 +38,15 @@ test "a node beside two relays gets the less tired one" {
   expect Backbone(Mesh.with_energy([1, 9, 8, 1, 1], links)).relay_of(4) == 1
 }
 
+test "a cheap node that growth began from is dropped if it isn't needed" {
+  expect Backbone(Mesh.with_costs([0, 9, 9], [(0, 1), (1, 2)])).relays() == [1]
+}
+
+test "a ring needs all but two of its nodes, and the two most costly rest" {
+  ring = [(0, 1), (1, 2), (2, 3), (3, 4), (4, 5), (5, 0)]
+  expect Backbone(Mesh.with_costs([1, 1, 7, 8, 1, 1], ring)).relays() == [0, 1, 4, 5]
+}
+
 test "levels may be as small or as large as an Int allows" {
   most = Int.max_value()
   expect Backbone(Mesh.with_costs([most, most, 0, most], diamond)).relays() == [2]

@@ -9,6 +9,7 @@ pub type Mesh = meshes.Mesh
 pub type Node = meshes.Node
 pub type Level = meshes.Level
 pub type Measure = meshes.Measure
+pub type Change = meshes.Change
 pub type Problem = meshes.Problem
 
 pub type Backbone = selection.Backbone

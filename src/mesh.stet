@@ -9,6 +9,15 @@ pub type Level = Int where it >= 0
 // What the levels of a mesh stand for.
 pub type Measure = cost | energy
 
+pub type Change =
+  | link(Int, Int)
+  | unlink(Int, Int)
+  | isolate(Int)  // Removes all of a node's links.
+  | bar(Int)
+  | unbar(Int)
+  | set_level(Int, Int)  // A node, and its new cost or energy.
+  | add_node(Int)        // The cost or energy of a new node, which gets the next number.
+
 pub type Problem = no_such_node(Int) | negative_level(Int)
 
 Problem is Shown {
@@ -47,6 +56,58 @@ pub fn Mesh.can_relay(self, node: Node) -> Bool {
   require node < @node_count()
 
   not @is_barred[node] and (@measure == :cost or @levels[node] > 0)
+}
+
+// Makes the changes in order, and returns the nodes that they touch, possibly with repeats. If one
+// of them is refused, none is made.
+pub fn Mesh.apply(edit self, changes: [Change]) -> ignorable List<Node> fails Problem {
+  check_changes(changes, @node_count())
+  var touched = List<Node>()
+  for change in changes { touched.append(@apply_checked(change)) }
+  touched
+}
+
+fn Mesh.apply_checked(edit self, change: Change) -> List<Node> {
+  match change {
+    :link(a, b) => {
+      @link(a, b)
+      [a, b]
+    }
+    :unlink(a, b) => {
+      @unlink(a, b)
+      [a, b]
+    }
+    :isolate(node) => {
+      former = copy @neighbors[node]
+      for neighbor in reverse former { @unlink(node, neighbor) }
+      former + [node]
+    }
+    :bar(node) | :unbar(node) => {
+      @is_barred[node] = change is :bar(_)
+      [node]
+    }
+    :set_level(node, level) => {
+      @levels[node] = level
+      [node]
+    }
+    :add_node(level) => {
+      @levels.push(level)
+      @is_barred.push(false)
+      @neighbors.push([])
+      [@node_count() - 1]
+    }
+  }
+}
+
+fn Mesh.link(edit self, a: Node, b: Node) {
+  if a == b { return }
+  insert_in_order(edit @neighbors[a], b)
+  insert_in_order(edit @neighbors[b], a)
+}
+
+fn Mesh.unlink(edit self, a: Node, b: Node) {
+  remove_in_order(edit @neighbors[a], b)
+  remove_in_order(edit @neighbors[b], a)
 }
 
 // The nodes that pass a test, in ascending order.
@@ -109,6 +170,34 @@ fn neighbor_lists(node_count: Size, links: [(Int, Int)]) -> List<List<Node>> fai
   }
 
   lists
+}
+
+fn insert_in_order(edit nodes: List<Node>, node: Node) {
+  at = nodes.partition_point(other => other < node)
+  if nodes.get(at) != node { nodes.insert(at, node) }
+}
+
+fn remove_in_order(edit nodes: List<Node>, node: Node) {
+  at = nodes.partition_point(other => other < node)
+  if nodes.get(at) == node { _ = nodes.remove(at) }
+}
+
+fn check_changes(changes: [Change], initial_count: Size) fails Problem {
+  var node_count: Int = initial_count
+  for change in changes {
+    match change {
+      :link(a, b) | :unlink(a, b) => {
+        _ = checked_node(a, node_count)
+        _ = checked_node(b, node_count)
+      }
+      :isolate(node) | :bar(node) | :unbar(node) => _ = checked_node(node, node_count)
+      :set_level(node, level) => _ = checked_level(level, checked_node(node, node_count))
+      :add_node(level) => {
+        _ = checked_level(level, node_count)
+        node_count += 1
+      }
+    }
+  }
 }
 
 fn checked_node(node: Int, node_count: Int) -> Node fails Problem {

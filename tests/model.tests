@@ -1,7 +1,7 @@
 // The rules in NOTES.md, written as plainly as possible, on a mesh that's kept apart from the
 // package's own. Nothing here calls the package, other than to build it and read its answers.
 
-import backbone { Backbone, Measure, Mesh }
+import backbone { Backbone, Change, Measure, Mesh }
 import random
 
 pub data World {
@@ -39,6 +39,46 @@ pub fn World.mesh(self) -> Mesh {
     :cost => Mesh.with_costs(@levels, @links, @barred)
     :energy => Mesh.with_energy(@levels, @links, @barred)
   }
+}
+
+pub fn World.random_change(self, edit rng: random.Rng) -> Change {
+  (a, b) = (rng.below(@levels.size), rng.below(@levels.size))
+  match rng.below(12) {
+    0..=3 => :link(a, b)
+    4..=6 => {
+      (from, to) = rng.choice(@links) else (a, b)
+      :unlink(to, from)
+    }
+    7 => :isolate(a)
+    8 => :bar(a)
+    9 => :unbar(rng.choice(@barred) else a)
+    10 => :set_level(a, rng.below(4))
+    else => :add_node(rng.below(4))
+  }
+}
+
+pub fn World.apply(edit self, change: Change) {
+  match change {
+    :link(a, b) => @links.push((a, b))
+    :unlink(a, b) => @links.retain(link => link != (a, b) and link != (b, a))
+    :isolate(node) => @links.retain(((a, b)) => a != node and b != node)
+    :bar(node) => @barred.push(node)
+    :unbar(node) => @barred.retain(other => other != node)
+    :set_level(node, level) => @levels[node] = level
+    :add_node(level) => @levels.push(level)
+  }
+}
+
+// Makes a few random changes, and returns them.
+pub fn World.disturb(edit self, edit rng: random.Rng) -> List<Change> {
+  var changes = List<Change>()
+  for _ in 0..rng.between(1, 3) {
+    change = @random_change(edit rng)
+    @apply(change)
+    changes.push(change)
+  }
+
+  changes
 }
 
 pub fn World.nodes(self) -> List<Int> { List.filled_by(@levels.size, node => node) }

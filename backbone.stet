@@ -13,3 +13,4 @@ pub type Change = meshes.Change
 pub type Problem = meshes.Problem
 
 pub type Backbone = selection.Backbone
+pub type Repair = selection.Repair

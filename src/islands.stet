@@ -29,17 +29,24 @@ internal fn components(mesh: Mesh, is_member: [Bool]) -> List<Node> {
 }
 
 // Flags the nodes that relays may be chosen from: in each piece, the island that can serve the most
-// nodes. Of two that can serve equally many, it's the one with the lowest node.
-internal fn candidates(mesh: Mesh) -> List<Bool> {
+// nodes. Of two that can serve equally many, it's the one with more of the present relays, so that
+// a repair doesn't move the backbone for nothing, and then the one with the lowest node.
+internal fn candidates(mesh: Mesh, is_relay: [Bool]) -> List<Bool> {
   can_relay = List.filled_by(mesh.node_count(), node => mesh.can_relay(node))
   pieces = components(mesh, List.filled(mesh.node_count(), true))
   islands = components(mesh, can_relay)
   served = served_counts(mesh, can_relay, islands)
 
+  var relay_counts = List.filled(mesh.node_count(), 0)
+  for node, island in islands { relay_counts[island] += Int(is_relay[node]) }
+
   var best: List<Node?> = List.filled(mesh.node_count(), none)
   for node, island in islands {
     if not can_relay[node] { continue }
-    if best[pieces[node]] is some(rival) and served[rival] >= served[island] { continue }
+    if best[pieces[node]] is some(rival) {
+      if (served[rival], relay_counts[rival]) >= (served[island], relay_counts[island]) { continue }
+    }
+
     best[pieces[node]] = island
   }
 

@@ -1,0 +1,97 @@
+import backbone { Backbone, Mesh, Node, Repair }
+import random
+import ./model { random_world, relays_of }
+
+fn line(size: Size) -> Backbone {
+  Backbone(Mesh.with_costs(List.filled(size, 1), List.filled_by(size - 1, at => (at, at + 1))))
+}
+
+fn assignments(backbone: Backbone) -> List<Node?> {
+  List.filled_by(backbone.mesh.node_count(), node => backbone.relay_of(node))
+}
+
+test "a broken link between relays is bridged by a node beside it" {
+  var backbone = line(7)
+  _ = backbone.mend([:add_node(1), :link(7, 2), :link(7, 3)])
+  expect backbone.relays() == [1, 2, 3, 4, 5]
+  expect backbone.mend([:unlink(2, 3)]) == Repair { promoted: [7], reassigned: [7] }
+}
+
+test "a piece that splits gets a backbone on each side, and one again when it's rejoined" {
+  var backbone = line(6)
+  expect backbone.mend([:unlink(2, 3)]) == Repair { retired: [2, 3], reassigned: [2, 3] }
+  expect backbone.relays() == [1, 4]
+  expect backbone.mend([:link(0, 5)]) == Repair { promoted: [0, 5], reassigned: [0, 5] }
+}
+
+test "a shortcut retires the relay that it makes unnecessary" {
+  var backbone = line(5)
+  expect backbone.mend([:link(1, 3)]) == Repair { retired: [2], reassigned: [2] }
+}
+
+test "barring a relay strands the nodes behind it, until it's allowed again" {
+  var backbone = line(6)
+  repair = backbone.mend([:bar(2)])
+  expect repair.retired == [1, 2] and repair.newly_stranded == [0, 1]
+  expect backbone.mend([]) == Repair {} and backbone.stranded() == [0, 1]
+  expect backbone.mend([:unbar(2)]).promoted == [1, 2] and backbone.stranded() == []
+}
+
+test "a relay whose energy runs out is replaced" {
+  var backbone = Backbone(Mesh.with_energy([9, 1], [(0, 1)]))
+  expect backbone.mend([:set_level(0, 1), :set_level(1, 9)]) == Repair {}
+  repair = backbone.mend([:set_level(0, 0)])
+  expect repair == Repair { promoted: [1], retired: [0], reassigned: [0, 1] }
+}
+
+test "the backbone doesn't move to an island that's only as good as its own" {
+  var backbone = Backbone(Mesh.with_costs([1, 1, 1], [(0, 1), (1, 2)], barred: [0, 1]))
+  expect backbone.mend([:unbar(0)]) == Repair {} and backbone.relays() == [2]
+}
+
+test "a refused batch leaves the backbone as it was" {
+  var backbone = line(4)
+  expect backbone.mend([:unlink(1, 2), :bar(4)]) fails :no_such_node(4)
+  expect backbone.mesh == line(4).mesh and assignments(backbone) == assignments(line(4))
+}
+
+test "every repair keeps the rules, and moves nothing that it needn't" (seed: u64) {
+  var rng = random.new(seed)
+  var world = random_world(edit rng, max_nodes: 16)
+  var backbone = Backbone(world.mesh())
+  for _ in 0..20 {
+    old_relays = relays_of(backbone)
+    old_assignments = assignments(backbone)
+    _ = backbone.mend(world.disturb(edit rng))
+
+    world.expect_rules(backbone)
+    if world.broken_rule(old_relays) is none { expect relays_of(backbone) == old_relays }
+    for node, assigned in old_assignments {
+      relay = assigned else continue
+      if backbone.is_relay(relay)
+          and world.are_linked(node, relay)
+          and not backbone.is_relay(node) {
+        expect backbone.relay_of(node) == relay
+      }
+    }
+  }
+}
+
+test "a repair reports exactly what changed" (seed: u64) {
+  var rng = random.new(seed)
+  var world = random_world(edit rng, max_nodes: 16)
+  var backbone = Backbone(world.mesh())
+  for _ in 0..20 {
+    before = backbone
+    repair = backbone.mend(world.disturb(edit rng))
+
+    expect repair.promoted == backbone.relays().filter(node => not before.relays().has(node))
+    expect repair.retired == before.relays().filter(node => not backbone.relays().has(node))
+    expect repair.newly_stranded == backbone.stranded().filter(n => not before.stranded().has(n))
+    nodes = world.nodes().map(node => Node(node))
+    expect repair.reassigned == nodes.filter(node => {
+      was = if node < before.mesh.node_count() { before.relay_of(node) } else { none }
+      backbone.relay_of(node) != was
+    })
+  }
+}

@@ -3,6 +3,7 @@
 pub module
 
 import ./src/mesh as meshes
+import ./src/rotation
 import ./src/selection
 
 pub type Mesh = meshes.Mesh
@@ -14,3 +15,6 @@ pub type Problem = meshes.Problem
 
 pub type Backbone = selection.Backbone
 pub type Repair = selection.Repair
+
+pub type Rotation = rotation.Rotation
+pub type Wear = rotation.Wear

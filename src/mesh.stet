@@ -18,13 +18,14 @@ pub type Change =
   | set_level(Int, Int)  // A node, and its new cost or energy.
   | add_node(Int)        // The cost or energy of a new node, which gets the next number.
 
-pub type Problem = no_such_node(Int) | negative_level(Int)
+pub type Problem = no_such_node(Int) | negative_level(Int) | cost_too_large(Int)
 
 Problem is Shown {
   fn text(self) -> Text {
     match self {
       :no_such_node(node) => "the mesh has no node {node}"
       :negative_level(node) => "the cost or energy of node {node} is negative"
+      :cost_too_large(node) => "the cost of node {node} could outgrow an Int in that many rounds"
     }
   }
 }
@@ -108,6 +109,23 @@ fn Mesh.link(edit self, a: Node, b: Node) {
 fn Mesh.unlink(edit self, a: Node, b: Node) {
   remove_in_order(edit @neighbors[a], b)
   remove_in_order(edit @neighbors[b], a)
+}
+
+// Adds to each node's cost, or takes from its energy until there's none left.
+internal fn Mesh.wear_down(edit self, amount: fn(Node) -> Level) {
+  for node in 0..@node_count() {
+    @levels[node] = match @measure {
+      :cost => @levels[node] + amount(node)
+      :energy => max(@levels[node] - amount(node), 0)
+    }
+  }
+}
+
+internal fn Mesh.bar_if_energy_under(edit self, needed: Level) {
+  if @measure != :energy { return }
+  for node, energy in @levels {
+    if energy < needed { @is_barred[node] = true }
+  }
 }
 
 // The nodes that pass a test, in ascending order.

@@ -28,6 +28,7 @@ test "a node can relay unless it's barred or has no energy" {
 test "a problem names its node" {
   expect "{Problem.no_such_node(7)}" == "the mesh has no node 7"
   expect "{Problem.negative_level(2)}" == "the cost or energy of node 2 is negative"
+  expect "{Problem.cost_too_large(3)}".starts_with("the cost of node 3 could outgrow an Int")
 }
 
 test "a changed mesh equals one that's built from the new links" (seed: u64) {

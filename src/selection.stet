@@ -26,9 +26,18 @@ pub data Repair {
 
 // Selects the relays for a mesh.
 pub fn Backbone.new(take mesh: Mesh) -> Backbone {
-  var is_relay = List.filled(mesh.node_count(), false)
-  grow(mesh, islands.candidates(mesh, is_relay), edit is_relay)
-  prune(mesh, mesh.most_tired_first(mesh.nodes_where(node => is_relay[node])), edit is_relay)
+  is_relay = few_relays(mesh, first_candidates(mesh))
+  Backbone.of(mesh, is_relay)
+}
+
+// Selects relays so that the most tired one is as fresh as it can be, though that may take a few
+// more of them.
+internal fn Backbone.resting_the_tired(take mesh: Mesh) -> Backbone {
+  is_relay = least_tired_relays(mesh, first_candidates(mesh))
+  Backbone.of(mesh, is_relay)
+}
+
+fn Backbone.of(take mesh: Mesh, is_relay: [Bool]) -> Backbone {
   assigned = assign(mesh, is_relay, previous: List.filled(mesh.node_count(), none))
   Backbone { mesh, assigned }
 }
@@ -72,6 +81,29 @@ pub fn Backbone.relays(self) -> List<Node> { @mesh.nodes_where(node => @is_relay
 
 // The nodes that have no relay because others can't relay, in ascending order.
 pub fn Backbone.stranded(self) -> List<Node> { @mesh.nodes_where(node => @relay_of(node) is none) }
+
+// The candidates of a mesh that has no relays yet.
+fn first_candidates(mesh: Mesh) -> List<Bool> {
+  islands.candidates(mesh, is_relay: List.filled(mesh.node_count(), false))
+}
+
+fn few_relays(mesh: Mesh, is_candidate: [Bool]) -> List<Bool> {
+  var is_relay = List.filled(mesh.node_count(), false)
+  grow(mesh, is_candidate, edit is_relay)
+  prune(mesh, mesh.most_tired_first(mesh.nodes_where(node => is_relay[node])), edit is_relay)
+  is_relay
+}
+
+// Starts with every candidate as a relay, and rests each one that it can, most tired first. Among
+// equals, those of a small backbone are judged last, which tends to leave fewer.
+fn least_tired_relays(mesh: Mesh, is_candidate: [Bool]) -> List<Bool> {
+  is_favored = few_relays(mesh, is_candidate)
+  var order = mesh.nodes_where(node => is_candidate[node])
+  order.sort_by(node => (-mesh.tiredness(node), is_favored[node], mesh.neighbors[node].size))
+  var is_relay = copy is_candidate
+  prune(mesh, order, edit is_relay)
+  is_relay
+}
 
 fn mended_relays(mesh: Mesh, was_relay: [Bool], touched: [Node]) -> List<Bool> {
   is_candidate = islands.candidates(mesh, was_relay)

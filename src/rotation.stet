@@ -1,0 +1,45 @@
+// Plans successive backbones, so that the wear of relaying is shared.
+
+import ./mesh { Level, Mesh, Problem }
+import ./selection { Backbone }
+
+// What one round takes from a node's energy, or adds to its cost.
+pub data Wear { relaying: Level, resting: Level = 0 }
+
+// Yields a backbone for each round. The mesh in each has the levels at the start of that round.
+pub type Rotation {
+  // The mesh as the rounds so far have left it.
+  pub readonly mesh: Mesh,
+  wear: Wear,
+  rounds_left: Size,
+}
+
+// It's refused if a node's cost could outgrow an Int in that many rounds.
+pub fn Rotation.new(take mesh: Mesh, rounds: Size, wear: Wear) -> Rotation fails Problem {
+  most_wear = i128(rounds) * i128(max(wear.relaying, wear.resting))
+  if mesh.measure == :cost {
+    for node, cost in mesh.levels {
+      if i128(cost) + most_wear > Int.max_value() { fail :cost_too_large(node) }
+    }
+  }
+
+  Rotation { mesh, wear, rounds_left: rounds }
+}
+
+pub Rotation is Iterator {
+  fn next(edit self) -> Backbone? {
+    if @rounds_left == 0 { return none }
+    @rounds_left -= 1
+    backbone = Backbone.resting_the_tired(@mesh_for_round())
+    @mesh.wear_down(node => if backbone.is_relay(node) { @wear.relaying } else { @wear.resting })
+    backbone
+  }
+}
+
+// A relay that ran out of energy partway through a round would cut nodes off with no warning, so a
+// node that can't last the round is barred from it.
+fn Rotation.mesh_for_round(self) -> Mesh {
+  var mesh = copy @mesh
+  mesh.bar_if_energy_under(@wear.relaying)
+  mesh
+}

@@ -1,0 +1,98 @@
+import backbone { Backbone, Mesh, Node, Rotation, Wear }
+import random
+import ./model { World, random_world, relays_of }
+
+const triangle: List<(Int, Int)> = [(0, 1), (0, 2), (1, 2)]
+
+fn planned_relays(mesh: Mesh, rounds: Size, wear: Wear) -> List<List<Node>> {
+  Rotation(mesh, rounds, wear).map(backbone => backbone.relays())
+}
+
+test "equal nodes take turns, whether they have costs or energy" {
+  mesh = each(Mesh.with_costs([5, 5, 5], triangle), Mesh.with_energy([5, 5, 5], triangle))
+  expect planned_relays(mesh, 6, Wear { relaying: 1 }) == [[0], [1], [2], [0], [1], [2]]
+}
+
+test "a plan of no rounds is empty" {
+  expect planned_relays(Mesh.with_costs([1], []), 0, Wear { relaying: 1 }) == []
+}
+
+test "a tired hub rests, even though it takes more relays to replace it" {
+  rim = [(1, 2), (2, 3), (3, 4), (4, 5), (5, 1)]
+  wheel = Mesh.with_energy([9, 10, 10, 10, 10, 10], rim + [(0, 1), (0, 2), (0, 3), (0, 4), (0, 5)])
+  expect Backbone(wheel).relays() == [0]
+  expect planned_relays(wheel, 1, Wear { relaying: 1 }) == [[3, 4, 5]]
+}
+
+test "a node that can't be spared relays until it can't last a round" {
+  line = Mesh.with_energy([100, 25, 100], [(0, 1), (1, 2)])
+  plan = Rotation(line, 3, Wear { relaying: 10 }).list()
+  expect plan.map(backbone => backbone.relays()) == [[1], [1], [0]]
+  expect plan.map(backbone => backbone.stranded()) == [[], [], [2]]
+}
+
+test "the rotation shows the levels that its rounds have left" {
+  var rotation =
+    Rotation(Mesh.with_energy([9, 5, 1], triangle), 1, Wear { relaying: 4, resting: 2 })
+  expect rotation.next()?.mesh.levels == [9, 5, 1]
+  expect rotation.mesh.levels == [5, 3, 0] and not rotation.mesh.is_barred.has(true)
+}
+
+test "a plan is refused just when a cost could overflow" {
+  mesh = Mesh.with_costs([0, Int.max_value() - 6], [])
+  expect Rotation(mesh, 3, Wear { relaying: 2 }).count() == 3
+  expect Rotation(mesh, 4, Wear { relaying: 2 }) fails :cost_too_large(1)
+  expect Rotation(mesh, 4, Wear { relaying: 0, resting: 2 }) fails :cost_too_large(1)
+  expect Rotation(Mesh.with_energy([1], []), 4, Wear { relaying: Int.max_value() }).count() == 4
+}
+
+test "nodes that are all equally tired get the usual backbone" (seed: u64) {
+  var rng = random.new(seed)
+  world = random_world(edit rng, max_nodes: 24)
+  mesh = World { ..world, levels: world.levels.map(_ => 5) }.mesh()
+  expect planned_relays(mesh, 1, Wear { relaying: 1 }) == [Backbone(mesh).relays()]
+}
+
+fn is_fresher(world: World, a: Int, b: Int) -> Bool {
+  match world.measure {
+    :cost => world.levels[a] < world.levels[b]
+    :energy => world.levels[a] > world.levels[b]
+  }
+}
+
+// In each piece, nodes that are fresher than its most tired relay couldn't serve the same nodes.
+fn expect_the_tired_rest(world: World, relays: [Int]) {
+  for piece in world.pieces() {
+    here = relays.filter(relay => piece.has(relay))
+    most_tired = here.first_where(a => not here.any(b => is_fresher(world, a, b))) else continue
+    fresher = piece.filter(node => world.can_relay(node) and is_fresher(world, node, most_tired))
+    for start in fresher {
+      expect world.served(world.reached(start, fresher)) != world.served(here)
+    }
+  }
+}
+
+test "every round keeps the rules, rests the most tired and wears each node" (seed: u64) {
+  var rng = random.new(seed)
+  var world = random_world(edit rng, max_nodes: 16)
+  wear = Wear { relaying: rng.below(4), resting: rng.below(2) }
+  for backbone in Rotation(world.mesh(), 8, wear) {
+    expect backbone.mesh.levels.map(level => Int(level)) == world.levels
+    if world.measure == :energy {
+      world.barred += world.nodes().filter(node => world.levels[node] < wear.relaying)
+    }
+
+    world.expect_rules(backbone)
+    expect_the_tired_rest(world, relays_of(backbone))
+
+    for node in world.nodes() {
+      spent = if backbone.is_relay(node) { wear.relaying } else { wear.resting }
+      level = world.levels[node]
+      world.levels[node] = if world.measure == :cost {
+        level + spent
+      } else {
+        max(level - spent, 0)
+      }
+    }
+  }
+}

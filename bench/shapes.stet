@@ -1,0 +1,35 @@
+// Links for large meshes of several shapes.
+
+import math { pi }
+import random
+
+pub fn line(size: Size) -> List<(Int, Int)> { List.filled_by(size - 1, at => (at, at + 1)) }
+
+pub fn ring(size: Size) -> List<(Int, Int)> { line(size) + [(size - 1, 0)] }
+
+pub fn star(size: Size) -> List<(Int, Int)> { List.filled_by(size - 1, at => (0, at + 1)) }
+
+// Each node is linked to the next in its row, and to the one below it.
+pub fn grid(size: Size, width: Size) -> List<(Int, Int)> {
+  across = line(size).filter(((_, next)) => next % width != 0)
+  across + List.filled_by(size - width, at => (at, at + width))
+}
+
+// Radios at random places in a square, each linked to those in range. The square is sized so that
+// a radio away from its edge has `degree` neighbors on average.
+pub fn scattered(edit rng: random.Rng, size: Size, degree: F64) -> List<(Int, Int)> {
+  side = (F64(size) * pi / degree).sqrt()
+  var places = List.filled_by(size, _ => (rng.float() * side, rng.float() * side))
+  places.sort()
+
+  var links = List<(Int, Int)>()
+  for a, (x, y) in places {
+    for b in a + 1..size {
+      (dx, dy) = (places[b].0 - x, places[b].1 - y)
+      if dx > 1.0 { break }
+      if dx * dx + dy * dy <= 1.0 { links.push((a, b)) }
+    }
+  }
+
+  links
+}

@@ -1,0 +1,79 @@
+// The rules allow many backbones. These tests ask for small ones, and for small repairs. Their
+// meshes come from fixed seeds, so the numbers are the same in every run.
+
+import backbone { Backbone, Mesh, Rotation, Wear }
+import random
+import /bench/shapes
+import ./model { World, relays_of, subset }
+
+fn cost_of(world: World, relays: [Int]) -> Int { relays.sum(relay => world.levels[relay]) }
+
+// Tries every set of relays.
+fn least_cost(world: World) -> Int {
+  var least = cost_of(world, world.nodes())
+  for bits in 0..1 << world.levels.size {
+    relays = subset(world.nodes(), bits)
+    if cost_of(world, relays) < least and world.broken_rule(relays) is none {
+      least = cost_of(world, relays)
+    }
+  }
+
+  least
+}
+
+test "on small meshes, backbones cost little more than the best possible" {
+  set_time_limit(120s)
+  max_cost = each(1, 9)
+  var rng = random.new(1), found = 0, best = 0
+  for _ in 0..50 {
+    levels = List.filled_by(10, _ => rng.between(1, max_cost))
+    world = World { measure: :cost, levels, links: shapes.scattered(edit rng, 10, degree: 7.0) }
+    found += cost_of(world, relays_of(Backbone(world.mesh())))
+    best += least_cost(world)
+  }
+
+  expect best <= found <= best * 105 / 100
+}
+
+test "a repair moves few relays, and many repairs don't swell the backbone" {
+  set_time_limit(120s)
+  var rng = random.new(1)
+  links = shapes.scattered(edit rng, 500, degree: 15.0)
+  mesh = Mesh.with_costs(List.filled(500, 1), links)
+  var backbone = Backbone(mesh), moved = 0
+  for _ in 0..300 {
+    relay = rng.choice(backbone.relays()) else panic("the mesh has relays")
+    repair = backbone.mend([:isolate(relay)])
+    moved += repair.promoted.size + repair.retired.size
+    _ = backbone.mend(mesh.neighbors[relay].map(neighbor => :link(relay, neighbor)))
+  }
+
+  expect moved <= 300 * 2
+  expect backbone.relays().size <= Backbone(mesh).relays().size * 110 / 100
+}
+
+test "with rotation, the first battery lasts several times as long" {
+  var rng = random.new(1)
+  mesh = Mesh.with_energy(List.filled(100, 100), shapes.scattered(edit rng, 100, degree: 25.0))
+
+  // A backbone that never changed would empty its relays in 10 rounds.
+  plan = Rotation(mesh, 100, Wear { relaying: 10 })
+  rounds = plan.filter(backbone => not backbone.mesh.levels.has(0)).size
+  expect rounds >= 40
+}
+
+// Work that was quadratic in any of these shapes would run out of time.
+test "long, thin meshes and huge hubs are handled quickly" {
+  set_time_limit(120s)
+  size = 100_000
+  (links, relay_count) =
+    each((shapes.line(size), size - 2), (shapes.ring(size), size - 2), (shapes.star(size), 1))
+
+  mesh = Mesh.with_costs(List.filled(size, 1), links)
+  var backbone = Backbone(mesh)
+  expect backbone.relays().size == relay_count
+  _ = backbone.mend([:isolate(size / 2)])
+  _ = backbone.mend(mesh.neighbors[size / 2].map(neighbor => :link(size / 2, neighbor)))
+  expect backbone.relays().size == relay_count
+  expect Rotation(mesh, 1, Wear { relaying: 1 }).first()?.relays().size == relay_count
+}

@@ -28,12 +28,16 @@ internal fn components(mesh: Mesh, is_member: [Bool]) -> List<Node> {
   labels
 }
 
+// Labels each node with the lowest node in its piece of the mesh.
+internal fn piece_labels(mesh: Mesh) -> List<Node> {
+  components(mesh, List.filled(mesh.node_count(), true))
+}
+
 // Flags the nodes that relays may be chosen from: in each piece, the island that can serve the most
 // nodes. Of two that can serve equally many, it's the one with more of the present relays, so that
 // a repair doesn't move the backbone for nothing, and then the one with the lowest node.
-internal fn candidates(mesh: Mesh, is_relay: [Bool]) -> List<Bool> {
+internal fn candidates(mesh: Mesh, pieces: [Node], is_relay: [Bool]) -> List<Bool> {
   can_relay = List.filled_by(mesh.node_count(), node => mesh.can_relay(node))
-  pieces = components(mesh, List.filled(mesh.node_count(), true))
   islands = components(mesh, can_relay)
   served = served_counts(mesh, can_relay, islands)
 

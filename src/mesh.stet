@@ -56,8 +56,11 @@ pub fn Mesh.node_count(self) -> Size { @neighbors.size }
 pub fn Mesh.can_relay(self, node: Node) -> Bool {
   require node < @node_count()
 
-  not @is_barred[node] and (@measure == :cost or @levels[node] > 0)
+  not @is_barred[node] and not @is_empty_at(@levels[node])
 }
+
+// Whether a node with this level has run out of energy.
+internal fn Mesh.is_empty_at(self, level: Int) -> Bool { @measure == :energy and level == 0 }
 
 // Makes the changes in order, and returns the nodes that they touch, possibly with repeats. If one
 // of them is refused, none is made.

@@ -11,6 +11,8 @@ pub type Backbone {
   pub readonly mesh: Mesh,
   // Each node's relay. That's the node itself for a relay, and none for a node that's stranded.
   assigned: List<Node?>,
+  // Two nodes have the same label here if they're in the same piece of the mesh.
+  pieces: List<Node>,
 }
 
 // What a repair changed. Each list is in ascending order.
@@ -25,33 +27,37 @@ pub data Repair {
 }
 
 // Selects the relays for a mesh.
-pub fn Backbone.new(take mesh: Mesh) -> Backbone {
-  is_relay = few_relays(mesh, first_candidates(mesh))
-  Backbone.of(mesh, is_relay)
-}
+pub fn Backbone.new(take mesh: Mesh) -> Backbone { Backbone.choose(mesh, few_relays) }
 
 // Selects relays so that the most tired one is as fresh as it can be, though that may take a few
 // more of them.
 internal fn Backbone.resting_the_tired(take mesh: Mesh) -> Backbone {
-  is_relay = least_tired_relays(mesh, first_candidates(mesh))
-  Backbone.of(mesh, is_relay)
+  Backbone.choose(mesh, least_tired_relays)
 }
 
-fn Backbone.of(take mesh: Mesh, is_relay: [Bool]) -> Backbone {
+fn Backbone.choose(take mesh: Mesh, relays_among: fn(Mesh, [Bool]) -> List<Bool>) -> Backbone {
+  pieces = islands.piece_labels(mesh)
+  is_candidate = islands.candidates(mesh, pieces, is_relay: List.filled(mesh.node_count(), false))
+  is_relay = relays_among(mesh, is_candidate)
   assigned = assign(mesh, is_relay, previous: List.filled(mesh.node_count(), none))
-  Backbone { mesh, assigned }
+  Backbone { mesh, assigned, pieces }
 }
 
 // Changes the mesh, and repairs the backbone around the changes. If one of them is refused, nothing
-// changes. It reads the whole mesh, so pass changes that come together in one call.
+// changes. Changes that could affect the backbone cost a pass over the whole mesh, so pass those
+// that come together in one call.
 pub fn Backbone.mend(edit self, changes: [Change]) -> Repair fails Problem {
   old_count = @mesh.node_count()
+  needs_repair = not changes.all(change => @is_unaffected_by(change))
   touched = @mesh.apply(changes)
+  if not needs_repair { return Repair {} }
+
   var previous = copy @assigned
   previous.grow_to(@mesh.node_count(), none)
 
   was_relay = List.filled_by(previous.size, node => previous[node] == node)
-  is_relay = mended_relays(@mesh, was_relay, touched)
+  @pieces = islands.piece_labels(@mesh)
+  is_relay = mended_relays(@mesh, @pieces, was_relay, touched)
   @assigned = assign(@mesh, is_relay, previous)
 
   Repair {
@@ -60,6 +66,34 @@ pub fn Backbone.mend(edit self, changes: [Change]) -> Repair fails Problem {
     reassigned: @mesh.nodes_where(node => @assigned[node] != previous[node]),
     newly_stranded: @stranded().filter(node => node >= old_count or previous[node] is not none),
   }
+}
+
+// Whether a change plainly leaves every rule standing, as most do. No such change alters what this
+// reads, so it can judge a whole batch before any of it is made.
+fn Backbone.is_unaffected_by(self, change: Change) -> Bool {
+  match change {
+    :link(a, b) => @is_client(a) and @is_client(b) and @pieces[a] == @pieces[b]
+    :unlink(a, b) => @can_do_without(a, b) or @can_do_without(b, a)
+    :bar(node) => @is_client(node)
+    :set_level(node, level) => {
+      @mesh.levels.get(node) is some(present)
+        and @mesh.is_empty_at(present) == @mesh.is_empty_at(level)
+    }
+    :isolate(_) | :unbar(_) | :add_node(_) => false
+  }
+}
+
+// Whether there's such a node, and another node is its relay.
+fn Backbone.is_client(self, node: Int) -> Bool {
+  0 <= node < @assigned.size and @assigned[node] is some(relay) and relay != node
+}
+
+// Whether a client has no need of its link to another node, and that node is served too.
+fn Backbone.can_do_without(self, client: Int, other: Int) -> Bool {
+  @is_client(client)
+    and 0 <= other < @assigned.size
+    and @assigned[other] is not none
+    and @assigned[client] != Node(other)
 }
 
 // The relay that carries a node's messages: the node itself if it's a relay, and otherwise one of
@@ -82,11 +116,6 @@ pub fn Backbone.relays(self) -> List<Node> { @mesh.nodes_where(node => @is_relay
 // The nodes that have no relay because others can't relay, in ascending order.
 pub fn Backbone.stranded(self) -> List<Node> { @mesh.nodes_where(node => @relay_of(node) is none) }
 
-// The candidates of a mesh that has no relays yet.
-fn first_candidates(mesh: Mesh) -> List<Bool> {
-  islands.candidates(mesh, is_relay: List.filled(mesh.node_count(), false))
-}
-
 fn few_relays(mesh: Mesh, is_candidate: [Bool]) -> List<Bool> {
   var is_relay = List.filled(mesh.node_count(), false)
   grow(mesh, is_candidate, edit is_relay)
@@ -105,8 +134,8 @@ fn least_tired_relays(mesh: Mesh, is_candidate: [Bool]) -> List<Bool> {
   is_relay
 }
 
-fn mended_relays(mesh: Mesh, was_relay: [Bool], touched: [Node]) -> List<Bool> {
-  is_candidate = islands.candidates(mesh, was_relay)
+fn mended_relays(mesh: Mesh, pieces: [Node], was_relay: [Bool], touched: [Node]) -> List<Bool> {
+  is_candidate = islands.candidates(mesh, pieces, was_relay)
   var is_relay = List.filled_by(mesh.node_count(), node => was_relay[node] and is_candidate[node])
   grow(mesh, is_candidate, edit is_relay)
   join(mesh, is_candidate, touched, edit is_relay)

@@ -1,6 +1,6 @@
-import backbone { Backbone, Mesh, Node, Repair }
+import backbone { Backbone, Change, Mesh, Node, Repair }
 import random
-import ./model { random_world, relays_of }
+import ./model { World, random_world, relays_of, subset }
 
 fn line(size: Size) -> Backbone {
   Backbone(Mesh.with_costs(List.filled(size, 1), List.filled_by(size - 1, at => (at, at + 1))))
@@ -93,5 +93,37 @@ test "a repair reports exactly what changed" (seed: u64) {
       was = if node < before.mesh.node_count() { before.relay_of(node) } else { none }
       backbone.relay_of(node) != was
     })
+  }
+}
+
+// Random meshes seldom put just the right change beside a stranded node, or between two pieces.
+test "every change to every mesh of four nodes keeps the rules" {
+  set_time_limit(120s)
+  second_level = each(0, 3)
+  pairs = [(0, 1), (0, 2), (0, 3), (1, 2), (1, 3), (2, 3)]
+  var changes = List<Change>()
+  for (a, b) in pairs { changes.append([:link(a, b), :unlink(a, b)]) }
+  for node in 0..4 {
+    changes.append([
+      :isolate(node),
+      :bar(node),
+      :unbar(node),
+      :set_level(node, 0),
+      :set_level(node, 1),
+    ])
+  }
+
+  for link_bits in 0..1 << 6 {
+    links = subset([0, 1, 2, 3, 4, 5], link_bits).map(at => pairs[at])
+    for barred_bits in 0..1 << 4 {
+      barred = subset([0, 1, 2, 3], barred_bits)
+      start = World { measure: :energy, levels: [2, second_level, 1, 4], links, barred }
+      for change in changes {
+        var world = copy start, backbone = Backbone(start.mesh())
+        world.apply(change)
+        _ = backbone.mend([change])
+        world.expect_rules(backbone)
+      }
+    }
   }
 }

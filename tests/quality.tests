@@ -1,7 +1,7 @@
 // The rules allow many backbones. These tests ask for small ones, and for small repairs. Their
 // meshes come from fixed seeds, so the numbers are the same in every run.
 
-import backbone { Backbone, Mesh, Rotation, Wear }
+import backbone { Backbone, Mesh, Repair, Rotation, Wear }
 import random
 import /bench/shapes
 import ./model { World, relays_of, subset }
@@ -76,4 +76,14 @@ test "long, thin meshes and huge hubs are handled quickly" {
   _ = backbone.mend(mesh.neighbors[size / 2].map(neighbor => :link(size / 2, neighbor)))
   expect backbone.relays().size == relay_count
   expect Rotation(mesh, 1, Wear { relaying: 1 }).first()?.relays().size == relay_count
+}
+
+// A pass over the mesh for each of these changes would run out of time.
+test "changes that don't concern the backbone are quick" {
+  size = 40_000
+  var backbone = Backbone(Mesh.with_energy(List.filled(size, 9), shapes.star(size)))
+  for node in 2..size {
+    expect backbone.mend([:link(node - 1, node), :set_level(node, 5)]) == Repair {}
+    expect backbone.mend([:unlink(node - 1, node), :bar(node)]) == Repair {}
+  }
 }

@@ -17,3 +17,16 @@
 6. A repair keeps rules 1 to 5, and changes no relay if the backbone still meets them.
 7. Every round of a rotation keeps rules 1 to 5, and the most tired node rests if others can do its
    work.
+
+## Other rules
+- A node with no links is a piece by itself, and so is its own relay. If it's barred, it's stranded.
+  Nodes are never removed, so one that has left the mesh shows up in one of those two ways.
+- A node that's barred or has no energy is still given a relay.
+- A repeated link, a link from a node to itself and the removal of a link that isn't there do nothing.
+- The same mesh always gets the same backbone, whatever the order of its links.
+- A node that needs a relay gets the least tired one beside it, and of equals the lowest.
+- If two sides of a cut piece can serve equally many nodes, the backbone stays where it is. A new
+  backbone, or a round of a rotation, goes to the side with the lowest node that can relay.
+- A repair joins split relays by the nodes nearest to a change, even if distant ones are cheaper.
+- A new cost or energy moves no relay, unless it empties a node or revives one. Rotation does that.
+- A rotation runs for all of its rounds, even once nodes are stranded. Energy stops at 0.

@@ -50,6 +50,9 @@ type Pruning {
 
 // Judges a range of relays. The groups have to hold the links between all the other relays.
 fn Pruning.judge(edit self, range: Turns, edit is_relay: List<Bool>) {
+  require range.from < range.to
+  decreases range.to - range.from
+
   if range.to - range.from == 1 {
     @drop_if_spare(@doubtful[range.from], edit is_relay)
     return

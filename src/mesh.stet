@@ -37,6 +37,9 @@ pub type Mesh {
   // Each node's neighbors, in ascending order, so that no result depends on the order of the links.
   pub readonly neighbors: List<List<Node>>,
 }
+  claim @levels.size == @neighbors.size and @is_barred.size == @neighbors.size
+  claim every list in @neighbors { is_ascending(list) }
+  claim is_two_way(@neighbors)
 
 // A mesh with a node for each cost. Cheaper nodes are preferred as relays.
 pub fn Mesh.with_costs(costs: [Int], links: [(Int, Int)], barred: [Int] = []) -> Mesh
@@ -176,8 +179,15 @@ fn build(measure: Measure, levels: [Int], links: [(Int, Int)], barred: [Int]) ->
 }
 
 fn neighbor_lists(node_count: Size, links: [(Int, Int)]) -> List<List<Node>> fails Problem {
+  claim if succeeds { result.size == node_count and is_two_way(result) }
+  claim if succeeds {
+    every list in result { is_ascending(list) }
+  }
+
   var lists = List.filled(node_count, List<Node>())
   for (one_end, other_end) in links {
+    invariant lists.size == node_count and is_two_way(lists)
+
     a = checked_node(one_end, node_count)
     b = checked_node(other_end, node_count)
     if a == b { continue }
@@ -185,20 +195,42 @@ fn neighbor_lists(node_count: Size, links: [(Int, Int)]) -> List<List<Node>> fai
     lists[b].push(a)
   }
 
-  for edit list in lists {
-    list.sort()
-    list.dedup()
+  for node in 0..node_count {
+    invariant lists.size == node_count and is_two_way(lists)
+    invariant every done in 0..node { is_ascending(lists[done]) }
+
+    put_in_order(edit lists[node])
   }
 
   lists
 }
 
+fn put_in_order(edit nodes: List<Node>) {
+  claim is_ascending(nodes)
+  claim every node: Node { nodes.has(node) == (old nodes).has(node) }
+
+  nodes.sort()
+  nodes.dedup()
+}
+
 fn insert_in_order(edit nodes: List<Node>, node: Node) {
+  proved require is_ascending(nodes)
+  claim is_ascending(nodes)
+  claim every other: Node {
+    nodes.has(other) == (other == node or (old nodes).has(other))
+  }
+
   at = nodes.partition_point(other => other < node)
   if nodes.get(at) != node { nodes.insert(at, node) }
 }
 
 fn remove_in_order(edit nodes: List<Node>, node: Node) {
+  proved require is_ascending(nodes)
+  claim is_ascending(nodes)
+  claim every other: Node {
+    nodes.has(other) == (other != node and (old nodes).has(other))
+  }
+
   at = nodes.partition_point(other => other < node)
   if nodes.get(at) == node { _ = nodes.remove(at) }
 }
@@ -228,4 +260,17 @@ fn checked_node(node: Int, node_count: Int) -> Node fails Problem {
 
 fn checked_level(level: Int, node: Int) -> Level fails Problem {
   Level.of(level) else fail :negative_level(node)
+}
+
+internal spec fn is_ascending(nodes: [Node]) -> Bool {
+  every later in 0..nodes.size {
+    every earlier in 0..later { nodes[earlier] < nodes[later] }
+  }
+}
+
+// Each neighbor of a node is another node, which has it as a neighbor too.
+internal spec fn is_two_way(neighbors: [List<Node>]) -> Bool {
+  every a in 0..neighbors.size {
+    every b in neighbors[a] { b < neighbors.size and b != a and neighbors[b].has(a) }
+  }
 }

@@ -74,4 +74,10 @@ non-relays in one piece, the loss of a non-relay's link to a relay that it doesn
 level that neither empties nor revives a node.
 
 ## What's proved, and what's tested
-Nothing is proved yet. The rules in NOTES.md are tested against a plain model.
+These are proved of every backbone, whether it's new, mended or a round of a rotation:
+- A node that's barred or has no energy is never a relay.
+- A relay is its own relay. Every other node is given a neighbor that's a relay, or else it has no
+  such neighbor, and `stranded()` lists exactly those.
+- A refused batch of changes leaves the backbone and its mesh as they were.
+
+The other rules in NOTES.md are tested against a plain model.

@@ -3,10 +3,14 @@
 // Khuller's greedy method, with weights.
 
 import ./mesh { Mesh, Node }
+import ./rules { is_subset }
 
 // Adds relays until every node that's a candidate, or beside one, is a relay or beside one. Each
 // new relay is linked to an earlier one, apart from the first on its island.
 internal fn grow(mesh: Mesh, is_candidate: [Bool], edit is_relay: List<Bool>) {
+  proved require is_subset(is_relay, is_candidate)
+  claim is_subset(is_relay, is_candidate)
+
   var growth = Growth.new(mesh, is_candidate)
   for node in 0..mesh.node_count() {
     if is_relay[node] { growth.serve_around(node) }
@@ -45,6 +49,8 @@ type Growth {
   // Gains only fall, so an offer can be left in here until it comes first, and be corrected then.
   offers: Heap<Offer>,
 }
+  claim every offer in @offers.items() { @is_candidate.get(offer.node) == true }
+  claim every method { @is_candidate == old @is_candidate }
 
 fn Growth.new(mesh: Mesh, is_candidate: [Bool]) -> Growth {
   Growth {
@@ -62,6 +68,9 @@ fn Growth.offer(self, node: Node) -> Offer {
 
 // Takes the best offer until none would serve anyone new.
 fn Growth.spread(edit self, edit is_relay: List<Bool>) {
+  proved require is_subset(is_relay, @is_candidate)
+  claim is_subset(is_relay, @is_candidate)
+
   while @offers.pop(is_better) is some(best) {
     if best.gain == @gains[best.node] {
       is_relay[best.node] = true

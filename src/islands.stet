@@ -5,6 +5,7 @@
 // one, since they're connected.
 
 import ./mesh { Mesh, Node }
+import ./rules { are_all_able }
 
 // Labels each node with the lowest node that it can reach through members alone. A node that isn't
 // a member is its own label.
@@ -37,6 +38,8 @@ internal fn piece_labels(mesh: Mesh) -> List<Node> {
 // nodes. Of two that can serve equally many, it's the one with more of the present relays, so that
 // a repair doesn't move the backbone for nothing, and then the one with the lowest node.
 internal fn candidates(mesh: Mesh, pieces: [Node], is_relay: [Bool]) -> List<Bool> {
+  claim are_all_able(mesh, result)
+
   can_relay = List.filled_by(mesh.node_count(), node => mesh.can_relay(node))
   islands = components(mesh, can_relay)
   served = served_counts(mesh, can_relay, islands)
@@ -54,7 +57,7 @@ internal fn candidates(mesh: Mesh, pieces: [Node], is_relay: [Bool]) -> List<Boo
     best[pieces[node]] = island
   }
 
-  List.filled_by(mesh.node_count(), node => best[pieces[node]] == islands[node])
+  List.filled_by(mesh.node_count(), node => can_relay[node] and best[pieces[node]] == islands[node])
 }
 
 // For each island's label, the number of nodes that are on that island or beside it.

@@ -6,10 +6,14 @@
 
 import ./groups { Groups }
 import ./mesh { Mesh, Node }
+import ./rules { is_subset }
 
 // Adds relays until those on each island are connected. It adds them as near as it can to a node
 // that's `touched`, and among those at the lowest price. Every candidate has to be served already.
 internal fn join(mesh: Mesh, is_candidate: [Bool], touched: [Node], edit is_relay: List<Bool>) {
+  proved require is_subset(is_relay, is_candidate)
+  claim is_subset(is_relay, is_candidate)
+
   var groups = Groups(mesh.node_count())
   for node in 0..mesh.node_count() {
     if is_relay[node] { merge_around(edit groups, mesh, is_relay, node) }
@@ -49,6 +53,10 @@ fn Bridge.rank(self, mesh: Mesh, is_relay: [Bool], hops: [Size]) -> (Int, F64) {
 }
 
 fn bridges_between(mesh: Mesh, homes: [Node?]) -> List<Bridge> {
+  claim every bridge in result {
+    every node in bridge.ends { homes.get(node) is some(some(_)) }
+  }
+
   var bridges = List<Bridge>()
   for node, neighbors in mesh.neighbors {
     home = homes[node] else continue

@@ -68,13 +68,23 @@ internal fn Mesh.is_empty_at(self, level: Int) -> Bool { @measure == :energy and
 // Makes the changes in order, and returns the nodes that they touch, possibly with repeats. If one
 // of them is refused, none is made.
 pub fn Mesh.apply(edit self, changes: [Change]) -> ignorable List<Node> fails Problem {
+  claim if fails { identical(self, old self) }
+  claim is_changed_only_by(changes, old self, self)
+
   check_changes(changes, @node_count())
   var touched = List<Node>()
-  for change in changes { touched.append(@apply_checked(change)) }
+  for at, change in changes {
+    invariant is_changed_only_by(changes[..at], old self, self)
+
+    touched.append(@apply_checked(change))
+  }
+
   touched
 }
 
 fn Mesh.apply_checked(edit self, change: Change) -> List<Node> {
+  claim is_changed_only_by([change], old self, self)
+
   match change {
     :link(a, b) => {
       @link(a, b)
@@ -273,4 +283,23 @@ internal spec fn is_two_way(neighbors: [List<Node>]) -> Bool {
   every a in 0..neighbors.size {
     every b in neighbors[a] { b < neighbors.size and b != a and neighbors[b].has(a) }
   }
+}
+
+// Every difference between two meshes is one that some change asked for. It only speaks of batches
+// that add no node and isolate none.
+internal spec fn is_changed_only_by(changes: [Change], before: Mesh, after: Mesh) -> Bool {
+  if changes.any(change => change is :add_node(_) | :isolate(_)) { return true }
+  after.measure == before.measure
+    and after.neighbors.size == before.neighbors.size
+    and every a in 0..before.neighbors.size {
+      (after.levels[a] == before.levels[a] or changes.has(:set_level(a, after.levels[a])))
+        and (not after.is_barred[a] or before.is_barred[a] or changes.has(:bar(a)))
+        and (after.is_barred[a] or not before.is_barred[a] or changes.has(:unbar(a)))
+        and (every b in after.neighbors[a] {
+          before.neighbors[a].has(b) or changes.has(:link(a, b)) or changes.has(:link(b, a))
+        })
+        and every b in before.neighbors[a] {
+          after.neighbors[a].has(b) or changes.has(:unlink(a, b)) or changes.has(:unlink(b, a))
+        }
+    }
 }

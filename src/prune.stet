@@ -9,9 +9,12 @@
 
 import ./groups { Groups }
 import ./mesh { Mesh, Node }
+import ./rules { is_subset }
 
 // Goes through the relays in `order`, and drops each one that's spare when its turn comes.
 internal fn prune(mesh: Mesh, order: [Node], edit is_relay: List<Bool>) {
+  claim is_subset(is_relay, old is_relay)
+
   cover = List.filled_by(mesh.node_count(), node => relays_around(mesh, is_relay, node))
   doubtful = order.filter(relay => is_covered_twice(mesh, cover, relay))
   if doubtful.is_empty() { return }
@@ -51,6 +54,7 @@ type Pruning {
 // Judges a range of relays. The groups have to hold the links between all the other relays.
 fn Pruning.judge(edit self, range: Turns, edit is_relay: List<Bool>) {
   require range.from < range.to
+  claim is_subset(is_relay, old is_relay)
   decreases range.to - range.from
 
   if range.to - range.from == 1 {

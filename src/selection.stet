@@ -6,14 +6,21 @@ import ./islands
 import ./join { join }
 import ./mesh { Change, Mesh, Node, Problem }
 import ./prune { prune }
+import ./rules { are_all_able, is_assignment, is_subset }
 
 pub type Backbone {
   pub readonly mesh: Mesh,
+  relay_flags: List<Bool>,
   // Each node's relay. That's the node itself for a relay, and none for a node that's stranded.
   assigned: List<Node?>,
   // Two nodes have the same label here if they're in the same piece of the mesh.
   pieces: List<Node>,
 }
+  claim @pieces.size == @mesh.neighbors.size
+  // A node that's barred, or has no energy left, is never a relay.
+  claim are_all_able(@mesh, @relay_flags)
+  // Every node is a relay or is given a neighbor that is one, unless none of its neighbors is.
+  claim is_assignment(@mesh, @relay_flags, @assigned)
 
 // What a repair changed. Each list is in ascending order.
 pub data Repair {
@@ -40,13 +47,15 @@ fn Backbone.choose(take mesh: Mesh, relays_among: fn(Mesh, [Bool]) -> List<Bool>
   is_candidate = islands.candidates(mesh, pieces, is_relay: List.filled(mesh.node_count(), false))
   is_relay = relays_among(mesh, is_candidate)
   assigned = assign(mesh, is_relay, previous: List.filled(mesh.node_count(), none))
-  Backbone { mesh, assigned, pieces }
+  Backbone { mesh, relay_flags: is_relay, assigned, pieces }
 }
 
 // Changes the mesh, and repairs the backbone around the changes. If one of them is refused, nothing
 // changes. Changes that could affect the backbone cost a pass over the whole mesh, so pass those
 // that come together in one call.
 pub fn Backbone.mend(edit self, changes: [Change]) -> Repair fails Problem {
+  claim if fails { identical(self, old self) }
+
   old_count = @mesh.node_count()
   needs_repair = not changes.all(change => @is_unaffected_by(change))
   touched = @mesh.apply(changes)
@@ -58,6 +67,7 @@ pub fn Backbone.mend(edit self, changes: [Change]) -> Repair fails Problem {
   was_relay = List.filled_by(previous.size, node => previous[node] == node)
   @pieces = islands.piece_labels(@mesh)
   is_relay = mended_relays(@mesh, @pieces, was_relay, touched)
+  @relay_flags = is_relay
   @assigned = assign(@mesh, is_relay, previous)
 
   Repair {
@@ -107,16 +117,29 @@ pub fn Backbone.relay_of(self, node: Node) -> Node? {
 pub fn Backbone.is_relay(self, node: Node) -> Bool {
   require node < @mesh.node_count()
 
-  @assigned[node] == node
+  @relay_flags[node]
 }
 
 // The relays, in ascending order.
-pub fn Backbone.relays(self) -> List<Node> { @mesh.nodes_where(node => @is_relay(node)) }
+pub fn Backbone.relays(self) -> List<Node> {
+  claim every node: Node { result.has(node) == (@relay_flags.get(node) == true) }
+
+  @mesh.nodes_where(node => @is_relay(node))
+}
 
 // The nodes that have no relay because others can't relay, in ascending order.
-pub fn Backbone.stranded(self) -> List<Node> { @mesh.nodes_where(node => @relay_of(node) is none) }
+pub fn Backbone.stranded(self) -> List<Node> {
+  claim every node: Node {
+    result.has(node) == (node < @assigned.size and @assigned[node] is none)
+  }
+
+  @mesh.nodes_where(node => @relay_of(node) is none)
+}
 
 fn few_relays(mesh: Mesh, is_candidate: [Bool]) -> List<Bool> {
+  require is_candidate.size == mesh.node_count()
+  claim is_subset(result, is_candidate)
+
   var is_relay = List.filled(mesh.node_count(), false)
   grow(mesh, is_candidate, edit is_relay)
   prune(mesh, mesh.most_tired_first(mesh.nodes_where(node => is_relay[node])), edit is_relay)
@@ -126,6 +149,8 @@ fn few_relays(mesh: Mesh, is_candidate: [Bool]) -> List<Bool> {
 // Starts with every candidate as a relay, and rests each one that it can, most tired first. Among
 // equals, those of a small backbone are judged last, which tends to leave fewer.
 fn least_tired_relays(mesh: Mesh, is_candidate: [Bool]) -> List<Bool> {
+  claim is_subset(result, is_candidate)
+
   is_favored = few_relays(mesh, is_candidate)
   var order = mesh.nodes_where(node => is_candidate[node])
   order.sort_by(node => (-mesh.tiredness(node), is_favored[node], mesh.neighbors[node].size))
@@ -135,6 +160,8 @@ fn least_tired_relays(mesh: Mesh, is_candidate: [Bool]) -> List<Bool> {
 }
 
 fn mended_relays(mesh: Mesh, pieces: [Node], was_relay: [Bool], touched: [Node]) -> List<Bool> {
+  claim are_all_able(mesh, result)
+
   is_candidate = islands.candidates(mesh, pieces, was_relay)
   var is_relay = List.filled_by(mesh.node_count(), node => was_relay[node] and is_candidate[node])
   grow(mesh, is_candidate, edit is_relay)

@@ -80,4 +80,10 @@ These are proved of every backbone, whether it's new, mended or a round of a rot
   such neighbor, and `stranded()` lists exactly those.
 - A refused batch of changes leaves the backbone and its mesh as they were.
 
+These are checked whenever relays are chosen, by a check that's proved right, and a backbone that
+failed it would panic. A change that skips the repair is proved to keep them.
+- Within each piece, the relays are connected.
+- A piece has a relay if any of its nodes can be one, and no stranded node is beside a served node
+  that could relay for it. So nobody is stranded in a piece where every node can relay.
+
 The other rules in NOTES.md are tested against a plain model.

@@ -5,32 +5,71 @@
 // one, since they're connected.
 
 import ./mesh { Mesh, Node }
-import ./rules { are_all_able }
+import ./rules {
+  are_all_able, are_pieces, follows_labels, is_subset, keeps_links, keeps_links_among,
+}
 
 // Labels each node with the lowest node that it can reach through members alone. A node that isn't
 // a member is its own label.
 internal fn components(mesh: Mesh, is_member: [Bool]) -> List<Node> {
+  require is_member.size == mesh.node_count()
+  claim keeps_links_among(mesh, is_member, result)
+  claim every groups: List<Node> {
+    if keeps_links_among(mesh, is_member, groups) { follows_labels(groups, result) }
+  }
+
   var labels: List<Node> = List.filled_by(mesh.node_count(), node => node)
-  var is_seen = List.filled(mesh.node_count(), false), pending = List<Node>()
+  var is_seen = List.filled(mesh.node_count(), false)
   for start in 0..mesh.node_count() {
+    invariant is_labeled_so_far(mesh, is_member, is_seen, labels, pending: [])
+    invariant every node in 0..start { is_seen[node] or not is_member[node] }
+
     if is_seen[start] or not is_member[start] { continue }
-    is_seen[start] = true
-    pending.push(start)
-    while pending.pop() is some(node) {
-      for neighbor in mesh.neighbors[node] {
-        if is_seen[neighbor] or not is_member[neighbor] { continue }
-        is_seen[neighbor] = true
-        labels[neighbor] = start
-        pending.push(neighbor)
-      }
-    }
+    flood(mesh, is_member, start, edit is_seen, edit labels)
   }
 
   labels
 }
 
+// Gives the start's label to every member that it can reach, and marks them as seen.
+fn flood(
+  mesh: Mesh,
+  is_member: [Bool],
+  start: Node,
+  edit is_seen: List<Bool>,
+  edit labels: List<Node>,
+) {
+  proved require is_labeled_so_far(mesh, is_member, is_seen, labels, pending: [])
+  proved require start < labels.size and is_member[start] and not is_seen[start]
+  claim is_labeled_so_far(mesh, is_member, is_seen, labels, pending: [])
+  claim is_seen[start] and is_subset(old is_seen, is_seen)
+
+  is_seen[start] = true
+  var pending: List<Node> = [start]
+  while pending.pop() is some(node) {
+    invariant is_labeled_so_far(mesh, is_member, is_seen, labels, pending)
+    invariant is_seen[start] and is_subset(old is_seen, is_seen)
+    invariant every other in pending { is_seen[other] and labels[other] == start }
+
+    for at, neighbor in mesh.neighbors[node] {
+      invariant is_labeled_so_far(mesh, is_member, is_seen, labels, pending + [node])
+      invariant is_seen[start] and is_subset(old is_seen, is_seen)
+      invariant is_seen[node] and labels[node] == start
+      invariant every other in pending { is_seen[other] and labels[other] == start }
+      invariant every other in mesh.neighbors[node][..at] { is_seen[other] or not is_member[other] }
+
+      if is_seen[neighbor] or not is_member[neighbor] { continue }
+      is_seen[neighbor] = true
+      labels[neighbor] = start
+      pending.push(neighbor)
+    }
+  }
+}
+
 // Labels each node with the lowest node in its piece of the mesh.
 internal fn piece_labels(mesh: Mesh) -> List<Node> {
+  claim are_pieces(mesh, result)
+
   components(mesh, List.filled(mesh.node_count(), true))
 }
 
@@ -80,4 +119,31 @@ fn served_counts(mesh: Mesh, can_relay: [Bool], islands: [Node]) -> List<Int> {
   }
 
   counts
+}
+
+// What's true of the labels partway through a search. Each node is connected to its label, and one
+// that's been seen shares it with the members beside it, apart from those that are still to be seen
+// from a pending node.
+spec fn is_labeled_so_far(
+  mesh: Mesh,
+  is_member: [Bool],
+  is_seen: [Bool],
+  labels: [Node],
+  pending: [Node],
+) -> Bool {
+  labels.size == mesh.neighbors.size
+    and is_member.size == labels.size
+    and is_subset(is_seen, is_member)
+    and (every node in pending { node < labels.size })
+    and (every node in 0..labels.size { is_seen[node] or labels[node] == node })
+    and (every a in 0..labels.size {
+      every b in mesh.neighbors[a] {
+        if is_seen[a] and is_member[b] {
+          if is_seen[b] { labels[a] == labels[b] } else { pending.has(a) }
+        }
+      }
+    })
+    and every groups: List<Node> {
+      if keeps_links_among(mesh, is_member, groups) { follows_labels(groups, labels) }
+    }
 }

@@ -35,3 +35,72 @@ internal spec fn is_assignment(mesh: Mesh, is_relay: [Bool], assigned: [Node?]) 
   assigned.size == mesh.neighbors.size
     and every node in 0..assigned.size { is_right_relay(mesh, is_relay, node, assigned[node]) }
 }
+
+// Connections are defined without paths. Put the nodes into groups in any way that keeps linked
+// nodes together. Two nodes are connected if they end up in the same group however that's done.
+
+// The two ends of every link are in the same group.
+internal spec fn keeps_links(mesh: Mesh, groups: [Node]) -> Bool {
+  groups.size == mesh.neighbors.size and every a in 0..groups.size {
+    every b in mesh.neighbors[a] { groups[a] == groups[b] }
+  }
+}
+
+// The same, for just the links between members.
+internal spec fn keeps_links_among(mesh: Mesh, is_member: [Bool], groups: [Node]) -> Bool {
+  groups.size == mesh.neighbors.size
+    and is_member.size == groups.size
+    and every a in 0..groups.size {
+      every b in mesh.neighbors[a] {
+        if is_member[a] and is_member[b] { groups[a] == groups[b] }
+      }
+    }
+}
+
+// Each node is in the same group as the node that it's labeled with.
+internal spec fn follows_labels(groups: [Node], labels: [Node]) -> Bool {
+  groups.size == labels.size and every node in 0..labels.size {
+    labels[node] < groups.size and groups[node] == groups[labels[node]]
+  }
+}
+
+// Two nodes have the same label exactly when they're connected.
+internal spec fn are_pieces(mesh: Mesh, pieces: [Node]) -> Bool {
+  keeps_links(mesh, pieces) and every groups: List<Node> {
+    if keeps_links(mesh, groups) { follows_labels(groups, pieces) }
+  }
+}
+
+// Any two relays of one piece are in the same group.
+internal spec fn keeps_backbones(pieces: [Node], is_relay: [Bool], groups: [Node]) -> Bool {
+  pieces.size == groups.size and is_relay.size == groups.size and every a in 0..groups.size {
+    every b in 0..groups.size {
+      if is_relay[a] and is_relay[b] and pieces[a] == pieces[b] { groups[a] == groups[b] }
+    }
+  }
+}
+
+// Any two relays of one piece are connected through relays alone.
+internal spec fn are_relays_connected(mesh: Mesh, pieces: [Node], is_relay: [Bool]) -> Bool {
+  every groups: List<Node> {
+    if keeps_links_among(mesh, is_relay, groups) { keeps_backbones(pieces, is_relay, groups) }
+  }
+}
+
+// A piece has a relay if any of its nodes can be one.
+internal spec fn has_relay_in_each_piece(mesh: Mesh, pieces: [Node], is_relay: [Bool]) -> Bool {
+  pieces.size == is_relay.size and every node in 0..pieces.size {
+    if is_able(mesh, node) {
+      any relay in 0..pieces.size { is_relay[relay] and pieces[relay] == pieces[node] }
+    }
+  }
+}
+
+// No stranded node is beside one that's served and could relay for it.
+internal spec fn is_service_spread(mesh: Mesh, assigned: [Node?]) -> Bool {
+  assigned.size == mesh.neighbors.size and every node in 0..assigned.size {
+    every other in mesh.neighbors[node] {
+      if assigned[node] is none { assigned[other] is none or not is_able(mesh, other) }
+    }
+  }
+}

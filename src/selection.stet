@@ -1,12 +1,17 @@
 // A mesh together with its relays.
 
 import ./assign { assign }
+import ./audit
 import ./grow { grow }
 import ./islands
 import ./join { join }
+import ./lemmas
 import ./mesh { Change, Mesh, Node, Problem }
 import ./prune { prune }
-import ./rules { are_all_able, is_assignment, is_subset }
+import ./rules {
+  are_all_able, are_pieces, are_relays_connected, has_relay_in_each_piece, is_assignment,
+  is_service_spread, is_subset,
+}
 
 pub type Backbone {
   pub readonly mesh: Mesh,
@@ -16,11 +21,16 @@ pub type Backbone {
   // Two nodes have the same label here if they're in the same piece of the mesh.
   pieces: List<Node>,
 }
-  claim @pieces.size == @mesh.neighbors.size
+  claim are_pieces(@mesh, @pieces)
+  // Within each piece, the relays are connected.
+  claim are_relays_connected(@mesh, @pieces, @relay_flags)
   // A node that's barred, or has no energy left, is never a relay.
   claim are_all_able(@mesh, @relay_flags)
   // Every node is a relay or is given a neighbor that is one, unless none of its neighbors is.
   claim is_assignment(@mesh, @relay_flags, @assigned)
+  // A node is only stranded if nodes that can't relay cut it off from the backbone.
+  claim has_relay_in_each_piece(@mesh, @pieces, @relay_flags)
+  claim is_service_spread(@mesh, @assigned)
 
 // What a repair changed. Each list is in ascending order.
 pub data Repair {
@@ -46,7 +56,8 @@ fn Backbone.choose(take mesh: Mesh, relays_among: fn(Mesh, [Bool]) -> List<Bool>
   pieces = islands.piece_labels(mesh)
   is_candidate = islands.candidates(mesh, pieces, is_relay: List.filled(mesh.node_count(), false))
   is_relay = relays_among(mesh, is_candidate)
-  assigned = assign(mesh, is_relay, previous: List.filled(mesh.node_count(), none))
+  assigned =
+    audited_assignment(mesh, pieces, is_relay, previous: List.filled(mesh.node_count(), none))
   Backbone { mesh, relay_flags: is_relay, assigned, pieces }
 }
 
@@ -59,7 +70,10 @@ pub fn Backbone.mend(edit self, changes: [Change]) -> Repair fails Problem {
   old_count = @mesh.node_count()
   needs_repair = not changes.all(change => @is_unaffected_by(change))
   touched = @mesh.apply(changes)
-  if not needs_repair { return Repair {} }
+  if not needs_repair {
+    proof lemmas.pieces_survive(old @mesh, @mesh, @pieces, @relay_flags, @assigned)
+    return Repair {}
+  }
 
   var previous = copy @assigned
   previous.grow_to(@mesh.node_count(), none)
@@ -68,7 +82,7 @@ pub fn Backbone.mend(edit self, changes: [Change]) -> Repair fails Problem {
   @pieces = islands.piece_labels(@mesh)
   is_relay = mended_relays(@mesh, @pieces, was_relay, touched)
   @relay_flags = is_relay
-  @assigned = assign(@mesh, is_relay, previous)
+  @assigned = audited_assignment(@mesh, @pieces, is_relay, previous)
 
   Repair {
     promoted: @mesh.nodes_where(node => is_relay[node] and not was_relay[node]),
@@ -134,6 +148,25 @@ pub fn Backbone.stranded(self) -> List<Node> {
   }
 
   @mesh.nodes_where(node => @relay_of(node) is none)
+}
+
+fn audited_assignment(
+  mesh: Mesh,
+  pieces: [Node],
+  is_relay: [Bool],
+  previous: [Node?],
+) -> List<Node?> {
+  claim are_relays_connected(mesh, pieces, is_relay)
+  claim has_relay_in_each_piece(mesh, pieces, is_relay)
+  claim is_assignment(mesh, is_relay, result) and is_service_spread(mesh, result)
+
+  if not audit.has_one_backbone_per_piece(mesh, pieces, is_relay) {
+    panic("a piece's relays are split or missing")
+  }
+
+  assigned = assign(mesh, is_relay, previous)
+  if not audit.strands_only_the_cut_off(mesh, assigned) { panic("a node is stranded needlessly") }
+  assigned
 }
 
 fn few_relays(mesh: Mesh, is_candidate: [Bool]) -> List<Bool> {

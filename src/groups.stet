@@ -9,38 +9,99 @@ internal type Groups {
   sizes: List<Int>,
   // The leader that each merge put under another.
   history: List<Node>,
+  // For proofs, the groups before each of those merges, and then as they are now.
+  internal readonly states: ProofOnly<List<Forest>>,
 }
+  claim @states.size == @history.size + 1 and @states[@history.size].parents == @parents
+  claim every state in @states { is_forest(state, @parents.size) }
+  claim every at, node in @history {
+    node < @parents.size and @states[at].parents == @states[at + 1].parents.with_item_at(node, node)
+  }
+
+internal data Forest { parents: List<Node>, leaders: List<Node> }
+
+spec fn is_forest(forest: Forest, size: Int) -> Bool {
+  forest.parents.size == size
+    and forest.leaders.size == size
+    and every node, parent in forest.parents {
+      parent < size
+        and forest.leaders[node] == forest.leaders[parent]
+        and (parent != node or forest.leaders[node] == node)
+    }
+}
+
+// Each node's leader.
+internal spec fn Groups.leaders(self) -> [Node] { @states[@states.size - 1].leaders }
 
 // Each node starts in a group of its own.
 internal fn Groups.new(node_count: Size) -> Groups {
-  Groups {
-    parents: List.filled_by(node_count, node => node),
-    sizes: List.filled(node_count, 1),
-    history: [],
-  }
+  claim result.leaders().size == node_count
+
+  parents: List<Node> = List.filled_by(node_count, node => node)
+  states: ProofOnly<List<Forest>> = proof_only([Forest { parents, leaders: parents }])
+  Groups { parents, sizes: List.filled(node_count, 1), history: [], states }
 }
 
 internal fn Groups.leader(self, node: Node) -> Node {
+  claim @leaders().get(node) == result and @parents[result] == result
+
   var at = node
-  while @parents[at] != at { at = @parents[at] }
+  while @parents[at] != at {
+    invariant @leaders().get(at) == @leaders().get(node)
+
+    at = @parents[at]
+  }
+
   at
 }
 
 internal fn Groups.merge(edit self, a: Node, b: Node) {
+  claim (old @states).is_prefix_of(@states)
+  claim @leaders().get(a) == @leaders().get(b)
+  claim is_coarser(@leaders(), (old self).leaders())
+
   var larger = @leader(a), smaller = @leader(b)
   if larger == smaller { return }
   if @sizes[larger] < @sizes[smaller] { (larger, smaller) = (smaller, larger) }
+  spec leaders = @leaders().map(leader => if leader == smaller { larger } else { leader })
   @parents[smaller] = larger
   @sizes[larger] += @sizes[smaller]
   @history.push(smaller)
+  @states = proof_only(@states + [Forest { parents: @parents, leaders }])
 }
 
-internal fn Groups.checkpoint(self) -> Size { @history.size }
+internal fn Groups.checkpoint(self) -> Size {
+  claim result == @states.size - 1
+
+  @history.size
+}
 
 // Undoes the merges that were made since the checkpoint.
 internal fn Groups.roll_back(edit self, checkpoint: Size) {
-  while @history.size > checkpoint and @history.pop() is some(smaller) {
-    @sizes[@parents[smaller]] -= @sizes[smaller]
-    @parents[smaller] = smaller
+  require checkpoint <= @history.size
+  claim @states == (old @states)[..checkpoint + 1]
+
+  while @history.size > checkpoint {
+    invariant checkpoint <= @history.size and @states.is_prefix_of(old @states)
+
+    @undo_merge()
+  }
+}
+
+fn Groups.undo_merge(edit self) {
+  claim @states == (old @states)[..old @states.size - 1]
+
+  smaller = @history.pop() else panic("there's a merge to undo")
+  @sizes[@parents[smaller]] -= @sizes[smaller]
+  @parents[smaller] = smaller
+  @states = proof_only(@states[..@states.size - 1])
+}
+
+// Nodes that had the same leader still do.
+internal spec fn is_coarser(leaders: [Node], before: [Node]) -> Bool {
+  leaders.size == before.size and every a in 0..before.size {
+    every b in 0..before.size {
+      if before[a] == before[b] { leaders[a] == leaders[b] }
+    }
   }
 }

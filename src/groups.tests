@@ -24,5 +24,6 @@ test "rolling back restores the groups exactly" (kept: List<Pair>, undone: List<
   before = groups
   for (a, b) in undone { groups.merge(a, b) }
   groups.roll_back(before.checkpoint())
-  expect groups == before
+  expect groups.parents == before.parents and groups.sizes == before.sizes
+  expect groups.history == before.history
 }

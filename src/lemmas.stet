@@ -2,8 +2,8 @@
 
 import ./mesh { Mesh, Node }
 import ./rules {
-  are_pieces, are_relays_connected, follows_labels, is_assignment, keeps_backbones, keeps_links,
-  keeps_links_among,
+  Gap, are_all_needed, is_gap, is_needed, is_subset, serves_alone, are_pieces, are_relays_connected,
+  follows_labels, is_assignment, keeps_backbones, keeps_links, keeps_links_among,
 }
 
 // No piece splits if it only loses links that the backbone can route around.
@@ -39,5 +39,20 @@ internal proof fn pieces_survive(
     }
 
     prove keeps_links(before, groups)
+  }
+}
+
+// A relay that's needed stays needed as others are dropped.
+internal proof fn stay_needed(mesh: Mesh, before: [Bool], after: [Bool], relays: [Node]) {
+  require is_subset(after, before), are_all_needed(mesh, before, relays)
+  claim are_all_needed(mesh, after, relays)
+
+  prove every relay in relays {
+    if after.get(relay) == true { is_needed(mesh, after, relay) }
+  } by {
+    prove if serves_alone(mesh, before, relay) { serves_alone(mesh, after, relay) }
+    prove every gap: Gap {
+      if is_gap(mesh, before, relay, gap) { is_gap(mesh, after, relay, gap) }
+    }
   }
 }

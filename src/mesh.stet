@@ -146,6 +146,10 @@ internal fn Mesh.bar_if_energy_under(edit self, needed: Level) {
 
 // The nodes that pass a test, in ascending order.
 internal fn Mesh.nodes_where(self, passes: fn(Node) -> Bool) -> List<Node> {
+  claim every node: Node {
+    result.has(node) == (node < @neighbors.size and passes(node))
+  }
+
   var nodes = List<Node>()
   for node in 0..@node_count() {
     if passes(node) { nodes.push(node) }

@@ -7,16 +7,26 @@
 // halved again and again. While one half is judged, the relays of the other are merged into groups,
 // so that when a single relay is left, the groups show what's connected without it.
 
-import ./groups { Groups }
-import ./mesh { Mesh, Node }
-import ./rules { is_subset }
+part proofs/prune
+
+import ./groups { Groups, is_coarser }
+import ./lemmas
+import ./mesh { Mesh, Node, is_ascending }
+import ./rules {
+  Gap, are_all_needed, is_gap, is_needed, is_subset, keeps_links_among, serves_alone,
+}
 
 // Goes through the relays in `order`, and drops each one that's spare when its turn comes.
 internal fn prune(mesh: Mesh, order: [Node], edit is_relay: List<Bool>) {
+  require is_relay.size == mesh.node_count()
   claim is_subset(is_relay, old is_relay)
+  claim are_all_needed(mesh, is_relay, order)
 
   cover = List.filled_by(mesh.node_count(), node => relays_around(mesh, is_relay, node))
   doubtful = order.filter(relay => is_covered_twice(mesh, cover, relay))
+  spec settled = order.filter(relay => not doubtful.has(relay))
+  prove is_cover(mesh, is_relay, cover)
+  prove are_all_needed(mesh, is_relay, settled)
   if doubtful.is_empty() { return }
 
   var turns: List<Size?> = List.filled(mesh.node_count(), none)
@@ -24,8 +34,11 @@ internal fn prune(mesh: Mesh, order: [Node], edit is_relay: List<Bool>) {
 
   var pruning = Pruning { mesh, doubtful, turns, cover, groups: Groups(mesh.node_count()) }
   everyone = Turns { from: 0, to: doubtful.size }
-  for node in 0..mesh.node_count() { pruning.merge_around(node, is_relay, everyone) }
+  relays = mesh.nodes_where(node => is_relay[node])
+  prove every node in 0..is_relay.size { not is_relay[node] or relays.has(node) }
+  pruning.merge_all(relays, is_relay, everyone)
   pruning.judge(everyone, edit is_relay)
+  proof lemmas.stay_needed(mesh, old is_relay, is_relay, settled)
 }
 
 // How many of a node and its neighbors are relays.
@@ -35,6 +48,12 @@ fn relays_around(mesh: Mesh, is_relay: [Bool], node: Node) -> Int {
 
 // Whether a relay and its neighbors would all be served without it.
 fn is_covered_twice(mesh: Mesh, cover: [Int], relay: Node) -> Bool {
+  claim every is_relay: List<Bool> {
+    if not result and is_cover(mesh, is_relay, cover) and is_relay.get(relay) == true {
+      serves_alone(mesh, is_relay, relay)
+    }
+  }
+
   cover[relay] >= 2 and mesh.neighbors[relay].all(neighbor => cover[neighbor] >= 2)
 }
 
@@ -44,17 +63,29 @@ data Turns { from: Size, to: Size }
 type Pruning {
   mesh: read Mesh,
   // The relays to judge, in order, and each node's position among them.
-  doubtful: List<Node>,
+  doubtful: [Node],
   turns: List<Size?>,
   // `relays_around` for each node.
   cover: List<Int>,
   groups: Groups,
 }
+  claim @turns.size == @mesh.neighbors.size and @groups.leaders().size == @turns.size
+  claim every relay in @doubtful { relay < @turns.size }
+  claim every node, found in @turns {
+    if found is some(turn) { turn < @doubtful.size and @doubtful[turn] == node }
+  }
+  claim every method {
+    identical(@mesh, old @mesh) and @doubtful == old @doubtful and @turns == old @turns
+  }
 
 // Judges a range of relays. The groups have to hold the links between all the other relays.
 fn Pruning.judge(edit self, range: Turns, edit is_relay: List<Bool>) {
   require range.from < range.to
-  claim is_subset(is_relay, old is_relay)
+  proved require range.to <= @doubtful.size and is_cover(@mesh, is_relay, @cover)
+  proved require are_merged_outside(@mesh, is_relay, @turns, range, @groups.leaders())
+  claim is_subset(is_relay, old is_relay) and is_cover(@mesh, is_relay, @cover)
+  claim @groups.states == old @groups.states
+  claim are_all_needed(@mesh, is_relay, @doubtful[range.from..range.to])
   decreases range.to - range.from
 
   if range.to - range.from == 1 {
@@ -65,18 +96,55 @@ fn Pruning.judge(edit self, range: Turns, edit is_relay: List<Bool>) {
   middle = (range.from + range.to) / 2
   early = Turns { from: range.from, to: middle }
   late = Turns { from: middle, to: range.to }
-  for (half, other_half) in [(early, late), (late, early)] {
-    checkpoint = @groups.checkpoint()
-    for turn in other_half.from..other_half.to { @merge_around(@doubtful[turn], is_relay, half) }
-    @judge(half, edit is_relay)
-    @groups.roll_back(checkpoint)
+  checkpoint = @groups.checkpoint()
+
+  @merge_all(@doubtful[late.from..late.to], is_relay, early)
+  @judge(early, edit is_relay)
+  @groups.roll_back(checkpoint)
+  spec halfway = is_relay
+
+  @merge_all(@doubtful[early.from..early.to], is_relay, late)
+  @judge(late, edit is_relay)
+  @groups.roll_back(checkpoint)
+  proof lemmas.stay_needed(@mesh, halfway, is_relay, @doubtful[early.from..early.to])
+}
+
+// Merges each of these relays with the relays beside it, apart from any whose turns are `left_out`.
+fn Pruning.merge_all(edit self, nodes: [Node], is_relay: [Bool], left_out: Turns) {
+  proved require is_relay.size == @turns.size
+  claim (old @groups.states).is_prefix_of(@groups.states) and @cover == old @cover
+  claim is_coarser(@groups.leaders(), (old @groups).leaders())
+  claim every node in nodes {
+    is_merged(@mesh, is_relay, @turns, left_out, @groups.leaders(), node)
+  }
+
+  for done, node in nodes {
+    invariant (old @groups.states).is_prefix_of(@groups.states)
+    invariant is_coarser(@groups.leaders(), (old @groups).leaders())
+    invariant every earlier in nodes[..done] {
+      is_merged(@mesh, is_relay, @turns, left_out, @groups.leaders(), earlier)
+    }
+
+    @merge_around(node, is_relay, left_out)
   }
 }
 
-// Merges a relay with the relays beside it, apart from any whose turns are `left_out`.
 fn Pruning.merge_around(edit self, node: Node, is_relay: [Bool], left_out: Turns) {
+  proved require is_relay.size == @turns.size
+  claim (old @groups.states).is_prefix_of(@groups.states) and @cover == old @cover
+  claim is_coarser(@groups.leaders(), (old @groups).leaders())
+  claim is_merged(@mesh, is_relay, @turns, left_out, @groups.leaders(), node)
+
   if not is_relay[node] or @has_turn_in(node, left_out) { return }
-  for neighbor in @mesh.neighbors[node] {
+  for done, neighbor in @mesh.neighbors[node] {
+    invariant (old @groups.states).is_prefix_of(@groups.states)
+    invariant is_coarser(@groups.leaders(), (old @groups).leaders())
+    invariant every other in @mesh.neighbors[node][..done] {
+      if is_outside(is_relay, @turns, left_out, other) {
+        @groups.leaders()[other] == @groups.leaders()[node]
+      }
+    }
+
     if is_relay[neighbor] and not @has_turn_in(neighbor, left_out) { @groups.merge(node, neighbor) }
   }
 }
@@ -86,16 +154,51 @@ fn Pruning.has_turn_in(self, node: Node, range: Turns) -> Bool {
 }
 
 fn Pruning.drop_if_spare(edit self, relay: Node, edit is_relay: List<Bool>) {
-  if not is_covered_twice(@mesh, @cover, relay) or @joins_groups(relay, is_relay) { return }
-  is_relay[relay] = false
-  @cover[relay] -= 1
-  for neighbor in @mesh.neighbors[relay] { @cover[neighbor] -= 1 }
+  proved require is_cover(@mesh, is_relay, @cover)
+  proved require relay < is_relay.size
+  proved require keeps_links_among(@mesh, is_relay.with_item_at(relay, false), @groups.leaders())
+  claim is_subset(is_relay, old is_relay) and is_cover(@mesh, is_relay, @cover)
+  claim @groups.states == old @groups.states
+  claim if is_relay[relay] { is_needed(@mesh, is_relay, relay) }
+
+  if not is_relay[relay] or not is_covered_twice(@mesh, @cover, relay) { return }
+  if @split_neighbors(relay, is_relay) is some((a, b)) {
+    prove is_gap(@mesh, is_relay, relay, Gap { groups: @groups.leaders(), a, b })
+    return
+  }
+
+  drop(@mesh, relay, edit is_relay, edit @cover)
 }
 
-// Whether the relays beside this one are in more than one group.
-fn Pruning.joins_groups(self, relay: Node, is_relay: [Bool]) -> Bool {
+fn drop(mesh: Mesh, relay: Node, edit is_relay: List<Bool>, edit cover: List<Int>) {
+  proved require is_cover(mesh, is_relay, cover) and is_relay.get(relay) == true
+  claim is_relay == (old is_relay).with_item_at(relay, false) and is_cover(mesh, is_relay, cover)
+
+  is_relay[relay] = false
+  cover[relay] -= 1
+  for done, neighbor in mesh.neighbors[relay] {
+    invariant cover.size == is_relay.size
+    invariant every node in 0..cover.size {
+      cover[node]
+        == (old cover)[node] - Int(node == relay or mesh.neighbors[relay][..done].has(node))
+    }
+
+    cover[neighbor] -= 1
+  }
+
+  prove every node in 0..cover.size { cover[node] == relay_count(mesh, is_relay, node) } by {
+    one_fewer(mesh.neighbors[node], old is_relay, relay)
+  }
+}
+
+// Two relays beside this one that are in different groups, if there are any.
+fn Pruning.split_neighbors(self, relay: Node, is_relay: [Bool]) -> (Node, Node)? {
   neighbors = @mesh.neighbors[relay]
-  first = neighbors.first_where(neighbor => is_relay[neighbor]) else return false
+  first = try neighbors.first_where(neighbor => is_relay[neighbor])
   leader = @groups.leader(first)
-  neighbors.any(neighbor => is_relay[neighbor] and @groups.leader(neighbor) != leader)
+  for neighbor in neighbors {
+    if is_relay[neighbor] and @groups.leader(neighbor) != leader { return (first, neighbor) }
+  }
+
+  none
 }

@@ -104,3 +104,52 @@ internal spec fn is_service_spread(mesh: Mesh, assigned: [Node?]) -> Bool {
     }
   }
 }
+
+internal spec fn is_near(mesh: Mesh, node: Int, other: Node) -> Bool {
+  0 <= node < mesh.neighbors.size and (other == node or mesh.neighbors[node].has(other))
+}
+
+// Some node has no other relay at it or beside it.
+internal spec fn serves_alone(mesh: Mesh, is_relay: [Bool], relay: Node) -> Bool {
+  any node in 0..mesh.neighbors.size {
+    is_near(mesh, node, relay) and has_no_other_relay(mesh, is_relay, relay, node)
+  }
+}
+
+internal spec fn has_no_other_relay(mesh: Mesh, is_relay: [Bool], relay: Node, node: Int) -> Bool {
+  0 <= node < is_relay.size
+    and is_relay.size == mesh.neighbors.size
+    and (node == relay or not is_relay[node])
+    and every other in mesh.neighbors[node] { other == relay or not is_relay[other] }
+}
+
+// The reason why pruning keeps a relay, in a form that stays true as other relays are dropped:
+// there's a node that only it serves, or two beside it that no other relays connect.
+internal spec fn is_needed(mesh: Mesh, is_relay: [Bool], relay: Node) -> Bool {
+  serves_alone(mesh, is_relay, relay) or any gap: Gap { is_gap(mesh, is_relay, relay, gap) }
+}
+
+internal data Gap { groups: List<Node>, a: Node, b: Node }
+
+// Without this relay, the others fall into groups, and two of its neighbors are served by different
+// ones.
+internal spec fn is_gap(mesh: Mesh, is_relay: [Bool], relay: Node, gap: Gap) -> Bool {
+  if relay >= is_relay.size { return false }
+  others = is_relay.with_item_at(relay, false)
+  keeps_links_among(mesh, others, gap.groups)
+    and mesh.neighbors[relay].has(gap.a)
+    and mesh.neighbors[relay].has(gap.b)
+    and gap.groups[gap.a] != gap.groups[gap.b]
+    and (every other in mesh.neighbors[gap.a] {
+      not others[other] or gap.groups[other] == gap.groups[gap.a]
+    })
+    and every other in mesh.neighbors[gap.b] {
+      not others[other] or gap.groups[other] == gap.groups[gap.b]
+    }
+}
+
+internal spec fn are_all_needed(mesh: Mesh, is_relay: [Bool], relays: [Node]) -> Bool {
+  every relay in relays {
+    if is_relay.get(relay) == true { is_needed(mesh, is_relay, relay) }
+  }
+}

@@ -78,6 +78,7 @@ These are proved of every backbone, whether it's new, mended or a round of a rot
 - A node that's barred or has no energy is never a relay.
 - A relay is its own relay. Every other node is given a neighbor that's a relay, or else it has no
   such neighbor, and `stranded()` lists exactly those.
+- No relay is spare: dropping any one would leave a node unserved, or split its piece's relays.
 - A refused batch of changes leaves the backbone and its mesh as they were.
 
 These are checked whenever relays are chosen, by a check that's proved right, and a backbone that

@@ -2,8 +2,9 @@
 
 import ./mesh { Mesh, Node }
 import ./rules {
-  Gap, are_all_needed, is_gap, is_needed, is_subset, serves_alone, are_pieces, are_relays_connected,
-  follows_labels, is_assignment, keeps_backbones, keeps_links, keeps_links_among,
+  Gap, has_no_other_relay, has_no_spare_relay, is_near, is_pruned, are_all_needed, is_gap,
+  is_needed, is_subset, serves_alone, are_pieces, are_relays_connected, follows_labels,
+  is_assignment, keeps_backbones, keeps_links, keeps_links_among,
 }
 
 // No piece splits if it only loses links that the backbone can route around.
@@ -53,6 +54,64 @@ internal proof fn stay_needed(mesh: Mesh, before: [Bool], after: [Bool], relays:
     prove if serves_alone(mesh, before, relay) { serves_alone(mesh, after, relay) }
     prove every gap: Gap {
       if is_gap(mesh, before, relay, gap) { is_gap(mesh, after, relay, gap) }
+    }
+  }
+}
+
+// Across a gap, either one side has no other relay, or the relays of the two sides are split.
+internal proof fn pruned_has_no_spare(mesh: Mesh, pieces: [Node], is_relay: [Bool]) {
+  require keeps_links(mesh, pieces), is_relay.size == pieces.size, is_pruned(mesh, is_relay)
+  claim has_no_spare_relay(mesh, pieces, is_relay)
+
+  prove every relay in 0..is_relay.size {
+    every gap: Gap {
+      if is_gap(mesh, is_relay, relay, gap) and not serves_alone(mesh, is_relay, relay) {
+        not are_relays_connected(mesh, pieces, is_relay.with_item_at(relay, false))
+      }
+    }
+  } by {
+    gap_splits(mesh, pieces, is_relay, relay, gap)
+  }
+}
+
+proof fn gap_splits(mesh: Mesh, pieces: [Node], is_relay: [Bool], relay: Node, gap: Gap) {
+  require keeps_links(mesh, pieces), is_gap(mesh, is_relay, relay, gap)
+  require not serves_alone(mesh, is_relay, relay)
+  claim not are_relays_connected(mesh, pieces, is_relay.with_item_at(relay, false))
+
+  prove is_near(mesh, gap.a, relay) and not has_no_other_relay(mesh, is_relay, relay, gap.a)
+  prove is_near(mesh, gap.b, relay) and not has_no_other_relay(mesh, is_relay, relay, gap.b)
+  prove not keeps_backbones(pieces, is_relay.with_item_at(relay, false), gap.groups)
+}
+
+// No relay becomes spare if no relay gains a link, and each node keeps the link to its own relay.
+internal proof fn none_becomes_spare(
+  before: Mesh,
+  after: Mesh,
+  pieces: [Node],
+  is_relay: [Bool],
+  assigned: [Node?],
+) {
+  require before.neighbors.size == is_relay.size, after.neighbors.size == is_relay.size
+  require has_no_spare_relay(before, pieces, is_relay)
+  require is_assignment(before, is_relay, assigned), is_assignment(after, is_relay, assigned)
+  require every a in 0..is_relay.size {
+    every b in after.neighbors[a] {
+      before.neighbors[a].has(b) or not (is_relay[a] or is_relay[b])
+    }
+  }
+
+  claim has_no_spare_relay(after, pieces, is_relay)
+
+  prove every relay in 0..is_relay.size {
+    if is_relay[relay] and serves_alone(before, is_relay, relay) {
+      serves_alone(after, is_relay, relay)
+    }
+  }
+
+  prove every relay in 0..is_relay.size {
+    if are_relays_connected(after, pieces, is_relay.with_item_at(relay, false)) {
+      are_relays_connected(before, pieces, is_relay.with_item_at(relay, false))
     }
   }
 }

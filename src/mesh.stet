@@ -169,6 +169,8 @@ internal fn Mesh.tiredness(self, node: Node) -> Int {
 
 // Of two nodes that are equally tired, the one with fewer links comes first, as it can serve fewer.
 internal fn Mesh.most_tired_first(self, nodes: [Node]) -> List<Node> {
+  claim every node in nodes { result.has(node) }
+
   nodes.sorted_by(node => (-@tiredness(node), @neighbors[node].size))
 }
 

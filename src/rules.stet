@@ -123,6 +123,16 @@ internal spec fn has_no_other_relay(mesh: Mesh, is_relay: [Bool], relay: Node, n
     and every other in mesh.neighbors[node] { other == relay or not is_relay[other] }
 }
 
+// Dropping any one relay would leave a node unserved, or split the relays of a piece.
+internal spec fn has_no_spare_relay(mesh: Mesh, pieces: [Node], is_relay: [Bool]) -> Bool {
+  every relay in 0..is_relay.size {
+    if is_relay[relay] and relay < mesh.neighbors.size {
+      serves_alone(mesh, is_relay, relay)
+        or not are_relays_connected(mesh, pieces, is_relay.with_item_at(relay, false))
+    }
+  }
+}
+
 // The reason why pruning keeps a relay, in a form that stays true as other relays are dropped:
 // there's a node that only it serves, or two beside it that no other relays connect.
 internal spec fn is_needed(mesh: Mesh, is_relay: [Bool], relay: Node) -> Bool {
@@ -151,5 +161,11 @@ internal spec fn is_gap(mesh: Mesh, is_relay: [Bool], relay: Node, gap: Gap) -> 
 internal spec fn are_all_needed(mesh: Mesh, is_relay: [Bool], relays: [Node]) -> Bool {
   every relay in relays {
     if is_relay.get(relay) == true { is_needed(mesh, is_relay, relay) }
+  }
+}
+
+internal spec fn is_pruned(mesh: Mesh, is_relay: [Bool]) -> Bool {
+  every relay in 0..is_relay.size {
+    if is_relay[relay] and relay < mesh.neighbors.size { is_needed(mesh, is_relay, relay) }
   }
 }

@@ -9,8 +9,8 @@ import ./lemmas
 import ./mesh { Change, Mesh, Node, Problem }
 import ./prune { prune }
 import ./rules {
-  are_all_able, are_pieces, are_relays_connected, has_relay_in_each_piece, is_assignment,
-  is_service_spread, is_subset,
+  are_all_able, are_pieces, has_no_spare_relay, is_pruned, are_relays_connected,
+  has_relay_in_each_piece, is_assignment, is_service_spread, is_subset,
 }
 
 pub type Backbone {
@@ -31,6 +31,8 @@ pub type Backbone {
   // A node is only stranded if nodes that can't relay cut it off from the backbone.
   claim has_relay_in_each_piece(@mesh, @pieces, @relay_flags)
   claim is_service_spread(@mesh, @assigned)
+  // No single relay can be dropped.
+  claim has_no_spare_relay(@mesh, @pieces, @relay_flags)
 
 // What a repair changed. Each list is in ascending order.
 pub data Repair {
@@ -56,6 +58,7 @@ fn Backbone.choose(take mesh: Mesh, relays_among: fn(Mesh, [Bool]) -> List<Bool>
   pieces = islands.piece_labels(mesh)
   is_candidate = islands.candidates(mesh, pieces, is_relay: List.filled(mesh.node_count(), false))
   is_relay = relays_among(mesh, is_candidate)
+  proof lemmas.pruned_has_no_spare(mesh, pieces, is_relay)
   assigned =
     audited_assignment(mesh, pieces, is_relay, previous: List.filled(mesh.node_count(), none))
   Backbone { mesh, relay_flags: is_relay, assigned, pieces }
@@ -72,6 +75,7 @@ pub fn Backbone.mend(edit self, changes: [Change]) -> Repair fails Problem {
   touched = @mesh.apply(changes)
   if not needs_repair {
     proof lemmas.pieces_survive(old @mesh, @mesh, @pieces, @relay_flags, @assigned)
+    proof lemmas.none_becomes_spare(old @mesh, @mesh, @pieces, @relay_flags, @assigned)
     return Repair {}
   }
 
@@ -81,6 +85,7 @@ pub fn Backbone.mend(edit self, changes: [Change]) -> Repair fails Problem {
   was_relay = List.filled_by(previous.size, node => previous[node] == node)
   @pieces = islands.piece_labels(@mesh)
   is_relay = mended_relays(@mesh, @pieces, was_relay, touched)
+  proof lemmas.pruned_has_no_spare(@mesh, @pieces, is_relay)
   @relay_flags = is_relay
   @assigned = audited_assignment(@mesh, @pieces, is_relay, previous)
 
@@ -171,7 +176,7 @@ fn audited_assignment(
 
 fn few_relays(mesh: Mesh, is_candidate: [Bool]) -> List<Bool> {
   require is_candidate.size == mesh.node_count()
-  claim is_subset(result, is_candidate)
+  claim is_subset(result, is_candidate) and is_pruned(mesh, result)
 
   var is_relay = List.filled(mesh.node_count(), false)
   grow(mesh, is_candidate, edit is_relay)
@@ -182,7 +187,7 @@ fn few_relays(mesh: Mesh, is_candidate: [Bool]) -> List<Bool> {
 // Starts with every candidate as a relay, and rests each one that it can, most tired first. Among
 // equals, those of a small backbone are judged last, which tends to leave fewer.
 fn least_tired_relays(mesh: Mesh, is_candidate: [Bool]) -> List<Bool> {
-  claim is_subset(result, is_candidate)
+  claim is_subset(result, is_candidate) and is_pruned(mesh, result)
 
   is_favored = few_relays(mesh, is_candidate)
   var order = mesh.nodes_where(node => is_candidate[node])
@@ -193,7 +198,7 @@ fn least_tired_relays(mesh: Mesh, is_candidate: [Bool]) -> List<Bool> {
 }
 
 fn mended_relays(mesh: Mesh, pieces: [Node], was_relay: [Bool], touched: [Node]) -> List<Bool> {
-  claim are_all_able(mesh, result)
+  claim are_all_able(mesh, result) and is_pruned(mesh, result)
 
   is_candidate = islands.candidates(mesh, pieces, was_relay)
   var is_relay = List.filled_by(mesh.node_count(), node => was_relay[node] and is_candidate[node])

@@ -3,7 +3,7 @@
 
 import ./islands { components }
 import ./mesh { Mesh, Node }
-import ./rules { are_relays_connected, is_service_spread, is_able, has_relay_in_each_piece }
+import ./rules { are_relays_connected, has_relay_in_each_piece, is_service_spread }
 
 // Whether the relays of each piece are connected, and every piece that could have one does.
 internal fn has_one_backbone_per_piece(mesh: Mesh, pieces: [Node], is_relay: [Bool]) -> Bool {
@@ -27,12 +27,6 @@ internal fn has_one_backbone_per_piece(mesh: Mesh, pieces: [Node], is_relay: [Bo
     match some_relay[piece] {
       some(relay) => if is_relay[node] and groups[node] != groups[relay] { return false }
       none => if is_relay[node] or mesh.can_relay(node) { return false }
-    }
-  }
-
-  prove every node, piece in pieces {
-    if is_able(mesh, node) {
-      some_relay.get(piece) is some(some(relay)) and is_relay[relay] and pieces[relay] == piece
     }
   }
 

@@ -81,11 +81,7 @@ internal fn Groups.roll_back(edit self, checkpoint: Size) {
   require checkpoint <= @history.size
   claim @states == (old @states)[..checkpoint + 1]
 
-  while @history.size > checkpoint {
-    invariant checkpoint <= @history.size and @states.is_prefix_of(old @states)
-
-    @undo_merge()
-  }
+  while @history.size > checkpoint { @undo_merge() }
 }
 
 fn Groups.undo_merge(edit self) {

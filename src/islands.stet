@@ -5,9 +5,7 @@
 // one, since they're connected.
 
 import ./mesh { Mesh, Node }
-import ./rules {
-  are_all_able, are_pieces, follows_labels, is_subset, keeps_links, keeps_links_among,
-}
+import ./rules { are_all_able, are_pieces, follows_labels, is_subset, keeps_links_among }
 
 // Labels each node with the lowest node that it can reach through members alone. A node that isn't
 // a member is its own label.
@@ -21,7 +19,6 @@ internal fn components(mesh: Mesh, is_member: [Bool]) -> List<Node> {
   var labels: List<Node> = List.filled_by(mesh.node_count(), node => node)
   var is_seen = List.filled(mesh.node_count(), false)
   for start in 0..mesh.node_count() {
-    invariant is_labeled_so_far(mesh, is_member, is_seen, labels, pending: [])
     invariant every node in 0..start { is_seen[node] or not is_member[node] }
 
     if is_seen[start] or not is_member[start] { continue }
@@ -48,8 +45,6 @@ fn flood(
   var pending: List<Node> = [start]
   while pending.pop() is some(node) {
     invariant is_labeled_so_far(mesh, is_member, is_seen, labels, pending)
-    invariant is_seen[start] and is_subset(old is_seen, is_seen)
-    invariant every other in pending { is_seen[other] and labels[other] == start }
 
     for at, neighbor in mesh.neighbors[node] {
       invariant is_labeled_so_far(mesh, is_member, is_seen, labels, pending + [node])

@@ -2,9 +2,8 @@
 
 import ./mesh { Mesh, Node }
 import ./rules {
-  Gap, has_no_other_relay, has_no_spare_relay, is_near, is_pruned, are_all_needed, is_gap,
-  is_needed, is_subset, serves_alone, are_pieces, are_relays_connected, follows_labels,
-  is_assignment, keeps_backbones, keeps_links, keeps_links_among,
+  are_all_needed, are_pieces, are_relays_connected, follows_labels, has_no_spare_relay,
+  is_assignment, is_pruned, is_subset, keeps_links, keeps_links_among, serves_alone,
 }
 
 // No piece splits if it only loses links that the backbone can route around.
@@ -16,29 +15,27 @@ internal proof fn pieces_survive(
   assigned: [Node?],
 ) {
   require are_pieces(before, pieces), keeps_links(after, pieces), is_relay.size == pieces.size
-  require are_relays_connected(after, pieces, is_relay), is_assignment(after, is_relay, assigned)
+  require are_relays_connected(before, pieces, is_relay), is_assignment(after, is_relay, assigned)
   require every a in 0..pieces.size {
     every b in before.neighbors[a] {
-      after.neighbors[a].has(b) or (assigned[a] is not none and assigned[b] is not none)
+      after.neighbors[a].has(b)
+        or (assigned[a] is not none
+          and assigned[b] is not none
+          and not (is_relay[a] and is_relay[b]))
     }
   }
 
-  claim are_pieces(after, pieces)
+  claim are_pieces(after, pieces) and are_relays_connected(after, pieces, is_relay)
+
+  // Every link between relays is still there.
+  prove every groups: List<Node> {
+    if keeps_links_among(after, is_relay, groups) { keeps_links_among(before, is_relay, groups) }
+  }
 
   prove every groups: List<Node> {
     if keeps_links(after, groups) { follows_labels(groups, pieces) }
   } by {
-    prove keeps_links_among(after, is_relay, groups)
-    prove keeps_backbones(pieces, is_relay, groups)
-    prove every node in 0..pieces.size {
-      if assigned[node] is some(relay) {
-        relay < pieces.size
-          and is_relay[relay]
-          and groups[relay] == groups[node]
-          and pieces[relay] == pieces[node]
-      }
-    }
-
+    // The ends of a lost link are each grouped with a relay, and those relays with each other.
     prove keeps_links(before, groups)
   }
 }
@@ -47,41 +44,12 @@ internal proof fn pieces_survive(
 internal proof fn stay_needed(mesh: Mesh, before: [Bool], after: [Bool], relays: [Node]) {
   require is_subset(after, before), are_all_needed(mesh, before, relays)
   claim are_all_needed(mesh, after, relays)
-
-  prove every relay in relays {
-    if after.get(relay) == true { is_needed(mesh, after, relay) }
-  } by {
-    prove if serves_alone(mesh, before, relay) { serves_alone(mesh, after, relay) }
-    prove every gap: Gap {
-      if is_gap(mesh, before, relay, gap) { is_gap(mesh, after, relay, gap) }
-    }
-  }
 }
 
 // Across a gap, either one side has no other relay, or the relays of the two sides are split.
 internal proof fn pruned_has_no_spare(mesh: Mesh, pieces: [Node], is_relay: [Bool]) {
   require keeps_links(mesh, pieces), is_relay.size == pieces.size, is_pruned(mesh, is_relay)
   claim has_no_spare_relay(mesh, pieces, is_relay)
-
-  prove every relay in 0..is_relay.size {
-    every gap: Gap {
-      if is_gap(mesh, is_relay, relay, gap) and not serves_alone(mesh, is_relay, relay) {
-        not are_relays_connected(mesh, pieces, is_relay.with_item_at(relay, false))
-      }
-    }
-  } by {
-    gap_splits(mesh, pieces, is_relay, relay, gap)
-  }
-}
-
-proof fn gap_splits(mesh: Mesh, pieces: [Node], is_relay: [Bool], relay: Node, gap: Gap) {
-  require keeps_links(mesh, pieces), is_gap(mesh, is_relay, relay, gap)
-  require not serves_alone(mesh, is_relay, relay)
-  claim not are_relays_connected(mesh, pieces, is_relay.with_item_at(relay, false))
-
-  prove is_near(mesh, gap.a, relay) and not has_no_other_relay(mesh, is_relay, relay, gap.a)
-  prove is_near(mesh, gap.b, relay) and not has_no_other_relay(mesh, is_relay, relay, gap.b)
-  prove not keeps_backbones(pieces, is_relay.with_item_at(relay, false), gap.groups)
 }
 
 // No relay becomes spare if no relay gains a link, and each node keeps the link to its own relay.

@@ -73,12 +73,7 @@ pub fn Mesh.apply(edit self, changes: [Change]) -> ignorable List<Node> fails Pr
 
   check_changes(changes, @node_count())
   var touched = List<Node>()
-  for at, change in changes {
-    invariant is_changed_only_by(changes[..at], old self, self)
-
-    touched.append(@apply_checked(change))
-  }
-
+  for change in changes { touched.append(@apply_checked(change)) }
   touched
 }
 
@@ -202,8 +197,6 @@ fn neighbor_lists(node_count: Size, links: [(Int, Int)]) -> List<List<Node>> fai
 
   var lists = List.filled(node_count, List<Node>())
   for (one_end, other_end) in links {
-    invariant lists.size == node_count and is_two_way(lists)
-
     a = checked_node(one_end, node_count)
     b = checked_node(other_end, node_count)
     if a == b { continue }
@@ -211,13 +204,7 @@ fn neighbor_lists(node_count: Size, links: [(Int, Int)]) -> List<List<Node>> fai
     lists[b].push(a)
   }
 
-  for node in 0..node_count {
-    invariant lists.size == node_count and is_two_way(lists)
-    invariant every done in 0..node { is_ascending(lists[done]) }
-
-    put_in_order(edit lists[node])
-  }
-
+  for node in 0..node_count { put_in_order(edit lists[node]) }
   lists
 }
 

@@ -26,7 +26,6 @@ internal fn prune(mesh: Mesh, order: [Node], edit is_relay: List<Bool>) {
   doubtful = order.filter(relay => is_covered_twice(mesh, cover, relay))
   spec settled = order.filter(relay => not doubtful.has(relay))
   prove is_cover(mesh, is_relay, cover)
-  prove are_all_needed(mesh, is_relay, settled)
   if doubtful.is_empty() { return }
 
   var turns: List<Size?> = List.filled(mesh.node_count(), none)
@@ -118,15 +117,7 @@ fn Pruning.merge_all(edit self, nodes: [Node], is_relay: [Bool], left_out: Turns
     is_merged(@mesh, is_relay, @turns, left_out, @groups.leaders(), node)
   }
 
-  for done, node in nodes {
-    invariant (old @groups.states).is_prefix_of(@groups.states)
-    invariant is_coarser(@groups.leaders(), (old @groups).leaders())
-    invariant every earlier in nodes[..done] {
-      is_merged(@mesh, is_relay, @turns, left_out, @groups.leaders(), earlier)
-    }
-
-    @merge_around(node, is_relay, left_out)
-  }
+  for node in nodes { @merge_around(node, is_relay, left_out) }
 }
 
 fn Pruning.merge_around(edit self, node: Node, is_relay: [Bool], left_out: Turns) {
@@ -136,14 +127,8 @@ fn Pruning.merge_around(edit self, node: Node, is_relay: [Bool], left_out: Turns
   claim is_merged(@mesh, is_relay, @turns, left_out, @groups.leaders(), node)
 
   if not is_relay[node] or @has_turn_in(node, left_out) { return }
-  for done, neighbor in @mesh.neighbors[node] {
-    invariant (old @groups.states).is_prefix_of(@groups.states)
+  for neighbor in @mesh.neighbors[node] {
     invariant is_coarser(@groups.leaders(), (old @groups).leaders())
-    invariant every other in @mesh.neighbors[node][..done] {
-      if is_outside(is_relay, @turns, left_out, other) {
-        @groups.leaders()[other] == @groups.leaders()[node]
-      }
-    }
 
     if is_relay[neighbor] and not @has_turn_in(neighbor, left_out) { @groups.merge(node, neighbor) }
   }
@@ -177,7 +162,6 @@ fn drop(mesh: Mesh, relay: Node, edit is_relay: List<Bool>, edit cover: List<Int
   is_relay[relay] = false
   cover[relay] -= 1
   for done, neighbor in mesh.neighbors[relay] {
-    invariant cover.size == is_relay.size
     invariant every node in 0..cover.size {
       cover[node]
         == (old cover)[node] - Int(node == relay or mesh.neighbors[relay][..done].has(node))

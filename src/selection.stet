@@ -9,8 +9,8 @@ import ./lemmas
 import ./mesh { Change, Mesh, Node, Problem }
 import ./prune { prune }
 import ./rules {
-  are_all_able, are_pieces, has_no_spare_relay, is_pruned, are_relays_connected,
-  has_relay_in_each_piece, is_assignment, is_service_spread, is_subset,
+  are_all_able, are_pieces, are_relays_connected, has_no_spare_relay, has_relay_in_each_piece,
+  is_assignment, is_pruned, is_service_spread, is_subset,
 }
 
 pub type Backbone {

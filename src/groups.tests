@@ -1,14 +1,12 @@
-import arrays
-
 type Member = Int where 0 <= it < 6
 type Pair = (Member, Member)
 
 test "two nodes have one leader exactly when merges have joined them" (merges: List<Pair>) {
-  var groups = Groups(6), labels = [0, 1, 2, 3, 4, 5]
+  var groups = Groups(6), labels: List<Int> = [0, 1, 2, 3, 4, 5]
   for (a, b) in merges {
     groups.merge(a, b)
     (from, to) = (labels[a], labels[b])
-    labels = arrays.map(labels, label => if label == from { to } else { label })
+    labels = labels.map(label => if label == from { to } else { label })
   }
 
   for a in 0..6 {

@@ -3,8 +3,9 @@
 ## Open questions
 - **What if barred nodes cut a piece in two?** Then no set of relays can both be connected and serve
   everyone. The spec says that a piece's relays are connected, so the piece keeps one backbone, on
-  the side where it serves the most nodes, and the rest are reported as stranded. The other reading
-  gives each side a backbone of its own. A caller can have that by unlinking the two sides.
+  the side where it serves the most nodes, and the rest are reported as stranded. So even a new link
+  can strand nodes, if it joins two pieces only through a barred node. The other reading gives each
+  side a backbone of its own. A caller can have that by leaving out the links between the sides.
 - **Does "locally" limit the time that a repair takes, or what it changes?** It's taken to limit what
   changes. A new link can make a distant relay unnecessary, so a repair still reads the whole mesh.
 

@@ -51,7 +51,8 @@ the mesh panics, as a bad index does.
 ## What to expect
 - **Selecting** is greedy, so a backbone is small and cheap, but isn't always the best possible.
 - **Stranding** only happens when some nodes can't relay. If they cut a piece in two, the side that
-  serves more nodes gets the backbone, and the nodes that it can't reach are stranded.
+  serves more nodes gets the backbone, and the nodes that it can't reach are stranded. That also
+  goes for two pieces that a new link joins only through a barred node.
 - **Mending** keeps the relays that it can, and adds new ones as near to the change as it can. A node
   keeps its relay for as long as it can. A new link may retire a distant relay that it makes spare.
 - **Rotating** takes `wear.relaying` from each relay's energy in each round, and `wear.resting` from
@@ -65,26 +66,34 @@ with 15 neighbors each.
 
 | Nodes | Selecting | Mending a lost relay | A round |
 |-:|-:|-:|-:|
-| 10,000 | 6 ms | 4 ms | 21 ms |
-| 1,000,000 | 2.3 s | 2.2 s | 11 s |
+| 10,000 | 10 ms | 6 ms | 30 ms |
+| 1,000,000 | 2.3 s | 1.7 s | 9 s |
 
 A repair moves few relays, but it reads the whole mesh, so pass changes that come together in one
-call. Most changes need no repair and skip that: a link that comes or goes between two served
+call. Many changes need no repair and skip that: a link that comes or goes between two served
 non-relays in one piece, the loss of a non-relay's link to a relay that it doesn't use, and a new
 level that neither empties nor revives a node.
 
 ## What's proved, and what's tested
-These are proved of every backbone, whether it's new, mended or a round of a rotation:
+These are **proved** of every backbone, whether it's new, mended or a round of a rotation:
 - A node that's barred or has no energy is never a relay.
 - A relay is its own relay. Every other node is given a neighbor that's a relay, or else it has no
   such neighbor, and `stranded()` lists exactly those.
 - No relay is spare: dropping any one would leave a node unserved, or split its piece's relays.
 - A refused batch of changes leaves the backbone and its mesh as they were.
 
-These are checked whenever relays are chosen, by a check that's proved right, and a backbone that
-failed it would panic. A change that skips the repair is proved to keep them.
+These are **checked on every call** that chooses relays, and a backbone that broke one would panic.
+It's proved that the check misses nothing, and that a change which skips the repair keeps them.
 - Within each piece, the relays are connected.
 - A piece has a relay if any of its nodes can be one, and no stranded node is beside a served node
   that could relay for it. So nobody is stranded in a piece where every node can relay.
 
-The other rules in NOTES.md are tested against a plain model.
+All of those speak of `backbone.mesh`. The rest is **only tested**, mostly against a plain model, on
+random meshes, every mesh of five nodes, and every change to the links or bars of a mesh of four:
+- the mesh holds just the links, levels and bars that you gave it or changed
+- every call ends, and the check above never fails
+- a piece that's cut in two strands as few nodes as it can
+- a repair moves no relay if the rules still hold, and reports what it did move
+- a rotation wears nodes by the right amounts, and its most tired relay is as fresh as it can be
+- backbones and repairs are small. Over samples of ten-node meshes, backbones cost at most 5% more
+  than the best in total, and in a mesh of 500 a lost relay moves two or fewer on average

@@ -37,6 +37,12 @@ test "barring a relay strands the nodes behind it, until it's allowed again" {
   expect backbone.mend([:unbar(2)]).promoted == [1, 2] and backbone.stranded() == []
 }
 
+test "two pieces that are joined only through a barred node keep one backbone" {
+  var backbone = Backbone(Mesh.with_costs([1, 1, 1, 1, 1], [(0, 1), (1, 2), (3, 4)], barred: [2]))
+  expect backbone.relays() == [1, 3]
+  expect backbone.mend([:link(2, 3)]).newly_stranded == [3, 4]
+}
+
 test "a relay whose energy runs out is replaced" {
   var backbone = Backbone(Mesh.with_energy([9, 1], [(0, 1)]))
   expect backbone.mend([:set_level(0, 1), :set_level(1, 9)]) == Repair {}

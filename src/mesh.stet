@@ -1,5 +1,7 @@
 // A radio mesh: its nodes, the links between them, and how fit each node is to relay.
 
+import ./requests { are_within, has_just_links, holds_just, is_valid_mesh }
+
 // Nodes are numbered from 0.
 pub type Node = Size
 
@@ -44,6 +46,11 @@ pub type Mesh {
 // A mesh with a node for each cost. Cheaper nodes are preferred as relays.
 pub fn Mesh.with_costs(costs: [Int], links: [(Int, Int)], barred: [Int] = []) -> Mesh
     fails Problem {
+  claim succeeds == is_valid_mesh(costs, links, barred)
+  claim if succeeds {
+    result.measure == :cost and holds_just(result, costs, links, barred)
+  }
+
   build(:cost, costs, links, barred)
 }
 
@@ -51,6 +58,11 @@ pub fn Mesh.with_costs(costs: [Int], links: [(Int, Int)], barred: [Int] = []) ->
 // with none can't be one.
 pub fn Mesh.with_energy(energy: [Int], links: [(Int, Int)], barred: [Int] = []) -> Mesh
     fails Problem {
+  claim succeeds == is_valid_mesh(energy, links, barred)
+  claim if succeeds {
+    result.measure == :energy and holds_just(result, energy, links, barred)
+  }
+
   build(:energy, energy, links, barred)
 }
 
@@ -180,6 +192,11 @@ internal fn Mesh.price(self, node: Node) -> F64 {
 
 fn build(measure: Measure, levels: [Int], links: [(Int, Int)], barred: [Int]) -> Mesh
     fails Problem {
+  claim succeeds == is_valid_mesh(levels, links, barred)
+  claim if succeeds {
+    result.measure == measure and holds_just(result, levels, links, barred)
+  }
+
   var checked_levels = List<Level>()
   for node, level in levels { checked_levels.push(checked_level(level, node)) }
 
@@ -190,7 +207,9 @@ fn build(measure: Measure, levels: [Int], links: [(Int, Int)], barred: [Int]) ->
 }
 
 fn neighbor_lists(node_count: Size, links: [(Int, Int)]) -> List<List<Node>> fails Problem {
+  claim succeeds == are_within(links, node_count)
   claim if succeeds { result.size == node_count and is_two_way(result) }
+  claim if succeeds { has_just_links(result, links) }
   claim if succeeds {
     every list in result { is_ascending(list) }
   }

@@ -1,6 +1,11 @@
 // A radio mesh: its nodes, the links between them, and how fit each node is to relay.
 
-import ./requests { are_within, has_just_links, holds_just, is_valid_mesh }
+part proofs/mesh
+
+import ./requests {
+  are_within, count_after, has_just_links, holds_just, is_barred_after, is_changed_by,
+  is_linked_after, is_valid_batch, is_valid_change, is_valid_mesh,
+}
 
 // Nodes are numbered from 0.
 pub type Node = Size
@@ -80,16 +85,27 @@ internal fn Mesh.is_empty_at(self, level: Int) -> Bool { @measure == :energy and
 // Makes the changes in order, and returns the nodes that they touch, possibly with repeats. If one
 // of them is refused, none is made.
 pub fn Mesh.apply(edit self, changes: [Change]) -> ignorable List<Node> fails Problem {
-  claim if fails { identical(self, old self) }
+  claim succeeds == is_valid_batch(changes, old @neighbors.size)
+  claim if succeeds { is_changed_by(changes, old self, self) } else { identical(self, old self) }
   claim is_changed_only_by(changes, old self, self)
 
   check_changes(changes, @node_count())
   var touched = List<Node>()
-  for change in changes { touched.append(@apply_checked(change)) }
+  for at, change in changes {
+    invariant is_changed_by(changes[..at], old self, self)
+    invariant is_changed_only_by(changes, old self, self)
+
+    spec before = self
+    touched.append(@apply_checked(change))
+    proof one_more_change(changes[..at + 1], old self, before, self)
+  }
+
   touched
 }
 
 fn Mesh.apply_checked(edit self, change: Change) -> List<Node> {
+  proved require is_valid_change(change, @neighbors.size)
+  claim is_changed_by([change], old self, self)
   claim is_changed_only_by([change], old self, self)
 
   match change {
@@ -103,7 +119,7 @@ fn Mesh.apply_checked(edit self, change: Change) -> List<Node> {
     }
     :isolate(node) => {
       former = copy @neighbors[node]
-      for neighbor in reverse former { @unlink(node, neighbor) }
+      @unlink_all(node, former)
       former + [node]
     }
     :bar(node) | :unbar(node) => {
@@ -132,6 +148,21 @@ fn Mesh.link(edit self, a: Node, b: Node) {
 fn Mesh.unlink(edit self, a: Node, b: Node) {
   remove_in_order(edit @neighbors[a], b)
   remove_in_order(edit @neighbors[b], a)
+}
+
+fn Mesh.unlink_all(edit self, node: Node, others: [Node]) {
+  proved require node < @neighbors.size and every other in others { other < @neighbors.size }
+  claim @measure == old @measure and @levels == old @levels and @is_barred == old @is_barred
+  claim every a in 0..@neighbors.size {
+    every b: Node {
+      @neighbors[a].has(b)
+        == ((old @neighbors)[a].has(b)
+          and not (a == node and others.has(b))
+          and not (b == node and others.has(a)))
+    }
+  }
+
+  for other in reverse others { @unlink(node, other) }
 }
 
 // Adds to each node's cost, or takes from its energy until there's none left.
@@ -258,8 +289,12 @@ fn remove_in_order(edit nodes: List<Node>, node: Node) {
 }
 
 fn check_changes(changes: [Change], initial_count: Size) fails Problem {
+  claim succeeds == is_valid_batch(changes, initial_count)
+
   var node_count: Int = initial_count
-  for change in changes {
+  for at, change in changes {
+    invariant node_count == count_after(changes[..at], initial_count)
+
     match change {
       :link(a, b) | :unlink(a, b) => {
         _ = checked_node(a, node_count)

@@ -1,0 +1,22 @@
+// The steps behind the claims about changing a mesh.
+
+part of mesh
+
+proof fn one_more_change(changes: [Change], start: Mesh, before: Mesh, after: Mesh) {
+  require changes.size > 0, is_valid_batch(changes, start.neighbors.size)
+  require is_changed_by(changes[..changes.size - 1], start, before)
+  require is_changed_by([changes[changes.size - 1]], before, after)
+  claim is_changed_by(changes, start, after)
+
+  new_nodes_are_blank(changes[..changes.size - 1], start, before.neighbors.size)
+}
+
+// A node that hasn't been added yet has no bar and no link.
+proof fn new_nodes_are_blank(changes: [Change], mesh: Mesh, node: Int) {
+  require is_valid_batch(changes, mesh.neighbors.size)
+  require node >= count_after(changes, mesh.neighbors.size)
+  claim not is_barred_after(changes, mesh, node)
+  claim every other: Node { not is_linked_after(changes, mesh, node, other) }
+
+  if changes.size > 0 { new_nodes_are_blank(changes[..changes.size - 1], mesh, node) }
+}

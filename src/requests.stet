@@ -76,6 +76,10 @@ internal spec fn level_after(changes: [Change], mesh: Mesh, node: Int) -> Int {
 }
 
 internal spec fn is_barred_after(changes: [Change], mesh: Mesh, node: Int) -> Bool {
+  claim if mesh.is_barred.get(node) == true and not result {
+    any change in changes { change is :unbar(named) and named == node }
+  }
+
   last = changes.last() else return mesh.is_barred.get(node) == true
   match last {
     :bar(named) if named == node => true

@@ -8,6 +8,7 @@ import ./join { join }
 import ./lemmas
 import ./mesh { Change, Mesh, Node, Problem }
 import ./prune { prune }
+import ./requests { is_changed_by, is_valid_batch }
 import ./rules {
   are_all_able, are_pieces, are_relays_connected, has_no_spare_relay, has_relay_in_each_piece,
   is_assignment, is_pruned, is_service_spread, is_subset,
@@ -46,15 +47,23 @@ pub data Repair {
 }
 
 // Selects the relays for a mesh.
-pub fn Backbone.new(take mesh: Mesh) -> Backbone { Backbone.choose(mesh, few_relays) }
+pub fn Backbone.new(take mesh: Mesh) -> Backbone {
+  claim identical(result.mesh, old mesh)
+
+  Backbone.choose(mesh, few_relays)
+}
 
 // Selects relays so that the most tired one is as fresh as it can be, though that may take a few
 // more of them.
 internal fn Backbone.resting_the_tired(take mesh: Mesh) -> Backbone {
+  claim identical(result.mesh, old mesh)
+
   Backbone.choose(mesh, least_tired_relays)
 }
 
 fn Backbone.choose(take mesh: Mesh, relays_among: fn(Mesh, [Bool]) -> List<Bool>) -> Backbone {
+  claim identical(result.mesh, old mesh)
+
   pieces = islands.piece_labels(mesh)
   is_candidate = islands.candidates(mesh, pieces, is_relay: List.filled(mesh.node_count(), false))
   is_relay = relays_among(mesh, is_candidate)
@@ -68,7 +77,8 @@ fn Backbone.choose(take mesh: Mesh, relays_among: fn(Mesh, [Bool]) -> List<Bool>
 // changes. Changes that could affect the backbone cost a pass over the whole mesh, so pass those
 // that come together in one call.
 pub fn Backbone.mend(edit self, changes: [Change]) -> Repair fails Problem {
-  claim if fails { identical(self, old self) }
+  claim succeeds == is_valid_batch(changes, old @mesh.neighbors.size)
+  claim if succeeds { is_changed_by(changes, old @mesh, @mesh) } else { identical(self, old self) }
 
   old_count = @mesh.node_count()
   needs_repair = not changes.all(change => @is_unaffected_by(change))

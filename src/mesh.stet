@@ -184,6 +184,7 @@ internal fn Mesh.bar_if_energy_under(edit self, needed: Level) {
 
 // The nodes that pass a test, in ascending order.
 internal fn Mesh.nodes_where(self, passes: fn(Node) -> Bool) -> List<Node> {
+  claim is_ascending(result)
   claim every node: Node {
     result.has(node) == (node < @neighbors.size and passes(node))
   }

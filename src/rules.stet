@@ -36,6 +36,28 @@ internal spec fn is_assignment(mesh: Mesh, is_relay: [Bool], assigned: [Node?]) 
     and every node in 0..assigned.size { is_right_relay(mesh, is_relay, node, assigned[node]) }
 }
 
+// A node that isn't a relay keeps the one that it had, if that's still a relay and still beside it.
+internal spec fn keeps_what_it_can(
+  mesh: Mesh,
+  is_relay: [Bool],
+  previous: [Node?],
+  assigned: [Node?],
+) -> Bool {
+  is_relay.size == mesh.neighbors.size and every node in 0..is_relay.size {
+    if previous.get(node) is some(some(relay)) and can_use(mesh, is_relay, node, relay) {
+      assigned.get(node) == some(some(relay))
+    }
+  }
+}
+
+internal spec fn can_use(mesh: Mesh, is_relay: [Bool], node: Int, relay: Node) -> Bool {
+  is_relay.size == mesh.neighbors.size
+    and 0 <= node < is_relay.size
+    and not is_relay[node]
+    and mesh.neighbors[node].has(relay)
+    and is_relay[relay]
+}
+
 // Connections are defined without paths. Put the nodes into groups in any way that keeps linked
 // nodes together. Two nodes are connected if they end up in the same group however that's done.
 

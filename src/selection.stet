@@ -6,12 +6,12 @@ import ./grow { grow }
 import ./islands
 import ./join { join }
 import ./lemmas
-import ./mesh { Change, Mesh, Node, Problem }
+import ./mesh { Change, Mesh, Node, Problem, is_ascending }
 import ./prune { prune }
 import ./requests { is_changed_by, is_valid_batch }
 import ./rules {
-  are_all_able, are_pieces, are_relays_connected, has_no_spare_relay, has_relay_in_each_piece,
-  is_assignment, is_pruned, is_service_spread, is_subset,
+  keeps_what_it_can, are_all_able, are_pieces, are_relays_connected, has_no_spare_relay,
+  has_relay_in_each_piece, is_assignment, is_pruned, is_service_spread, is_subset,
 }
 
 pub type Backbone {
@@ -44,6 +44,31 @@ pub data Repair {
   reassigned: List<Node> = [],
   // The nodes that have lost their relay and got no other, and any new nodes that have none.
   newly_stranded: List<Node> = [],
+}
+
+// A repair's lists hold just the nodes that differ between two backbones.
+spec fn is_report(repair: Repair, before: Backbone, after: Backbone) -> Bool {
+  is_ascending(repair.promoted)
+    and is_ascending(repair.retired)
+    and is_ascending(repair.reassigned)
+    and is_ascending(repair.newly_stranded)
+    and every node: Node {
+      was_relay = before.relay_flags.get(node) == true
+      is_relay = after.relay_flags.get(node) == true
+      repair.promoted.has(node) == (is_relay and not was_relay)
+        and repair.retired.has(node) == (was_relay and not is_relay)
+        and repair.reassigned.has(node) == (after.relay_or_none(node) != before.relay_or_none(node))
+        and repair.newly_stranded.has(node)
+          == (after.is_stranded(node) and not before.is_stranded(node))
+    }
+}
+
+spec fn Backbone.relay_or_none(self, node: Node) -> Node? {
+  if node < @assigned.size { @relay_of(node) } else { none }
+}
+
+spec fn Backbone.is_stranded(self, node: Node) -> Bool {
+  node < @assigned.size and @assigned[node] is none
 }
 
 // Selects the relays for a mesh.
@@ -79,6 +104,10 @@ fn Backbone.choose(take mesh: Mesh, relays_among: fn(Mesh, [Bool]) -> List<Bool>
 pub fn Backbone.mend(edit self, changes: [Change]) -> Repair fails Problem {
   claim succeeds == is_valid_batch(changes, old @mesh.neighbors.size)
   claim if succeeds { is_changed_by(changes, old @mesh, @mesh) } else { identical(self, old self) }
+  claim if succeeds { is_report(result, old self, self) }
+  claim if succeeds {
+    keeps_what_it_can(@mesh, @relay_flags, old @assigned, @assigned)
+  }
 
   old_count = @mesh.node_count()
   needs_repair = not changes.all(change => @is_unaffected_by(change))
@@ -151,6 +180,7 @@ pub fn Backbone.is_relay(self, node: Node) -> Bool {
 
 // The relays, in ascending order.
 pub fn Backbone.relays(self) -> List<Node> {
+  claim is_ascending(result)
   claim every node: Node { result.has(node) == (@relay_flags.get(node) == true) }
 
   @mesh.nodes_where(node => @is_relay(node))
@@ -158,9 +188,8 @@ pub fn Backbone.relays(self) -> List<Node> {
 
 // The nodes that have no relay because others can't relay, in ascending order.
 pub fn Backbone.stranded(self) -> List<Node> {
-  claim every node: Node {
-    result.has(node) == (node < @assigned.size and @assigned[node] is none)
-  }
+  claim is_ascending(result)
+  claim every node: Node { result.has(node) == @is_stranded(node) }
 
   @mesh.nodes_where(node => @relay_of(node) is none)
 }
@@ -174,6 +203,7 @@ fn audited_assignment(
   claim are_relays_connected(mesh, pieces, is_relay)
   claim has_relay_in_each_piece(mesh, pieces, is_relay)
   claim is_assignment(mesh, is_relay, result) and is_service_spread(mesh, result)
+  claim keeps_what_it_can(mesh, is_relay, previous, result)
 
   if not audit.has_one_backbone_per_piece(mesh, pieces, is_relay) {
     panic("a piece's relays are split or missing")

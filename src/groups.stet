@@ -2,6 +2,7 @@
 // that couldn't be undone cheaply, so a lookup takes logarithmic time.
 
 import ./mesh { Node }
+import ./rules { follows_labels }
 
 internal type Groups {
   // A group's leader is its own parent.
@@ -36,6 +37,7 @@ internal spec fn Groups.leaders(self) -> [Node] { @states[@states.size - 1].lead
 // Each node starts in a group of its own.
 internal fn Groups.new(node_count: Size) -> Groups {
   claim result.leaders().size == node_count
+  claim every node, leader in result.leaders() { leader == node }
 
   parents: List<Node> = List.filled_by(node_count, node => node)
   states: ProofOnly<List<Forest>> = proof_only([Forest { parents, leaders: parents }])
@@ -59,6 +61,13 @@ internal fn Groups.merge(edit self, a: Node, b: Node) {
   claim (old @states).is_prefix_of(@states)
   claim @leaders().get(a) == @leaders().get(b)
   claim is_coarser(@leaders(), (old self).leaders())
+
+  // Nothing else is merged.
+  claim every groups: List<Node> {
+    if follows_labels(groups, (old self).leaders()) and groups.get(a) == groups.get(b) {
+      follows_labels(groups, @leaders())
+    }
+  }
 
   var larger = @leader(a), smaller = @leader(b)
   if larger == smaller { return }

@@ -209,6 +209,7 @@ internal fn Mesh.tiredness(self, node: Node) -> Int {
 // Of two nodes that are equally tired, the one with fewer links comes first, as it can serve fewer.
 internal fn Mesh.most_tired_first(self, nodes: [Node]) -> List<Node> {
   claim every node in nodes { result.has(node) }
+  claim is_permutation(result, nodes)
 
   nodes.sorted_by(node => (-@tiredness(node), @neighbors[node].size))
 }
@@ -323,6 +324,12 @@ fn checked_level(level: Int, node: Int) -> Level fails Problem {
 internal spec fn is_ascending(nodes: [Node]) -> Bool {
   every later in 0..nodes.size {
     every earlier in 0..later { nodes[earlier] < nodes[later] }
+  }
+}
+
+internal spec fn has_no_repeats(nodes: [Node]) -> Bool {
+  every later in 0..nodes.size {
+    every earlier in 0..later { nodes[earlier] != nodes[later] }
   }
 }
 

@@ -11,15 +11,18 @@ part proofs/prune
 
 import ./groups { Groups, is_coarser }
 import ./lemmas
-import ./mesh { Mesh, Node, is_ascending }
+import ./mesh { Mesh, Node, has_no_repeats, is_ascending }
 import ./rules {
-  Gap, are_all_needed, is_gap, is_needed, is_subset, keeps_links_among, serves_alone,
+  Gap, are_relays_connected, has_no_other_relay, are_components, follows_labels, keeps_backbones,
+  is_pruning_of, serves_all, is_served, are_all_needed, is_gap, is_needed, is_subset,
+  keeps_links_among, serves_alone,
 }
 
 // Goes through the relays in `order`, and drops each one that's spare when its turn comes.
 internal fn prune(mesh: Mesh, order: [Node], edit is_relay: List<Bool>) {
   require is_relay.size == mesh.node_count()
-  claim is_subset(is_relay, old is_relay)
+  proved require has_no_repeats(order)
+  claim is_pruning_of(mesh, is_relay, old is_relay)
   claim are_all_needed(mesh, is_relay, order)
 
   cover = List.filled_by(mesh.node_count(), node => relays_around(mesh, is_relay, node))
@@ -48,8 +51,8 @@ fn relays_around(mesh: Mesh, is_relay: [Bool], node: Node) -> Int {
 // Whether a relay and its neighbors would all be served without it.
 fn is_covered_twice(mesh: Mesh, cover: [Int], relay: Node) -> Bool {
   claim every is_relay: List<Bool> {
-    if not result and is_cover(mesh, is_relay, cover) and is_relay.get(relay) == true {
-      serves_alone(mesh, is_relay, relay)
+    if is_cover(mesh, is_relay, cover) and is_relay.get(relay) == true {
+      result == not serves_alone(mesh, is_relay, relay)
     }
   }
 
@@ -69,7 +72,7 @@ type Pruning {
   groups: Groups,
 }
   claim @turns.size == @mesh.neighbors.size and @groups.leaders().size == @turns.size
-  claim every relay in @doubtful { relay < @turns.size }
+  claim every turn, relay in @doubtful { relay < @turns.size and @turns[relay] == turn }
   claim every node, found in @turns {
     if found is some(turn) { turn < @doubtful.size and @doubtful[turn] == node }
   }
@@ -82,12 +85,18 @@ fn Pruning.judge(edit self, range: Turns, edit is_relay: List<Bool>) {
   require range.from < range.to
   proved require range.to <= @doubtful.size and is_cover(@mesh, is_relay, @cover)
   proved require are_merged_outside(@mesh, is_relay, @turns, range, @groups.leaders())
-  claim is_subset(is_relay, old is_relay) and is_cover(@mesh, is_relay, @cover)
+  proved require are_only_linked_merged(@mesh, is_relay, @turns, range, @groups.leaders())
+  claim is_pruning_of(@mesh, is_relay, old is_relay) and is_cover(@mesh, is_relay, @cover)
+  claim every node in 0..is_relay.size {
+    if is_outside(old is_relay, @turns, range, node) { is_relay[node] }
+  }
+
   claim @groups.states == old @groups.states
   claim are_all_needed(@mesh, is_relay, @doubtful[range.from..range.to])
   decreases range.to - range.from
 
   if range.to - range.from == 1 {
+    proof last_turn(@mesh, is_relay, @turns, range, @groups.leaders(), @doubtful[range.from])
     @drop_if_spare(@doubtful[range.from], edit is_relay)
     return
   }
@@ -97,20 +106,25 @@ fn Pruning.judge(edit self, range: Turns, edit is_relay: List<Bool>) {
   late = Turns { from: middle, to: range.to }
   checkpoint = @groups.checkpoint()
 
+  proof narrow(@mesh, is_relay, is_relay, @turns, range, early, @groups.leaders())
   @merge_all(@doubtful[late.from..late.to], is_relay, early)
   @judge(early, edit is_relay)
   @groups.roll_back(checkpoint)
   spec halfway = is_relay
 
+  proof narrow(@mesh, old is_relay, is_relay, @turns, range, late, @groups.leaders())
   @merge_all(@doubtful[early.from..early.to], is_relay, late)
   @judge(late, edit is_relay)
   @groups.roll_back(checkpoint)
+  proof pruned_twice(@mesh, old is_relay, halfway, is_relay)
   proof lemmas.stay_needed(@mesh, halfway, is_relay, @doubtful[early.from..early.to])
 }
 
 // Merges each of these relays with the relays beside it, apart from any whose turns are `left_out`.
 fn Pruning.merge_all(edit self, nodes: [Node], is_relay: [Bool], left_out: Turns) {
   proved require is_relay.size == @turns.size
+  proved require are_only_linked_merged(@mesh, is_relay, @turns, left_out, @groups.leaders())
+  claim are_only_linked_merged(@mesh, is_relay, @turns, left_out, @groups.leaders())
   claim (old @groups.states).is_prefix_of(@groups.states) and @cover == old @cover
   claim is_coarser(@groups.leaders(), (old @groups).leaders())
   claim every node in nodes {
@@ -122,6 +136,8 @@ fn Pruning.merge_all(edit self, nodes: [Node], is_relay: [Bool], left_out: Turns
 
 fn Pruning.merge_around(edit self, node: Node, is_relay: [Bool], left_out: Turns) {
   proved require is_relay.size == @turns.size
+  proved require are_only_linked_merged(@mesh, is_relay, @turns, left_out, @groups.leaders())
+  claim are_only_linked_merged(@mesh, is_relay, @turns, left_out, @groups.leaders())
   claim (old @groups.states).is_prefix_of(@groups.states) and @cover == old @cover
   claim is_coarser(@groups.leaders(), (old @groups).leaders())
   claim is_merged(@mesh, is_relay, @turns, left_out, @groups.leaders(), node)
@@ -129,6 +145,7 @@ fn Pruning.merge_around(edit self, node: Node, is_relay: [Bool], left_out: Turns
   if not is_relay[node] or @has_turn_in(node, left_out) { return }
   for neighbor in @mesh.neighbors[node] {
     invariant is_coarser(@groups.leaders(), (old @groups).leaders())
+    invariant are_only_linked_merged(@mesh, is_relay, @turns, left_out, @groups.leaders())
 
     if is_relay[neighbor] and not @has_turn_in(neighbor, left_out) { @groups.merge(node, neighbor) }
   }
@@ -141,8 +158,9 @@ fn Pruning.has_turn_in(self, node: Node, range: Turns) -> Bool {
 fn Pruning.drop_if_spare(edit self, relay: Node, edit is_relay: List<Bool>) {
   proved require is_cover(@mesh, is_relay, @cover)
   proved require relay < is_relay.size
-  proved require keeps_links_among(@mesh, is_relay.with_item_at(relay, false), @groups.leaders())
-  claim is_subset(is_relay, old is_relay) and is_cover(@mesh, is_relay, @cover)
+  proved require are_components(@mesh, is_relay.with_item_at(relay, false), @groups.leaders())
+  claim is_pruning_of(@mesh, is_relay, old is_relay) and is_cover(@mesh, is_relay, @cover)
+  claim is_relay == (old is_relay).with_item_at(relay, is_relay[relay])
   claim @groups.states == old @groups.states
   claim if is_relay[relay] { is_needed(@mesh, is_relay, relay) }
 
@@ -152,6 +170,7 @@ fn Pruning.drop_if_spare(edit self, relay: Node, edit is_relay: List<Bool>) {
     return
   }
 
+  proof drop_is_harmless(@mesh, is_relay, relay, @groups.leaders())
   drop(@mesh, relay, edit is_relay, edit @cover)
 }
 

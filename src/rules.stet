@@ -58,6 +58,20 @@ internal spec fn can_use(mesh: Mesh, is_relay: [Bool], node: Int, relay: Node) -
     and is_relay[relay]
 }
 
+// The node is a relay, or is beside one.
+internal spec fn is_served(mesh: Mesh, is_relay: [Bool], node: Int) -> Bool {
+  is_relay.size == mesh.neighbors.size
+    and 0 <= node < is_relay.size
+    and (is_relay[node] or any other in mesh.neighbors[node] { is_relay[other] })
+}
+
+// The relays serve every node that the others would.
+internal spec fn serves_all(mesh: Mesh, is_relay: [Bool], others: [Bool]) -> Bool {
+  every node in 0..mesh.neighbors.size {
+    if is_served(mesh, others, node) { is_served(mesh, is_relay, node) }
+  }
+}
+
 // Connections are defined without paths. Put the nodes into groups in any way that keeps linked
 // nodes together. Two nodes are connected if they end up in the same group however that's done.
 
@@ -83,6 +97,18 @@ internal spec fn keeps_links_among(mesh: Mesh, is_member: [Bool], groups: [Node]
 internal spec fn follows_labels(groups: [Node], labels: [Node]) -> Bool {
   groups.size == labels.size and every node in 0..labels.size {
     labels[node] < groups.size and groups[node] == groups[labels[node]]
+  }
+}
+
+// Two nodes have the same label exactly when they're connected through members alone.
+internal spec fn are_components(mesh: Mesh, is_member: [Bool], labels: [Node]) -> Bool {
+  keeps_links_among(mesh, is_member, labels) and are_labels_reachable(mesh, is_member, labels)
+}
+
+// Each node is connected to its label through members alone.
+internal spec fn are_labels_reachable(mesh: Mesh, is_member: [Bool], labels: [Node]) -> Bool {
+  every groups: List<Node> {
+    if keeps_links_among(mesh, is_member, groups) { follows_labels(groups, labels) }
   }
 }
 
@@ -152,6 +178,13 @@ internal spec fn has_no_spare_relay(mesh: Mesh, pieces: [Node], is_relay: [Bool]
       serves_alone(mesh, is_relay, relay)
         or not are_relays_connected(mesh, pieces, is_relay.with_item_at(relay, false))
     }
+  }
+}
+
+// Some relays have been dropped, which has left no node unserved and split no piece's relays.
+internal spec fn is_pruning_of(mesh: Mesh, after: [Bool], before: [Bool]) -> Bool {
+  is_subset(after, before) and serves_all(mesh, after, before) and every pieces: List<Node> {
+    if are_relays_connected(mesh, pieces, before) { are_relays_connected(mesh, pieces, after) }
   }
 }
 

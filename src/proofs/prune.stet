@@ -59,3 +59,95 @@ spec fn are_merged_outside(
 ) -> Bool {
   every node in 0..mesh.neighbors.size { is_merged(mesh, is_relay, turns, range, leaders, node) }
 }
+
+// Each node is connected to its leader through relays outside the range.
+spec fn are_only_linked_merged(
+  mesh: Mesh,
+  is_relay: [Bool],
+  turns: [Size?],
+  range: Turns,
+  leaders: [Node],
+) -> Bool {
+  every groups: List<Node> {
+    if groups.size == mesh.neighbors.size
+        and are_merged_outside(mesh, is_relay, turns, range, groups) {
+      follows_labels(groups, leaders)
+    }
+  }
+}
+
+// Connections stay as more relays come to be outside the range.
+proof fn narrow(
+  mesh: Mesh,
+  before: [Bool],
+  after: [Bool],
+  turns: [Size?],
+  wide: Turns,
+  range: Turns,
+  leaders: [Node],
+) {
+  require are_only_linked_merged(mesh, before, turns, wide, leaders)
+  require every node in 0..before.size {
+    if is_outside(before, turns, wide, node) { is_outside(after, turns, range, node) }
+  }
+
+  claim are_only_linked_merged(mesh, after, turns, range, leaders)
+}
+
+// When the range is down to one relay, the groups are what's connected without it.
+proof fn last_turn(
+  mesh: Mesh,
+  is_relay: [Bool],
+  turns: [Size?],
+  range: Turns,
+  leaders: [Node],
+  relay: Node,
+) {
+  require relay < is_relay.size, is_relay.size == mesh.neighbors.size
+  require every node in 0..is_relay.size {
+    is_outside(is_relay, turns, range, node) == (is_relay[node] and node != relay)
+  }
+
+  require are_merged_outside(mesh, is_relay, turns, range, leaders)
+  require are_only_linked_merged(mesh, is_relay, turns, range, leaders)
+  claim are_components(mesh, is_relay.with_item_at(relay, false), leaders)
+}
+
+proof fn drop_is_harmless(mesh: Mesh, is_relay: [Bool], relay: Node, leaders: [Node]) {
+  require is_relay.get(relay) == true, not serves_alone(mesh, is_relay, relay)
+  require are_components(mesh, is_relay.with_item_at(relay, false), leaders)
+  require every a in mesh.neighbors[relay] {
+    every b in mesh.neighbors[relay] {
+      if is_relay[a] and is_relay[b] { leaders[a] == leaders[b] }
+    }
+  }
+
+  claim is_pruning_of(mesh, is_relay.with_item_at(relay, false), is_relay)
+
+  others = is_relay.with_item_at(relay, false)
+  prove not has_no_other_relay(mesh, is_relay, relay, relay)
+  first = mesh.neighbors[relay].first_where(node => is_relay[node]) else return
+  prove serves_all(mesh, others, is_relay)
+
+  // Any grouping of the others extends to the dropped relay, if it's put with its neighbors.
+  prove every groups: List<Node> {
+    if keeps_links_among(mesh, others, groups) {
+      keeps_links_among(mesh, is_relay, groups.with_item_at(relay, groups[first]))
+    }
+  }
+
+  prove every pieces: List<Node> {
+    if are_relays_connected(mesh, pieces, is_relay) { are_relays_connected(mesh, pieces, others) }
+  } by {
+    prove every groups: List<Node> {
+      if keeps_links_among(mesh, others, groups) { keeps_backbones(pieces, others, groups) }
+    } by {
+      prove keeps_backbones(pieces, is_relay, groups.with_item_at(relay, groups[first]))
+    }
+  }
+}
+
+proof fn pruned_twice(mesh: Mesh, before: [Bool], halfway: [Bool], after: [Bool]) {
+  require is_pruning_of(mesh, halfway, before), is_pruning_of(mesh, after, halfway)
+  claim is_pruning_of(mesh, after, before)
+}

@@ -135,6 +135,15 @@ internal spec fn are_relays_connected(mesh: Mesh, pieces: [Node], is_relay: [Boo
   }
 }
 
+// The relays of a piece are connected whenever its candidates are.
+internal spec fn is_connected_like(mesh: Mesh, is_relay: [Bool], is_candidate: [Bool]) -> Bool {
+  every pieces: List<Node> {
+    if keeps_links(mesh, pieces) and are_relays_connected(mesh, pieces, is_candidate) {
+      are_relays_connected(mesh, pieces, is_relay)
+    }
+  }
+}
+
 // A piece has a relay if any of its nodes can be one.
 internal spec fn has_relay_in_each_piece(mesh: Mesh, pieces: [Node], is_relay: [Bool]) -> Bool {
   pieces.size == is_relay.size and every node in 0..pieces.size {

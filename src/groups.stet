@@ -46,6 +46,7 @@ internal fn Groups.new(node_count: Size) -> Groups {
 
 internal fn Groups.leader(self, node: Node) -> Node {
   claim @leaders().get(node) == result and @parents[result] == result
+  claim @leaders().get(result) == result
 
   var at = node
   while @parents[at] != at {

@@ -4,37 +4,125 @@
 // the next group. So each link between nodes that different groups serve is a possible bridge, and
 // the best are taken until there's one group, as in Kruskal's method.
 
-import ./groups { Groups }
+part proofs/join
+
+import ./groups { Groups, is_coarser }
 import ./mesh { Mesh, Node }
-import ./rules { is_subset }
+import ./rules {
+  are_labels_reachable, are_relays_connected, follows_labels, is_connected_like, is_near, is_served,
+  is_subset, keeps_backbones, keeps_links_among, serves_all,
+}
 
 // Adds relays until those on each island are connected. It adds them as near as it can to a node
 // that's `touched`, and among those at the lowest price. Every candidate has to be served already.
 internal fn join(mesh: Mesh, is_candidate: [Bool], touched: [Node], edit is_relay: List<Bool>) {
-  proved require is_subset(is_relay, is_candidate)
-  claim is_subset(is_relay, is_candidate)
+  proved require is_candidate.size == mesh.neighbors.size and is_subset(is_relay, is_candidate)
+  proved require serves_all(mesh, is_relay, is_candidate)
+  claim is_subset(old is_relay, is_relay) and is_subset(is_relay, is_candidate)
+  claim is_connected_like(mesh, is_relay, is_candidate)
+
+  var groups = groups_of(mesh, is_relay)
+  homes = homes_of(mesh, is_candidate, is_relay, groups)
+  var bridges = bridges_between(mesh, homes)
+  spec found = bridges
+  if not bridges.is_empty() {
+    hops = hops_from(mesh, touched)
+    bridges.sort_by(bridge => bridge.rank(mesh, is_relay, hops))
+  }
+
+  for at, bridge in bridges {
+    invariant is_subset(old is_relay, is_relay) and is_subset(is_relay, is_candidate)
+    invariant are_homes(mesh, is_candidate, is_relay, groups.leaders(), homes)
+    invariant are_labels_reachable(mesh, is_relay, groups.leaders())
+    invariant every done in bridges[..at] { is_closed(done, groups.leaders()) }
+
+    cross(mesh, bridge, edit is_relay, edit groups, proof_only(is_candidate), proof_only(homes))
+  }
+
+  prove every bridge in found { is_closed(bridge, groups.leaders()) }
+  proof all_are_joined(mesh, is_candidate, is_relay, groups.leaders(), homes, found)
+}
+
+// The relays that are connected to each other.
+fn groups_of(mesh: Mesh, is_relay: [Bool]) -> Groups {
+  proved require is_relay.size == mesh.neighbors.size
+  claim keeps_links_among(mesh, is_relay, result.leaders())
+  claim are_labels_reachable(mesh, is_relay, result.leaders())
 
   var groups = Groups(mesh.node_count())
   for node in 0..mesh.node_count() {
+    invariant groups.leaders().size == is_relay.size
+    invariant are_labels_reachable(mesh, is_relay, groups.leaders())
+    invariant every a in 0..node {
+      every b in mesh.neighbors[a] {
+        if is_relay[a] and is_relay[b] { groups.leaders()[a] == groups.leaders()[b] }
+      }
+    }
+
     if is_relay[node] { merge_around(edit groups, mesh, is_relay, node) }
   }
 
-  homes = List.filled_by(mesh.node_count(), node => {
+  groups
+}
+
+// For each candidate, the leader of a group that serves it.
+fn homes_of(mesh: Mesh, is_candidate: [Bool], is_relay: [Bool], groups: Groups) -> List<Node?> {
+  proved require is_candidate.size == mesh.neighbors.size and is_subset(is_relay, is_candidate)
+  proved require groups.leaders().size == is_relay.size and serves_all(mesh, is_relay, is_candidate)
+  claim are_homes(mesh, is_candidate, is_relay, groups.leaders(), result)
+
+  List.filled_by(mesh.node_count(), node => {
     if is_candidate[node] { some(groups.leader(relay_near(mesh, is_relay, node))) } else { none }
   })
+}
 
-  var bridges = bridges_between(mesh, homes)
-  if bridges.is_empty() { return }
-  hops = hops_from(mesh, touched)
-  bridges.sort_by(bridge => bridge.rank(mesh, is_relay, hops))
+// Makes relays of a bridge's ends, unless its groups have been joined already.
+fn cross(
+  mesh: Mesh,
+  bridge: Bridge,
+  edit is_relay: List<Bool>,
+  edit groups: Groups,
+  is_candidate: ProofOnly<[Bool]>,
+  homes: ProofOnly<[Node?]>,
+) {
+  proved require is_subset(is_relay, is_candidate)
+  proved require are_homes(mesh, is_candidate, is_relay, groups.leaders(), homes)
+  proved require are_labels_reachable(mesh, is_relay, groups.leaders())
+  proved require is_bridge(mesh, homes, bridge)
+  claim is_subset(old is_relay, is_relay) and is_subset(is_relay, is_candidate)
+  claim are_homes(mesh, is_candidate, is_relay, groups.leaders(), homes)
+  claim are_labels_reachable(mesh, is_relay, groups.leaders())
+  claim is_coarser(groups.leaders(), (old groups).leaders()) and is_closed(bridge, groups.leaders())
 
-  for bridge in bridges {
-    if groups.leader(bridge.homes.0) == groups.leader(bridge.homes.1) { continue }
-    for node in bridge.ends {
-      is_relay[node] = true
-      merge_around(edit groups, mesh, is_relay, node)
-    }
-  }
+  if groups.leader(bridge.homes.0) == groups.leader(bridge.homes.1) { return }
+  promote(mesh, bridge.ends[0], edit is_relay, edit groups)
+  proof homes_stay(
+    mesh,
+    is_candidate,
+    old is_relay,
+    (old groups).leaders(),
+    groups.leaders(),
+    homes,
+    bridge.ends[0],
+  )
+  spec halfway = is_relay
+  spec leaders = groups.leaders()
+  promote(mesh, bridge.ends[1], edit is_relay, edit groups)
+  proof homes_stay(mesh, is_candidate, halfway, leaders, groups.leaders(), homes, bridge.ends[1])
+}
+
+fn promote(mesh: Mesh, node: Node, edit is_relay: List<Bool>, edit groups: Groups) {
+  proved require node < is_relay.size
+    and is_relay.size == mesh.neighbors.size == groups.leaders().size
+  proved require are_labels_reachable(mesh, is_relay, groups.leaders())
+  claim is_relay == (old is_relay).with_item_at(node, true)
+  claim is_coarser(groups.leaders(), (old groups).leaders())
+  claim is_merged_around(mesh, is_relay, groups.leaders(), node)
+  claim are_labels_reachable(mesh, is_relay, groups.leaders())
+
+  is_relay[node] = true
+  proof stay_reachable(mesh, old is_relay, is_relay, groups.leaders())
+  merge_around(edit groups, mesh, is_relay, node)
 }
 
 // A link, and a relay from the group that serves each end.
@@ -53,12 +141,14 @@ fn Bridge.rank(self, mesh: Mesh, is_relay: [Bool], hops: [Size]) -> (Int, F64) {
 }
 
 fn bridges_between(mesh: Mesh, homes: [Node?]) -> List<Bridge> {
-  claim every bridge in result {
-    every node in bridge.ends { homes.get(node) is some(some(_)) }
-  }
+  proved require homes.size == mesh.neighbors.size
+  claim every bridge in result { is_bridge(mesh, homes, bridge) }
+  claim every a in 0..homes.size { has_bridges_from(mesh, homes, result, a) }
 
   var bridges = List<Bridge>()
   for node, neighbors in mesh.neighbors {
+    invariant every a in 0..node { has_bridges_from(mesh, homes, bridges, a) }
+
     home = homes[node] else continue
     for neighbor in neighbors {
       if node < neighbor and homes[neighbor] is some(other) and other != home {
@@ -71,13 +161,26 @@ fn bridges_between(mesh: Mesh, homes: [Node?]) -> List<Bridge> {
 }
 
 fn relay_near(mesh: Mesh, is_relay: [Bool], node: Node) -> Node {
+  proved require is_served(mesh, is_relay, node)
+  claim is_near(mesh, node, result) and is_relay[result] and (result == node or not is_relay[node])
+
   if is_relay[node] { return node }
   mesh.neighbors[node].first_where(neighbor => is_relay[neighbor])
     else panic("growth serves every candidate")
 }
 
 fn merge_around(edit groups: Groups, mesh: Mesh, is_relay: [Bool], relay: Node) {
+  proved require is_relay.size == mesh.neighbors.size == groups.leaders().size
+  proved require is_relay.get(relay) == true
+    and are_labels_reachable(mesh, is_relay, groups.leaders())
+  claim is_coarser(groups.leaders(), (old groups).leaders())
+  claim is_merged_around(mesh, is_relay, groups.leaders(), relay)
+  claim are_labels_reachable(mesh, is_relay, groups.leaders())
+
   for neighbor in mesh.neighbors[relay] {
+    invariant is_coarser(groups.leaders(), (old groups).leaders())
+    invariant are_labels_reachable(mesh, is_relay, groups.leaders())
+
     if is_relay[neighbor] { groups.merge(relay, neighbor) }
   }
 }

@@ -80,20 +80,18 @@ These are **proved** of every backbone, whether it's new, mended or a round of a
 - A relay is its own relay. Every other node is given a neighbor that's a relay, or else it has no
   such neighbor, and `stranded()` lists exactly those.
 - No relay is spare: dropping any one would leave a node unserved, or split its piece's relays.
-- A refused batch of changes leaves the backbone and its mesh as they were.
-
-These are **checked on every call** that chooses relays, and a backbone that broke one would panic.
-It's proved that the check misses nothing, and that a change which skips the repair keeps them.
 - Within each piece, the relays are connected.
 - A piece has a relay if any of its nodes can be one, and no stranded node is beside a served node
   that could relay for it. So nobody is stranded in a piece where every node can relay.
 
-All of those speak of `backbone.mesh`. The rest is **only tested**, mostly against a plain model, on
-random meshes, every mesh of five nodes, and every change to the links or bars of a mesh of four:
-- the mesh holds just the links, levels and bars that you gave it or changed
-- every call ends, and the check above never fails
+It's also proved that a mesh holds just the links, levels and bars that you gave it or changed, that
+a refused batch changes nothing, and that a repair reports exactly what it did change.
+
+The rest is **only tested**, mostly against a plain model, on random meshes, every mesh of five
+nodes, and every change to the links or bars of a mesh of four:
+- every call ends without a panic
 - a piece that's cut in two strands as few nodes as it can
-- a repair moves no relay if the rules still hold, and reports what it did move
+- a repair moves no relay if the rules still hold
 - a rotation wears nodes by the right amounts, and its most tired relay is as fresh as it can be
 - backbones and repairs are small. Over samples of ten-node meshes, backbones cost at most 5% more
   than the best in total, and in a mesh of 500 a lost relay moves two or fewer on average

@@ -4,17 +4,19 @@
 // piece of the mesh is one island. With them it may have several, and its relays have to be on just
 // one, since they're connected.
 
+part proofs/islands
+
 import ./mesh { Mesh, Node }
-import ./rules { are_all_able, are_pieces, follows_labels, is_subset, keeps_links_among }
+import ./rules {
+  are_components, are_islands, is_able, keeps_backbones, keeps_links, are_pieces, follows_labels,
+  is_subset, keeps_links_among,
+}
 
 // Labels each node with the lowest node that it can reach through members alone. A node that isn't
 // a member is its own label.
 internal fn components(mesh: Mesh, is_member: [Bool]) -> List<Node> {
   require is_member.size == mesh.node_count()
-  claim keeps_links_among(mesh, is_member, result)
-  claim every groups: List<Node> {
-    if keeps_links_among(mesh, is_member, groups) { follows_labels(groups, result) }
-  }
+  claim are_components(mesh, is_member, result)
 
   var labels: List<Node> = List.filled_by(mesh.node_count(), node => node)
   var is_seen = List.filled(mesh.node_count(), false)
@@ -72,7 +74,8 @@ internal fn piece_labels(mesh: Mesh) -> List<Node> {
 // nodes. Of two that can serve equally many, it's the one with more of the present relays, so that
 // a repair doesn't move the backbone for nothing, and then the one with the lowest node.
 internal fn candidates(mesh: Mesh, pieces: [Node], is_relay: [Bool]) -> List<Bool> {
-  claim are_all_able(mesh, result)
+  proved require are_pieces(mesh, pieces)
+  claim are_islands(mesh, pieces, result)
 
   can_relay = List.filled_by(mesh.node_count(), node => mesh.can_relay(node))
   islands = components(mesh, can_relay)
@@ -81,8 +84,32 @@ internal fn candidates(mesh: Mesh, pieces: [Node], is_relay: [Bool]) -> List<Boo
   var relay_counts = List.filled(mesh.node_count(), 0)
   for node, island in islands { relay_counts[island] += Int(is_relay[node]) }
 
-  var best: List<Node?> = List.filled(mesh.node_count(), none)
+  best = best_islands(pieces, can_relay, islands, served, relay_counts)
+  is_candidate = List.filled_by(
+    mesh.node_count(),
+    node => can_relay[node] and best[pieces[node]] == islands[node],
+  )
+  proof are_whole_islands(mesh, pieces, can_relay, islands, best, is_candidate)
+  is_candidate
+}
+
+// For each piece's label, the label of its island that serves the most, and then has the most
+// relays.
+fn best_islands(
+  pieces: [Node],
+  can_relay: [Bool],
+  islands: [Node],
+  served: [Int],
+  relay_counts: [Int],
+) -> List<Node?> {
+  proved require pieces.size == can_relay.size == islands.size
+  proved require every piece in pieces { piece < pieces.size }
+  claim is_one_island_each(pieces, can_relay, islands, result, pieces.size)
+
+  var best: List<Node?> = List.filled(pieces.size, none)
   for node, island in islands {
+    invariant is_one_island_each(pieces, can_relay, islands, best, node)
+
     if not can_relay[node] { continue }
     if best[pieces[node]] is some(rival) {
       if (served[rival], relay_counts[rival]) >= (served[island], relay_counts[island]) { continue }
@@ -91,7 +118,7 @@ internal fn candidates(mesh: Mesh, pieces: [Node], is_relay: [Bool]) -> List<Boo
     best[pieces[node]] = island
   }
 
-  List.filled_by(mesh.node_count(), node => can_relay[node] and best[pieces[node]] == islands[node])
+  best
 }
 
 // For each island's label, the number of nodes that are on that island or beside it.

@@ -2,8 +2,34 @@
 
 import ./mesh { Mesh, Node }
 import ./rules {
-  are_all_needed, are_pieces, are_relays_connected, follows_labels, has_no_spare_relay,
-  is_assignment, is_pruned, is_subset, keeps_links, keeps_links_among, serves_alone,
+  are_all_able, are_islands, has_relay_in_each_piece, is_able, is_backbone_of, is_served,
+  is_service_spread, are_all_needed, are_pieces, are_relays_connected, follows_labels,
+  has_no_spare_relay, is_assignment, is_pruned, is_subset, keeps_links, keeps_links_among,
+  serves_alone,
+}
+
+// Relays that do all that the candidates could keep the rules.
+internal proof fn rules_hold(
+  mesh: Mesh,
+  pieces: [Node],
+  is_candidate: [Bool],
+  is_relay: [Bool],
+  assigned: [Node?],
+) {
+  require keeps_links(mesh, pieces), are_islands(mesh, pieces, is_candidate)
+  require is_backbone_of(mesh, is_relay, is_candidate), is_assignment(mesh, is_relay, assigned)
+  claim are_all_able(mesh, is_relay) and are_relays_connected(mesh, pieces, is_relay)
+  claim has_relay_in_each_piece(mesh, pieces, is_relay) and is_service_spread(mesh, assigned)
+  claim has_no_spare_relay(mesh, pieces, is_relay)
+
+  pruned_has_no_spare(mesh, pieces, is_relay)
+  prove every node in 0..pieces.size {
+    (assigned[node] is not none) == is_served(mesh, is_relay, node)
+  }
+
+  prove every node in 0..pieces.size {
+    if is_candidate[node] { is_served(mesh, is_relay, node) }
+  }
 }
 
 // No piece splits if it only loses links that the backbone can route around.
@@ -47,7 +73,7 @@ internal proof fn stay_needed(mesh: Mesh, before: [Bool], after: [Bool], relays:
 }
 
 // Across a gap, either one side has no other relay, or the relays of the two sides are split.
-internal proof fn pruned_has_no_spare(mesh: Mesh, pieces: [Node], is_relay: [Bool]) {
+proof fn pruned_has_no_spare(mesh: Mesh, pieces: [Node], is_relay: [Bool]) {
   require keeps_links(mesh, pieces), is_relay.size == pieces.size, is_pruned(mesh, is_relay)
   claim has_no_spare_relay(mesh, pieces, is_relay)
 }

@@ -144,6 +144,26 @@ internal spec fn is_connected_like(mesh: Mesh, is_relay: [Bool], is_candidate: [
   }
 }
 
+// The candidates are one whole island from each piece that has any.
+internal spec fn are_islands(mesh: Mesh, pieces: [Node], is_candidate: [Bool]) -> Bool {
+  are_all_able(mesh, is_candidate)
+    and are_relays_connected(mesh, pieces, is_candidate)
+    and has_relay_in_each_piece(mesh, pieces, is_candidate)
+    and every a in 0..is_candidate.size {
+      every b in mesh.neighbors[a] {
+        if is_candidate[a] and is_able(mesh, b) { is_candidate[b] }
+      }
+    }
+}
+
+// The relays are candidates, do all that the candidates could, and are all needed.
+internal spec fn is_backbone_of(mesh: Mesh, is_relay: [Bool], is_candidate: [Bool]) -> Bool {
+  is_subset(is_relay, is_candidate)
+    and serves_all(mesh, is_relay, is_candidate)
+    and is_connected_like(mesh, is_relay, is_candidate)
+    and is_pruned(mesh, is_relay)
+}
+
 // A piece has a relay if any of its nodes can be one.
 internal spec fn has_relay_in_each_piece(mesh: Mesh, pieces: [Node], is_relay: [Bool]) -> Bool {
   pieces.size == is_relay.size and every node in 0..pieces.size {

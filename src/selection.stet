@@ -1,7 +1,6 @@
 // A mesh together with its relays.
 
 import ./assign { assign }
-import ./audit
 import ./grow { grow }
 import ./islands
 import ./join { join }
@@ -11,7 +10,7 @@ import ./prune { prune }
 import ./requests { is_changed_by, is_valid_batch }
 import ./rules {
   keeps_what_it_can, are_all_able, are_pieces, are_relays_connected, has_no_spare_relay,
-  has_relay_in_each_piece, is_assignment, is_pruned, is_service_spread, is_subset,
+  has_relay_in_each_piece, is_assignment, is_backbone_of, is_service_spread, is_subset,
 }
 
 pub type Backbone {
@@ -92,9 +91,8 @@ fn Backbone.choose(take mesh: Mesh, relays_among: fn(Mesh, [Bool]) -> List<Bool>
   pieces = islands.piece_labels(mesh)
   is_candidate = islands.candidates(mesh, pieces, is_relay: List.filled(mesh.node_count(), false))
   is_relay = relays_among(mesh, is_candidate)
-  proof lemmas.pruned_has_no_spare(mesh, pieces, is_relay)
-  assigned =
-    audited_assignment(mesh, pieces, is_relay, previous: List.filled(mesh.node_count(), none))
+  assigned = assign(mesh, is_relay, previous: List.filled(mesh.node_count(), none))
+  proof lemmas.rules_hold(mesh, pieces, is_candidate, is_relay, assigned)
   Backbone { mesh, relay_flags: is_relay, assigned, pieces }
 }
 
@@ -123,10 +121,11 @@ pub fn Backbone.mend(edit self, changes: [Change]) -> Repair fails Problem {
 
   was_relay = List.filled_by(previous.size, node => previous[node] == node)
   @pieces = islands.piece_labels(@mesh)
-  is_relay = mended_relays(@mesh, @pieces, was_relay, touched)
-  proof lemmas.pruned_has_no_spare(@mesh, @pieces, is_relay)
+  is_candidate = islands.candidates(@mesh, @pieces, was_relay)
+  is_relay = mended_relays(@mesh, is_candidate, was_relay, touched)
   @relay_flags = is_relay
-  @assigned = audited_assignment(@mesh, @pieces, is_relay, previous)
+  @assigned = assign(@mesh, is_relay, previous)
+  proof lemmas.rules_hold(@mesh, @pieces, is_candidate, is_relay, @assigned)
 
   Repair {
     promoted: @mesh.nodes_where(node => is_relay[node] and not was_relay[node]),
@@ -194,29 +193,9 @@ pub fn Backbone.stranded(self) -> List<Node> {
   @mesh.nodes_where(node => @relay_of(node) is none)
 }
 
-fn audited_assignment(
-  mesh: Mesh,
-  pieces: [Node],
-  is_relay: [Bool],
-  previous: [Node?],
-) -> List<Node?> {
-  claim are_relays_connected(mesh, pieces, is_relay)
-  claim has_relay_in_each_piece(mesh, pieces, is_relay)
-  claim is_assignment(mesh, is_relay, result) and is_service_spread(mesh, result)
-  claim keeps_what_it_can(mesh, is_relay, previous, result)
-
-  if not audit.has_one_backbone_per_piece(mesh, pieces, is_relay) {
-    panic("a piece's relays are split or missing")
-  }
-
-  assigned = assign(mesh, is_relay, previous)
-  if not audit.strands_only_the_cut_off(mesh, assigned) { panic("a node is stranded needlessly") }
-  assigned
-}
-
 fn few_relays(mesh: Mesh, is_candidate: [Bool]) -> List<Bool> {
   require is_candidate.size == mesh.node_count()
-  claim is_subset(result, is_candidate) and is_pruned(mesh, result)
+  claim is_backbone_of(mesh, result, is_candidate)
 
   var is_relay = List.filled(mesh.node_count(), false)
   grow(mesh, is_candidate, edit is_relay)
@@ -227,7 +206,7 @@ fn few_relays(mesh: Mesh, is_candidate: [Bool]) -> List<Bool> {
 // Starts with every candidate as a relay, and rests each one that it can, most tired first. Among
 // equals, those of a small backbone are judged last, which tends to leave fewer.
 fn least_tired_relays(mesh: Mesh, is_candidate: [Bool]) -> List<Bool> {
-  claim is_subset(result, is_candidate) and is_pruned(mesh, result)
+  claim is_backbone_of(mesh, result, is_candidate)
 
   is_favored = few_relays(mesh, is_candidate)
   var order = mesh.nodes_where(node => is_candidate[node])
@@ -237,10 +216,15 @@ fn least_tired_relays(mesh: Mesh, is_candidate: [Bool]) -> List<Bool> {
   is_relay
 }
 
-fn mended_relays(mesh: Mesh, pieces: [Node], was_relay: [Bool], touched: [Node]) -> List<Bool> {
-  claim are_all_able(mesh, result) and is_pruned(mesh, result)
+fn mended_relays(
+  mesh: Mesh,
+  is_candidate: [Bool],
+  was_relay: [Bool],
+  touched: [Node],
+) -> List<Bool> {
+  require is_candidate.size == mesh.node_count()
+  claim is_backbone_of(mesh, result, is_candidate)
 
-  is_candidate = islands.candidates(mesh, pieces, was_relay)
   var is_relay = List.filled_by(mesh.node_count(), node => was_relay[node] and is_candidate[node])
   grow(mesh, is_candidate, edit is_relay)
   join(mesh, is_candidate, touched, edit is_relay)

@@ -81,6 +81,7 @@ These are **proved** of every backbone, whether it's new, mended or a round of a
   such neighbor, and `stranded()` lists exactly those.
 - No relay is spare: dropping any one would leave a node unserved, or split its piece's relays.
 - Within each piece, the relays are connected.
+- No other connected relays would strand fewer nodes in any piece.
 - A piece has a relay if any of its nodes can be one, and no stranded node is beside a served node
   that could relay for it. So nobody is stranded in a piece where every node can relay.
 
@@ -90,7 +91,6 @@ a refused batch changes nothing, and that a repair reports exactly what it did c
 The rest is **only tested**, mostly against a plain model, on random meshes, every mesh of five
 nodes, and every change to the links or bars of a mesh of four:
 - every call ends without a panic
-- a piece that's cut in two strands as few nodes as it can
 - a repair moves no relay if the rules still hold
 - a rotation wears nodes by the right amounts, and its most tired relay is as fresh as it can be
 - backbones and repairs are small. Over samples of ten-node meshes, backbones cost at most 5% more

@@ -6,10 +6,12 @@
 
 part proofs/islands
 
+import ./lemmas
 import ./mesh { Mesh, Node }
 import ./rules {
-  are_components, are_islands, is_able, keeps_backbones, keeps_links, are_pieces, follows_labels,
-  is_subset, keeps_links_among,
+  are_components, are_islands, is_able, are_all_able, are_relays_connected, is_served, served_in,
+  strands_fewest, keeps_backbones, keeps_links, are_pieces, follows_labels, is_subset,
+  keeps_links_among,
 }
 
 // Labels each node with the lowest node that it can reach through members alone. A node that isn't
@@ -75,7 +77,7 @@ internal fn piece_labels(mesh: Mesh) -> List<Node> {
 // a repair doesn't move the backbone for nothing, and then the one with the lowest node.
 internal fn candidates(mesh: Mesh, pieces: [Node], is_relay: [Bool]) -> List<Bool> {
   proved require are_pieces(mesh, pieces)
-  claim are_islands(mesh, pieces, result)
+  claim are_islands(mesh, pieces, result) and strands_fewest(mesh, pieces, result)
 
   can_relay = List.filled_by(mesh.node_count(), node => mesh.can_relay(node))
   islands = components(mesh, can_relay)
@@ -90,6 +92,9 @@ internal fn candidates(mesh: Mesh, pieces: [Node], is_relay: [Bool]) -> List<Boo
     node => can_relay[node] and best[pieces[node]] == islands[node],
   )
   proof are_whole_islands(mesh, pieces, can_relay, islands, best, is_candidate)
+  proof best_strand_fewest(
+    mesh, pieces, can_relay, islands, best, is_candidate, served, relay_counts,
+  )
   is_candidate
 }
 
@@ -103,12 +108,24 @@ fn best_islands(
   relay_counts: [Int],
 ) -> List<Node?> {
   proved require pieces.size == can_relay.size == islands.size
+  proved require served.size == relay_counts.size == pieces.size
   proved require every piece in pieces { piece < pieces.size }
+  proved require every island in islands { island < islands.size }
   claim is_one_island_each(pieces, can_relay, islands, result, pieces.size)
+  claim every node in 0..pieces.size {
+    if can_relay[node] {
+      is_as_good(served, relay_counts, result[pieces[node]], islands[node])
+    }
+  }
 
   var best: List<Node?> = List.filled(pieces.size, none)
   for node, island in islands {
     invariant is_one_island_each(pieces, can_relay, islands, best, node)
+    invariant every other in 0..node {
+      if can_relay[other] {
+        is_as_good(served, relay_counts, best[pieces[other]], islands[other])
+      }
+    }
 
     if not can_relay[node] { continue }
     if best[pieces[node]] is some(rival) {
@@ -123,15 +140,29 @@ fn best_islands(
 
 // For each island's label, the number of nodes that are on that island or beside it.
 fn served_counts(mesh: Mesh, can_relay: [Bool], islands: [Node]) -> List<Int> {
+  proved require are_island_labels(mesh, can_relay, islands)
+  claim are_served_counts(mesh, can_relay, islands, result, can_relay.size)
+
   var counts = List.filled(mesh.node_count(), 0)
   var last_counted: List<Node?> = List.filled(mesh.node_count(), none)
   for node, neighbors in mesh.neighbors {
+    invariant are_served_counts(mesh, can_relay, islands, counts, node)
+    invariant every found in last_counted { (found else -1) < node }
+
     if can_relay[node] {
       counts[islands[node]] += 1
       continue
     }
 
-    for neighbor in neighbors {
+    spec before = counts
+    for at, neighbor in neighbors {
+      invariant every found in last_counted { (found else -1) <= node }
+      invariant every island in 0..counts.size {
+        counts[island] == before[island] + Int(last_counted[island] == node)
+          and (last_counted[island] == node)
+            == any other in neighbors[..at] { can_relay[other] and islands[other] == island }
+      }
+
       island = islands[neighbor]
       if can_relay[neighbor] and last_counted[island] != node {
         last_counted[island] = node

@@ -2,10 +2,10 @@
 
 import ./mesh { Mesh, Node }
 import ./rules {
-  are_all_able, are_islands, has_relay_in_each_piece, is_able, is_backbone_of, is_served,
-  is_service_spread, are_all_needed, are_pieces, are_relays_connected, follows_labels,
-  has_no_spare_relay, is_assignment, is_pruned, is_subset, keeps_links, keeps_links_among,
-  serves_alone,
+  are_all_able, are_islands, has_relay_in_each_piece, is_able, is_backbone_of, served_in,
+  strands_fewest, serves_all, keeps_backbones, is_served, is_service_spread, are_all_needed,
+  are_pieces, are_relays_connected, follows_labels, has_no_spare_relay, is_assignment, is_pruned,
+  is_subset, keeps_links, keeps_links_among, serves_alone,
 }
 
 // Relays that do all that the candidates could keep the rules.
@@ -17,12 +17,14 @@ internal proof fn rules_hold(
   assigned: [Node?],
 ) {
   require keeps_links(mesh, pieces), are_islands(mesh, pieces, is_candidate)
+  require strands_fewest(mesh, pieces, is_candidate)
   require is_backbone_of(mesh, is_relay, is_candidate), is_assignment(mesh, is_relay, assigned)
   claim are_all_able(mesh, is_relay) and are_relays_connected(mesh, pieces, is_relay)
   claim has_relay_in_each_piece(mesh, pieces, is_relay) and is_service_spread(mesh, assigned)
-  claim has_no_spare_relay(mesh, pieces, is_relay)
+  claim has_no_spare_relay(mesh, pieces, is_relay) and strands_fewest(mesh, pieces, is_relay)
 
   pruned_has_no_spare(mesh, pieces, is_relay)
+  serve_as_many(mesh, pieces, is_relay, is_candidate)
   prove every node in 0..pieces.size {
     (assigned[node] is not none) == is_served(mesh, is_relay, node)
   }
@@ -108,4 +110,154 @@ internal proof fn none_becomes_spare(
       are_relays_connected(before, pieces, is_relay.with_item_at(relay, false))
     }
   }
+}
+
+proof fn serve_as_many(mesh: Mesh, pieces: [Node], is_relay: [Bool], others: [Bool]) {
+  require serves_all(mesh, is_relay, others)
+  claim every piece in pieces {
+    served_in(mesh, pieces, others, piece) <= served_in(mesh, pieces, is_relay, piece)
+  }
+}
+
+internal proof fn none_served_without_relays(mesh: Mesh, pieces: [Node], is_relay: [Bool]) {
+  require keeps_links(mesh, pieces), is_relay.size == pieces.size
+  claim every piece in pieces {
+    served_in(mesh, pieces, is_relay, piece) == 0
+      or any relay in 0..pieces.size { is_relay[relay] and pieces[relay] == piece }
+  }
+}
+
+// No other relays come to serve more, if the changes are all between nodes that are served.
+internal proof fn fewest_stay_stranded(
+  before: Mesh,
+  after: Mesh,
+  pieces: [Node],
+  is_relay: [Bool],
+  assigned: [Node?],
+) {
+  require keeps_links(before, pieces),
+    keeps_links(after, pieces),
+    strands_fewest(before, pieces, is_relay)
+  require is_assignment(before, is_relay, assigned), is_assignment(after, is_relay, assigned)
+  require is_service_spread(after, assigned), only_the_served_change(before, after, assigned)
+  claim strands_fewest(after, pieces, is_relay)
+
+  prove every node in 0..pieces.size {
+    is_served(before, is_relay, node) == is_served(after, is_relay, node)
+  }
+
+  prove every piece in pieces {
+    served_in(before, pieces, is_relay, piece) == served_in(after, pieces, is_relay, piece)
+  }
+
+  prove every rivals: List<Bool> {
+    if are_all_able(after, rivals) and are_relays_connected(after, pieces, rivals) {
+      every piece in pieces {
+        served_in(after, pieces, rivals, piece) <= served_in(after, pieces, is_relay, piece)
+      }
+    }
+  } by {
+    prove every piece in pieces {
+      served_in(after, pieces, rivals, piece) <= served_in(after, pieces, is_relay, piece)
+    } by {
+      rivals_gain_nothing(before, after, pieces, is_relay, assigned, rivals, piece)
+    }
+  }
+}
+
+// A node that's stranded has gained no link, and no right to relay.
+spec fn only_the_served_change(before: Mesh, after: Mesh, assigned: [Node?]) -> Bool {
+  before.neighbors.size == after.neighbors.size == assigned.size and every a in 0..assigned.size {
+    if assigned[a] is none {
+      (is_able(before, a) or not is_able(after, a))
+        and every b in after.neighbors[a] { before.neighbors[a].has(b) }
+    }
+  }
+}
+
+// In a piece, connected rivals are either all served by the backbone, and so is everyone that they
+// serve, or all stranded, and then they were rivals before the change too.
+proof fn rivals_gain_nothing(
+  before: Mesh,
+  after: Mesh,
+  pieces: [Node],
+  is_relay: [Bool],
+  assigned: [Node?],
+  rivals: [Bool],
+  piece: Node,
+) {
+  require keeps_links(before, pieces),
+    keeps_links(after, pieces),
+    strands_fewest(before, pieces, is_relay)
+  require is_assignment(after, is_relay, assigned), pieces.has(piece)
+  require is_service_spread(after, assigned), only_the_served_change(before, after, assigned)
+  require are_all_able(after, rivals), are_relays_connected(after, pieces, rivals)
+  require served_in(before, pieces, is_relay, piece) == served_in(after, pieces, is_relay, piece)
+  claim served_in(after, pieces, rivals, piece) <= served_in(after, pieces, is_relay, piece)
+
+  sides = assigned.map(relay => if relay is none { Node(0) } else { Node(1) })
+  prove keeps_links_among(after, rivals, sides)
+  prove keeps_backbones(pieces, rivals, sides)
+  if any rival in 0..pieces.size {
+    rivals[rival] and pieces[rival] == piece and assigned[rival] is not none
+  } {
+    prove every node in 0..pieces.size {
+      if pieces[node] == piece and is_served(after, rivals, node) {
+        is_served(after, is_relay, node)
+      }
+    }
+
+    return
+  }
+
+  stranded =
+    range_list(0, pieces.size).map(node => rivals.get(node) == true and assigned[node] is none)
+  prove are_all_able(before, stranded)
+  prove every a in 0..pieces.size {
+    every b in after.neighbors[a] {
+      if pieces[a] == piece and rivals[b] {
+        stranded[b] and before.neighbors[b].has(a) and before.neighbors[a].has(b)
+      }
+    }
+  }
+
+  prove every groups: List<Node> {
+    if keeps_links_among(before, stranded, groups) { keeps_backbones(pieces, stranded, groups) }
+  } by {
+    part_is_connected(before, after, pieces, rivals, stranded, groups)
+  }
+
+  prove every node in 0..pieces.size {
+    if pieces[node] == piece and is_served(after, rivals, node) {
+      is_served(before, stranded, node)
+    }
+  }
+
+  prove served_in(after, pieces, rivals, piece) <= served_in(before, pieces, stranded, piece)
+}
+
+proof fn part_is_connected(
+  before: Mesh,
+  after: Mesh,
+  pieces: [Node],
+  whole: [Bool],
+  part: [Bool],
+  groups: [Node],
+) {
+  require is_subset(part, whole),
+    whole.size == after.neighbors.size,
+    are_relays_connected(after, pieces, whole)
+  require keeps_links_among(before, part, groups)
+  require every a in 0..part.size {
+    every b in after.neighbors[a] {
+      if part[a] and whole[b] { part[b] and before.neighbors[a].has(b) }
+    }
+  }
+
+  claim keeps_backbones(pieces, part, groups)
+
+  extended = range_list(0, groups.size)
+    .map(node => if part.get(node) == true { groups[node] } else { Node(0) })
+  prove keeps_links_among(after, whole, extended)
+  prove keeps_backbones(pieces, whole, extended)
 }

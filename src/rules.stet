@@ -144,6 +144,23 @@ internal spec fn is_connected_like(mesh: Mesh, is_relay: [Bool], is_candidate: [
   }
 }
 
+// No other connected relays would serve more of any piece's nodes.
+internal spec fn strands_fewest(mesh: Mesh, pieces: [Node], is_relay: [Bool]) -> Bool {
+  every rivals: List<Bool> {
+    if are_all_able(mesh, rivals) and are_relays_connected(mesh, pieces, rivals) {
+      every piece in pieces {
+        served_in(mesh, pieces, rivals, piece) <= served_in(mesh, pieces, is_relay, piece)
+      }
+    }
+  }
+}
+
+// How many of a piece's nodes are served.
+internal spec fn served_in(mesh: Mesh, pieces: [Node], is_relay: [Bool], piece: Node) -> Int {
+  range_list(0, pieces.size)
+    .count(node => pieces.get(node) == piece and is_served(mesh, is_relay, node))
+}
+
 // The candidates are one whole island from each piece that has any.
 internal spec fn are_islands(mesh: Mesh, pieces: [Node], is_candidate: [Bool]) -> Bool {
   are_all_able(mesh, is_candidate)

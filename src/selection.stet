@@ -10,7 +10,8 @@ import ./prune { prune }
 import ./requests { is_changed_by, is_valid_batch }
 import ./rules {
   keeps_what_it_can, are_all_able, are_pieces, are_relays_connected, has_no_spare_relay,
-  has_relay_in_each_piece, is_assignment, is_backbone_of, is_service_spread, is_subset,
+  has_relay_in_each_piece, is_assignment, is_backbone_of, strands_fewest, is_service_spread,
+  is_subset,
 }
 
 pub type Backbone {
@@ -31,6 +32,8 @@ pub type Backbone {
   // A node is only stranded if nodes that can't relay cut it off from the backbone.
   claim has_relay_in_each_piece(@mesh, @pieces, @relay_flags)
   claim is_service_spread(@mesh, @assigned)
+  // No other connected relays would strand fewer.
+  claim strands_fewest(@mesh, @pieces, @relay_flags)
   // No single relay can be dropped.
   claim has_no_spare_relay(@mesh, @pieces, @relay_flags)
 
@@ -113,6 +116,7 @@ pub fn Backbone.mend(edit self, changes: [Change]) -> Repair fails Problem {
   if not needs_repair {
     proof lemmas.pieces_survive(old @mesh, @mesh, @pieces, @relay_flags, @assigned)
     proof lemmas.none_becomes_spare(old @mesh, @mesh, @pieces, @relay_flags, @assigned)
+    proof lemmas.fewest_stay_stranded(old @mesh, @mesh, @pieces, @relay_flags, @assigned)
     return Repair {}
   }
 

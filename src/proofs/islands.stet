@@ -86,3 +86,147 @@ proof fn island_is_connected(
   prove keeps_links_among(mesh, can_relay, extended)
   prove follows_labels(extended, islands)
 }
+
+spec fn is_on(can_relay: [Bool], islands: [Node], island: Int, node: Int) -> Bool {
+  can_relay.get(node) == true and islands.get(node) is some(label) and label == island
+}
+
+spec fn is_on_or_beside(
+  mesh: Mesh,
+  can_relay: [Bool],
+  islands: [Node],
+  island: Int,
+  node: Int,
+) -> Bool {
+  0 <= node < mesh.neighbors.size
+    and (is_on(can_relay, islands, island, node)
+      or any other in mesh.neighbors[node] { is_on(can_relay, islands, island, other) })
+}
+
+// For each island, how many of the first `count` nodes it would serve.
+spec fn are_served_counts(
+  mesh: Mesh,
+  can_relay: [Bool],
+  islands: [Node],
+  served: [Int],
+  count: Int,
+) -> Bool {
+  served.size == mesh.neighbors.size and every island in 0..served.size {
+    served[island]
+      == range_list(0, count).count(node => is_on_or_beside(mesh, can_relay, islands, island, node))
+  }
+}
+
+spec fn is_as_good(served: [Int], relay_counts: [Int], best: Node?, island: Node) -> Bool {
+  chosen = best else return false
+  chosen < served.size
+    and island < served.size
+    and served.size == relay_counts.size
+    and served[chosen] >= served[island]
+    and (served[chosen] > served[island] or relay_counts[chosen] >= relay_counts[island])
+}
+
+// Connected relays are all on one island in each piece, so they serve no more than it would.
+proof fn serve_no_more_than_island(
+  mesh: Mesh,
+  pieces: [Node],
+  can_relay: [Bool],
+  islands: [Node],
+  served: [Int],
+  rivals: [Bool],
+  rival: Node,
+) {
+  require keeps_links(mesh, pieces), are_island_labels(mesh, can_relay, islands)
+  require are_served_counts(mesh, can_relay, islands, served, pieces.size)
+  require are_all_able(mesh, rivals),
+    are_relays_connected(mesh, pieces, rivals),
+    rivals.get(rival) == true
+  claim keeps_backbones(pieces, rivals, islands) and islands[rival] < served.size
+  claim served_in(mesh, pieces, rivals, pieces[rival]) <= served[islands[rival]]
+
+  prove keeps_links_among(mesh, rivals, islands)
+  prove every node in 0..pieces.size {
+    if pieces[node] == pieces[rival] and is_served(mesh, rivals, node) {
+      is_on_or_beside(mesh, can_relay, islands, islands[rival], node)
+    }
+  }
+}
+
+proof fn candidates_serve_as_counted(
+  mesh: Mesh,
+  pieces: [Node],
+  can_relay: [Bool],
+  islands: [Node],
+  best: [Node?],
+  is_candidate: [Bool],
+  served: [Int],
+  piece: Node,
+  island: Node,
+) {
+  require keeps_links(mesh, pieces), are_island_labels(mesh, can_relay, islands)
+  require flags_the_best(pieces, can_relay, islands, best, is_candidate)
+  require are_served_counts(mesh, can_relay, islands, served, pieces.size)
+  require piece < best.size, best[piece] == island, island < served.size
+  claim served[island] <= served_in(mesh, pieces, is_candidate, piece)
+
+  prove keeps_links_among(mesh, can_relay, pieces)
+  prove follows_labels(pieces, islands)
+  prove pieces[island] == piece
+  prove every node in 0..pieces.size {
+    if is_on_or_beside(mesh, can_relay, islands, island, node) {
+      pieces[node] == piece and is_served(mesh, is_candidate, node)
+    }
+  }
+}
+
+proof fn best_strand_fewest(
+  mesh: Mesh,
+  pieces: [Node],
+  can_relay: [Bool],
+  islands: [Node],
+  best: [Node?],
+  is_candidate: [Bool],
+  served: [Int],
+  relay_counts: [Int],
+) {
+  require keeps_links(mesh, pieces), are_island_labels(mesh, can_relay, islands)
+  require flags_the_best(pieces, can_relay, islands, best, is_candidate)
+  require are_served_counts(mesh, can_relay, islands, served, pieces.size)
+  require every node in 0..pieces.size {
+    if can_relay[node] {
+      is_as_good(served, relay_counts, best[pieces[node]], islands[node])
+    }
+  }
+
+  claim strands_fewest(mesh, pieces, is_candidate)
+
+  prove every rivals: List<Bool> {
+    if are_all_able(mesh, rivals) and are_relays_connected(mesh, pieces, rivals) {
+      every piece in pieces {
+        served_in(mesh, pieces, rivals, piece) <= served_in(mesh, pieces, is_candidate, piece)
+      }
+    }
+  } by {
+    prove every rival in 0..pieces.size {
+      if rivals[rival] {
+        served_in(mesh, pieces, rivals, pieces[rival])
+          <= served_in(mesh, pieces, is_candidate, pieces[rival])
+      }
+    } by {
+      serve_no_more_than_island(mesh, pieces, can_relay, islands, served, rivals, rival)
+      candidates_serve_as_counted(
+        mesh,
+        pieces,
+        can_relay,
+        islands,
+        best,
+        is_candidate,
+        served,
+        pieces[rival],
+        best[pieces[rival]] else 0,
+      )
+    }
+
+    lemmas.none_served_without_relays(mesh, pieces, rivals)
+  }
+}

@@ -16,6 +16,7 @@ internal fn grow(mesh: Mesh, is_candidate: [Bool], edit is_relay: List<Bool>) {
   proved require is_candidate.size == mesh.neighbors.size and is_subset(is_relay, is_candidate)
   claim is_subset(old is_relay, is_relay) and is_subset(is_relay, is_candidate)
   claim serves_all(mesh, is_relay, is_candidate)
+  claim if serves_all(mesh, old is_relay, is_candidate) { is_relay == old is_relay }
   claim if is_connected_like(mesh, old is_relay, is_candidate) {
     is_connected_like(mesh, is_relay, is_candidate)
   }
@@ -31,11 +32,13 @@ internal fn grow(mesh: Mesh, is_candidate: [Bool], edit is_relay: List<Bool>) {
     if is_relay[node] { growth.serve_around(node) }
   }
 
+  proof nothing_to_gain(growth, is_relay)
   growth.spread(edit is_relay)
 
   seeds = growth.seeds()
   for at, seed in seeds {
     invariant growth.tracks(is_relay) and growth.is_stuck()
+    invariant if serves_all(mesh, old is_relay, is_candidate) { is_relay == old is_relay }
     invariant is_subset(old is_relay, is_relay) and is_subset(is_relay, is_candidate)
     invariant every node in 0..is_relay.size {
       if is_candidate[node] and not growth.is_served[node] { names(seeds[at..], node) }
@@ -141,6 +144,7 @@ fn Growth.spread(edit self, edit is_relay: List<Bool>) {
   proved require is_subset(is_relay, @is_candidate) and @tracks(is_relay) and @are_all_offered()
   claim is_subset(old is_relay, is_relay) and is_subset(is_relay, @is_candidate)
   claim @tracks(is_relay) and @is_stuck()
+  claim if (old self).is_stuck() { is_relay == old is_relay }
   claim if is_connected_like(@mesh, old is_relay, @is_candidate) {
     is_connected_like(@mesh, is_relay, @is_candidate)
   }
@@ -148,6 +152,7 @@ fn Growth.spread(edit self, edit is_relay: List<Bool>) {
   while @take_best() is some(best) {
     invariant is_subset(old is_relay, is_relay) and is_subset(is_relay, @is_candidate)
     invariant @tracks(is_relay) and @are_all_offered()
+    invariant if (old self).is_stuck() { @is_stuck() and is_relay == old is_relay }
     invariant if is_connected_like(@mesh, old is_relay, @is_candidate) {
       is_connected_like(@mesh, is_relay, @is_candidate)
     }

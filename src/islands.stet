@@ -10,8 +10,8 @@ import ./lemmas
 import ./mesh { Mesh, Node }
 import ./rules {
   are_components, are_islands, is_able, are_all_able, are_relays_connected, is_served, served_in,
-  strands_fewest, keeps_backbones, keeps_links, are_pieces, follows_labels, is_subset,
-  keeps_links_among,
+  strands_fewest, serves_all, meets_the_rules, keeps_backbones, keeps_links, are_pieces,
+  follows_labels, is_subset, keeps_links_among,
 }
 
 // Labels each node with the lowest node that it can reach through members alone. A node that isn't
@@ -78,13 +78,15 @@ internal fn piece_labels(mesh: Mesh) -> List<Node> {
 internal fn candidates(mesh: Mesh, pieces: [Node], is_relay: [Bool]) -> List<Bool> {
   proved require are_pieces(mesh, pieces)
   claim are_islands(mesh, pieces, result) and strands_fewest(mesh, pieces, result)
+  claim if meets_the_rules(mesh, pieces, is_relay) {
+    is_subset(is_relay, result) and serves_all(mesh, is_relay, result)
+  }
 
   can_relay = List.filled_by(mesh.node_count(), node => mesh.can_relay(node))
   islands = components(mesh, can_relay)
   served = served_counts(mesh, can_relay, islands)
 
-  var relay_counts = List.filled(mesh.node_count(), 0)
-  for node, island in islands { relay_counts[island] += Int(is_relay[node]) }
+  relay_counts = count_relays(islands, is_relay)
 
   best = best_islands(pieces, can_relay, islands, served, relay_counts)
   is_candidate = List.filled_by(
@@ -95,7 +97,25 @@ internal fn candidates(mesh: Mesh, pieces: [Node], is_relay: [Bool]) -> List<Boo
   proof best_strand_fewest(
     mesh, pieces, can_relay, islands, best, is_candidate, served, relay_counts,
   )
+  proof good_relays_stay(
+    mesh, pieces, can_relay, islands, best, is_candidate, served, relay_counts, is_relay,
+  )
   is_candidate
+}
+
+// For each island's label, the number of relays on that island.
+fn count_relays(islands: [Node], is_relay: [Bool]) -> List<Int> {
+  proved require every island in islands { island < islands.size }
+  claim shows_who_has_relays(islands, is_relay, result, islands.size)
+
+  var counts = List.filled(islands.size, 0)
+  for node, island in islands {
+    invariant shows_who_has_relays(islands, is_relay, counts, node)
+
+    counts[island] += Int(is_relay[node])
+  }
+
+  counts
 }
 
 // For each piece's label, the label of its island that serves the most, and then has the most

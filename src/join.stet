@@ -10,7 +10,7 @@ import ./groups { Groups, is_coarser }
 import ./mesh { Mesh, Node }
 import ./rules {
   are_labels_reachable, are_relays_connected, follows_labels, is_connected_like, is_near, is_served,
-  is_subset, keeps_backbones, keeps_links_among, serves_all,
+  is_subset, keeps_backbones, keeps_links, keeps_links_among, serves_all,
 }
 
 // Adds relays until those on each island are connected. It adds them as near as it can to a node
@@ -20,11 +20,17 @@ internal fn join(mesh: Mesh, is_candidate: [Bool], touched: [Node], edit is_rela
   proved require serves_all(mesh, is_relay, is_candidate)
   claim is_subset(old is_relay, is_relay) and is_subset(is_relay, is_candidate)
   claim is_connected_like(mesh, is_relay, is_candidate)
+  claim every pieces: List<Node> {
+    if keeps_links(mesh, pieces) and are_relays_connected(mesh, pieces, old is_relay) {
+      is_relay == old is_relay
+    }
+  }
 
   var groups = groups_of(mesh, is_relay)
   homes = homes_of(mesh, is_candidate, is_relay, groups)
   var bridges = bridges_between(mesh, homes)
   spec found = bridges
+  proof bridges_need_a_split(mesh, is_candidate, is_relay, groups.leaders(), homes, bridges)
   if not bridges.is_empty() {
     hops = hops_from(mesh, touched)
     bridges.sort_by(bridge => bridge.rank(mesh, is_relay, hops))
@@ -34,6 +40,7 @@ internal fn join(mesh: Mesh, is_candidate: [Bool], touched: [Node], edit is_rela
     invariant is_subset(old is_relay, is_relay) and is_subset(is_relay, is_candidate)
     invariant are_homes(mesh, is_candidate, is_relay, groups.leaders(), homes)
     invariant are_labels_reachable(mesh, is_relay, groups.leaders())
+    invariant at > 0 or is_relay == old is_relay
     invariant every done in bridges[..at] { is_closed(done, groups.leaders()) }
 
     cross(mesh, bridge, edit is_relay, edit groups, proof_only(is_candidate), proof_only(homes))
@@ -70,6 +77,9 @@ fn homes_of(mesh: Mesh, is_candidate: [Bool], is_relay: [Bool], groups: Groups) 
   proved require is_candidate.size == mesh.neighbors.size and is_subset(is_relay, is_candidate)
   proved require groups.leaders().size == is_relay.size and serves_all(mesh, is_relay, is_candidate)
   claim are_homes(mesh, is_candidate, is_relay, groups.leaders(), result)
+  claim every found in result {
+    if found is some(home) { groups.leaders().get(home) == home }
+  }
 
   List.filled_by(mesh.node_count(), node => {
     if is_candidate[node] { some(groups.leader(relay_near(mesh, is_relay, node))) } else { none }

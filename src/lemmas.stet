@@ -261,3 +261,31 @@ proof fn part_is_connected(
   prove keeps_links_among(after, whole, extended)
   prove keeps_backbones(pieces, whole, extended)
 }
+
+// Some of the relays can only serve as many nodes as all of them by serving the same ones.
+internal proof fn as_many_are_the_same(
+  mesh: Mesh,
+  pieces: [Node],
+  part: [Bool],
+  whole: [Bool],
+  node: Node,
+) {
+  require is_subset(part, whole), node < pieces.size, is_served(mesh, whole, node)
+  require served_in(mesh, pieces, whole, pieces[node])
+    <= served_in(mesh, pieces, part, pieces[node])
+  claim is_served(mesh, part, node)
+
+  piece = pieces[node]
+  nodes = range_list(0, pieces.size)
+  prove serves_all(mesh, whole, part)
+  if is_served(mesh, part, node) { return }
+  count_differs_at(
+    nodes,
+    node,
+    other => pieces.get(other) == piece and is_served(mesh, whole, other),
+    other => other != node and pieces.get(other) == piece and is_served(mesh, whole, other),
+  )
+  prove served_in(mesh, pieces, part, piece) <= nodes.count(
+    other => other != node and pieces.get(other) == piece and is_served(mesh, whole, other)
+  )
+}

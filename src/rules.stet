@@ -227,10 +227,22 @@ internal spec fn has_no_spare_relay(mesh: Mesh, pieces: [Node], is_relay: [Bool]
   }
 }
 
-// Some relays have been dropped, which has left no node unserved and split no piece's relays.
+// The relays would do as a backbone.
+internal spec fn meets_the_rules(mesh: Mesh, pieces: [Node], is_relay: [Bool]) -> Bool {
+  are_all_able(mesh, is_relay)
+    and are_relays_connected(mesh, pieces, is_relay)
+    and strands_fewest(mesh, pieces, is_relay)
+    and has_no_spare_relay(mesh, pieces, is_relay)
+}
+
+// Some relays may have been dropped, which has left no node unserved and split no piece's relays.
+// If none was spare, none has been.
 internal spec fn is_pruning_of(mesh: Mesh, after: [Bool], before: [Bool]) -> Bool {
   is_subset(after, before) and serves_all(mesh, after, before) and every pieces: List<Node> {
-    if are_relays_connected(mesh, pieces, before) { are_relays_connected(mesh, pieces, after) }
+    if are_relays_connected(mesh, pieces, before) {
+      are_relays_connected(mesh, pieces, after)
+        and (after == before or not has_no_spare_relay(mesh, pieces, before))
+    }
   }
 }
 

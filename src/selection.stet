@@ -10,8 +10,8 @@ import ./prune { prune }
 import ./requests { is_changed_by, is_valid_batch }
 import ./rules {
   keeps_what_it_can, are_all_able, are_pieces, are_relays_connected, has_no_spare_relay,
-  has_relay_in_each_piece, is_assignment, is_backbone_of, strands_fewest, is_service_spread,
-  is_subset,
+  has_relay_in_each_piece, is_assignment, is_backbone_of, meets_the_rules, keeps_links, serves_all,
+  strands_fewest, is_service_spread, is_subset,
 }
 
 pub type Backbone {
@@ -65,6 +65,11 @@ spec fn is_report(repair: Repair, before: Backbone, after: Backbone) -> Bool {
     }
 }
 
+// The same relays, in a mesh that may have gained nodes.
+spec fn padded(is_relay: [Bool], node_count: Int) -> [Bool] {
+  range_list(0, node_count).map(node => is_relay.get(node) == true)
+}
+
 spec fn Backbone.relay_or_none(self, node: Node) -> Node? {
   if node < @assigned.size { @relay_of(node) } else { none }
 }
@@ -110,6 +115,11 @@ pub fn Backbone.mend(edit self, changes: [Change]) -> Repair fails Problem {
     keeps_what_it_can(@mesh, @relay_flags, old @assigned, @assigned)
   }
 
+  // No relay moves if the old ones still meet the rules.
+  claim if succeeds and meets_the_rules(@mesh, @pieces, padded(old @relay_flags, @pieces.size)) {
+    @relay_flags == padded(old @relay_flags, @pieces.size)
+  }
+
   old_count = @mesh.node_count()
   needs_repair = not changes.all(change => @is_unaffected_by(change))
   touched = @mesh.apply(changes)
@@ -124,6 +134,7 @@ pub fn Backbone.mend(edit self, changes: [Change]) -> Repair fails Problem {
   previous.grow_to(@mesh.node_count(), none)
 
   was_relay = List.filled_by(previous.size, node => previous[node] == node)
+  prove was_relay == padded(old @relay_flags, @mesh.neighbors.size)
   @pieces = islands.piece_labels(@mesh)
   is_candidate = islands.candidates(@mesh, @pieces, was_relay)
   is_relay = mended_relays(@mesh, is_candidate, was_relay, touched)
@@ -228,8 +239,16 @@ fn mended_relays(
 ) -> List<Bool> {
   require is_candidate.size == mesh.node_count()
   claim is_backbone_of(mesh, result, is_candidate)
+  claim if is_subset(was_relay, is_candidate) and serves_all(mesh, was_relay, is_candidate) {
+    every pieces: List<Node> {
+      if keeps_links(mesh, pieces) and meets_the_rules(mesh, pieces, was_relay) {
+        result == was_relay
+      }
+    }
+  }
 
   var is_relay = List.filled_by(mesh.node_count(), node => was_relay[node] and is_candidate[node])
+  prove if is_subset(was_relay, is_candidate) { is_relay == was_relay }
   grow(mesh, is_candidate, edit is_relay)
   join(mesh, is_candidate, touched, edit is_relay)
 

@@ -117,3 +117,14 @@ proof fn all_are_served(growth: Growth, is_relay: [Bool]) {
     }
   }
 }
+
+proof fn nothing_to_gain(growth: Growth, is_relay: [Bool]) {
+  require growth.tracks(is_relay)
+  claim if serves_all(growth.mesh, is_relay, growth.is_candidate) { growth.is_stuck() }
+
+  prove every a in 0..is_relay.size {
+    every b in growth.mesh.neighbors[a] {
+      if growth.is_candidate[a] { is_served(growth.mesh, growth.is_candidate, b) }
+    }
+  }
+}

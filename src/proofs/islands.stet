@@ -230,3 +230,74 @@ proof fn best_strand_fewest(
     lemmas.none_served_without_relays(mesh, pieces, rivals)
   }
 }
+
+// An island's count is above 0 just if one of the first `count` nodes is a relay on it.
+spec fn shows_who_has_relays(islands: [Node], is_relay: [Bool], counts: [Int], count: Int) -> Bool {
+  counts.size == islands.size and every island in 0..counts.size {
+    0 <= counts[island] <= count
+      and (counts[island] > 0) == any node in 0..count { is_on(is_relay, islands, island, node) }
+  }
+}
+
+// Relays that meet the rules are on an island that serves as many as any, and no other island in
+// its piece has a relay, so it wins the tie.
+proof fn good_relays_stay(
+  mesh: Mesh,
+  pieces: [Node],
+  can_relay: [Bool],
+  islands: [Node],
+  best: [Node?],
+  is_candidate: [Bool],
+  served: [Int],
+  relay_counts: [Int],
+  is_relay: [Bool],
+) {
+  require keeps_links(mesh, pieces), are_island_labels(mesh, can_relay, islands)
+  require flags_the_best(pieces, can_relay, islands, best, is_candidate),
+    are_islands(mesh, pieces, is_candidate)
+  require are_served_counts(mesh, can_relay, islands, served, pieces.size)
+  require shows_who_has_relays(islands, is_relay, relay_counts, islands.size)
+  require every node in 0..pieces.size {
+    if can_relay[node] {
+      is_as_good(served, relay_counts, best[pieces[node]], islands[node])
+    }
+  }
+
+  claim if meets_the_rules(mesh, pieces, is_relay) {
+    is_subset(is_relay, is_candidate) and serves_all(mesh, is_relay, is_candidate)
+  }
+
+  if not meets_the_rules(mesh, pieces, is_relay) { return }
+  prove every piece in pieces {
+    served_in(mesh, pieces, is_candidate, piece) <= served_in(mesh, pieces, is_relay, piece)
+  }
+
+  prove keeps_links_among(mesh, can_relay, pieces)
+  prove follows_labels(pieces, islands)
+  prove every relay in 0..pieces.size {
+    if is_relay[relay] { is_candidate[relay] }
+  } by {
+    chosen = best[pieces[relay]] else 0
+    serve_no_more_than_island(mesh, pieces, can_relay, islands, served, is_relay, relay)
+    candidates_serve_as_counted(
+      mesh,
+      pieces,
+      can_relay,
+      islands,
+      best,
+      is_candidate,
+      served,
+      pieces[relay],
+      chosen,
+    )
+    prove is_on(is_relay, islands, islands[relay], relay)
+    prove relay_counts[chosen] > 0
+    prove pieces[chosen] == pieces[relay]
+  }
+
+  prove every node in 0..pieces.size {
+    if is_served(mesh, is_candidate, node) { is_served(mesh, is_relay, node) }
+  } by {
+    lemmas.as_many_are_the_same(mesh, pieces, is_relay, is_candidate, node)
+  }
+}

@@ -117,3 +117,28 @@ proof fn all_are_joined(
     prove keeps_backbones(pieces, is_relay, leaders)
   }
 }
+
+proof fn bridges_need_a_split(
+  mesh: Mesh,
+  is_candidate: [Bool],
+  is_relay: [Bool],
+  leaders: [Node],
+  homes: [Node?],
+  bridges: [Bridge],
+) {
+  require are_homes(mesh, is_candidate, is_relay, leaders, homes),
+    keeps_links_among(mesh, is_relay, leaders)
+  require every found in homes {
+    if found is some(home) { leaders.get(home) == home }
+  }
+
+  require every bridge in bridges { is_bridge(mesh, homes, bridge) }
+  claim every pieces: List<Node> {
+    if keeps_links(mesh, pieces) and are_relays_connected(mesh, pieces, is_relay) {
+      bridges.is_empty()
+    }
+  }
+
+  bridge = bridges.first() else return
+  prove is_bridge(mesh, homes, bridge)
+}

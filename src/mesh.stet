@@ -3,8 +3,8 @@
 part proofs/mesh
 
 import ./requests {
-  are_within, count_after, has_just_links, holds_just, is_barred_after, is_changed_by,
-  is_linked_after, is_valid_batch, is_valid_change, is_valid_mesh,
+  worn, is_barred_under, are_within, count_after, has_just_links, holds_just, is_barred_after,
+  is_changed_by, is_linked_after, is_valid_batch, is_valid_change, is_valid_mesh,
 }
 
 // Nodes are numbered from 0.
@@ -167,6 +167,9 @@ fn Mesh.unlink_all(edit self, node: Node, others: [Node]) {
 
 // Adds to each node's cost, or takes from its energy until there's none left.
 internal fn Mesh.wear_down(edit self, amount: fn(Node) -> Level) {
+  claim @measure == old @measure and @neighbors == old @neighbors and @is_barred == old @is_barred
+  claim every node, level in old @levels { @levels[node] == worn(@measure, level, amount(node)) }
+
   for node in 0..@node_count() {
     @levels[node] = match @measure {
       :cost => @levels[node] + amount(node)
@@ -176,6 +179,8 @@ internal fn Mesh.wear_down(edit self, amount: fn(Node) -> Level) {
 }
 
 internal fn Mesh.bar_if_energy_under(edit self, needed: Level) {
+  claim is_barred_under(needed, old self, self)
+
   if @measure != :energy { return }
   for node, energy in @levels {
     if energy < needed { @is_barred[node] = true }

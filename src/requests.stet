@@ -1,6 +1,6 @@
 // What a caller's lists and changes ask of a mesh, for its claims. None of this is ever compiled.
 
-import ./mesh { Change, Mesh, Node }
+import ./mesh { Change, Measure, Mesh, Node }
 
 // No level is negative, and every node that's named has one.
 internal spec fn is_valid_mesh(levels: [Int], links: [(Int, Int)], barred: [Int]) -> Bool {
@@ -96,4 +96,20 @@ internal spec fn is_linked_after(changes: [Change], mesh: Mesh, a: Int, b: Node)
     :isolate(node) if node == a or node == b => false
     else => is_linked_after(changes[..changes.size - 1], mesh, a, b)
   }
+}
+
+// Wear adds to a cost, and takes from energy until there's none left.
+internal spec fn worn(measure: Measure, level: Int, wear: Int) -> Int {
+  if measure == :cost { level + wear } else if wear < level { level - wear } else { 0 }
+}
+
+// The meshes only differ in that each node with less energy than is needed is barred too.
+internal spec fn is_barred_under(needed: Int, before: Mesh, after: Mesh) -> Bool {
+  after.measure == before.measure
+    and after.levels == before.levels
+    and after.neighbors == before.neighbors
+    and every node, level in before.levels {
+      after.is_barred[node]
+        == (before.is_barred[node] or (before.measure == :energy and level < needed))
+    }
 }

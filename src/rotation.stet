@@ -1,6 +1,7 @@
 // Plans successive backbones, so that the wear of relaying is shared.
 
 import ./mesh { Level, Mesh, Problem }
+import ./requests { is_barred_under, worn }
 import ./selection { Backbone }
 
 // What one round takes from a node's energy, or adds to its cost.
@@ -13,9 +14,15 @@ pub type Rotation {
   wear: Wear,
   rounds_left: Size,
 }
+  claim has_room_for(@mesh, @rounds_left, @wear)
 
 // It's refused if a node's cost could outgrow an Int in that many rounds.
 pub fn Rotation.new(take mesh: Mesh, rounds: Size, wear: Wear) -> Rotation fails Problem {
+  claim succeeds == has_room_for(old mesh, rounds, wear)
+  claim if succeeds {
+    identical(result.mesh, old mesh) and result.wear == wear and result.rounds_left == rounds
+  }
+
   most_wear = i128(rounds) * i128(max(wear.relaying, wear.resting))
   if mesh.measure == :cost {
     for node, cost in mesh.levels {
@@ -28,6 +35,14 @@ pub fn Rotation.new(take mesh: Mesh, rounds: Size, wear: Wear) -> Rotation fails
 
 pub Rotation is Iterator {
   fn next(edit self) -> Backbone? {
+    claim (result is none) == (old @rounds_left == 0)
+    claim @rounds_left == max(old @rounds_left - 1, 0) and @wear == old @wear
+    claim match result {
+      some(round) => is_barred_under(@wear.relaying, old @mesh, round.mesh)
+        and is_worn_by(round, @wear, old @mesh, @mesh)
+      none => identical(@mesh, old @mesh)
+    }
+
     if @rounds_left == 0 { return none }
     @rounds_left -= 1
     backbone = Backbone.resting_the_tired(@mesh_for_round())
@@ -42,4 +57,23 @@ fn Rotation.mesh_for_round(self) -> Mesh {
   var mesh = copy @mesh
   mesh.bar_if_energy_under(@wear.relaying)
   mesh
+}
+
+// No cost could outgrow an Int in that many rounds.
+spec fn has_room_for(mesh: Mesh, rounds: Int, wear: Wear) -> Bool {
+  mesh.measure == :energy or every cost in mesh.levels {
+    cost + rounds * max(wear.relaying, wear.resting) <= Int.max_value()
+  }
+}
+
+// Each node is worn by what it did in the round, and nothing else has changed.
+spec fn is_worn_by(round: Backbone, wear: Wear, before: Mesh, after: Mesh) -> Bool {
+  after.measure == before.measure
+    and after.neighbors == before.neighbors
+    and after.is_barred == before.is_barred
+    and round.mesh.levels.size == before.levels.size
+    and every node, level in before.levels {
+      spent = if round.is_relay(node) { wear.relaying } else { wear.resting }
+      after.levels[node] == worn(before.measure, level, spent)
+    }
 }

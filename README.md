@@ -87,11 +87,11 @@ These are **proved** of every backbone, whether it's new, mended or a round of a
 
 It's also proved that a mesh holds just the links, levels and bars that you gave it or changed, that
 a refused batch changes nothing, and that a repair moves no relay if the rules still hold, and
-reports exactly what it did change.
+reports exactly what it did change. A rotation wears nodes by the right amounts, and a node rests if
+the other relays and those fresher than it can do its work.
 
 The rest is **only tested**, mostly against a plain model, on random meshes, every mesh of five
 nodes, and every change to the links or bars of a mesh of four:
 - every call ends without a panic
-- a rotation wears nodes by the right amounts, and its most tired relay is as fresh as it can be
 - backbones and repairs are small. Over samples of ten-node meshes, backbones cost at most 5% more
   than the best in total, and in a mesh of 500 a lost relay moves two or fewer on average

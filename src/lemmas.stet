@@ -2,10 +2,11 @@
 
 import ./mesh { Mesh, Node }
 import ./rules {
-  are_all_able, are_islands, has_relay_in_each_piece, is_able, is_backbone_of, served_in,
-  strands_fewest, serves_all, keeps_backbones, is_served, is_service_spread, are_all_needed,
-  are_pieces, are_relays_connected, follows_labels, has_no_spare_relay, is_assignment, is_pruned,
-  is_subset, keeps_links, keeps_links_among, serves_alone,
+  are_all_able, are_islands, has_relay_in_each_piece, is_able, is_backbone_of, is_near, is_needed,
+  rests_the_tired, are_stand_ins, with_fresher, is_pruned_tired_first, served_in, strands_fewest,
+  serves_all, keeps_backbones, is_served, is_service_spread, are_all_needed, are_pieces,
+  are_relays_connected, follows_labels, has_no_spare_relay, is_assignment, is_pruned, is_subset,
+  keeps_links, keeps_links_among, serves_alone,
 }
 
 // Relays that do all that the candidates could keep the rules.
@@ -72,6 +73,11 @@ internal proof fn pieces_survive(
 internal proof fn stay_needed(mesh: Mesh, before: [Bool], after: [Bool], relays: [Node]) {
   require is_subset(after, before), are_all_needed(mesh, before, relays)
   claim are_all_needed(mesh, after, relays)
+}
+
+internal proof fn stays_needed(mesh: Mesh, before: [Bool], after: [Bool], relay: Node) {
+  require is_subset(after, before), is_needed(mesh, before, relay)
+  claim is_needed(mesh, after, relay)
 }
 
 // Across a gap, either one side has no other relay, or the relays of the two sides are split.
@@ -288,4 +294,61 @@ internal proof fn as_many_are_the_same(
   prove served_in(mesh, pieces, part, piece) <= nodes.count(
     other => other != node and pieces.get(other) == piece and is_served(mesh, whole, other)
   )
+}
+
+internal proof fn the_tired_rest(
+  mesh: Mesh,
+  pieces: [Node],
+  is_candidate: [Bool],
+  is_relay: [Bool],
+) {
+  require keeps_links(mesh, pieces), are_islands(mesh, pieces, is_candidate)
+  require is_backbone_of(mesh, is_relay, is_candidate)
+  claim if is_pruned_tired_first(mesh, is_candidate, is_relay) {
+    rests_the_tired(mesh, pieces, is_relay)
+  }
+
+  if not is_pruned_tired_first(mesh, is_candidate, is_relay) { return }
+  prove every relay in 0..is_relay.size {
+    every rivals: List<Bool> {
+      if is_relay[relay]
+          and are_stand_ins(mesh, is_relay, relay, rivals)
+          and are_relays_connected(mesh, pieces, rivals) {
+        not serves_all(mesh, rivals, is_relay)
+      }
+    }
+  } by {
+    if serves_all(mesh, rivals, is_relay) {
+      rivals_are_candidates(mesh, pieces, is_candidate, rivals)
+      stays_needed(mesh, with_fresher(mesh, is_candidate, is_relay, relay), rivals, relay)
+      needed_is_missed(mesh, pieces, rivals, relay)
+    }
+  }
+}
+
+// Connected relays that serve an island are on it.
+proof fn rivals_are_candidates(mesh: Mesh, pieces: [Node], is_candidate: [Bool], rivals: [Bool]) {
+  require keeps_links(mesh, pieces), are_islands(mesh, pieces, is_candidate)
+  require are_all_able(mesh, rivals),
+    are_relays_connected(mesh, pieces, rivals),
+    serves_all(mesh, rivals, is_candidate)
+  claim is_subset(rivals, is_candidate)
+
+  sides = is_candidate.map(flag => if flag { Node(1) } else { Node(0) })
+  prove keeps_links_among(mesh, rivals, sides)
+  prove keeps_backbones(pieces, rivals, sides)
+  prove every node in 0..pieces.size {
+    if is_candidate[node] { is_served(mesh, rivals, node) }
+  }
+}
+
+// Without a relay that's needed, the others are split or leave a node beside it unserved.
+proof fn needed_is_missed(mesh: Mesh, pieces: [Node], others: [Bool], relay: Node) {
+  require keeps_links(mesh, pieces), others.size == pieces.size, others.get(relay) == false
+  require is_needed(mesh, others, relay), are_relays_connected(mesh, pieces, others)
+  claim any node in 0..others.size {
+    is_near(mesh, node, relay) and not is_served(mesh, others, node)
+  }
+
+  prove others.with_item_at(relay, false) == others
 }

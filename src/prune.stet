@@ -13,7 +13,8 @@ import ./groups { Groups, is_coarser }
 import ./lemmas
 import ./mesh { Mesh, Node, has_no_repeats, is_ascending }
 import ./rules {
-  Gap, are_relays_connected, has_no_other_relay, are_components, follows_labels, keeps_backbones,
+  Gap, is_fresher, with_fresher, is_most_tired_first, are_needed_despite_fresher,
+  are_relays_connected, has_no_other_relay, are_components, follows_labels, keeps_backbones,
   is_pruning_of, serves_all, is_served, are_all_needed, is_gap, is_needed, is_subset,
   keeps_links_among, serves_alone,
 }
@@ -24,11 +25,15 @@ internal fn prune(mesh: Mesh, order: [Node], edit is_relay: List<Bool>) {
   proved require has_no_repeats(order)
   claim is_pruning_of(mesh, is_relay, old is_relay)
   claim are_all_needed(mesh, is_relay, order)
+  claim if is_most_tired_first(mesh, order) {
+    are_needed_despite_fresher(mesh, old is_relay, is_relay, order)
+  }
 
   cover = List.filled_by(mesh.node_count(), node => relays_around(mesh, is_relay, node))
   doubtful = order.filter(relay => is_covered_twice(mesh, cover, relay))
   spec settled = order.filter(relay => not doubtful.has(relay))
   prove is_cover(mesh, is_relay, cover)
+  proof needed_from_the_start(mesh, is_relay, is_relay, settled)
   if doubtful.is_empty() { return }
 
   var turns: List<Size?> = List.filled(mesh.node_count(), none)
@@ -41,6 +46,7 @@ internal fn prune(mesh: Mesh, order: [Node], edit is_relay: List<Bool>) {
   pruning.merge_all(relays, is_relay, everyone)
   pruning.judge(everyone, edit is_relay)
   proof lemmas.stay_needed(mesh, old is_relay, is_relay, settled)
+  proof needed_from_the_start(mesh, old is_relay, is_relay, settled)
 }
 
 // How many of a node and its neighbors are relays.
@@ -93,11 +99,16 @@ fn Pruning.judge(edit self, range: Turns, edit is_relay: List<Bool>) {
 
   claim @groups.states == old @groups.states
   claim are_all_needed(@mesh, is_relay, @doubtful[range.from..range.to])
+  claim if is_most_tired_first(@mesh, @doubtful) {
+    are_needed_despite_fresher(@mesh, old is_relay, is_relay, @doubtful[range.from..range.to])
+  }
+
   decreases range.to - range.from
 
   if range.to - range.from == 1 {
     proof last_turn(@mesh, is_relay, @turns, range, @groups.leaders(), @doubtful[range.from])
     @drop_if_spare(@doubtful[range.from], edit is_relay)
+    proof needed_from_the_start(@mesh, old is_relay, is_relay, @doubtful[range.from..range.to])
     return
   }
 
@@ -118,6 +129,14 @@ fn Pruning.judge(edit self, range: Turns, edit is_relay: List<Bool>) {
   @groups.roll_back(checkpoint)
   proof pruned_twice(@mesh, old is_relay, halfway, is_relay)
   proof lemmas.stay_needed(@mesh, halfway, is_relay, @doubtful[early.from..early.to])
+  proof halves_are_needed(
+    @mesh,
+    old is_relay,
+    halfway,
+    is_relay,
+    @doubtful[early.from..early.to],
+    @doubtful[late.from..late.to],
+  )
 }
 
 // Merges each of these relays with the relays beside it, apart from any whose turns are `left_out`.

@@ -43,6 +43,8 @@ pub Rotation is Iterator {
       none => identical(@mesh, old @mesh)
     }
 
+    claim if result is some(round) { round.rests_the_tired() }
+
     if @rounds_left == 0 { return none }
     @rounds_left -= 1
     backbone = Backbone.resting_the_tired(@mesh_for_round())

@@ -227,6 +227,33 @@ internal spec fn has_no_spare_relay(mesh: Mesh, pieces: [Node], is_relay: [Bool]
   }
 }
 
+// The first node costs less than the second, or has more energy.
+internal spec fn is_fresher(mesh: Mesh, a: Int, b: Int) -> Bool {
+  0 <= a < mesh.levels.size and 0 <= b < mesh.levels.size and match mesh.measure {
+    :cost => mesh.levels[a] < mesh.levels[b]
+    :energy => mesh.levels[a] > mesh.levels[b]
+  }
+}
+
+// No relay's work could be done by the other relays and the nodes that are fresher than it.
+internal spec fn rests_the_tired(mesh: Mesh, pieces: [Node], is_relay: [Bool]) -> Bool {
+  every relay in 0..is_relay.size {
+    every rivals: List<Bool> {
+      if is_relay[relay] and are_stand_ins(mesh, is_relay, relay, rivals) {
+        not (are_relays_connected(mesh, pieces, rivals) and serves_all(mesh, rivals, is_relay))
+      }
+    }
+  }
+}
+
+internal spec fn are_stand_ins(mesh: Mesh, is_relay: [Bool], relay: Int, rivals: [Bool]) -> Bool {
+  are_all_able(mesh, rivals) and every node in 0..rivals.size {
+    if rivals[node] {
+      node != relay and (is_relay.get(node) == true or is_fresher(mesh, node, relay))
+    }
+  }
+}
+
 // The relays would do as a backbone.
 internal spec fn meets_the_rules(mesh: Mesh, pieces: [Node], is_relay: [Bool]) -> Bool {
   are_all_able(mesh, is_relay)
@@ -280,5 +307,39 @@ internal spec fn are_all_needed(mesh: Mesh, is_relay: [Bool], relays: [Node]) ->
 internal spec fn is_pruned(mesh: Mesh, is_relay: [Bool]) -> Bool {
   every relay in 0..is_relay.size {
     if is_relay[relay] and relay < mesh.neighbors.size { is_needed(mesh, is_relay, relay) }
+  }
+}
+
+internal spec fn is_most_tired_first(mesh: Mesh, order: [Node]) -> Bool {
+  every later in 0..order.size {
+    every earlier in 0..later { not is_fresher(mesh, order[earlier], order[later]) }
+  }
+}
+
+// Each of these relays that's been kept would be needed even if all those fresher than it had been.
+internal spec fn are_needed_despite_fresher(
+  mesh: Mesh,
+  before: [Bool],
+  after: [Bool],
+  relays: [Node],
+) -> Bool {
+  every relay in relays {
+    if after.get(relay) == true {
+      is_needed(mesh, with_fresher(mesh, before, after, relay), relay)
+    }
+  }
+}
+
+internal spec fn with_fresher(mesh: Mesh, before: [Bool], after: [Bool], relay: Node) -> [Bool] {
+  range_list(0, after.size).map(
+    node => after.get(node) == true or (before.get(node) == true and is_fresher(mesh, node, relay))
+  )
+}
+
+internal spec fn is_pruned_tired_first(mesh: Mesh, is_candidate: [Bool], is_relay: [Bool]) -> Bool {
+  every relay in 0..is_relay.size {
+    if is_relay[relay] and relay < mesh.neighbors.size {
+      is_needed(mesh, with_fresher(mesh, is_candidate, is_relay, relay), relay)
+    }
   }
 }

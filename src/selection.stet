@@ -10,8 +10,9 @@ import ./prune { prune }
 import ./requests { is_changed_by, is_valid_batch }
 import ./rules {
   keeps_what_it_can, are_all_able, are_pieces, are_relays_connected, has_no_spare_relay,
-  has_relay_in_each_piece, is_assignment, is_backbone_of, meets_the_rules, keeps_links, serves_all,
-  strands_fewest, is_service_spread, is_subset,
+  has_relay_in_each_piece, is_assignment, is_backbone_of, rests_the_tired, is_pruned_tired_first,
+  is_most_tired_first, meets_the_rules, keeps_links, serves_all, strands_fewest, is_service_spread,
+  is_subset,
 }
 
 pub type Backbone {
@@ -82,25 +83,37 @@ spec fn Backbone.is_stranded(self, node: Node) -> Bool {
 pub fn Backbone.new(take mesh: Mesh) -> Backbone {
   claim identical(result.mesh, old mesh)
 
-  Backbone.choose(mesh, few_relays)
+  Backbone.choose(mesh, :few)
 }
 
 // Selects relays so that the most tired one is as fresh as it can be, though that may take a few
 // more of them.
 internal fn Backbone.resting_the_tired(take mesh: Mesh) -> Backbone {
-  claim identical(result.mesh, old mesh)
+  claim identical(result.mesh, old mesh) and result.rests_the_tired()
 
-  Backbone.choose(mesh, least_tired_relays)
+  Backbone.choose(mesh, :least_tired)
 }
 
-fn Backbone.choose(take mesh: Mesh, relays_among: fn(Mesh, [Bool]) -> List<Bool>) -> Backbone {
+internal spec fn Backbone.rests_the_tired(self) -> Bool {
+  rests_the_tired(@mesh, @pieces, @relay_flags)
+}
+
+type Aim = few | least_tired
+
+fn Backbone.choose(take mesh: Mesh, aim: Aim) -> Backbone {
   claim identical(result.mesh, old mesh)
+  claim if aim == :least_tired { result.rests_the_tired() }
 
   pieces = islands.piece_labels(mesh)
   is_candidate = islands.candidates(mesh, pieces, is_relay: List.filled(mesh.node_count(), false))
-  is_relay = relays_among(mesh, is_candidate)
+  is_relay = match aim {
+    :few => few_relays(mesh, is_candidate)
+    :least_tired => least_tired_relays(mesh, is_candidate)
+  }
+
   assigned = assign(mesh, is_relay, previous: List.filled(mesh.node_count(), none))
   proof lemmas.rules_hold(mesh, pieces, is_candidate, is_relay, assigned)
+  proof lemmas.the_tired_rest(mesh, pieces, is_candidate, is_relay)
   Backbone { mesh, relay_flags: is_relay, assigned, pieces }
 }
 
@@ -222,10 +235,12 @@ fn few_relays(mesh: Mesh, is_candidate: [Bool]) -> List<Bool> {
 // equals, those of a small backbone are judged last, which tends to leave fewer.
 fn least_tired_relays(mesh: Mesh, is_candidate: [Bool]) -> List<Bool> {
   claim is_backbone_of(mesh, result, is_candidate)
+    and is_pruned_tired_first(mesh, is_candidate, result)
 
   is_favored = few_relays(mesh, is_candidate)
   var order = mesh.nodes_where(node => is_candidate[node])
   order.sort_by(node => (-mesh.tiredness(node), is_favored[node], mesh.neighbors[node].size))
+  prove is_most_tired_first(mesh, order)
   var is_relay = copy is_candidate
   prune(mesh, order, edit is_relay)
   is_relay

@@ -14,21 +14,47 @@ internal type Groups {
   internal readonly states: ProofOnly<List<Forest>>,
 }
   claim @states.size == @history.size + 1 and @states[@history.size].parents == @parents
+  claim @states[@history.size].sizes == @sizes
   claim every state in @states { is_forest(state, @parents.size) }
   claim every at, node in @history {
     node < @parents.size and @states[at].parents == @states[at + 1].parents.with_item_at(node, node)
   }
+  claim every at, node in @history { @states[at].sizes == sizes_without(@states[at + 1], node) }
 
-internal data Forest { parents: List<Node>, leaders: List<Node> }
+internal data Forest { parents: List<Node>, leaders: List<Node>, sizes: List<Int> }
 
 spec fn is_forest(forest: Forest, size: Int) -> Bool {
   forest.parents.size == size
     and forest.leaders.size == size
+    and forest.sizes.size == size
     and every node, parent in forest.parents {
       parent < size
         and forest.leaders[node] == forest.leaders[parent]
-        and (parent != node or forest.leaders[node] == node)
+        and 1 <= forest.sizes[node] <= size
+        and if parent == node {
+          forest.leaders[node] == node
+            and forest.sizes[node] <= forest.leaders.count(leader => leader == node)
+        } else {
+          forest.sizes[node] < forest.sizes[parent]
+        }
     }
+}
+
+// The sizes once a node has been taken from under its parent.
+spec fn sizes_without(forest: Forest, node: Node) -> [Int] {
+  parent = forest.parents.get(node) else return []
+  if max(node, parent) >= forest.sizes.size { return [] }
+  forest.sizes.with_item_at(parent, forest.sizes[parent] - forest.sizes[node])
+}
+
+// Two groups have no node in common, so together they're no larger than the mesh.
+proof fn merged_counts(leaders: [Node], larger: Node, smaller: Node, kept: Node) {
+  require larger != smaller, kept != smaller
+  claim leaders
+      .map(leader => if leader == smaller { larger } else { leader })
+      .count(leader => leader == kept)
+    == leaders.count(leader => leader == kept)
+      + if kept == larger { leaders.count(leader => leader == smaller) } else { 0 }
 }
 
 // Each node's leader.
@@ -40,8 +66,9 @@ internal fn Groups.new(node_count: Size) -> Groups {
   claim every node, leader in result.leaders() { leader == node }
 
   parents: List<Node> = List.filled_by(node_count, node => node)
-  states: ProofOnly<List<Forest>> = proof_only([Forest { parents, leaders: parents }])
-  Groups { parents, sizes: List.filled(node_count, 1), history: [], states }
+  sizes = List.filled(node_count, 1)
+  states: ProofOnly<List<Forest>> = proof_only([Forest { parents, leaders: parents, sizes }])
+  Groups { parents, sizes, history: [], states }
 }
 
 internal fn Groups.leader(self, node: Node) -> Node {
@@ -51,6 +78,7 @@ internal fn Groups.leader(self, node: Node) -> Node {
   var at = node
   while @parents[at] != at {
     invariant @leaders().get(at) == @leaders().get(node)
+    decreases @parents.size - @sizes[at]
 
     at = @parents[at]
   }
@@ -74,10 +102,19 @@ internal fn Groups.merge(edit self, a: Node, b: Node) {
   if larger == smaller { return }
   if @sizes[larger] < @sizes[smaller] { (larger, smaller) = (smaller, larger) }
   spec leaders = @leaders().map(leader => if leader == smaller { larger } else { leader })
+  proof merged_counts(@leaders(), larger, smaller, larger)
+  prove every node in 0..leaders.size {
+    if node != smaller {
+      leaders.count(leader => leader == node) >= @leaders().count(leader => leader == node)
+    }
+  } by {
+    merged_counts(@leaders(), larger, smaller, node)
+  }
+
   @parents[smaller] = larger
   @sizes[larger] += @sizes[smaller]
   @history.push(smaller)
-  @states = proof_only(@states + [Forest { parents: @parents, leaders }])
+  @states = proof_only(@states + [Forest { parents: @parents, leaders, sizes: @sizes }])
 }
 
 internal fn Groups.checkpoint(self) -> Size {

@@ -134,6 +134,10 @@ fn Growth.take_best(edit self) -> Offer? {
     if (old self).is_offered(node) and result?.node != node { @is_offered(node) }
   }
 
+  claim if result is some(best) {
+    @stale_count() == (old self).stale_count() - Int(best.gain != @gains[best.node])
+  }
+
   best = try @offers.pop(is_better)
   proof same_names(@offers.items() + [best], (old @offers).items())
   best
@@ -157,6 +161,8 @@ fn Growth.spread(edit self, edit is_relay: List<Bool>) {
       is_connected_like(@mesh, is_relay, @is_candidate)
     }
 
+    decreases (@is_served.count(flag => not flag), @stale_count())
+
     if best.gain == @gains[best.node] {
       proof neighbor_is_connected(@mesh, @is_candidate, is_relay, best.node)
       is_relay[best.node] = true
@@ -174,6 +180,9 @@ fn Growth.serve_around(edit self, relay: Node) {
   }
 
   claim @keeps_offers_of(old self)
+  claim if (old @gains)[relay] > 0 {
+    @is_served.count(flag => not flag) < (old @is_served).count(flag => not flag)
+  }
 
   @serve(relay)
   for neighbor in @mesh.neighbors[relay] { @serve(neighbor) }
@@ -206,7 +215,7 @@ fn Growth.serve(edit self, node: Node) {
 fn Growth.add_offer(edit self, node: Node) {
   proved require @is_served.get(node) == true
   claim @is_served == old @is_served and @gains == old @gains
-  claim @is_offered(node)
+  claim @is_offered(node) and @stale_count() == (old self).stale_count()
   claim every offer in (old @offers).items() { @has_offer_for(offer.node) }
 
   if @is_candidate[node] and @gains[node] > 0 { @offers.push(@offer(node), is_better) }

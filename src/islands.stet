@@ -49,9 +49,12 @@ fn flood(
   var pending: List<Node> = [start]
   while pending.pop() is some(node) {
     invariant is_labeled_so_far(mesh, is_member, is_seen, labels, pending)
+    decreases is_seen.count(flag => not flag) + pending.size
 
+    spec left = is_seen.count(flag => not flag) + pending.size
     for at, neighbor in mesh.neighbors[node] {
       invariant is_labeled_so_far(mesh, is_member, is_seen, labels, pending + [node])
+      invariant is_seen.count(flag => not flag) + pending.size == left
       invariant is_seen[start] and is_subset(old is_seen, is_seen)
       invariant is_seen[node] and labels[node] == start
       invariant every other in pending { is_seen[other] and labels[other] == start }

@@ -201,12 +201,27 @@ fn hops_from(mesh: Mesh, starts: [Node]) -> List<Size> {
   unreached = mesh.node_count()
   var hops = List.filled(mesh.node_count(), unreached), queue = Deque<Node>()
   for start in starts {
+    invariant every node in queue { node < hops.size and hops[node] == 0 }
+
     if hops[start] == unreached { queue.push_back(start) }
     hops[start] = 0
   }
 
   while queue.pop_front() is some(node) {
+    invariant every other in queue {
+      other < hops.size and hops[other] + hops.count_of(unreached) < unreached
+    }
+
+    decreases hops.count_of(unreached) + queue.size
+
+    spec left = hops.count_of(unreached) + queue.size
     for neighbor in mesh.neighbors[node] {
+      invariant hops.count_of(unreached) + queue.size == left
+      invariant hops[node] + hops.count_of(unreached) < unreached
+      invariant every other in queue {
+        other < hops.size and hops[other] + hops.count_of(unreached) < unreached
+      }
+
       if hops[neighbor] != unreached { continue }
       hops[neighbor] = hops[node] + 1
       queue.push_back(neighbor)

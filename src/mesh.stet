@@ -51,6 +51,7 @@ pub type Mesh {
 // A mesh with a node for each cost. Cheaper nodes are preferred as relays.
 pub fn Mesh.with_costs(costs: [Int], links: [(Int, Int)], barred: [Int] = []) -> Mesh
     fails Problem {
+  claim terminates
   claim succeeds == is_valid_mesh(costs, links, barred)
   claim if succeeds {
     result.measure == :cost and holds_just(result, costs, links, barred)
@@ -63,6 +64,7 @@ pub fn Mesh.with_costs(costs: [Int], links: [(Int, Int)], barred: [Int] = []) ->
 // with none can't be one.
 pub fn Mesh.with_energy(energy: [Int], links: [(Int, Int)], barred: [Int] = []) -> Mesh
     fails Problem {
+  claim terminates
   claim succeeds == is_valid_mesh(energy, links, barred)
   claim if succeeds {
     result.measure == :energy and holds_just(result, energy, links, barred)
@@ -85,6 +87,7 @@ internal fn Mesh.is_empty_at(self, level: Int) -> Bool { @measure == :energy and
 // Makes the changes in order, and returns the nodes that they touch, possibly with repeats. If one
 // of them is refused, none is made.
 pub fn Mesh.apply(edit self, changes: [Change]) -> ignorable List<Node> fails Problem {
+  claim terminates
   claim succeeds == is_valid_batch(changes, old @neighbors.size)
   claim if succeeds { is_changed_by(changes, old self, self) } else { identical(self, old self) }
   claim is_changed_only_by(changes, old self, self)

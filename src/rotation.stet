@@ -18,6 +18,7 @@ pub type Rotation {
 
 // It's refused if a node's cost could outgrow an Int in that many rounds.
 pub fn Rotation.new(take mesh: Mesh, rounds: Size, wear: Wear) -> Rotation fails Problem {
+  claim terminates
   claim succeeds == has_room_for(old mesh, rounds, wear)
   claim if succeeds {
     identical(result.mesh, old mesh) and result.wear == wear and result.rounds_left == rounds
@@ -35,6 +36,7 @@ pub fn Rotation.new(take mesh: Mesh, rounds: Size, wear: Wear) -> Rotation fails
 
 pub Rotation is Iterator {
   fn next(edit self) -> Backbone? {
+    claim terminates
     claim (result is none) == (old @rounds_left == 0)
     claim @rounds_left == max(old @rounds_left - 1, 0) and @wear == old @wear
     claim match result {

@@ -81,6 +81,7 @@ spec fn Backbone.is_stranded(self, node: Node) -> Bool {
 
 // Selects the relays for a mesh.
 pub fn Backbone.new(take mesh: Mesh) -> Backbone {
+  claim terminates
   claim identical(result.mesh, old mesh)
 
   Backbone.choose(mesh, :few)
@@ -121,6 +122,7 @@ fn Backbone.choose(take mesh: Mesh, aim: Aim) -> Backbone {
 // changes. Changes that could affect the backbone cost a pass over the whole mesh, so pass those
 // that come together in one call.
 pub fn Backbone.mend(edit self, changes: [Change]) -> Repair fails Problem {
+  claim terminates
   claim succeeds == is_valid_batch(changes, old @mesh.neighbors.size)
   claim if succeeds { is_changed_by(changes, old @mesh, @mesh) } else { identical(self, old self) }
   claim if succeeds { is_report(result, old self, self) }

@@ -51,6 +51,11 @@ spec fn Growth.keeps_offers_of(self, before: Growth) -> Bool {
   }
 }
 
+// How many offers promise more than their nodes would now bring.
+spec fn Growth.stale_count(self) -> Int {
+  @offers.items().count(offer => @gains.get(offer.node) != offer.gain)
+}
+
 spec fn Growth.is_stuck(self) -> Bool {
   every node in 0..@gains.size { not @is_useful(node) }
 }

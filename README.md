@@ -92,6 +92,5 @@ the other relays and those fresher than it can do its work.
 
 The rest is **only tested**, mostly against a plain model, on random meshes, every mesh of five
 nodes, and every change to the links or bars of a mesh of four:
-- every call ends without a panic
 - backbones and repairs are small. Over samples of ten-node meshes, backbones cost at most 5% more
   than the best in total, and in a mesh of 500 a lost relay moves two or fewer on average

@@ -2,6 +2,9 @@
 
 pub module
 
+// A panic would stop the user's program, so every index, sum and `never` has to be proved.
+must only panic explicitly
+
 import ./src/mesh as meshes
 import ./src/rotation
 import ./src/selection

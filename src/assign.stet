@@ -6,6 +6,7 @@ import ./rules { can_use, is_assignment, is_right_relay, keeps_what_it_can }
 // A relay serves itself. Any other node keeps its previous relay if it can, and otherwise gets its
 // least tired neighbor among the relays, if it has one.
 internal fn assign(mesh: Mesh, is_relay: [Bool], previous: [Node?]) -> List<Node?> {
+  proved require previous.size == mesh.neighbors.size
   require is_relay.size == mesh.node_count()
   claim is_assignment(mesh, is_relay, result)
   claim keeps_what_it_can(mesh, is_relay, previous, result)
@@ -14,6 +15,7 @@ internal fn assign(mesh: Mesh, is_relay: [Bool], previous: [Node?]) -> List<Node
 }
 
 fn relay_for(mesh: Mesh, is_relay: [Bool], node: Node, previous: Node?) -> Node? {
+  proved require node < mesh.neighbors.size
   require is_relay.size == mesh.node_count()
   claim is_right_relay(mesh, is_relay, node, result)
   claim if previous is some(relay) and can_use(mesh, is_relay, node, relay) { result == relay }

@@ -72,6 +72,7 @@ internal fn Groups.new(node_count: Size) -> Groups {
 }
 
 internal fn Groups.leader(self, node: Node) -> Node {
+  proved require node < @leaders().size
   claim @leaders().get(node) == result and @parents[result] == result
   claim @leaders().get(result) == result
 
@@ -87,6 +88,7 @@ internal fn Groups.leader(self, node: Node) -> Node {
 }
 
 internal fn Groups.merge(edit self, a: Node, b: Node) {
+  proved require a < @leaders().size and b < @leaders().size
   claim (old @states).is_prefix_of(@states)
   claim @leaders().get(a) == @leaders().get(b)
   claim is_coarser(@leaders(), (old self).leaders())
@@ -132,9 +134,10 @@ internal fn Groups.roll_back(edit self, checkpoint: Size) {
 }
 
 fn Groups.undo_merge(edit self) {
+  proved require @history.size > 0
   claim @states == (old @states)[..old @states.size - 1]
 
-  smaller = @history.pop() else panic("there's a merge to undo")
+  smaller = @history.pop() else never
   @sizes[@parents[smaller]] -= @sizes[smaller]
   @parents[smaller] = smaller
   @states = proof_only(@states[..@states.size - 1])

@@ -59,7 +59,7 @@ internal fn grow(mesh: Mesh, is_candidate: [Bool], edit is_relay: List<Bool>) {
 }
 
 // What a node would bring as a relay, at the time that the offer was made.
-data Offer { node: Node, gain: Int, price_each: F64 }
+data Offer { node: Node, gain: Size, price_each: F64 }
 
 fn is_better(a: Offer, b: Offer) -> Bool {
   (a.price_each, -a.gain, a.node) < (b.price_each, -b.gain, b.node)
@@ -97,6 +97,8 @@ fn Growth.new(mesh: Mesh, is_candidate: [Bool]) -> Growth {
 }
 
 fn Growth.offer(self, node: Node) -> Offer {
+  proved require node < @gains.size
+
   Offer { node, gain: @gains[node], price_each: @mesh.price(node) / F64(@gains[node]) }
 }
 

@@ -79,6 +79,7 @@ internal fn piece_labels(mesh: Mesh) -> List<Node> {
 // nodes. Of two that can serve equally many, it's the one with more of the present relays, so that
 // a repair doesn't move the backbone for nothing, and then the one with the lowest node.
 internal fn candidates(mesh: Mesh, pieces: [Node], is_relay: [Bool]) -> List<Bool> {
+  proved require is_relay.size == mesh.neighbors.size
   proved require are_pieces(mesh, pieces)
   claim are_islands(mesh, pieces, result) and strands_fewest(mesh, pieces, result)
   claim if meets_the_rules(mesh, pieces, is_relay) {
@@ -108,6 +109,7 @@ internal fn candidates(mesh: Mesh, pieces: [Node], is_relay: [Bool]) -> List<Boo
 
 // For each island's label, the number of relays on that island.
 fn count_relays(islands: [Node], is_relay: [Bool]) -> List<Int> {
+  proved require is_relay.size == islands.size
   proved require every island in islands { island < islands.size }
   claim shows_who_has_relays(islands, is_relay, result, islands.size)
 

@@ -16,6 +16,7 @@ import ./rules {
 // Adds relays until those on each island are connected. It adds them as near as it can to a node
 // that's `touched`, and among those at the lowest price. Every candidate has to be served already.
 internal fn join(mesh: Mesh, is_candidate: [Bool], touched: [Node], edit is_relay: List<Bool>) {
+  proved require every node in touched { node < mesh.neighbors.size }
   proved require is_candidate.size == mesh.neighbors.size and is_subset(is_relay, is_candidate)
   proved require serves_all(mesh, is_relay, is_candidate)
   claim is_subset(old is_relay, is_relay) and is_subset(is_relay, is_candidate)
@@ -139,7 +140,7 @@ fn promote(mesh: Mesh, node: Node, edit is_relay: List<Bool>, edit groups: Group
 data Bridge { ends: [Node; 2], homes: (Node, Node) }
 
 // How far the bridge's new relays lie from a change, and then their total price.
-fn Bridge.rank(self, mesh: Mesh, is_relay: [Bool], hops: [Size]) -> (Int, F64) {
+inline fn Bridge.rank(self, mesh: Mesh, is_relay: [Bool], hops: [Size]) -> (Int, F64) {
   var distance = 0, price = 0.0
   for node in @ends {
     if is_relay[node] { continue }
@@ -175,8 +176,7 @@ fn relay_near(mesh: Mesh, is_relay: [Bool], node: Node) -> Node {
   claim is_near(mesh, node, result) and is_relay[result] and (result == node or not is_relay[node])
 
   if is_relay[node] { return node }
-  mesh.neighbors[node].first_where(neighbor => is_relay[neighbor])
-    else panic("growth serves every candidate")
+  mesh.neighbors[node].first_where(neighbor => is_relay[neighbor]) else never
 }
 
 fn merge_around(edit groups: Groups, mesh: Mesh, is_relay: [Bool], relay: Node) {
@@ -198,6 +198,9 @@ fn merge_around(edit groups: Groups, mesh: Mesh, is_relay: [Bool], relay: Node) 
 // Each node's distance from the nearest start. With no path it's the node count, which is further
 // than any path goes.
 fn hops_from(mesh: Mesh, starts: [Node]) -> List<Size> {
+  proved require every start in starts { start < mesh.neighbors.size }
+  claim result.size == mesh.neighbors.size
+
   unreached = mesh.node_count()
   var hops = List.filled(mesh.node_count(), unreached), queue = Deque<Node>()
   for start in starts {

@@ -91,8 +91,11 @@ pub fn Mesh.apply(edit self, changes: [Change]) -> ignorable List<Node> fails Pr
   claim succeeds == is_valid_batch(changes, old @neighbors.size)
   claim if succeeds { is_changed_by(changes, old self, self) } else { identical(self, old self) }
   claim is_changed_only_by(changes, old self, self)
+  claim if succeeds {
+    every node in result { node < @neighbors.size }
+  }
 
-  check_changes(changes, @node_count())
+  @check(changes)
   var touched = List<Node>()
   for at, change in changes {
     invariant is_changed_by(changes[..at], old self, self)
@@ -110,6 +113,7 @@ fn Mesh.apply_checked(edit self, change: Change) -> List<Node> {
   proved require is_valid_change(change, @neighbors.size)
   claim is_changed_by([change], old self, self)
   claim is_changed_only_by([change], old self, self)
+  claim every node in result { node < @neighbors.size }
 
   match change {
     :link(a, b) => {
@@ -143,12 +147,16 @@ fn Mesh.apply_checked(edit self, change: Change) -> List<Node> {
 }
 
 fn Mesh.link(edit self, a: Node, b: Node) {
+  proved require a < @neighbors.size and b < @neighbors.size
+
   if a == b { return }
   insert_in_order(edit @neighbors[a], b)
   insert_in_order(edit @neighbors[b], a)
 }
 
 fn Mesh.unlink(edit self, a: Node, b: Node) {
+  proved require a < @neighbors.size and b < @neighbors.size
+
   remove_in_order(edit @neighbors[a], b)
   remove_in_order(edit @neighbors[b], a)
 }
@@ -205,9 +213,24 @@ internal fn Mesh.nodes_where(self, passes: fn(Node) -> Bool) -> List<Node> {
   nodes
 }
 
+// The nodes whose flags are set, in ascending order.
+internal fn flagged_nodes(flags: [Bool]) -> List<Node> {
+  claim is_ascending(result)
+  claim every node: Node { result.has(node) == (flags.get(node) == true) }
+
+  var nodes = List<Node>()
+  for node, flag in flags {
+    if flag { nodes.push(node) }
+  }
+
+  nodes
+}
+
 // Orders nodes by how much it hurts to have them relay. It's higher for a node that costs more or
 // has less energy.
 internal fn Mesh.tiredness(self, node: Node) -> Int {
+  proved require node < @levels.size
+
   match @measure {
     :cost => @levels[node]
     :energy => -@levels[node]
@@ -216,6 +239,7 @@ internal fn Mesh.tiredness(self, node: Node) -> Int {
 
 // Of two nodes that are equally tired, the one with fewer links comes first, as it can serve fewer.
 internal fn Mesh.most_tired_first(self, nodes: [Node]) -> List<Node> {
+  proved require every node in nodes { node < @levels.size }
   claim every node in nodes { result.has(node) }
   claim is_permutation(result, nodes)
 
@@ -225,6 +249,8 @@ internal fn Mesh.most_tired_first(self, nodes: [Node]) -> List<Node> {
 // The price of a node as a relay, to be weighed against the number of nodes that it would serve.
 // Half the energy counts as twice the cost.
 internal fn Mesh.price(self, node: Node) -> F64 {
+  proved require node < @levels.size
+
   match @measure {
     :cost => F64(@levels[node])
     :energy => 1.0 / F64(@levels[node])
@@ -298,12 +324,12 @@ fn remove_in_order(edit nodes: List<Node>, node: Node) {
   if nodes.get(at) == node { _ = nodes.remove(at) }
 }
 
-fn check_changes(changes: [Change], initial_count: Size) fails Problem {
-  claim succeeds == is_valid_batch(changes, initial_count)
+fn Mesh.check(self, changes: [Change]) fails Problem {
+  claim succeeds == is_valid_batch(changes, @neighbors.size)
 
-  var node_count: Int = initial_count
+  var node_count = @node_count()
   for at, change in changes {
-    invariant node_count == count_after(changes[..at], initial_count)
+    invariant node_count == count_after(changes[..at], @neighbors.size)
 
     match change {
       :link(a, b) | :unlink(a, b) => {
@@ -320,7 +346,7 @@ fn check_changes(changes: [Change], initial_count: Size) fails Problem {
   }
 }
 
-fn checked_node(node: Int, node_count: Int) -> Node fails Problem {
+fn checked_node(node: Int, node_count: Size) -> Node fails Problem {
   if not 0 <= node < node_count { fail :no_such_node(node) }
   node
 }

@@ -11,7 +11,7 @@ part proofs/prune
 
 import ./groups { Groups, is_coarser }
 import ./lemmas
-import ./mesh { Mesh, Node, has_no_repeats, is_ascending }
+import ./mesh { Mesh, Node, flagged_nodes, has_no_repeats, is_ascending }
 import ./rules {
   Gap, is_fresher, with_fresher, is_most_tired_first, are_needed_despite_fresher,
   are_relays_connected, has_no_other_relay, are_components, follows_labels, keeps_backbones,
@@ -22,7 +22,7 @@ import ./rules {
 // Goes through the relays in `order`, and drops each one that's spare when its turn comes.
 internal fn prune(mesh: Mesh, order: [Node], edit is_relay: List<Bool>) {
   require is_relay.size == mesh.node_count()
-  proved require has_no_repeats(order)
+  proved require has_no_repeats(order) and every relay in order { relay < is_relay.size }
   claim is_pruning_of(mesh, is_relay, old is_relay)
   claim are_all_needed(mesh, is_relay, order)
   claim if is_most_tired_first(mesh, order) {
@@ -30,18 +30,28 @@ internal fn prune(mesh: Mesh, order: [Node], edit is_relay: List<Bool>) {
   }
 
   cover = List.filled_by(mesh.node_count(), node => relays_around(mesh, is_relay, node))
-  doubtful = order.filter(relay => is_covered_twice(mesh, cover, relay))
+  doubtful = covered_twice(mesh, cover, order)
   spec settled = order.filter(relay => not doubtful.has(relay))
   prove is_cover(mesh, is_relay, cover)
+  prove every relay in settled {
+    if is_relay[relay] { serves_alone(mesh, is_relay, relay) }
+  }
+
+  prove if is_most_tired_first(mesh, order) { is_most_tired_first(mesh, doubtful) }
   proof needed_from_the_start(mesh, is_relay, is_relay, settled)
   if doubtful.is_empty() { return }
 
   var turns: List<Size?> = List.filled(mesh.node_count(), none)
-  for turn, relay in doubtful { turns[relay] = turn }
+  prove has_no_repeats(doubtful)
+  for turn, relay in doubtful {
+    invariant every earlier in 0..turn { turns[doubtful[earlier]] == earlier }
+
+    turns[relay] = turn
+  }
 
   var pruning = Pruning { mesh, doubtful, turns, cover, groups: Groups(mesh.node_count()) }
   everyone = Turns { from: 0, to: doubtful.size }
-  relays = mesh.nodes_where(node => is_relay[node])
+  relays = flagged_nodes(is_relay)
   prove every node in 0..is_relay.size { not is_relay[node] or relays.has(node) }
   pruning.merge_all(relays, is_relay, everyone)
   pruning.judge(everyone, edit is_relay)
@@ -51,11 +61,20 @@ internal fn prune(mesh: Mesh, order: [Node], edit is_relay: List<Bool>) {
 
 // How many of a node and its neighbors are relays.
 fn relays_around(mesh: Mesh, is_relay: [Bool], node: Node) -> Int {
+  require node < is_relay.size == mesh.neighbors.size
+
   Int(is_relay[node]) + mesh.neighbors[node].count(neighbor => is_relay[neighbor])
+}
+
+fn covered_twice(mesh: Mesh, cover: [Int], relays: [Node]) -> List<Node> {
+  proved require cover.size == mesh.neighbors.size and every relay in relays { relay < cover.size }
+
+  relays.filter(relay => is_covered_twice(mesh, cover, relay))
 }
 
 // Whether a relay and its neighbors would all be served without it.
 fn is_covered_twice(mesh: Mesh, cover: [Int], relay: Node) -> Bool {
+  require relay < cover.size == mesh.neighbors.size
   claim every is_relay: List<Bool> {
     if is_cover(mesh, is_relay, cover) and is_relay.get(relay) == true {
       result == not serves_alone(mesh, is_relay, relay)
@@ -141,7 +160,7 @@ fn Pruning.judge(edit self, range: Turns, edit is_relay: List<Bool>) {
 
 // Merges each of these relays with the relays beside it, apart from any whose turns are `left_out`.
 fn Pruning.merge_all(edit self, nodes: [Node], is_relay: [Bool], left_out: Turns) {
-  proved require is_relay.size == @turns.size
+  proved require is_relay.size == @turns.size and every node in nodes { node < is_relay.size }
   proved require are_only_linked_merged(@mesh, is_relay, @turns, left_out, @groups.leaders())
   claim are_only_linked_merged(@mesh, is_relay, @turns, left_out, @groups.leaders())
   claim (old @groups.states).is_prefix_of(@groups.states) and @cover == old @cover
@@ -154,7 +173,7 @@ fn Pruning.merge_all(edit self, nodes: [Node], is_relay: [Bool], left_out: Turns
 }
 
 fn Pruning.merge_around(edit self, node: Node, is_relay: [Bool], left_out: Turns) {
-  proved require is_relay.size == @turns.size
+  proved require node < is_relay.size == @turns.size
   proved require are_only_linked_merged(@mesh, is_relay, @turns, left_out, @groups.leaders())
   claim are_only_linked_merged(@mesh, is_relay, @turns, left_out, @groups.leaders())
   claim (old @groups.states).is_prefix_of(@groups.states) and @cover == old @cover
@@ -171,6 +190,8 @@ fn Pruning.merge_around(edit self, node: Node, is_relay: [Bool], left_out: Turns
 }
 
 fn Pruning.has_turn_in(self, node: Node, range: Turns) -> Bool {
+  proved require node < @turns.size
+
   @turns[node] is some(turn) and range.from <= turn < range.to
 }
 
@@ -215,6 +236,8 @@ fn drop(mesh: Mesh, relay: Node, edit is_relay: List<Bool>, edit cover: List<Int
 
 // Two relays beside this one that are in different groups, if there are any.
 fn Pruning.split_neighbors(self, relay: Node, is_relay: [Bool]) -> (Node, Node)? {
+  proved require relay < is_relay.size == @turns.size
+
   neighbors = @mesh.neighbors[relay]
   first = try neighbors.first_where(neighbor => is_relay[neighbor])
   leader = @groups.leader(first)

@@ -5,7 +5,7 @@ import ./grow { grow }
 import ./islands
 import ./join { join }
 import ./lemmas
-import ./mesh { Change, Mesh, Node, Problem, is_ascending }
+import ./mesh { Change, Mesh, Node, Problem, flagged_nodes, is_ascending }
 import ./prune { prune }
 import ./requests { is_changed_by, is_valid_batch }
 import ./rules {
@@ -229,18 +229,19 @@ fn few_relays(mesh: Mesh, is_candidate: [Bool]) -> List<Bool> {
 
   var is_relay = List.filled(mesh.node_count(), false)
   grow(mesh, is_candidate, edit is_relay)
-  prune(mesh, mesh.most_tired_first(mesh.nodes_where(node => is_relay[node])), edit is_relay)
+  prune(mesh, mesh.most_tired_first(flagged_nodes(is_relay)), edit is_relay)
   is_relay
 }
 
 // Starts with every candidate as a relay, and rests each one that it can, most tired first. Among
 // equals, those of a small backbone are judged last, which tends to leave fewer.
 fn least_tired_relays(mesh: Mesh, is_candidate: [Bool]) -> List<Bool> {
+  proved require is_candidate.size == mesh.neighbors.size
   claim is_backbone_of(mesh, result, is_candidate)
     and is_pruned_tired_first(mesh, is_candidate, result)
 
   is_favored = few_relays(mesh, is_candidate)
-  var order = mesh.nodes_where(node => is_candidate[node])
+  var order = flagged_nodes(is_candidate)
   order.sort_by(node => (-mesh.tiredness(node), is_favored[node], mesh.neighbors[node].size))
   prove is_most_tired_first(mesh, order)
   var is_relay = copy is_candidate
@@ -254,6 +255,8 @@ fn mended_relays(
   was_relay: [Bool],
   touched: [Node],
 ) -> List<Bool> {
+  proved require was_relay.size == is_candidate.size
+    and every node in touched { node < was_relay.size }
   require is_candidate.size == mesh.node_count()
   claim is_backbone_of(mesh, result, is_candidate)
   claim if is_subset(was_relay, is_candidate) and serves_all(mesh, was_relay, is_candidate) {

@@ -29,5 +29,6 @@
 - If two sides of a cut piece can serve equally many nodes, the backbone stays where it is. A new
   backbone, or a round of a rotation, goes to the side with the lowest node that can relay.
 - A repair joins split relays by the nodes nearest to a change, even if distant ones are cheaper.
+  Of spare relays, it retires the nearest first, even if distant ones are more tired.
 - A new cost or energy moves no relay, unless it empties a node or revives one. Rotation does that.
 - A rotation runs for all of its rounds, even once nodes are stranded. Energy stops at 0.

@@ -54,7 +54,8 @@ the mesh panics, as a bad index does.
   serves more nodes gets the backbone, and the nodes that it can't reach are stranded. That also
   goes for two pieces that a new link joins only through a barred node.
 - **Mending** keeps the relays that it can, and adds new ones as near to the change as it can. A node
-  keeps its relay for as long as it can. A new link may retire a distant relay that it makes spare.
+  keeps its relay for as long as it can. A new link or relay may make old relays spare, and then the
+  nearest of those retire first. A distant one only does if it's still spare after that.
 - **Rotating** takes `wear.relaying` from each relay's energy in each round, and `wear.resting` from
   the others', or adds those to their costs. A node rests whenever those fresher than it can do its
   work, even if that takes more relays. A node without the energy for a whole round is barred from

@@ -13,10 +13,10 @@ import ./rules {
   is_subset, keeps_backbones, keeps_links, keeps_links_among, serves_all,
 }
 
-// Adds relays until those on each island are connected. It adds them as near as it can to a node
-// that's `touched`, and among those at the lowest price. Every candidate has to be served already.
-internal fn join(mesh: Mesh, is_candidate: [Bool], touched: [Node], edit is_relay: List<Bool>) {
-  proved require every node in touched { node < mesh.neighbors.size }
+// Adds relays until those on each island are connected. It adds those with the fewest `hops` from a
+// change, and among those at the lowest price. Every candidate has to be served already.
+internal fn join(mesh: Mesh, is_candidate: [Bool], hops: [Size], edit is_relay: List<Bool>) {
+  proved require hops.size == mesh.neighbors.size
   proved require is_candidate.size == mesh.neighbors.size and is_subset(is_relay, is_candidate)
   proved require serves_all(mesh, is_relay, is_candidate)
   claim is_subset(old is_relay, is_relay) and is_subset(is_relay, is_candidate)
@@ -32,10 +32,7 @@ internal fn join(mesh: Mesh, is_candidate: [Bool], touched: [Node], edit is_rela
   var bridges = bridges_between(mesh, homes)
   spec found = bridges
   proof bridges_need_a_split(mesh, is_candidate, is_relay, groups.leaders(), homes, bridges)
-  if not bridges.is_empty() {
-    hops = hops_from(mesh, touched)
-    bridges.sort_by(bridge => bridge.rank(mesh, is_relay, hops))
-  }
+  bridges.sort_by(bridge => bridge.rank(mesh, is_relay, hops))
 
   for at, bridge in bridges {
     invariant is_subset(old is_relay, is_relay) and is_subset(is_relay, is_candidate)
@@ -193,43 +190,4 @@ fn merge_around(edit groups: Groups, mesh: Mesh, is_relay: [Bool], relay: Node) 
 
     if is_relay[neighbor] { groups.merge(relay, neighbor) }
   }
-}
-
-// Each node's distance from the nearest start. With no path it's the node count, which is further
-// than any path goes.
-fn hops_from(mesh: Mesh, starts: [Node]) -> List<Size> {
-  proved require every start in starts { start < mesh.neighbors.size }
-  claim result.size == mesh.neighbors.size
-
-  unreached = mesh.node_count()
-  var hops = List.filled(mesh.node_count(), unreached), queue = Deque<Node>()
-  for start in starts {
-    invariant every node in queue { node < hops.size and hops[node] == 0 }
-
-    if hops[start] == unreached { queue.push_back(start) }
-    hops[start] = 0
-  }
-
-  while queue.pop_front() is some(node) {
-    invariant every other in queue {
-      other < hops.size and hops[other] + hops.count_of(unreached) < unreached
-    }
-
-    decreases hops.count_of(unreached) + queue.size
-
-    spec left = hops.count_of(unreached) + queue.size
-    for neighbor in mesh.neighbors[node] {
-      invariant hops.count_of(unreached) + queue.size == left
-      invariant hops[node] + hops.count_of(unreached) < unreached
-      invariant every other in queue {
-        other < hops.size and hops[other] + hops.count_of(unreached) < unreached
-      }
-
-      if hops[neighbor] != unreached { continue }
-      hops[neighbor] = hops[node] + 1
-      queue.push_back(neighbor)
-    }
-  }
-
-  hops
 }

@@ -1,3 +1,5 @@
+import ./hops { hops_from }
+
 // Two rows of relays, 0 to 3 and 4 to 7, which any one of the nodes 8, 9 and 10 could join. The
 // first two are at the start of the rows, and the last is at the end.
 const rows: List<(Int, Int)> = [
@@ -18,7 +20,7 @@ const rows: List<(Int, Int)> = [
 fn added_between_rows(costs: [Int], touched: [Node]) -> List<Node> {
   mesh = Mesh.with_costs(List.filled(8, 1) + costs, rows)
   var is_relay = List.filled_by(11, node => node < 8)
-  join(mesh, List.filled(11, true), touched, edit is_relay)
+  join(mesh, List.filled(11, true), hops_from(mesh, touched), edit is_relay)
   mesh.nodes_where(node => node >= 8 and is_relay[node])
 }
 
@@ -34,6 +36,6 @@ test "of two bridges that are equally near, the cheaper is taken" {
 test "a bridge may need two nodes, and both have to be candidates" {
   mesh = Mesh.with_costs([1, 1, 1, 1, 1], [(0, 1), (1, 2), (2, 3), (0, 4), (4, 3)], barred: [4])
   var is_relay: List<Bool> = [true, false, false, true, false]
-  join(mesh, [true, true, true, true, false], [0], edit is_relay)
+  join(mesh, [true, true, true, true, false], hops_from(mesh, [0]), edit is_relay)
   expect is_relay == [true, true, true, true, false]
 }

@@ -2,6 +2,7 @@
 
 import ./assign { assign }
 import ./grow { grow }
+import ./hops { hops_from, nearest_first }
 import ./islands
 import ./join { join }
 import ./lemmas
@@ -270,11 +271,16 @@ fn mended_relays(
   var is_relay = List.filled_by(mesh.node_count(), node => was_relay[node] and is_candidate[node])
   prove if is_subset(was_relay, is_candidate) { is_relay == was_relay }
   grow(mesh, is_candidate, edit is_relay)
-  join(mesh, is_candidate, touched, edit is_relay)
+  hops = hops_from(mesh, touched)
+  join(mesh, is_candidate, hops, edit is_relay)
 
   // The new relays are judged first, so that one only stays if the old ones can't do its work.
+  // Where a new link or relay closes a loop, any of several old ones could go, so the nearest are
+  // next.
   added = mesh.nodes_where(node => is_relay[node] and not was_relay[node])
   kept = mesh.nodes_where(node => is_relay[node] and was_relay[node])
-  prune(mesh, mesh.most_tired_first(added) + mesh.most_tired_first(kept), edit is_relay)
+  order = mesh.most_tired_first(added) + nearest_first(mesh, hops, kept)
+  prove every node in 0..is_relay.size { not is_relay[node] or order.has(node) }
+  prune(mesh, order, edit is_relay)
   is_relay
 }

@@ -1,0 +1,149 @@
+// How far from a change the relays that move are, counted in hops from the nodes that it names.
+
+import backbone { Backbone, Change, Mesh, Node }
+import random
+import /bench/shapes
+import ./model { World, relays_of }
+
+const unreached = 1000
+
+// The nodes that the changes name, and any that they isolate a node from.
+fn named_by(changes: [Change], before: World) -> List<Int> {
+  var world = copy before, named = List<Int>()
+  for change in changes {
+    named += match change {
+      :link(a, b) | :unlink(a, b) => [a, b]
+      :isolate(node) => world.served([node])
+      :bar(node) | :unbar(node) | :set_level(node, _) => [node]
+      :add_node(_) => [world.levels.size]
+    }
+
+    world.apply(change)
+  }
+
+  named
+}
+
+fn distances(world: World, starts: [Int]) -> List<Int> {
+  var hops = world.nodes().map(node => if starts.has(node) { 0 } else { unreached })
+  loop {
+    before = hops
+    for (a, b) in world.links {
+      hops[a] = min(hops[a], hops[b] + 1)
+      hops[b] = min(hops[b], hops[a] + 1)
+    }
+
+    if hops == before { return hops }
+  }
+}
+
+// A ladder with some links missing and a few barred nodes. Its paths and loops are long, where a
+// mesh with random links has every node near every other.
+fn random_ladder(edit rng: random.Rng) -> World {
+  size = rng.between(8, 40)
+  World {
+    measure: :cost,
+    levels: List.filled_by(size, _ => rng.below(9)),
+    links: shapes.grid(size, width: rng.between(2, 4)).filter(_ => rng.chance(0.85)),
+    barred: List.filled_by(rng.below(3), _ => rng.below(size)),
+  }
+}
+
+// One repair, as the model sees it.
+data Mending { world: World, hops: List<Int>, before: Backbone, after: Backbone }
+
+fn random_mendings(seed: u64) -> List<Mending> {
+  var rng = random.new(seed)
+  var world = random_ladder(edit rng)
+  var backbone = Backbone(world.mesh()), mendings = List<Mending>()
+  for _ in 0..8 {
+    (old_world, before) = (world, backbone)
+    changes = world.disturb(edit rng)
+    _ = backbone.mend(changes)
+    hops = distances(world, named_by(changes, old_world))
+    mendings.push(Mending { world, hops, before, after: backbone })
+  }
+
+  mendings
+}
+
+// Whether the others are connected, and serve the same nodes as the relays.
+fn can_stand_in(world: World, others: [Int], relays: [Int]) -> Bool {
+  world.is_connected(others) and world.served(others) == world.served(relays)
+}
+
+test "a piece that no change names is left alone" (seed: u64) {
+  for mending in random_mendings(seed) {
+    for node, hops in mending.hops {
+      if hops == unreached {
+        expect mending.after.relay_of(node) == mending.before.relay_of(node)
+      }
+    }
+  }
+}
+
+// A node that's unserved may be one hop beyond the nearest repair, and its new relay one beyond
+// that.
+test "no relay is added more than two hops beyond where the nearest repair would reach" (
+  seed: u64,
+) {
+  for Mending { world, hops, before, after } in random_mendings(seed) {
+    old_relays = relays_of(before)
+    for piece in world.pieces() {
+      here = relays_of(after).filter(relay => piece.has(relay))
+      farthest = here.filter(relay => not old_relays.has(relay)).map(relay => hops[relay]).max()
+        else continue
+      nearer = piece.filter(
+        node => world.can_relay(node) and (old_relays.has(node) or hops[node] < farthest - 2)
+      )
+      expect not nearer.any(start => can_stand_in(world, world.reached(start, nearer), here))
+    }
+  }
+}
+
+test "no relay is retired if a nearer one could have been instead" (seed: u64) {
+  for Mending { world, hops, before, after } in random_mendings(seed) {
+    old_relays = relays_of(before)
+    for piece in world.pieces() {
+      here = relays_of(after).filter(relay => piece.has(relay))
+      for retired in old_relays.filter(relay => piece.has(relay) and not here.has(relay)) {
+        if not world.can_relay(retired) { continue }
+        for nearer in here.filter(relay => old_relays.has(relay) and hops[relay] < hops[retired]) {
+          expect not can_stand_in(world, here.filter(relay => relay != nearer) + [retired], here)
+        }
+      }
+    }
+  }
+}
+
+test "a link that closes a loop retires the relays beside it, and not costlier ones far away" {
+  var backbone = Backbone(Mesh.with_costs([1, 1, 1, 1, 1, 9, 9, 1, 1, 1, 1, 1], shapes.line(12)))
+  repair = backbone.mend([:link(1, 10)])
+  expect repair.promoted == [] and repair.retired == [2, 3]
+}
+
+test "in a large mesh, a lost relay or link only moves relays within a few hops" {
+  set_time_limit(120s)
+  var rng = random.new(1)
+  links = each(shapes.grid(900, width: 30), shapes.scattered(edit rng, 900, degree: 15.0))
+  world = World { measure: :cost, levels: List.filled_by(900, _ => rng.between(1, 9)), links }
+  mesh = world.mesh()
+  var backbone = Backbone(mesh)
+  for _ in 0..400 {
+    relay = rng.choice(backbone.relays()) else panic("the mesh has relays")
+    neighbors = mesh.neighbors[relay]
+    other =
+      rng.choice(neighbors.filter(node => backbone.is_relay(node))) else panic("it has several")
+    (loss, undoing): (Change, List<Change>) = match rng.below(3) {
+      0 => (:bar(relay), [:unbar(relay)])
+      1 => (:unlink(relay, other), [:link(relay, other)])
+      else => (:isolate(relay), neighbors.map(neighbor => :link(relay, neighbor)))
+    }
+
+    repair = backbone.mend([loss])
+    hops = distances(world, [relay])
+    expect repair.promoted.all(node => hops[node] <= 2)
+    expect repair.retired.all(node => hops[node] <= 6)
+    _ = backbone.mend(undoing)
+  }
+}

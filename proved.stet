@@ -1,7 +1,7 @@
 // Laws about the public calls, in terms of the lists that a user passes in and reads back. This
 // file is only here for its proofs, and users can't import it.
 
-import ./backbone { Backbone, Change, Mesh }
+import ./backbone { Backbone, Change, Mesh, Rotation, Wear }
 
 // A node that was barred or given no energy isn't chosen, and a node only ever uses a link that it
 // was given.
@@ -31,6 +31,20 @@ spec fn uses_only(backbone: Backbone, links: [(Int, Int)]) -> Bool {
       links.has((node, relay)) or links.has((relay, node))
     }
   }
+}
+
+// No round of a rotation uses a node that was barred, or one without the energy to last it.
+pub fn last_round(take mesh: Mesh, rounds: Size, wear: Wear) -> Backbone? {
+  claim if succeeds and result is some(round) {
+    round.mesh.neighbors == (old mesh).neighbors and every relay in round.relays() {
+      not (old mesh).is_barred[relay]
+        and ((old mesh).measure == :cost or round.mesh.levels[relay] >= wear.relaying)
+    }
+  }
+
+  var rotation = Rotation(mesh, rounds, wear), last: Backbone? = none
+  while rotation.next() is some(round) { last = round }
+  last
 }
 
 // A node that's been barred doesn't relay, whatever else changes, until it's unbarred.

@@ -37,14 +37,15 @@ fn distances(world: World, starts: [Int]) -> List<Int> {
   }
 }
 
-// A ladder with some links missing and a few barred nodes. Its paths and loops are long, where a
-// mesh with random links has every node near every other.
+// A ladder whose ends are joined, with some links missing and a few barred nodes. Its paths and
+// loops are long, where a mesh with random links has every node near every other.
 fn random_ladder(edit rng: random.Rng) -> World {
   size = rng.between(8, 40)
+  ladder = shapes.grid(size, width: rng.between(2, 4)) + [(0, size - 1)]
   World {
     measure: :cost,
     levels: List.filled_by(size, _ => rng.below(9)),
-    links: shapes.grid(size, width: rng.between(2, 4)).filter(_ => rng.chance(0.85)),
+    links: ladder.filter(_ => rng.chance(0.85)),
     barred: List.filled_by(rng.below(3), _ => rng.below(size)),
   }
 }
@@ -52,13 +53,26 @@ fn random_ladder(edit rng: random.Rng) -> World {
 // One repair, as the model sees it.
 data Mending { world: World, hops: List<Int>, before: Backbone, after: Backbone }
 
+// Removes a link between two relays, which random changes seldom do, and returns that change.
+fn World.break_a_link(edit self, backbone: Backbone, edit rng: random.Rng) -> List<Change> {
+  between_relays = @links.filter(((a, b)) => backbone.is_relay(a) and backbone.is_relay(b))
+  (a, b) = rng.choice(between_relays) else return []
+  @apply(:unlink(a, b))
+  [:unlink(a, b)]
+}
+
 fn random_mendings(seed: u64) -> List<Mending> {
   var rng = random.new(seed)
   var world = random_ladder(edit rng)
   var backbone = Backbone(world.mesh()), mendings = List<Mending>()
   for _ in 0..8 {
     (old_world, before) = (world, backbone)
-    changes = world.disturb(edit rng)
+    changes = if rng.chance(0.7) {
+      world.break_a_link(backbone, edit rng)
+    } else {
+      world.disturb(edit rng)
+    }
+
     _ = backbone.mend(changes)
     hops = distances(world, named_by(changes, old_world))
     mendings.push(Mending { world, hops, before, after: backbone })

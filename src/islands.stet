@@ -9,9 +9,9 @@ part proofs/islands
 import ./lemmas
 import ./mesh { Mesh, Node }
 import ./rules {
-  are_components, are_islands, is_able, are_all_able, are_relays_connected, is_served, served_in,
-  strands_fewest, serves_all, meets_the_rules, keeps_backbones, keeps_links, are_pieces,
-  follows_labels, is_subset, keeps_links_among,
+  are_all_able, are_components, are_islands, are_pieces, are_relays_connected, follows_labels,
+  is_able, is_served, is_subset, keeps_backbones, keeps_links, keeps_links_among, meets_the_rules,
+  served_in, serves_all, strands_fewest,
 }
 
 // Labels each node with the lowest node that it can reach through members alone. A node that isn't

@@ -3,8 +3,8 @@
 part proofs/mesh
 
 import ./requests {
-  worn, is_barred_under, are_within, count_after, has_just_links, holds_just, is_barred_after,
-  is_changed_by, is_linked_after, is_valid_batch, is_valid_change, is_valid_mesh,
+  are_within, count_after, has_just_links, holds_just, is_barred_after, is_barred_under,
+  is_changed_by, is_linked_after, is_valid_batch, is_valid_change, is_valid_mesh, worn,
 }
 
 // Nodes are numbered from 0.

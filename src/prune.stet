@@ -13,10 +13,10 @@ import ./groups { Groups, is_coarser }
 import ./lemmas
 import ./mesh { Mesh, Node, flagged_nodes, has_no_repeats, is_ascending }
 import ./rules {
-  Gap, is_fresher, with_fresher, is_most_tired_first, are_needed_despite_fresher,
-  are_relays_connected, has_no_other_relay, are_components, follows_labels, keeps_backbones,
-  is_pruning_of, serves_all, is_served, are_all_needed, is_gap, is_needed, is_subset,
-  keeps_links_among, serves_alone,
+  Gap, are_all_needed, are_components, are_needed_despite_fresher, are_relays_connected,
+  follows_labels, has_no_other_relay, is_fresher, is_gap, is_most_tired_first, is_needed,
+  is_pruning_of, is_served, is_subset, keeps_backbones, keeps_links_among, serves_all, serves_alone,
+  with_fresher,
 }
 
 // Goes through the relays in `order`, and drops each one that's spare when its turn comes.
@@ -55,7 +55,7 @@ internal fn prune(mesh: Mesh, order: [Node], edit is_relay: List<Bool>) {
   prove every node in 0..is_relay.size { not is_relay[node] or relays.has(node) }
   pruning.merge_all(relays, is_relay, everyone)
   pruning.judge(everyone, edit is_relay)
-  proof lemmas.stay_needed(mesh, old is_relay, is_relay, settled)
+  proof lemmas.all_stay_needed(mesh, old is_relay, is_relay, settled)
   proof needed_from_the_start(mesh, old is_relay, is_relay, settled)
 }
 
@@ -147,7 +147,7 @@ fn Pruning.judge(edit self, range: Turns, edit is_relay: List<Bool>) {
   @judge(late, edit is_relay)
   @groups.roll_back(checkpoint)
   proof pruned_twice(@mesh, old is_relay, halfway, is_relay)
-  proof lemmas.stay_needed(@mesh, halfway, is_relay, @doubtful[early.from..early.to])
+  proof lemmas.all_stay_needed(@mesh, halfway, is_relay, @doubtful[early.from..early.to])
   proof halves_are_needed(
     @mesh,
     old is_relay,

@@ -336,6 +336,7 @@ internal spec fn with_fresher(mesh: Mesh, before: [Bool], after: [Bool], relay: 
   )
 }
 
+// The same, for every relay that pruning the candidates has left.
 internal spec fn is_pruned_tired_first(mesh: Mesh, is_candidate: [Bool], is_relay: [Bool]) -> Bool {
   every relay in 0..is_relay.size {
     if is_relay[relay] and relay < mesh.neighbors.size {

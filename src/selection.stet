@@ -10,10 +10,10 @@ import ./mesh { Change, Mesh, Node, Problem, flagged_nodes, is_ascending }
 import ./prune { prune }
 import ./requests { is_changed_by, is_valid_batch }
 import ./rules {
-  keeps_what_it_can, are_all_able, are_pieces, are_relays_connected, has_no_spare_relay,
-  has_relay_in_each_piece, is_assignment, is_backbone_of, rests_the_tired, is_pruned_tired_first,
-  is_most_tired_first, meets_the_rules, keeps_links, serves_all, strands_fewest, is_service_spread,
-  is_subset,
+  are_all_able, are_pieces, are_relays_connected, has_no_spare_relay, has_relay_in_each_piece,
+  is_assignment, is_backbone_of, is_most_tired_first, is_pruned_tired_first, is_service_spread,
+  is_subset, keeps_links, keeps_what_it_can, meets_the_rules, rests_the_tired, serves_all,
+  strands_fewest,
 }
 
 pub type Backbone {

@@ -76,22 +76,51 @@ non-relays in one piece, the loss of a non-relay's link to a relay that it doesn
 level that neither empties nor revives a node.
 
 ## What's proved, and what's tested
-These are **proved** of every backbone, whether it's new, mended or a round of a rotation:
-- A node that's barred or has no energy is never a relay.
+These are **proved**, for every input.
+
+Of a mesh:
+- It holds just the levels, links and bars that you gave it. After a batch of changes, each of those
+  is as the last change to it asked, or as it was if none did.
+- A mesh or a batch is refused just when it has an unknown node or a negative level, and a refused
+  batch changes nothing.
+
+Of every backbone, whether it's new, mended or a round of a rotation:
+- Its mesh is the one that you gave, with your changes or the rotation's. A node that's barred or
+  has no energy is never a relay.
+- Within each piece, the relays are connected.
 - A relay is its own relay. Every other node is given a neighbor that's a relay, or else it has no
   such neighbor, and `stranded()` lists exactly those.
+- No other connected relays would strand fewer nodes in any piece. So nobody is stranded in a piece
+  where every node can relay.
 - No relay is spare: dropping any one would leave a node unserved, or split its piece's relays.
-- Within each piece, the relays are connected.
-- No other connected relays would strand fewer nodes in any piece.
-- A piece has a relay if any of its nodes can be one, and no stranded node is beside a served node
-  that could relay for it. So nobody is stranded in a piece where every node can relay.
 
-It's also proved that a mesh holds just the links, levels and bars that you gave it or changed, that
-a refused batch changes nothing, and that a repair moves no relay if the rules still hold, and
-reports exactly what it did change. A rotation wears nodes by the right amounts, and a node rests if
-the other relays and those fresher than it can do its work.
+Of a repair:
+- Its four lists hold exactly the nodes that changed in those ways, in ascending order.
+- It moves no relay if the old relays still meet all of those rules in the changed mesh.
+- A node that isn't a relay keeps the one it had, if that's still a relay and still its neighbor.
 
-The rest is **only tested**, mostly against a plain model, on random meshes, every mesh of five
-nodes, and every change to the links or bars of a mesh of four:
-- backbones and repairs are small. Over samples of ten-node meshes, backbones cost at most 5% more
-  than the best in total, and in a mesh of 500 a lost relay moves two or fewer on average
+Of a rotation:
+- It yields as many rounds as you asked for, and is refused just when a cost could overflow.
+- Each round has your links and bars, and also bars just the nodes without the energy to last it.
+- Each round wears each node by `wear.relaying` or `wear.resting`, according to what it did.
+- A node doesn't relay if the round's other relays and the nodes that are fresher than it could stay
+  connected and serve the same nodes without it.
+
+Building or changing a mesh, selecting, mending and planning a round all end, and none of their
+indexes, sums or lookups can panic. That leaves out running out of memory or stack, and six counters
+of nodes, which are still checked for overflow as they run. The proofs assume that Stet's standard
+library keeps its own claims. The rules' terms are defined in src/requests.stet and src/rules.stet,
+and proved.stet follows a bar from the call that sets it to the relays that you read.
+
+The rest is **only tested**, mostly against a plain model, which also tests the rules above on random
+meshes, every mesh of five nodes, and every change to the links or bars of a mesh of four:
+- Repairs are local. A piece that no change names is left alone, no relay is added more than two
+  hops beyond where the nearest repair would reach, and none is retired if a nearer one could be. In
+  two sample meshes of 900 nodes, losing a relay or a link adds relays within two hops, and retires
+  them within six.
+- Backbones and repairs are small. Over samples of ten-node meshes, backbones cost at most 5% more
+  than the best in total, and in a mesh of 500 a lost relay moves two or fewer on average.
+- Cheaper or fresher nodes are preferred, ties go as NOTES.md says, and the order of the links makes
+  no difference.
+- A `Problem` names the right node.
+- Large meshes take little time.

@@ -28,7 +28,7 @@ pub fn select_by_cost(costs: [Int], links: [(Int, Int)], barred: [Int]) -> Backb
 spec fn uses_only(backbone: Backbone, links: [(Int, Int)]) -> Bool {
   every node in 0..backbone.mesh.node_count() {
     if backbone.relay_of(node) is some(relay) and relay != node {
-      links.has((node, relay)) or links.has((relay, node))
+      backbone.is_relay(relay) and (links.has((node, relay)) or links.has((relay, node)))
     }
   }
 }

@@ -78,7 +78,6 @@ internal fn Groups.leader(self, node: Node) -> Node {
 
   var at = node
   while @parents[at] != at {
-    invariant @leaders().get(at) == @leaders().get(node)
     decreases @parents.size - @sizes[at]
 
     at = @parents[at]

@@ -38,14 +38,8 @@ internal fn grow(mesh: Mesh, is_candidate: [Bool], edit is_relay: List<Bool>) {
   seeds = growth.seeds()
   for at, seed in seeds {
     invariant growth.tracks(is_relay) and growth.is_stuck()
-    invariant if serves_all(mesh, old is_relay, is_candidate) { is_relay == old is_relay }
-    invariant is_subset(old is_relay, is_relay) and is_subset(is_relay, is_candidate)
     invariant every node in 0..is_relay.size {
       if is_candidate[node] and not growth.is_served[node] { names(seeds[at..], node) }
-    }
-
-    invariant if is_connected_like(mesh, old is_relay, is_candidate) {
-      is_connected_like(mesh, is_relay, is_candidate)
     }
 
     if growth.is_served[seed.node] { continue }
@@ -119,9 +113,7 @@ fn Growth.seeds(self) -> List<Offer> {
     if @is_candidate[node] and not @is_served[node] { seeds.push(@offer(node)) }
   }
 
-  spec unsorted = seeds
   seeds.sort_with(is_better)
-  proof same_names(seeds, unsorted)
   seeds
 }
 
@@ -141,7 +133,6 @@ fn Growth.take_best(edit self) -> Offer? {
   }
 
   best = try @offers.pop(is_better)
-  proof same_names(@offers.items() + [best], (old @offers).items())
   best
 }
 

@@ -11,8 +11,6 @@ internal fn hops_from(mesh: Mesh, starts: [Node]) -> List<Size> {
   unreached = mesh.node_count()
   var hops = List.filled(mesh.node_count(), unreached), queue = Deque<Node>()
   for start in starts {
-    invariant every node in queue { node < hops.size and hops[node] == 0 }
-
     if hops[start] == unreached { queue.push_back(start) }
     hops[start] = 0
   }
@@ -28,9 +26,6 @@ internal fn hops_from(mesh: Mesh, starts: [Node]) -> List<Size> {
     for neighbor in mesh.neighbors[node] {
       invariant hops.count_of(unreached) + queue.size == left
       invariant hops[node] + hops.count_of(unreached) < unreached
-      invariant every other in queue {
-        other < hops.size and hops[other] + hops.count_of(unreached) < unreached
-      }
 
       if hops[neighbor] != unreached { continue }
       hops[neighbor] = hops[node] + 1

@@ -48,14 +48,12 @@ fn flood(
   is_seen[start] = true
   var pending: List<Node> = [start]
   while pending.pop() is some(node) {
-    invariant is_labeled_so_far(mesh, is_member, is_seen, labels, pending)
     decreases is_seen.count(flag => not flag) + pending.size
 
     spec left = is_seen.count(flag => not flag) + pending.size
     for at, neighbor in mesh.neighbors[node] {
       invariant is_labeled_so_far(mesh, is_member, is_seen, labels, pending + [node])
       invariant is_seen.count(flag => not flag) + pending.size == left
-      invariant is_seen[start] and is_subset(old is_seen, is_seen)
       invariant is_seen[node] and labels[node] == start
       invariant every other in pending { is_seen[other] and labels[other] == start }
       invariant every other in mesh.neighbors[node][..at] { is_seen[other] or not is_member[other] }
@@ -114,11 +112,7 @@ fn count_relays(islands: [Node], is_relay: [Bool]) -> List<Int> {
   claim shows_who_has_relays(islands, is_relay, result, islands.size)
 
   var counts = List.filled(islands.size, 0)
-  for node, island in islands {
-    invariant shows_who_has_relays(islands, is_relay, counts, node)
-
-    counts[island] += Int(is_relay[node])
-  }
+  for node, island in islands { counts[island] += Int(is_relay[node]) }
 
   counts
 }
@@ -145,13 +139,6 @@ fn best_islands(
 
   var best: List<Node?> = List.filled(pieces.size, none)
   for node, island in islands {
-    invariant is_one_island_each(pieces, can_relay, islands, best, node)
-    invariant every other in 0..node {
-      if can_relay[other] {
-        is_as_good(served, relay_counts, best[pieces[other]], islands[other])
-      }
-    }
-
     if not can_relay[node] { continue }
     if best[pieces[node]] is some(rival) {
       if (served[rival], relay_counts[rival]) >= (served[island], relay_counts[island]) { continue }
@@ -171,6 +158,7 @@ fn served_counts(mesh: Mesh, can_relay: [Bool], islands: [Node]) -> List<Int> {
   var counts = List.filled(mesh.node_count(), 0)
   var last_counted: List<Node?> = List.filled(mesh.node_count(), none)
   for node, neighbors in mesh.neighbors {
+    // The counts are right for the nodes so far, and none of those still to come has been counted.
     invariant are_served_counts(mesh, can_relay, islands, counts, node)
     invariant every found in last_counted { (found else -1) < node }
 
@@ -181,7 +169,6 @@ fn served_counts(mesh: Mesh, can_relay: [Bool], islands: [Node]) -> List<Int> {
 
     spec before = counts
     for at, neighbor in neighbors {
-      invariant every found in last_counted { (found else -1) <= node }
       invariant every island in 0..counts.size {
         counts[island] == before[island] + Int(last_counted[island] == node)
           and (last_counted[island] == node)

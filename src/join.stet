@@ -35,16 +35,13 @@ internal fn join(mesh: Mesh, is_candidate: [Bool], hops: [Size], edit is_relay: 
   bridges.sort_by(bridge => bridge.rank(mesh, is_relay, hops))
 
   for at, bridge in bridges {
-    invariant is_subset(old is_relay, is_relay) and is_subset(is_relay, is_candidate)
-    invariant are_homes(mesh, is_candidate, is_relay, groups.leaders(), homes)
+    // Nodes only share a group if relays connect them, so closing every bridge joins the relays.
     invariant are_labels_reachable(mesh, is_relay, groups.leaders())
-    invariant at > 0 or is_relay == old is_relay
     invariant every done in bridges[..at] { is_closed(done, groups.leaders()) }
 
     cross(mesh, bridge, edit is_relay, edit groups, proof_only(is_candidate), proof_only(homes))
   }
 
-  prove every bridge in found { is_closed(bridge, groups.leaders()) }
   proof all_are_joined(mesh, is_candidate, is_relay, groups.leaders(), homes, found)
 }
 
@@ -56,8 +53,6 @@ fn groups_of(mesh: Mesh, is_relay: [Bool]) -> Groups {
 
   var groups = Groups(mesh.node_count())
   for node in 0..mesh.node_count() {
-    invariant groups.leaders().size == is_relay.size
-    invariant are_labels_reachable(mesh, is_relay, groups.leaders())
     invariant every a in 0..node {
       every b in mesh.neighbors[a] {
         if is_relay[a] and is_relay[b] { groups.leaders()[a] == groups.leaders()[b] }
@@ -129,7 +124,6 @@ fn promote(mesh: Mesh, node: Node, edit is_relay: List<Bool>, edit groups: Group
   claim are_labels_reachable(mesh, is_relay, groups.leaders())
 
   is_relay[node] = true
-  proof stay_reachable(mesh, old is_relay, is_relay, groups.leaders())
   merge_around(edit groups, mesh, is_relay, node)
 }
 
@@ -155,8 +149,6 @@ fn bridges_between(mesh: Mesh, homes: [Node?]) -> List<Bridge> {
 
   var bridges = List<Bridge>()
   for node, neighbors in mesh.neighbors {
-    invariant every a in 0..node { has_bridges_from(mesh, homes, bridges, a) }
-
     home = homes[node] else continue
     for neighbor in neighbors {
       if node < neighbor and homes[neighbor] is some(other) and other != home {
@@ -186,7 +178,6 @@ fn merge_around(edit groups: Groups, mesh: Mesh, is_relay: [Bool], relay: Node) 
 
   for neighbor in mesh.neighbors[relay] {
     invariant is_coarser(groups.leaders(), (old groups).leaders())
-    invariant are_labels_reachable(mesh, is_relay, groups.leaders())
 
     if is_relay[neighbor] { groups.merge(relay, neighbor) }
   }

@@ -82,17 +82,5 @@ internal proof fn as_many_are_the_same(
     <= served_in(mesh, pieces, part, pieces[node])
   claim is_served(mesh, part, node)
 
-  piece = pieces[node]
-  nodes = range_list(0, pieces.size)
   prove serves_all(mesh, whole, part)
-  if is_served(mesh, part, node) { return }
-  count_differs_at(
-    nodes,
-    node,
-    other => pieces.get(other) == piece and is_served(mesh, whole, other),
-    other => other != node and pieces.get(other) == piece and is_served(mesh, whole, other),
-  )
-  prove served_in(mesh, pieces, part, piece) <= nodes.count(
-    other => other != node and pieces.get(other) == piece and is_served(mesh, whole, other)
-  )
 }

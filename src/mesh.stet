@@ -328,9 +328,7 @@ fn Mesh.check(self, changes: [Change]) fails Problem {
   claim succeeds == is_valid_batch(changes, @neighbors.size)
 
   var node_count = @node_count()
-  for at, change in changes {
-    invariant node_count == count_after(changes[..at], @neighbors.size)
-
+  for change in changes {
     match change {
       :link(a, b) | :unlink(a, b) => {
         _ = checked_node(a, node_count)

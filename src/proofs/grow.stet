@@ -34,11 +34,6 @@ spec fn names(offers: [Offer], node: Int) -> Bool {
   any offer in offers { offer.node == node }
 }
 
-proof fn same_names(offers: [Offer], others: [Offer]) {
-  require is_permutation(offers, others)
-  claim every offer in others { names(offers, offer.node) }
-}
-
 spec fn Growth.is_offered(self, node: Int) -> Bool { not @is_useful(node) or @has_offer_for(node) }
 
 spec fn Growth.are_all_offered(self) -> Bool {
@@ -65,11 +60,6 @@ proof fn neighbor_is_connected(mesh: Mesh, is_candidate: [Bool], is_relay: [Bool
   require is_served(mesh, is_relay, node)
   claim if is_connected_like(mesh, is_relay, is_candidate) {
     is_connected_like(mesh, is_relay.with_item_at(node, true), is_candidate)
-  }
-
-  more = is_relay.with_item_at(node, true)
-  prove every groups: List<Node> {
-    if keeps_links_among(mesh, more, groups) { keeps_links_among(mesh, is_relay, groups) }
   }
 }
 
@@ -98,16 +88,6 @@ proof fn seed_is_first(
 
   sides = served.map(flag => if flag { Node(1) } else { Node(0) })
   prove keeps_links_among(mesh, is_candidate, sides)
-  prove every pieces: List<Node> {
-    if are_relays_connected(mesh, pieces, is_candidate) {
-      keeps_backbones(pieces, is_candidate, sides)
-    }
-  }
-
-  more = is_relay.with_item_at(seed, true)
-  prove every groups: List<Node> {
-    if keeps_links_among(mesh, more, groups) { keeps_links_among(mesh, is_relay, groups) }
-  }
 }
 
 proof fn all_are_served(growth: Growth, is_relay: [Bool]) {
@@ -115,21 +95,9 @@ proof fn all_are_served(growth: Growth, is_relay: [Bool]) {
     growth.is_stuck(),
     is_subset(growth.is_candidate, growth.is_served)
   claim serves_all(growth.mesh, is_relay, growth.is_candidate)
-
-  prove every a in 0..is_relay.size {
-    every b in growth.mesh.neighbors[a] {
-      if growth.is_candidate[a] { growth.is_served[b] }
-    }
-  }
 }
 
 proof fn nothing_to_gain(growth: Growth, is_relay: [Bool]) {
   require growth.tracks(is_relay)
   claim if serves_all(growth.mesh, is_relay, growth.is_candidate) { growth.is_stuck() }
-
-  prove every a in 0..is_relay.size {
-    every b in growth.mesh.neighbors[a] {
-      if growth.is_candidate[a] { is_served(growth.mesh, growth.is_candidate, b) }
-    }
-  }
 }

@@ -144,7 +144,6 @@ proof fn serve_no_more_than_island(
   claim keeps_backbones(pieces, rivals, islands) and islands[rival] < served.size
   claim served_in(mesh, pieces, rivals, pieces[rival]) <= served[islands[rival]]
 
-  prove keeps_links_among(mesh, rivals, islands)
   prove every node in 0..pieces.size {
     if pieces[node] == pieces[rival] and is_served(mesh, rivals, node) {
       is_on_or_beside(mesh, can_relay, islands, islands[rival], node)
@@ -170,8 +169,6 @@ proof fn candidates_serve_as_counted(
   claim served[island] <= served_in(mesh, pieces, is_candidate, piece)
 
   prove keeps_links_among(mesh, can_relay, pieces)
-  prove follows_labels(pieces, islands)
-  prove pieces[island] == piece
   prove every node in 0..pieces.size {
     if is_on_or_beside(mesh, can_relay, islands, island, node) {
       pieces[node] == piece and is_served(mesh, is_candidate, node)
@@ -268,11 +265,7 @@ proof fn good_relays_stay(
   }
 
   if not meets_the_rules(mesh, pieces, is_relay) { return }
-  prove every piece in pieces {
-    served_in(mesh, pieces, is_candidate, piece) <= served_in(mesh, pieces, is_relay, piece)
-  }
 
-  prove keeps_links_among(mesh, can_relay, pieces)
   prove follows_labels(pieces, islands)
   prove every relay in 0..pieces.size {
     if is_relay[relay] { is_candidate[relay] }
@@ -290,9 +283,6 @@ proof fn good_relays_stay(
       pieces[relay],
       chosen,
     )
-    prove is_on(is_relay, islands, islands[relay], relay)
-    prove relay_counts[chosen] > 0
-    prove pieces[chosen] == pieces[relay]
   }
 
   prove every node in 0..pieces.size {

@@ -59,11 +59,6 @@ spec fn is_closed(bridge: Bridge, leaders: [Node]) -> Bool {
     and leaders[bridge.homes.0] == leaders[bridge.homes.1]
 }
 
-proof fn stay_reachable(mesh: Mesh, before: [Bool], after: [Bool], leaders: [Node]) {
-  require is_subset(before, after), are_labels_reachable(mesh, before, leaders)
-  claim are_labels_reachable(mesh, after, leaders)
-}
-
 proof fn homes_stay(
   mesh: Mesh,
   is_candidate: [Bool],
@@ -97,25 +92,8 @@ proof fn all_are_joined(
   claim is_connected_like(mesh, is_relay, is_candidate)
 
   joined = homes.map(home => leaders.get(home else 0) else 0)
-  prove every a in 0..homes.size {
-    every b in mesh.neighbors[a] {
-      if a < b and is_candidate[a] and is_candidate[b] { joined[a] == joined[b] }
-    }
-  }
 
   prove keeps_links_among(mesh, is_candidate, joined)
-  prove every node in 0..homes.size {
-    if is_relay[node] { joined[node] == leaders[node] }
-  }
-
-  prove every pieces: List<Node> {
-    if are_relays_connected(mesh, pieces, is_candidate) {
-      are_relays_connected(mesh, pieces, is_relay)
-    }
-  } by {
-    prove keeps_backbones(pieces, is_candidate, joined)
-    prove keeps_backbones(pieces, is_relay, leaders)
-  }
 }
 
 proof fn bridges_need_a_split(
@@ -138,7 +116,4 @@ proof fn bridges_need_a_split(
       bridges.is_empty()
     }
   }
-
-  bridge = bridges.first() else return
-  prove is_bridge(mesh, homes, bridge)
 }

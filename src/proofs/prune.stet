@@ -125,7 +125,6 @@ proof fn drop_is_harmless(mesh: Mesh, is_relay: [Bool], relay: Node, leaders: [N
   claim is_pruning_of(mesh, is_relay.with_item_at(relay, false), is_relay)
 
   others = is_relay.with_item_at(relay, false)
-  prove not has_no_other_relay(mesh, is_relay, relay, relay)
   first = mesh.neighbors[relay].first_where(node => is_relay[node]) else return
   prove serves_all(mesh, others, is_relay)
 
@@ -133,16 +132,6 @@ proof fn drop_is_harmless(mesh: Mesh, is_relay: [Bool], relay: Node, leaders: [N
   prove every groups: List<Node> {
     if keeps_links_among(mesh, others, groups) {
       keeps_links_among(mesh, is_relay, groups.with_item_at(relay, groups[first]))
-    }
-  }
-
-  prove every pieces: List<Node> {
-    if are_relays_connected(mesh, pieces, is_relay) { are_relays_connected(mesh, pieces, others) }
-  } by {
-    prove every groups: List<Node> {
-      if keeps_links_among(mesh, others, groups) { keeps_backbones(pieces, others, groups) }
-    } by {
-      prove keeps_backbones(pieces, is_relay, groups.with_item_at(relay, groups[first]))
     }
   }
 }
@@ -164,8 +153,6 @@ proof fn needed_from_the_start(mesh: Mesh, before: [Bool], after: [Bool], relays
     if after.get(relay) == true {
       is_needed(mesh, with_fresher(mesh, before, after, relay), relay)
     }
-  } by {
-    lemmas.stays_needed(mesh, before, with_fresher(mesh, before, after, relay), relay)
   }
 }
 
@@ -208,19 +195,6 @@ proof fn halves_are_needed(
     lemmas.stays_needed(
       mesh,
       with_fresher(mesh, before, halfway, relay),
-      with_fresher(mesh, before, after, relay),
-      relay,
-    )
-  }
-
-  prove every relay in late {
-    if after.get(relay) == true {
-      is_needed(mesh, with_fresher(mesh, before, after, relay), relay)
-    }
-  } by {
-    lemmas.stays_needed(
-      mesh,
-      with_fresher(mesh, halfway, after, relay),
       with_fresher(mesh, before, after, relay),
       relay,
     )

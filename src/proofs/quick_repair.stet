@@ -87,10 +87,6 @@ internal proof fn fewest_stay_stranded(
     is_served(before, is_relay, node) == is_served(after, is_relay, node)
   }
 
-  prove every piece in pieces {
-    served_in(before, pieces, is_relay, piece) == served_in(after, pieces, is_relay, piece)
-  }
-
   prove every rivals: List<Bool> {
     if are_all_able(after, rivals) and are_relays_connected(after, pieces, rivals) {
       every piece in pieces {

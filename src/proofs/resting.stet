@@ -43,9 +43,6 @@ proof fn rivals_are_candidates(mesh: Mesh, pieces: [Node], is_candidate: [Bool],
   sides = is_candidate.map(flag => if flag { Node(1) } else { Node(0) })
   prove keeps_links_among(mesh, rivals, sides)
   prove keeps_backbones(pieces, rivals, sides)
-  prove every node in 0..pieces.size {
-    if is_candidate[node] { is_served(mesh, rivals, node) }
-  }
 }
 
 // Without a relay that's needed, the others are split or leave a node beside it unserved.
@@ -55,6 +52,4 @@ proof fn needed_is_missed(mesh: Mesh, pieces: [Node], others: [Bool], relay: Nod
   claim any node in 0..others.size {
     is_near(mesh, node, relay) and not is_served(mesh, others, node)
   }
-
-  prove others.with_item_at(relay, false) == others
 }

@@ -177,14 +177,17 @@ fn Mesh.unlink_all(edit self, node: Node, others: [Node]) {
 }
 
 // Adds to each node's cost, or takes from its energy until there's none left.
-internal fn Mesh.wear_down(edit self, amount: fn(Node) -> Level) {
+internal fn Mesh.wear_down(edit self, amounts: [Level]) {
+  proved require amounts.size == @levels.size
+  proved require @measure == :energy
+    or every node, cost in @levels { cost + amounts[node] <= Int.max_value() }
   claim @measure == old @measure and @neighbors == old @neighbors and @is_barred == old @is_barred
-  claim every node, level in old @levels { @levels[node] == worn(@measure, level, amount(node)) }
+  claim every node, level in old @levels { @levels[node] == worn(@measure, level, amounts[node]) }
 
   for node in 0..@node_count() {
     @levels[node] = match @measure {
-      :cost => @levels[node] + amount(node)
-      :energy => max(@levels[node] - amount(node), 0)
+      :cost => @levels[node] + amounts[node]
+      :energy => max(@levels[node] - amounts[node], 0)
     }
   }
 }

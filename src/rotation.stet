@@ -50,7 +50,13 @@ pub Rotation is Iterator {
     if @rounds_left == 0 { return none }
     @rounds_left -= 1
     backbone = Backbone.resting_the_tired(@mesh_for_round())
-    @mesh.wear_down(node => if backbone.is_relay(node) { @wear.relaying } else { @wear.resting })
+    spent = List.filled_by(@mesh.node_count(), node => if backbone.is_relay(node) {
+      @wear.relaying
+    } else {
+      @wear.resting
+    })
+
+    @mesh.wear_down(spent)
     backbone
   }
 }

@@ -161,7 +161,9 @@ pub fn Backbone.mend(edit self, changes: [Change]) -> Repair fails Problem {
   Repair {
     promoted: @mesh.nodes_where(node => is_relay[node] and not was_relay[node]),
     retired: @mesh.nodes_where(node => was_relay[node] and not is_relay[node]),
-    reassigned: @mesh.nodes_where(node => @assigned[node] != previous[node]),
+    reassigned: flagged_nodes(
+      List.filled_by(previous.size, node => @assigned[node] != previous[node])
+    ),
     newly_stranded: @stranded().filter(node => node >= old_count or previous[node] is not none),
   }
 }

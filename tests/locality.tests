@@ -136,6 +136,12 @@ test "a link that closes a loop retires the relays beside it, and not costlier o
   expect repair.promoted == [] and repair.retired == [2, 3]
 }
 
+test "a change that does nothing, or a new level, doesn't draw a repair away from a new link" {
+  far_away: Change = each(:link(5, 5), :link(5, 6), :unlink(5, 8), :unbar(5), :set_level(5, 8))
+  var backbone = Backbone(Mesh.with_costs([1, 1, 1, 1, 1, 9, 9, 1, 1, 1, 1, 1], shapes.line(12)))
+  expect backbone.mend([:link(1, 10), far_away]).retired == [2, 3]
+}
+
 test "in a large mesh, a lost relay or link only moves relays within a few hops" {
   set_time_limit(120s)
   var rng = random.new(1)

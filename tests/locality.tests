@@ -1,27 +1,19 @@
-// How far from a change the relays that move are, counted in hops from the nodes that it names.
+// How far from a change the relays that move are, counted in hops from the nodes that it alters.
 
-import backbone { Backbone, Change, Mesh, Node }
+import backbone { Backbone, Change, Mesh, Node, Repair }
 import random
 import /bench/shapes
 import ./model { World, relays_of }
 
 const unreached = 1000
 
-// The nodes that the changes name, and any that they isolate a node from.
-fn named_by(changes: [Change], before: World) -> List<Int> {
-  var world = copy before, named = List<Int>()
-  for change in changes {
-    named += match change {
-      :link(a, b) | :unlink(a, b) => [a, b]
-      :isolate(node) => world.served([node])
-      :bar(node) | :unbar(node) | :set_level(node, _) => [node]
-      :add_node(_) => [world.levels.size]
-    }
-
-    world.apply(change)
-  }
-
-  named
+// The nodes that are new, have gained or lost a link, or have become able or unable to relay.
+fn altered(before: World, after: World) -> List<Int> {
+  after.nodes().filter(node => {
+    node >= before.levels.size
+      or before.served([node]) != after.served([node])
+      or before.can_relay(node) != after.can_relay(node)
+  })
 }
 
 fn distances(world: World, starts: [Int]) -> List<Int> {
@@ -61,6 +53,45 @@ fn World.break_a_link(edit self, backbone: Backbone, edit rng: random.Rng) -> Li
   [:unlink(a, b)]
 }
 
+// Gives some nodes new levels, without emptying or reviving any, and returns those changes.
+fn World.report_levels(edit self, edit rng: random.Rng) -> List<Change> {
+  nodes = @nodes().filter(node => @levels[node] > 0 and rng.chance(0.5))
+  changes = nodes.map(node => Change.set_level(node, rng.between(1, 8)))
+  for change in changes { @apply(change) }
+  changes
+}
+
+// A few changes of any kind that, taken together, leave the mesh as it is.
+fn World.idle_changes(self, edit rng: random.Rng) -> List<Change> {
+  var changes = List<Change>()
+  for _ in 0..rng.between(1, 8) {
+    (a, b) = (rng.below(@levels.size), rng.below(@levels.size))
+    detour: List<Change> = match rng.below(5) {
+      0 => []
+      1 => [:link(a, b), :link(a, a)]
+      2 => [:isolate(a)]
+      3 => [:bar(a)]
+      else => [:unbar(a), :set_level(a, 0)]
+    }
+
+    changes += detour + @restate(a)
+  }
+
+  changes
+}
+
+// The changes that set everything about a node to what it is now.
+fn World.restate(self, node: Int) -> List<Change> {
+  links = @nodes().map(other => if @are_linked(node, other) {
+    Change.link(node, other)
+  } else {
+    Change.unlink(node, other)
+  })
+
+  links
+    + [:set_level(node, @levels[node]), if @barred.has(node) { :bar(node) } else { :unbar(node) }]
+}
+
 fn random_mendings(seed: u64) -> List<Mending> {
   var rng = random.new(seed)
   var world = random_ladder(edit rng)
@@ -74,7 +105,7 @@ fn random_mendings(seed: u64) -> List<Mending> {
     }
 
     _ = backbone.mend(changes)
-    hops = distances(world, named_by(changes, old_world))
+    hops = distances(world, altered(old_world, world))
     mendings.push(Mending { world, hops, before, after: backbone })
   }
 
@@ -86,7 +117,7 @@ fn can_stand_in(world: World, others: [Int], relays: [Int]) -> Bool {
   world.is_connected(others) and world.served(others) == world.served(relays)
 }
 
-test "a piece that no change names is left alone" (seed: u64) {
+test "a piece that no change alters is left alone" (seed: u64) {
   for mending in random_mendings(seed) {
     for node, hops in mending.hops {
       if hops == unreached {
@@ -127,6 +158,25 @@ test "no relay is retired if a nearer one could have been instead" (seed: u64) {
         }
       }
     }
+  }
+}
+
+test "a repair is the same with or without changes that do nothing, and new levels" (seed: u64) {
+  var rng = random.new(seed)
+  var world = World { ..random_ladder(edit rng), measure: each(:cost, :energy) }
+  var backbone = Backbone(world.mesh())
+  for _ in 0..8 {
+    levels = world.report_levels(edit rng)
+    changes = if rng.chance(0.5) {
+      world.break_a_link(backbone, edit rng)
+    } else {
+      world.disturb(edit rng)
+    }
+
+    var in_one_batch = copy backbone
+    repair = in_one_batch.mend(levels + changes + world.idle_changes(edit rng))
+    expect backbone.mend(levels) == Repair {}
+    expect backbone.mend(changes) == repair
   }
 }
 

@@ -30,5 +30,7 @@
   backbone, or a round of a rotation, goes to the side with the lowest node that can relay.
 - A repair joins split relays by the nodes nearest to a change, even if distant ones are cheaper.
   Of spare relays, it retires the nearest first, even if distant ones are more tired.
+- "Nearest to a change" is measured from the nodes that a batch as a whole leaves with other links,
+  or newly able or unable to relay. Changes that do nothing or undo each other don't count.
 - A new cost or energy moves no relay, unless it empties a node or revives one. Rotation does that.
 - A rotation runs for all of its rounds, even once nodes are stranded. Energy stops at 0.

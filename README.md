@@ -114,10 +114,11 @@ and proved.stet follows a bar from the call that sets it to the relays that you 
 
 The rest is **only tested**, mostly against a plain model, which also tests the rules above on random
 meshes, every mesh of five nodes, and every change to the links or bars of a mesh of four:
-- Repairs are local. A piece that no change names is left alone, no relay is added more than two
+- Repairs are local. A piece that no change alters is left alone, no relay is added more than two
   hops beyond where the nearest repair would reach, and none is retired if a nearer one could be. In
   two sample meshes of 900 nodes, losing a relay or a link adds relays within two hops, and retires
-  them within six.
+  them within six. A repair is the same whether or not its batch also has changes that do nothing,
+  or new levels that neither empty nor revive a node.
 - Backbones and repairs are small. Over samples of ten-node meshes, backbones cost at most 5% more
   than the best in total, and in a mesh of 500 a lost relay moves two or fewer on average.
 - Cheaper or fresher nodes are preferred, ties go as NOTES.md says, and the order of the links makes

@@ -146,6 +146,18 @@ fn Mesh.apply_checked(edit self, change: Change) -> List<Node> {
   }
 }
 
+// The nodes that are new, have gained or lost a link, or have become able or unable to relay. A new
+// level alone doesn't count, since it gives no reason to move a relay.
+internal fn Mesh.altered_since(self, before: Mesh) -> List<Node> {
+  is_altered = List.filled_by(@node_count(), node => {
+    node >= before.node_count()
+      or @neighbors[node] != before.neighbors[node]
+      or @can_relay(node) != before.can_relay(node)
+  })
+
+  flagged_nodes(is_altered)
+}
+
 fn Mesh.link(edit self, a: Node, b: Node) {
   proved require a < @neighbors.size and b < @neighbors.size
 

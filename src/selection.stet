@@ -136,15 +136,19 @@ pub fn Backbone.mend(edit self, changes: [Change]) -> Repair fails Problem {
     @relay_flags == padded(old @relay_flags, @pieces.size)
   }
 
-  old_count = @mesh.node_count()
-  needs_repair = not changes.all(change => @is_unaffected_by(change))
-  touched = @mesh.apply(changes)
-  if not needs_repair {
+  if changes.all(change => @is_unaffected_by(change)) {
+    @mesh.apply(changes)
     proof lemmas.pieces_survive(old @mesh, @mesh, @pieces, @relay_flags, @assigned)
     proof lemmas.none_becomes_spare(old @mesh, @mesh, @pieces, @relay_flags, @assigned)
     proof lemmas.fewest_stay_stranded(old @mesh, @mesh, @pieces, @relay_flags, @assigned)
     return Repair {}
   }
+
+  // A batch may name nodes that it leaves as they were, so the meshes are compared to find where to
+  // repair. The copy costs little beside the other passes over the mesh.
+  before = copy @mesh
+  @mesh.apply(changes)
+  altered = @mesh.altered_since(before)
 
   var previous = copy @assigned
   previous.grow_to(@mesh.node_count(), none)
@@ -153,7 +157,7 @@ pub fn Backbone.mend(edit self, changes: [Change]) -> Repair fails Problem {
   prove was_relay == padded(old @relay_flags, @mesh.neighbors.size)
   @pieces = islands.piece_labels(@mesh)
   is_candidate = islands.candidates(@mesh, @pieces, was_relay)
-  is_relay = mended_relays(@mesh, is_candidate, was_relay, touched)
+  is_relay = mended_relays(@mesh, is_candidate, was_relay, altered)
   @relay_flags = is_relay
   @assigned = assign(@mesh, is_relay, previous)
   proof lemmas.rules_hold(@mesh, @pieces, is_candidate, is_relay, @assigned)
@@ -164,7 +168,8 @@ pub fn Backbone.mend(edit self, changes: [Change]) -> Repair fails Problem {
     reassigned: flagged_nodes(
       List.filled_by(previous.size, node => @assigned[node] != previous[node])
     ),
-    newly_stranded: @stranded().filter(node => node >= old_count or previous[node] is not none),
+    newly_stranded: @stranded()
+      .filter(node => node >= before.node_count() or previous[node] is not none),
   }
 }
 
@@ -256,10 +261,10 @@ fn mended_relays(
   mesh: Mesh,
   is_candidate: [Bool],
   was_relay: [Bool],
-  touched: [Node],
+  altered: [Node],
 ) -> List<Bool> {
   proved require was_relay.size == is_candidate.size
-    and every node in touched { node < was_relay.size }
+    and every node in altered { node < was_relay.size }
   require is_candidate.size == mesh.node_count()
   claim is_backbone_of(mesh, result, is_candidate)
   claim if is_subset(was_relay, is_candidate) and serves_all(mesh, was_relay, is_candidate) {
@@ -273,7 +278,7 @@ fn mended_relays(
   var is_relay = List.filled_by(mesh.node_count(), node => was_relay[node] and is_candidate[node])
   prove if is_subset(was_relay, is_candidate) { is_relay == was_relay }
   grow(mesh, is_candidate, edit is_relay)
-  hops = hops_from(mesh, touched)
+  hops = hops_from(mesh, altered)
   join(mesh, is_candidate, hops, edit is_relay)
 
   // The new relays are judged first, so that one only stays if the old ones can't do its work.

@@ -55,6 +55,16 @@ test "the backbone doesn't move to an island that's only as good as its own" {
   expect backbone.mend([:unbar(0)]) == Repair {} and backbone.relays() == [2]
 }
 
+test "the backbone doesn't move to such an island when it loses its only relay" {
+  links = [(0, 1), (1, 2), (1, 3), (2, 3), (0, 4)]
+  var backbone = Backbone(Mesh.with_costs([1, 1, 1, 1, 1], links, barred: [0, 1, 4]))
+  expect backbone.mend([:unbar(0)]) == Repair {} and backbone.relays() == [2]
+
+  // Node 0 would serve three nodes, and so would node 3.
+  repair = backbone.mend([:bar(2)])
+  expect repair.promoted == [3] and repair.newly_stranded == []
+}
+
 test "a refused batch leaves the backbone as it was" {
   var backbone = line(4)
   expect backbone.mend([:unlink(1, 2), :bar(4)]) fails :no_such_node(4)

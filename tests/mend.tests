@@ -10,6 +10,23 @@ fn assignments(backbone: Backbone) -> List<Node?> {
   List.filled_by(backbone.mesh.node_count(), node => backbone.relay_of(node))
 }
 
+// Where a piece is cut into sides, the backbone only leaves those that had relays, or those that
+// had service, for a side that serves more.
+fn expect_no_needless_move(world: World, before: Backbone, after: Backbone) {
+  had_service = world.nodes().filter(node => assignments(before).get(node) is some(some(_)))
+  for piece in world.pieces() {
+    able = piece.filter(node => world.can_relay(node))
+    relay = able.first_where(node => after.is_relay(node)) else continue
+    side = world.reached(relay, able)
+    for incumbents in [relays_of(before), had_service] {
+      if side.any(node => incumbents.has(node)) { continue }
+      for rival in able.filter(node => incumbents.has(node)) {
+        expect world.served(world.reached(rival, able)).size < world.served(side).size
+      }
+    }
+  }
+}
+
 test "a broken link between relays is bridged by a node beside it" {
   var backbone = line(7)
   _ = backbone.mend([:add_node(1), :link(7, 2), :link(7, 3)])
@@ -93,6 +110,19 @@ test "every repair keeps the rules, and moves nothing that it needn't" (seed: u6
   }
 }
 
+// Many nodes are barred, so that pieces are cut into small sides, which often tie.
+test "a backbone only moves to another side of a cut piece to serve more nodes" (seed: u64) {
+  var rng = random.new(seed)
+  var world = random_world(edit rng, max_nodes: 10)
+  world.barred = world.nodes().filter(_ => rng.chance(0.4))
+  var backbone = Backbone(world.mesh())
+  for _ in 0..40 {
+    before = backbone
+    _ = backbone.mend(world.disturb(edit rng))
+    expect_no_needless_move(world, before, backbone)
+  }
+}
+
 test "a repair reports exactly what changed" (seed: u64) {
   var rng = random.new(seed)
   var world = random_world(edit rng, max_nodes: 16)
@@ -134,11 +164,13 @@ test "every change to every mesh of four nodes keeps the rules" {
     for barred_bits in 0..1 << 4 {
       barred = subset([0, 1, 2, 3], barred_bits)
       start = World { measure: :energy, levels: [2, second_level, 1, 4], links, barred }
+      before = Backbone(start.mesh())
       for change in changes {
-        var world = copy start, backbone = Backbone(start.mesh())
+        var world = copy start, backbone = copy before
         world.apply(change)
         _ = backbone.mend([change])
         world.expect_rules(backbone)
+        expect_no_needless_move(world, before, backbone)
       }
     }
   }

@@ -26,8 +26,9 @@
 - A repeated link, a link from a node to itself and the removal of a link that isn't there do nothing.
 - The same mesh always gets the same backbone, whatever the order of its links.
 - A node that needs a relay gets the least tired one beside it, and of equals the lowest.
-- If two sides of a cut piece can serve equally many nodes, the backbone stays where it is. A new
-  backbone, or a round of a rotation, goes to the side with the lowest node that can relay.
+- If two sides of a cut piece can serve equally many nodes, a repair leaves the backbone on the
+  side with more of its relays, or failing that with more nodes that had service. A new backbone, or
+  a round of a rotation, goes to the side with the lowest node that can relay, however tired it is.
 - A repair joins split relays by the nodes nearest to a change, even if distant ones are cheaper.
   Of spare relays, it retires the nearest first, even if distant ones are more tired.
 - "Nearest to a change" is measured from the nodes that a batch as a whole leaves with other links,

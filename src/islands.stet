@@ -74,10 +74,16 @@ internal fn piece_labels(mesh: Mesh) -> List<Node> {
 }
 
 // Flags the nodes that relays may be chosen from: in each piece, the island that can serve the most
-// nodes. Of two that can serve equally many, it's the one with more of the present relays, so that
-// a repair doesn't move the backbone for nothing, and then the one with the lowest node.
-internal fn candidates(mesh: Mesh, pieces: [Node], is_relay: [Bool]) -> List<Bool> {
-  proved require is_relay.size == mesh.neighbors.size
+// nodes. A repair mustn't move the backbone for nothing, so of two that can serve equally many,
+// it's the one with more of the present relays, and then with more nodes that had service. After
+// that it's the one with the lowest node.
+internal fn candidates(
+  mesh: Mesh,
+  pieces: [Node],
+  is_relay: [Bool],
+  had_service: [Bool],
+) -> List<Bool> {
+  proved require is_relay.size == had_service.size == mesh.neighbors.size
   proved require are_pieces(mesh, pieces)
   claim are_islands(mesh, pieces, result) and strands_fewest(mesh, pieces, result)
   claim if meets_the_rules(mesh, pieces, is_relay) {
@@ -88,9 +94,10 @@ internal fn candidates(mesh: Mesh, pieces: [Node], is_relay: [Bool]) -> List<Boo
   islands = components(mesh, can_relay)
   served = served_counts(mesh, can_relay, islands)
 
-  relay_counts = count_relays(islands, is_relay)
+  relay_counts = count_flagged(islands, is_relay)
+  service_counts = count_flagged(islands, had_service)
 
-  best = best_islands(pieces, can_relay, islands, served, relay_counts)
+  best = best_islands(pieces, can_relay, islands, served, relay_counts, service_counts)
   is_candidate = List.filled_by(
     mesh.node_count(),
     node => can_relay[node] and best[pieces[node]] == islands[node],
@@ -105,29 +112,30 @@ internal fn candidates(mesh: Mesh, pieces: [Node], is_relay: [Bool]) -> List<Boo
   is_candidate
 }
 
-// For each island's label, the number of relays on that island.
-fn count_relays(islands: [Node], is_relay: [Bool]) -> List<Int> {
-  proved require is_relay.size == islands.size
+// For each island's label, the number of flagged nodes on that island.
+fn count_flagged(islands: [Node], flags: [Bool]) -> List<Int> {
+  proved require flags.size == islands.size
   proved require every island in islands { island < islands.size }
-  claim shows_who_has_relays(islands, is_relay, result, islands.size)
+  claim shows_who_has_flags(islands, flags, result, islands.size)
 
   var counts = List.filled(islands.size, 0)
-  for node, island in islands { counts[island] += Int(is_relay[node]) }
+  for node, island in islands { counts[island] += Int(flags[node]) }
 
   counts
 }
 
-// For each piece's label, the label of its island that serves the most, and then has the most
-// relays.
+// For each piece's label, the label of its island that serves the most, then has the most relays,
+// and then has the most nodes that had service.
 fn best_islands(
   pieces: [Node],
   can_relay: [Bool],
   islands: [Node],
   served: [Int],
   relay_counts: [Int],
+  service_counts: [Int],
 ) -> List<Node?> {
   proved require pieces.size == can_relay.size == islands.size
-  proved require served.size == relay_counts.size == pieces.size
+  proved require served.size == relay_counts.size == service_counts.size == pieces.size
   proved require every piece in pieces { piece < pieces.size }
   proved require every island in islands { island < islands.size }
   claim is_one_island_each(pieces, can_relay, islands, result, pieces.size)
@@ -141,7 +149,8 @@ fn best_islands(
   for node, island in islands {
     if not can_relay[node] { continue }
     if best[pieces[node]] is some(rival) {
-      if (served[rival], relay_counts[rival]) >= (served[island], relay_counts[island]) { continue }
+      to_beat = (served[rival], relay_counts[rival], service_counts[rival])
+      if (served[island], relay_counts[island], service_counts[island]) <= to_beat { continue }
     }
 
     best[pieces[node]] = island

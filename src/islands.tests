@@ -1,6 +1,7 @@
 fn candidates_of(node_count: Size, links: [(Int, Int)], barred: [Int]) -> List<Int> {
   mesh = Mesh.with_costs(List.filled(node_count, 1), links, barred)
-  flags = candidates(mesh, piece_labels(mesh), is_relay: List.filled(node_count, false))
+  nobody = List.filled(node_count, false)
+  flags = candidates(mesh, piece_labels(mesh), is_relay: nobody, had_service: nobody)
   List.filled_by(node_count, node => node).filter(node => flags[node])
 }
 

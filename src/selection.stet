@@ -107,7 +107,8 @@ fn Backbone.choose(take mesh: Mesh, aim: Aim) -> Backbone {
   claim if aim == :least_tired { result.rests_the_tired() }
 
   pieces = islands.piece_labels(mesh)
-  is_candidate = islands.candidates(mesh, pieces, is_relay: List.filled(mesh.node_count(), false))
+  nobody = List.filled(mesh.node_count(), false)
+  is_candidate = islands.candidates(mesh, pieces, is_relay: nobody, had_service: nobody)
   is_relay = match aim {
     :few => few_relays(mesh, is_candidate)
     :least_tired => least_tired_relays(mesh, is_candidate)
@@ -156,7 +157,8 @@ pub fn Backbone.mend(edit self, changes: [Change]) -> Repair fails Problem {
   was_relay = List.filled_by(previous.size, node => previous[node] == node)
   prove was_relay == padded(old @relay_flags, @mesh.neighbors.size)
   @pieces = islands.piece_labels(@mesh)
-  is_candidate = islands.candidates(@mesh, @pieces, was_relay)
+  had_service = previous.map(relay => relay is not none)
+  is_candidate = islands.candidates(@mesh, @pieces, was_relay, had_service)
   is_relay = mended_relays(@mesh, is_candidate, was_relay, altered)
   @relay_flags = is_relay
   @assigned = assign(@mesh, is_relay, previous)

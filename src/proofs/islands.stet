@@ -228,11 +228,11 @@ proof fn best_strand_fewest(
   }
 }
 
-// An island's count is above 0 just if one of the first `count` nodes is a relay on it.
-spec fn shows_who_has_relays(islands: [Node], is_relay: [Bool], counts: [Int], count: Int) -> Bool {
+// An island's count is above 0 just if one of the first `count` nodes is on it and flagged.
+spec fn shows_who_has_flags(islands: [Node], flags: [Bool], counts: [Int], count: Int) -> Bool {
   counts.size == islands.size and every island in 0..counts.size {
     0 <= counts[island] <= count
-      and (counts[island] > 0) == any node in 0..count { is_on(is_relay, islands, island, node) }
+      and (counts[island] > 0) == any node in 0..count { is_on(flags, islands, island, node) }
   }
 }
 
@@ -253,7 +253,7 @@ proof fn good_relays_stay(
   require flags_the_best(pieces, can_relay, islands, best, is_candidate),
     are_islands(mesh, pieces, is_candidate)
   require are_served_counts(mesh, can_relay, islands, served, pieces.size)
-  require shows_who_has_relays(islands, is_relay, relay_counts, islands.size)
+  require shows_who_has_flags(islands, is_relay, relay_counts, islands.size)
   require every node in 0..pieces.size {
     if can_relay[node] {
       is_as_good(served, relay_counts, best[pieces[node]], islands[node])

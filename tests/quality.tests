@@ -1,7 +1,7 @@
 // The rules allow many backbones. These tests ask for small ones, and for small repairs. Their
 // meshes come from fixed seeds, so the numbers are the same in every run.
 
-import backbone { Backbone, Mesh, Repair, Rotation, Wear }
+import backbone { Backbone, Change, Mesh, Repair, Rotation, Wear }
 import random
 import /bench/shapes
 import ./model { World, relays_of, subset }
@@ -76,6 +76,17 @@ test "long, thin meshes and huge hubs are handled quickly" {
   _ = backbone.mend(mesh.neighbors[size / 2].map(neighbor => :link(size / 2, neighbor)))
   expect backbone.relays().size == relay_count
   expect Rotation(mesh, 1, Wear { relaying: 1 }).first()?.relays().size == relay_count
+}
+
+// A pass over the gateway's links for each piece would run out of time.
+test "a new gateway joins many pieces quickly" {
+  set_time_limit(30s)
+  pairs = 100_000
+  gateway = 2 * pairs
+  links = List.filled_by(pairs, at => (2 * at, 2 * at + 1))
+  var backbone = Backbone(Mesh.with_costs(List.filled(2 * pairs, 1), links))
+  _ = backbone.mend([:add_node(1)] + links.map(((_, node)) => Change.link(node, gateway)))
+  expect backbone.relays().size == pairs + 1
 }
 
 // A pass over the mesh for each of these changes would run out of time.

@@ -9,8 +9,8 @@ part proofs/join
 import ./groups { Groups, is_coarser }
 import ./mesh { Mesh, Node }
 import ./rules {
-  are_labels_reachable, are_relays_connected, follows_labels, is_connected_like, is_near, is_served,
-  is_subset, keeps_backbones, keeps_links, keeps_links_among, serves_all,
+  are_components, are_labels_reachable, are_relays_connected, follows_labels, is_connected_like,
+  is_near, is_served, is_subset, keeps_backbones, keeps_links, keeps_links_among, serves_all,
 }
 
 // Adds relays until those on each island are connected. It adds those with the fewest `hops` from a
@@ -36,7 +36,7 @@ internal fn join(mesh: Mesh, is_candidate: [Bool], hops: [Size], edit is_relay: 
 
   for at, bridge in bridges {
     // Nodes only share a group if relays connect them, so closing every bridge joins the relays.
-    invariant are_labels_reachable(mesh, is_relay, groups.leaders())
+    invariant are_components(mesh, is_relay, groups.leaders())
     invariant every done in bridges[..at] { is_closed(done, groups.leaders()) }
 
     cross(mesh, bridge, edit is_relay, edit groups, proof_only(is_candidate), proof_only(homes))
@@ -90,11 +90,11 @@ fn cross(
 ) {
   proved require is_subset(is_relay, is_candidate)
   proved require are_homes(mesh, is_candidate, is_relay, groups.leaders(), homes)
-  proved require are_labels_reachable(mesh, is_relay, groups.leaders())
+  proved require are_components(mesh, is_relay, groups.leaders())
   proved require is_bridge(mesh, homes, bridge)
   claim is_subset(old is_relay, is_relay) and is_subset(is_relay, is_candidate)
   claim are_homes(mesh, is_candidate, is_relay, groups.leaders(), homes)
-  claim are_labels_reachable(mesh, is_relay, groups.leaders())
+  claim are_components(mesh, is_relay, groups.leaders())
   claim is_coarser(groups.leaders(), (old groups).leaders()) and is_closed(bridge, groups.leaders())
 
   if groups.leader(bridge.homes.0) == groups.leader(bridge.homes.1) { return }
@@ -117,12 +117,14 @@ fn cross(
 fn promote(mesh: Mesh, node: Node, edit is_relay: List<Bool>, edit groups: Groups) {
   proved require node < is_relay.size
     and is_relay.size == mesh.neighbors.size == groups.leaders().size
-  proved require are_labels_reachable(mesh, is_relay, groups.leaders())
+  proved require are_components(mesh, is_relay, groups.leaders())
   claim is_relay == (old is_relay).with_item_at(node, true)
   claim is_coarser(groups.leaders(), (old groups).leaders())
   claim is_merged_around(mesh, is_relay, groups.leaders(), node)
-  claim are_labels_reachable(mesh, is_relay, groups.leaders())
+  claim are_components(mesh, is_relay, groups.leaders())
 
+  // A hub can be an end of many bridges, and its links only need one pass.
+  if is_relay[node] { return }
   is_relay[node] = true
   merge_around(edit groups, mesh, is_relay, node)
 }

@@ -106,11 +106,10 @@ Of a rotation:
 - A node doesn't relay if the round's other relays and the nodes that are fresher than it could stay
   connected and serve the same nodes without it.
 
-Building or changing a mesh, selecting, mending and planning a round all end, and none of their
-indexes, sums or lookups can panic. That leaves out running out of memory or stack, and six counters
-of nodes, which are still checked for overflow as they run. The proofs assume that Stet's standard
-library keeps its own claims. The rules' terms are defined in src/requests.stet and src/rules.stet,
-and proved.stet follows a bar from the call that sets it to the relays that you read.
+Building or changing a mesh, selecting, mending and planning a round all end, and none of them can
+panic, short of running out of memory or stack. The proofs assume that Stet's standard library keeps
+its own claims. The rules' terms are defined in src/requests.stet and src/rules.stet, and
+proved.stet follows a bar from the call that sets it to the relays that you read.
 
 The rest is **only tested**, mostly against a plain model, which also tests the rules above on random
 meshes, every mesh of five nodes, and every change to the links or bars of a mesh of four:

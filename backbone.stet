@@ -2,8 +2,8 @@
 
 pub module
 
-// A panic would stop the user's program, so every index, sum and `never` has to be proved.
-must only panic explicitly
+// A panic would stop the user's program, so every index, sum, count and `never` has to be proved.
+must not panic
 
 import ./src/mesh as meshes
 import ./src/rotation

@@ -9,8 +9,9 @@ test "a link works both ways, and repeats and links from a node to itself add no
 test "a node that isn't in the mesh is refused" {
   node = each(-1, 2, Int.max_value())
   expect Mesh.with_costs([1, 1], [(0, node)]) fails :no_such_node(n) and n == node
-  expect Mesh.with_costs([1, 1], [(node, node)]) fails :no_such_node(_)
-  expect Mesh.with_energy([1, 1], [], barred: [node]) fails :no_such_node(_)
+  expect Mesh.with_costs([1, 1], [(node, 0)]) fails :no_such_node(n) and n == node
+  expect Mesh.with_costs([1, 1], [(node, node)]) fails :no_such_node(n) and n == node
+  expect Mesh.with_energy([1, 1], [], barred: [node]) fails :no_such_node(n) and n == node
 }
 
 test "a negative cost or energy is refused" {
@@ -38,6 +39,17 @@ test "a changed mesh equals one that's built from the new links" (seed: u64) {
   for _ in 0..20 {
     mesh.apply(world.disturb(edit rng))
     expect mesh == world.mesh()
+  }
+}
+
+test "a batch returns every node that it has altered" (seed: u64) {
+  var rng = random.new(seed)
+  var world = random_world(edit rng, max_nodes: 8)
+  var mesh = world.mesh()
+  for _ in 0..20 {
+    before = mesh
+    touched = mesh.apply(world.disturb(edit rng))
+    expect mesh.altered_since(before).all(node => touched.has(node))
   }
 }
 

@@ -146,16 +146,30 @@ test "no relay is added more than two hops beyond where the nearest repair would
   }
 }
 
-test "no relay is retired if a nearer one could have been instead" (seed: u64) {
+test "no relay is retired if a nearer one could have been, or a costlier one as near" (seed: u64) {
   for Mending { world, hops, before, after } in random_mendings(seed) {
     old_relays = relays_of(before)
+    turns = world.nodes().map(node => (hops[node], -world.levels[node]))
     for piece in world.pieces() {
       here = relays_of(after).filter(relay => piece.has(relay))
       for retired in old_relays.filter(relay => piece.has(relay) and not here.has(relay)) {
         if not world.can_relay(retired) { continue }
-        for nearer in here.filter(relay => old_relays.has(relay) and hops[relay] < hops[retired]) {
-          expect not can_stand_in(world, here.filter(relay => relay != nearer) + [retired], here)
+        for kept in here.filter(relay => old_relays.has(relay) and turns[relay] < turns[retired]) {
+          expect not can_stand_in(world, here.filter(relay => relay != kept) + [retired], here)
         }
+      }
+    }
+  }
+}
+
+test "no relay is added if the old ones could have done its work" (seed: u64) {
+  for Mending { world, before, after, .. } in random_mendings(seed) {
+    old_relays = relays_of(before).filter(relay => world.can_relay(relay))
+    for piece in world.pieces() {
+      here = relays_of(after).filter(relay => piece.has(relay))
+      for added in here.filter(relay => not old_relays.has(relay)) {
+        others = piece.filter(node => node != added and (here.has(node) or old_relays.has(node)))
+        expect not others.any(start => can_stand_in(world, world.reached(start, others), here))
       }
     }
   }

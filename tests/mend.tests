@@ -60,6 +60,22 @@ test "two pieces that are joined only through a barred node keep one backbone" {
   expect backbone.mend([:link(2, 3)]).newly_stranded == [3, 4]
 }
 
+test "where either of two new relays would do, the cheaper stays" {
+  // Without node 2, node 0 has to relay, and either 1 or 6 can serve node 3.
+  around_0 = [(0, 1), (0, 2), (0, 4), (0, 5), (0, 6)]
+  links = around_0[..] + [(1, 2), (1, 3), (2, 3), (2, 4), (2, 5), (3, 6), (4, 6)]
+  var backbone = Backbone(Mesh.with_costs([7, 1, 1, 1, 2, 2, 3], links))
+  expect backbone.mend([:bar(2)]).promoted == [0, 1]
+}
+
+test "a new relay doesn't stay in place of an old one" {
+  // Without node 2, growth takes 0 and 5. Then either 0 or 4 could go.
+  links = [(0, 2), (0, 3), (0, 4), (0, 5), (1, 2), (1, 5), (2, 3), (2, 4), (3, 5), (4, 5)]
+  var backbone = Backbone(Mesh.with_costs([2, 1, 6, 5, 1, 7], links))
+  repair = backbone.mend([:bar(2)])
+  expect repair.promoted == [5] and repair.retired == [2]
+}
+
 test "a relay whose energy runs out is replaced" {
   var backbone = Backbone(Mesh.with_energy([9, 1], [(0, 1)]))
   expect backbone.mend([:set_level(0, 1), :set_level(1, 9)]) == Repair {}

@@ -38,8 +38,8 @@ test "the rotation shows the levels that its rounds have left" {
   expect rotation.mesh.levels == [5, 3, 0] and not rotation.mesh.is_barred.has(true)
 }
 
-test "a plan is refused just when a cost could overflow" {
-  mesh = Mesh.with_costs([0, Int.max_value() - 6], [])
+test "a plan is refused just when the larger wear, in every round, would overflow a cost" {
+  mesh = Mesh.with_costs([0, Int.max_value() - 6, 0], [])
   expect Rotation(mesh, 3, Wear { relaying: 2 }).count() == 3
   expect Rotation(mesh, 4, Wear { relaying: 2 }) fails :cost_too_large(1)
   expect Rotation(mesh, 4, Wear { relaying: 0, resting: 2 }) fails :cost_too_large(1)

@@ -42,6 +42,12 @@ test "a cheap node that growth began from is dropped if it isn't needed" {
   expect Backbone(Mesh.with_costs([0, 9, 9], [(0, 1), (1, 2)])).relays() == [1]
 }
 
+test "where either of two relays could be dropped, the costlier is" {
+  // Growth takes 2, 4 and 5, and node 1 needs only one of 2 and 5.
+  links = [(0, 4), (1, 2), (1, 5), (2, 4), (3, 4), (3, 5), (4, 5)]
+  expect Backbone(Mesh.with_costs([4, 2, 1, 7, 9, 3], links)).relays() == [2, 4]
+}
+
 test "a ring needs all but two of its nodes, and the two most costly rest" {
   ring = [(0, 1), (1, 2), (2, 3), (3, 4), (4, 5), (5, 0)]
   expect Backbone(Mesh.with_costs([1, 1, 7, 8, 1, 1], ring)).relays() == [0, 1, 4, 5]

@@ -32,7 +32,7 @@ demo/main.stet is a longer example, with named nodes. `stet build demo/main.stet
 |-|-|
 | `Mesh.with_costs(costs, links, barred)` | Describes a mesh in which cheaper nodes are preferred. `barred` is optional. |
 | `Mesh.with_energy(energy, links, barred)` | The same, preferring nodes with more energy. A node with none can't relay. |
-| `mesh.apply(changes)` | Changes a mesh that has no backbone yet. |
+| `mesh.apply(changes)` | Changes a mesh that has no backbone yet, and returns the nodes that it touched. |
 | `Backbone(mesh)` | Selects the relays, for each connected piece of the mesh. |
 | `backbone.relays()`, `is_relay(node)` | Say which nodes are relays. |
 | `backbone.relay_of(node)` | Returns a node's relay: itself for a relay, and none if it's stranded. |
@@ -44,18 +44,22 @@ A change is `:link(a, b)`, `:unlink(a, b)`, `:isolate(node)`, `:bar(node)`, `:un
 `:set_level(node, level)` or `:add_node(level)`. A level is a cost or an amount of energy: a whole
 number from 0 up, in any unit.
 
-An unknown node or a negative level makes a mesh or a batch of changes fail with a `Problem`, and then
-nothing has changed. So does a rotation whose costs could overflow. Asking about a node that isn't in
-the mesh panics, as a bad index does.
+An unknown node or a negative level makes a mesh or a batch of changes fail with a `Problem`, and
+then nothing has changed. So does a rotation whose costs might overflow, so bar a node that mustn't
+relay, and don't give it a huge cost. Asking about a node that isn't in the mesh panics, as a bad
+index does.
 
 ## What to expect
-- **Selecting** is greedy, so a backbone is small and cheap, but isn't always the best possible.
+- **Selecting** is greedy, so a backbone is usually small and cheap, but there's no bound on how far
+  it is from the best. If two hubs are joined only by many separate paths of two nodes each, it may
+  take half of all the nodes, where four would do.
 - **Stranding** only happens when some nodes can't relay. If they cut a piece in two, the side that
   serves more nodes gets the backbone, and the nodes that it can't reach are stranded. That also
   goes for two pieces that a new link joins only through a barred node.
 - **Mending** keeps the relays that it can, and adds new ones as near to the change as it can. A node
   keeps its relay for as long as it can. A new link or relay may make old relays spare, and then the
-  nearest of those retire first. A distant one only does if it's still spare after that.
+  nearest of those retire first. A distant one only does if it's still spare after that. But if a
+  change lets another side of a cut piece serve more nodes, even one more, the whole backbone moves.
 - **Rotating** takes `wear.relaying` from each relay's energy in each round, and `wear.resting` from
   the others', or adds those to their costs. A node rests whenever those fresher than it can do its
   work, even if that takes more relays. A node without the energy for a whole round is barred from
@@ -74,6 +78,10 @@ A repair moves few relays, but it reads the whole mesh, so pass changes that com
 call. Many changes need no repair and skip that: a link that comes or goes between two served
 non-relays in one piece, the loss of a non-relay's link to a relay that it doesn't use, and a new
 level that neither empties nor revives a node.
+
+Adding or removing a link shifts the sorted lists of its two ends, so changing all of a node's links
+one by one takes quadratic time. That's up to 10 ms for a node with 10,000 links, but 1 s for one
+with 100,000. `:isolate`, and building a mesh, don't have that cost.
 
 ## What's proved, and what's tested
 These are **proved**, for every input.
@@ -100,7 +108,8 @@ Of a repair:
 - A node that isn't a relay keeps the one it had, if that's still a relay and still its neighbor.
 
 Of a rotation:
-- It yields as many rounds as you asked for, and is refused just when a cost could overflow.
+- It yields as many rounds as you asked for. It's refused just when some node's cost, plus the
+  larger of the two wears for every round, wouldn't fit in an Int, even if that node never relays.
 - Each round has your links and bars, and also bars just the nodes without the energy to last it.
 - Each round wears each node by `wear.relaying` or `wear.resting`, according to what it did.
 - A node doesn't relay if the round's other relays and the nodes that are fresher than it could stay
@@ -122,5 +131,5 @@ meshes, every mesh of five nodes, and every change to the links or bars of a mes
   than the best in total, and in a mesh of 500 a lost relay moves two or fewer on average.
 - Cheaper or fresher nodes are preferred, ties go as NOTES.md says, and the order of the links makes
   no difference.
-- A `Problem` names the right node.
-- Large meshes take little time.
+- A `Problem` names the right node, and `mesh.apply` returns every node that it altered.
+- Large meshes take little time, even with huge hubs.

@@ -1,6 +1,6 @@
 // Grows the relays outward until they serve every node that they can. Each step takes the node
 // beside a relay that has the lowest price for each node that it newly serves. This is Guha and
-// Khuller's greedy method, with weights.
+// Khuller's simplest greedy method, with weights. It doesn't look ahead, so it lacks their bound.
 
 part proofs/grow
 

@@ -16,7 +16,7 @@ pub type Rotation {
 }
   claim has_room_for(@mesh, @rounds_left, @wear)
 
-// It's refused if a node's cost could outgrow an Int in that many rounds.
+// It's refused if a node's cost would outgrow an Int, given the larger wear in every round.
 pub fn Rotation.new(take mesh: Mesh, rounds: Size, wear: Wear) -> Rotation fails Problem {
   claim terminates
   claim succeeds == has_room_for(old mesh, rounds, wear)

@@ -108,6 +108,8 @@ fn cross(
     homes,
     bridge.ends[0],
   )
+
+  // The same argument holds for the other end.
   spec halfway = is_relay
   spec leaders = groups.leaders()
   promote(mesh, bridge.ends[1], edit is_relay, edit groups)

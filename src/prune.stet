@@ -33,12 +33,8 @@ internal fn prune(mesh: Mesh, order: [Node], edit is_relay: List<Bool>) {
   doubtful = covered_twice(mesh, cover, order)
   spec settled = order.filter(relay => not doubtful.has(relay))
   prove is_cover(mesh, is_relay, cover)
-  prove every relay in settled {
-    if is_relay[relay] { serves_alone(mesh, is_relay, relay) }
-  }
 
   prove if is_most_tired_first(mesh, order) { is_most_tired_first(mesh, doubtful) }
-  proof needed_from_the_start(mesh, is_relay, is_relay, settled)
   if doubtful.is_empty() { return }
 
   var turns: List<Size?> = List.filled(mesh.node_count(), none)

@@ -4,16 +4,16 @@
 - **What if barred nodes cut a piece in two?** Then no set of relays can both be connected and serve
   everyone. The spec says that a piece's relays are connected, so the piece keeps one backbone, on
   the side where it serves the most nodes, and the rest are reported as stranded. So even a new link
-  can strand nodes, if it joins two pieces only through a barred node, and one new node
-  can move the whole backbone to the other side. The other reading gives each side a backbone of its
-  own. A caller can have that by leaving out the links between the sides.
+  can strand nodes, if it joins two pieces only through a barred node, and one new node can move the
+  whole backbone to the other side. The other reading gives each side a backbone of its own. A
+  caller can have that by leaving out the links between the sides.
 - **Does "locally" limit the time that a repair takes, or what it changes?** It's taken to limit what
   changes. A new link can make a distant relay unnecessary, so a repair still reads the whole mesh,
   and takes about three quarters as long as selecting afresh.
 - **Must "small" hold for every mesh?** It's taken to ask for the spec's method, growing and then
   pruning, which has no bound. Two hubs that are joined by 1,000 separate paths of two nodes can get
   1,002 relays, where 4 would do. A bound needs another method, such as serving every node first and
-  then joining the relays, and that would change most meshes' backbones.
+  then joining the relays, and that would change the backbones of ordinary meshes too.
 
 ## What must always hold
 1. Within each connected piece, a message can get from any relay to any other through relays alone.

@@ -81,7 +81,7 @@ level that neither empties nor revives a node.
 
 Adding or removing a link shifts the sorted lists of its two ends, so changing all of a node's links
 one by one takes quadratic time. That's up to 10 ms for a node with 10,000 links, but 1 s for one
-with 100,000. `:isolate`, and building a mesh, don't have that cost.
+with 100,000. Isolating that node, or building the mesh afresh, doesn't have that cost.
 
 ## What's proved, and what's tested
 These are **proved**, for every input.

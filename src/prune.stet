@@ -7,7 +7,7 @@
 // halved again and again. While one half is judged, the relays of the other are merged into groups,
 // so that when a single relay is left, the groups show what's connected without it.
 
-part proofs/prune
+part weak_points, proofs/prune
 
 import ./groups { Groups, is_coarser }
 import ./lemmas
@@ -16,7 +16,7 @@ import ./rules {
   Gap, are_all_needed, are_components, are_needed_despite_fresher, are_relays_connected,
   follows_labels, has_no_other_relay, is_fresher, is_gap, is_most_tired_first, is_needed,
   is_pruning_of, is_served, is_subset, keeps_backbones, keeps_links_among, serves_all, serves_alone,
-  with_fresher,
+  with_fresher, is_weak_point, keeps_links,
 }
 
 // Goes through the relays in `order`, and drops each one that's spare when its turn comes.
@@ -37,14 +37,8 @@ internal fn prune(mesh: Mesh, order: [Node], edit is_relay: List<Bool>) {
   prove if is_most_tired_first(mesh, order) { is_most_tired_first(mesh, doubtful) }
   if doubtful.is_empty() { return }
 
-  var turns: List<Size?> = List.filled(mesh.node_count(), none)
   prove has_no_repeats(doubtful)
-  for turn, relay in doubtful {
-    invariant every earlier in 0..turn { turns[doubtful[earlier]] == earlier }
-
-    turns[relay] = turn
-  }
-
+  turns = turns_of(mesh, doubtful)
   var pruning = Pruning { mesh, doubtful, turns, cover, groups: Groups(mesh.node_count()) }
   everyone = Turns { from: 0, to: doubtful.size }
   relays = flagged_nodes(is_relay)
@@ -53,6 +47,24 @@ internal fn prune(mesh: Mesh, order: [Node], edit is_relay: List<Bool>) {
   pruning.judge(everyone, edit is_relay)
   proof lemmas.all_stay_needed(mesh, old is_relay, is_relay, settled)
   proof needed_from_the_start(mesh, old is_relay, is_relay, settled)
+}
+
+// Each node's position among these relays, if it's one of them.
+fn turns_of(mesh: Mesh, relays: [Node]) -> List<Size?> {
+  proved require has_no_repeats(relays) and every relay in relays { relay < mesh.neighbors.size }
+  claim result.size == mesh.neighbors.size and every turn, relay in relays { result[relay] == turn }
+  claim every node, found in result {
+    if found is some(turn) { turn < relays.size and relays[turn] == node }
+  }
+
+  var turns: List<Size?> = List.filled(mesh.node_count(), none)
+  for turn, relay in relays {
+    invariant every earlier in 0..turn { turns[relays[earlier]] == earlier }
+
+    turns[relay] = turn
+  }
+
+  turns
 }
 
 // How many of a node and its neighbors are relays.

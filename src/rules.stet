@@ -227,6 +227,16 @@ internal spec fn has_no_spare_relay(mesh: Mesh, pieces: [Node], is_relay: [Bool]
   }
 }
 
+// Losing this relay would leave another node with no relay, or split the relays of a piece.
+internal spec fn is_weak_point(mesh: Mesh, pieces: [Node], is_relay: [Bool], relay: Node) -> Bool {
+  relay < is_relay.size and is_relay[relay] and {
+    others = is_relay.with_item_at(relay, false)
+    not are_relays_connected(mesh, pieces, others) or any node in 0..is_relay.size {
+      node != relay and is_served(mesh, is_relay, node) and not is_served(mesh, others, node)
+    }
+  }
+}
+
 // The first node costs less than the second, or has more energy.
 internal spec fn is_fresher(mesh: Mesh, a: Int, b: Int) -> Bool {
   0 <= a < mesh.levels.size and 0 <= b < mesh.levels.size and match mesh.measure {

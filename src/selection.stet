@@ -7,13 +7,13 @@ import ./islands
 import ./join { join }
 import ./lemmas
 import ./mesh { Change, Mesh, Node, Problem, flagged_nodes, is_ascending }
-import ./prune { prune }
+import ./prune { prune, weak_points }
 import ./requests { is_changed_by, is_valid_batch }
 import ./rules {
   are_all_able, are_pieces, are_relays_connected, has_no_spare_relay, has_relay_in_each_piece,
   is_assignment, is_backbone_of, is_most_tired_first, is_pruned_tired_first, is_service_spread,
   is_subset, keeps_links, keeps_what_it_can, meets_the_rules, rests_the_tired, serves_all,
-  strands_fewest,
+  strands_fewest, is_weak_point,
 }
 
 pub type Backbone {
@@ -231,6 +231,18 @@ pub fn Backbone.stranded(self) -> List<Node> {
   claim every node: Node { result.has(node) == @is_stranded(node) }
 
   @mesh.nodes_where(node => @relay_of(node) is none)
+}
+
+// The relays whose loss, before any repair, would split their piece's other relays or leave another
+// node with no relay. They're in ascending order.
+pub fn Backbone.weak_points(self) -> List<Node> {
+  claim terminates
+  claim is_ascending(result)
+  claim every node: Node {
+    result.has(node) == is_weak_point(@mesh, @pieces, @relay_flags, node)
+  }
+
+  weak_points(@mesh, @relay_flags, proof_only(@pieces))
 }
 
 fn few_relays(mesh: Mesh, is_candidate: [Bool]) -> List<Bool> {

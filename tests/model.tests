@@ -143,11 +143,24 @@ pub fn World.broken_rule(self, relays: [Int]) -> Str? {
   none
 }
 
+// Takes each relay away in turn, and looks at what's left of its piece.
+pub fn World.weak_points(self, relays: [Int]) -> List<Int> {
+  relays.filter(lost => {
+    here = @reached(lost, @nodes()).filter(node => relays.has(node))
+    others = here.filter(relay => relay != lost)
+    still_served = @served(others)
+    not @is_connected(others)
+      or @served(here).any(node => node != lost and not still_served.has(node))
+  })
+}
+
 pub fn relays_of(backbone: Backbone) -> List<Int> { backbone.relays().map(relay => Int(relay)) }
 
 pub fn World.expect_rules(self, backbone: Backbone) {
   relays = relays_of(backbone)
   expect @broken_rule(relays) is none
+
+  expect backbone.weak_points().map(node => Int(node)) == @weak_points(relays)
 
   served = @served(relays)
   expect backbone.stranded().map(node => Int(node)) == @nodes().filter(node => not served.has(node))

@@ -71,7 +71,7 @@ test "long, thin meshes and huge hubs are handled quickly" {
 
   mesh = Mesh.with_costs(List.filled(size, 1), links)
   var backbone = Backbone(mesh)
-  expect backbone.relays().size == relay_count
+  expect backbone.relays().size == relay_count and backbone.weak_points().size == relay_count
   _ = backbone.mend([:isolate(size / 2)])
   _ = backbone.mend(mesh.neighbors[size / 2].map(neighbor => :link(size / 2, neighbor)))
   expect backbone.relays().size == relay_count

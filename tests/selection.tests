@@ -59,6 +59,13 @@ test "levels may be as small or as large as an Int allows" {
   expect Backbone(Mesh.with_energy([0, 1, most, 0], diamond)).relays() == [2]
 }
 
+test "a relay is a weak point if it alone serves a node or joins relays, but not if it's alone" {
+  // Node 2 serves nobody else, and node 5 has no links.
+  backbone = Backbone(Mesh.with_costs([1, 1, 1, 1, 1, 1], [(0, 1), (1, 2), (2, 3), (3, 4)]))
+  expect backbone.relays() == [1, 2, 3, 5] and backbone.weak_points() == [1, 2, 3]
+  expect Backbone(Mesh.with_costs([], [])).weak_points() == []
+}
+
 test "every mesh of five nodes keeps the rules, whichever nodes are barred" {
   set_time_limit(120s)
   pairs = [(0, 1), (0, 2), (0, 3), (0, 4), (1, 2), (1, 3), (1, 4), (2, 3), (2, 4), (3, 4)]

@@ -9,6 +9,8 @@ pub data World {
   levels: List<Int>,
   links: List<(Int, Int)>,
   barred: List<Int> = [],
+  // Whether its backbones have to be sturdy.
+  is_sturdy: Bool = false,
 }
 
 // Up to `max_nodes` nodes, from scattered to dense. There are few levels, so that ties are common.
@@ -120,23 +122,71 @@ pub fn World.is_connected(self, relays: [Int]) -> Bool {
   relays.is_empty() or @reached(relays[0], relays).size == relays.size
 }
 
-// The most nodes that any connected relays could serve in a piece. More relays never serve fewer,
+// The connected relays that would serve the most nodes in a piece. More relays never serve fewer,
 // so it's enough to try all that each node can reach.
-pub fn World.most_served(self, piece: [Int]) -> Int {
+pub fn World.best_side(self, piece: [Int]) -> List<Int> {
   able = piece.filter(node => @can_relay(node))
-  able.map(node => @served(@reached(node, able)).size).max() else 0
+  able.map(node => @reached(node, able)).max_by(side => @served(side).size) else []
 }
 
-// Which of the rules about the set of relays is broken, if any.
-pub fn World.broken_rule(self, relays: [Int]) -> Str? {
+// The nodes that can relay, on the same side as a piece's relays.
+pub fn World.side_of(self, relays: [Int]) -> List<Int> {
+  first = relays.first() else return []
+  @reached(first, @nodes().filter(node => @can_relay(node)))
+}
+
+// Which rule of a sturdy backbone one piece's relays break, if it has to be one.
+pub fn World.frailty(self, relays: [Int]) -> Str? {
+  if not @is_sturdy { return none }
+  able = @side_of(relays)
+  for node in @served(relays).filter(node => not relays.has(node)) {
+    beside = able.filter(other => other != node and @are_linked(node, other))
+    if beside.count(other => relays.has(other)) < min(2, beside.size) {
+      return "a node hears too few relays"
+    }
+  }
+
+  for lost in relays {
+    remaining = relays.filter(relay => relay != lost)
+    var unchecked = copy remaining
+    while unchecked.first() is some(start) {
+      joinable = @reached(start, able.filter(node => node != lost)).filter(n => relays.has(n))
+      if @reached(start, remaining) != joinable { return "a loss would part relays needlessly" }
+      unchecked.retain(relay => not joinable.has(relay))
+    }
+  }
+
+  none
+}
+
+// Whether the others could do the work of one piece's relays.
+pub fn World.can_stand_in(self, others: [Int], relays: [Int]) -> Bool {
+  @is_connected(others) and @served(others) == @served(relays) and @frailty(others) is none
+}
+
+// Which of the rules about the set of relays is broken, if any, apart from that none is spare.
+pub fn World.unmet_need(self, relays: [Int]) -> Str? {
   if relays.any(relay => not @can_relay(relay)) { return "a relay is barred" }
   for piece in @pieces() {
     here = relays.filter(relay => piece.has(relay))
     if not @is_connected(here) { return "the relays are split" }
-    if @served(here).size < @most_served(piece) { return "a node is stranded needlessly" }
-    for relay in here {
-      others = here.filter(other => other != relay)
-      if @is_connected(others) and @served(others) == @served(here) { return "a relay is spare" }
+    if @served(here).size < @served(@best_side(piece)).size {
+      return "a node is stranded needlessly"
+    }
+
+    if @frailty(here) is some(frailty) { return frailty }
+  }
+
+  none
+}
+
+// Which of the rules about the set of relays is broken, if any.
+pub fn World.broken_rule(self, relays: [Int]) -> Str? {
+  if @unmet_need(relays) is some(need) { return need }
+  for piece in @pieces() {
+    here = relays.filter(relay => piece.has(relay))
+    if here.any(relay => @can_stand_in(here.filter(other => other != relay), here)) {
+      return "a relay is spare"
     }
   }
 

@@ -16,3 +16,14 @@ test "the model names the rule that a set of relays breaks" {
   expect line.broken_rule([1, 2, 3, 4]) == "a relay is spare"
   expect line.broken_rule([]) == "a node is stranded needlessly"
 }
+
+test "the model names the sturdy rule that a set of relays breaks" {
+  // A ring of five, with a tail at node 0 and a shortcut round node 2.
+  links = [(0, 1), (1, 2), (2, 3), (3, 4), (4, 0), (0, 5), (1, 3)]
+  world = World { measure: :cost, levels: [1, 1, 1, 1, 1, 1], links, is_sturdy: true }
+  expect world.broken_rule([0, 1, 3, 4]) is none
+  expect world.broken_rule([0, 1]) == "a node hears too few relays"
+  expect world.broken_rule([0, 1, 3]) == "a loss would part relays needlessly"
+  expect world.broken_rule([0, 1, 2, 3, 4]) == "a relay is spare"
+  expect world.weak_points([0, 1, 3, 4]) == [0] and world.weak_points([0, 1, 3]) == [0, 1]
+}

@@ -15,9 +15,12 @@ import ./rules {
   is_subset, keeps_links, keeps_what_it_can, meets_the_rules, rests_the_tired, serves_all,
   strands_fewest, is_weak_point,
 }
+import ./sturdy as sturdiness { few_sturdy_relays, mended_sturdy_relays }
 
 pub type Backbone {
   pub readonly mesh: Mesh,
+  // Whether it was asked to survive the loss of a relay.
+  pub readonly is_sturdy: Bool,
   relay_flags: List<Bool>,
   // Each node's relay. That's the node itself for a relay, and none for a node that's stranded.
   assigned: List<Node?>,
@@ -37,7 +40,7 @@ pub type Backbone {
   // No other connected relays would strand fewer.
   claim strands_fewest(@mesh, @pieces, @relay_flags)
   // No single relay can be dropped.
-  claim has_no_spare_relay(@mesh, @pieces, @relay_flags)
+  claim @is_sturdy or has_no_spare_relay(@mesh, @pieces, @relay_flags)
 
 // What a repair changed. Each list is in ascending order.
 pub data Repair {
@@ -80,12 +83,13 @@ spec fn Backbone.is_stranded(self, node: Node) -> Bool {
   node < @assigned.size and @assigned[node] is none
 }
 
-// Selects the relays for a mesh.
-pub fn Backbone.new(take mesh: Mesh) -> Backbone {
+// Selects the relays for a mesh. A sturdy backbone has more of them, so that it can lose any one
+// and carry on, except at the mesh's own bottlenecks.
+pub fn Backbone.new(take mesh: Mesh, sturdy: Bool = false) -> Backbone {
   claim terminates
-  claim identical(result.mesh, old mesh)
+  claim identical(result.mesh, old mesh) and result.is_sturdy == sturdy
 
-  Backbone.choose(mesh, :few)
+  Backbone.choose(mesh, :few, sturdy)
 }
 
 // Selects relays so that the most tired one is as fresh as it can be, though that may take a few
@@ -93,7 +97,7 @@ pub fn Backbone.new(take mesh: Mesh) -> Backbone {
 internal fn Backbone.resting_the_tired(take mesh: Mesh) -> Backbone {
   claim identical(result.mesh, old mesh) and result.rests_the_tired()
 
-  Backbone.choose(mesh, :least_tired)
+  Backbone.choose(mesh, :least_tired, is_sturdy: false)
 }
 
 internal spec fn Backbone.rests_the_tired(self) -> Bool {
@@ -102,14 +106,15 @@ internal spec fn Backbone.rests_the_tired(self) -> Bool {
 
 type Aim = few | least_tired
 
-fn Backbone.choose(take mesh: Mesh, aim: Aim) -> Backbone {
-  claim identical(result.mesh, old mesh)
+fn Backbone.choose(take mesh: Mesh, aim: Aim, is_sturdy: Bool) -> Backbone {
+  claim identical(result.mesh, old mesh) and result.is_sturdy == is_sturdy
   claim if aim == :least_tired { result.rests_the_tired() }
 
   pieces = islands.piece_labels(mesh)
   nobody = List.filled(mesh.node_count(), false)
   is_candidate = islands.candidates(mesh, pieces, is_relay: nobody, had_service: nobody)
   is_relay = match aim {
+    :few if is_sturdy => few_sturdy_relays(mesh, is_candidate)
     :few => few_relays(mesh, is_candidate)
     :least_tired => least_tired_relays(mesh, is_candidate)
   }
@@ -117,7 +122,7 @@ fn Backbone.choose(take mesh: Mesh, aim: Aim) -> Backbone {
   assigned = assign(mesh, is_relay, previous: List.filled(mesh.node_count(), none))
   proof lemmas.rules_hold(mesh, pieces, is_candidate, is_relay, assigned)
   proof lemmas.the_tired_rest(mesh, pieces, is_candidate, is_relay)
-  Backbone { mesh, relay_flags: is_relay, assigned, pieces }
+  Backbone { mesh, is_sturdy, relay_flags: is_relay, assigned, pieces }
 }
 
 // Changes the mesh, and repairs the backbone around the changes. If one of them is refused, nothing
@@ -159,7 +164,12 @@ pub fn Backbone.mend(edit self, changes: [Change]) -> Repair fails Problem {
   @pieces = islands.piece_labels(@mesh)
   had_service = previous.map(relay => relay is not none)
   is_candidate = islands.candidates(@mesh, @pieces, was_relay, had_service)
-  is_relay = mended_relays(@mesh, is_candidate, was_relay, altered)
+  is_relay = if @is_sturdy {
+    mended_sturdy_relays(@mesh, is_candidate, was_relay, had_service, altered)
+  } else {
+    mended_relays(@mesh, is_candidate, was_relay, altered)
+  }
+
   @relay_flags = is_relay
   @assigned = assign(@mesh, is_relay, previous)
   proof lemmas.rules_hold(@mesh, @pieces, is_candidate, is_relay, @assigned)
@@ -178,6 +188,8 @@ pub fn Backbone.mend(edit self, changes: [Change]) -> Repair fails Problem {
 // Whether a change plainly leaves every rule standing, as most do. No such change alters what this
 // reads, so it can judge a whole batch before any of it is made.
 fn Backbone.is_unaffected_by(self, change: Change) -> Bool {
+  // Any link or bar can change what's asked of a sturdy backbone, even between non-relays.
+  if @is_sturdy and change is not :set_level(_, _) { return false }
   match change {
     :link(a, b) => @is_client(a) and @is_client(b) and @pieces[a] == @pieces[b]
     :unlink(a, b) => @can_do_without(a, b) or @can_do_without(b, a)

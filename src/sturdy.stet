@@ -4,10 +4,46 @@
 // enough to start with them all and try dropping each just once. The order decides which stay.
 
 import ./detours { is_bypassed }
+import ./hops { hops_from, nearest_first }
 import ./mesh { Mesh, Node }
 
+// Selecting is the same as mending a backbone that has no relays and serves nobody.
+internal fn few_sturdy_relays(mesh: Mesh, is_candidate: [Bool]) -> List<Bool> {
+  nobody = List.filled(mesh.node_count(), false)
+  mended_sturdy_relays(mesh, is_candidate, was_relay: nobody, had_service: nobody, altered: [])
+}
+
+// The old relays are judged last, so that a new one only stays if they can't do its work. Where
+// any of several old ones could go, the nearest to a change does.
+internal fn mended_sturdy_relays(
+  mesh: Mesh,
+  is_candidate: [Bool],
+  was_relay: [Bool],
+  had_service: [Bool],
+  altered: [Node],
+) -> List<Bool> {
+  hops = hops_from(mesh, altered)
+  others = mesh.nodes_where(node => is_candidate[node] and not was_relay[node])
+  kept = mesh.nodes_where(node => is_candidate[node] and was_relay[node])
+  order = least_wanted_first(mesh, hops, had_service, others) + nearest_first(mesh, hops, kept)
+  prune_sturdily(mesh, is_candidate, order)
+}
+
+// The farthest from a change come first, and then those with the highest price for each node that
+// they could newly serve. Where there was no service, relays are needed however far away that is.
+fn least_wanted_first(mesh: Mesh, hops: [Size], had_service: [Bool], nodes: [Node]) -> List<Node> {
+  prices = List.filled_by(mesh.node_count(), node => {
+    mesh.price(node) / F64(1 + mesh.neighbors[node].count(other => not had_service[other]))
+  })
+
+  nodes.sorted_by(node => {
+    distance = if had_service[node] { hops[node] } else { 0 }
+    (-distance, -prices[node], -mesh.tiredness(node), mesh.neighbors[node].size)
+  })
+}
+
 // Goes through the candidates in `order`, and drops each one that's spare when its turn comes.
-internal fn prune_sturdily(mesh: Mesh, is_candidate: [Bool], order: [Node]) -> List<Bool> {
+fn prune_sturdily(mesh: Mesh, is_candidate: [Bool], order: [Node]) -> List<Bool> {
   var is_relay = copy is_candidate
   for node in order {
     is_relay[node] = false

@@ -14,7 +14,7 @@ fn plain_prune(world: World, order: [Int]) -> List<Int> {
 
 test "it drops the same relays as a test of every rule for each one would" (seed: u64) {
   var rng = random.new(seed)
-  world = World { ..random_world(edit rng, max_nodes: 16), is_sturdy: true }
+  world = random_world(edit rng, max_nodes: 16, is_sturdy: true)
   var order = world.pieces().flat_map(piece => world.best_side(piece))
   rng.shuffle(edit order)
 

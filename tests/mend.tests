@@ -106,8 +106,8 @@ test "a refused batch leaves the backbone as it was" {
 
 test "every repair keeps the rules, and moves nothing that it needn't" (seed: u64) {
   var rng = random.new(seed)
-  var world = random_world(edit rng, max_nodes: 16)
-  var backbone = Backbone(world.mesh())
+  var world = random_world(edit rng, max_nodes: 16, is_sturdy: each(false, true))
+  var backbone = world.backbone()
   for _ in 0..20 {
     old_relays = relays_of(backbone)
     old_assignments = assignments(backbone)
@@ -129,9 +129,9 @@ test "every repair keeps the rules, and moves nothing that it needn't" (seed: u6
 // Many nodes are barred, so that pieces are cut into small sides, which often tie.
 test "a backbone only moves to another side of a cut piece to serve more nodes" (seed: u64) {
   var rng = random.new(seed)
-  var world = random_world(edit rng, max_nodes: 10)
+  var world = random_world(edit rng, max_nodes: 10, is_sturdy: each(false, true))
   world.barred = world.nodes().filter(_ => rng.chance(0.4))
-  var backbone = Backbone(world.mesh())
+  var backbone = world.backbone()
   for _ in 0..40 {
     before = backbone
     _ = backbone.mend(world.disturb(edit rng))
@@ -141,8 +141,8 @@ test "a backbone only moves to another side of a cut piece to serve more nodes" 
 
 test "a repair reports exactly what changed" (seed: u64) {
   var rng = random.new(seed)
-  var world = random_world(edit rng, max_nodes: 16)
-  var backbone = Backbone(world.mesh())
+  var world = random_world(edit rng, max_nodes: 16, is_sturdy: each(false, true))
+  var backbone = world.backbone()
   for _ in 0..20 {
     before = backbone
     repair = backbone.mend(world.disturb(edit rng))
@@ -161,6 +161,7 @@ test "a repair reports exactly what changed" (seed: u64) {
 // Random meshes seldom put just the right change beside a stranded node, or between two pieces.
 test "every change to every mesh of four nodes keeps the rules" {
   set_time_limit(120s)
+  is_sturdy = each(false, true)
   second_level = each(0, 3)
   pairs = [(0, 1), (0, 2), (0, 3), (1, 2), (1, 3), (2, 3)]
   var changes = List<Change>()
@@ -179,8 +180,8 @@ test "every change to every mesh of four nodes keeps the rules" {
     links = subset([0, 1, 2, 3, 4, 5], link_bits).map(at => pairs[at])
     for barred_bits in 0..1 << 4 {
       barred = subset([0, 1, 2, 3], barred_bits)
-      start = World { measure: :energy, levels: [2, second_level, 1, 4], links, barred }
-      before = Backbone(start.mesh())
+      start = World { measure: :energy, levels: [2, second_level, 1, 4], links, barred, is_sturdy }
+      before = start.backbone()
       for change in changes {
         var world = copy start, backbone = copy before
         world.apply(change)

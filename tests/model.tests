@@ -14,7 +14,7 @@ pub data World {
 }
 
 // Up to `max_nodes` nodes, from scattered to dense. There are few levels, so that ties are common.
-pub fn random_world(edit rng: random.Rng, max_nodes: Size) -> World {
+pub fn random_world(edit rng: random.Rng, max_nodes: Size, is_sturdy: Bool = false) -> World {
   size = rng.between(1, max_nodes)
   link_count = rng.between(0, 3 * size)
   barred_count = if rng.chance(0.5) { 0 } else { rng.between(0, size / 2) }
@@ -23,6 +23,7 @@ pub fn random_world(edit rng: random.Rng, max_nodes: Size) -> World {
     levels: List.filled_by(size, _ => rng.below(9)),
     links: List.filled_by(link_count, _ => (rng.below(size), rng.below(size))),
     barred: List.filled_by(barred_count, _ => rng.below(size)),
+    is_sturdy,
   }
 }
 
@@ -42,6 +43,8 @@ pub fn World.mesh(self) -> Mesh {
     :energy => Mesh.with_energy(@levels, @links, @barred)
   }
 }
+
+pub fn World.backbone(self) -> Backbone { Backbone(@mesh(), sturdy: @is_sturdy) }
 
 pub fn World.random_change(self, edit rng: random.Rng) -> Change {
   (a, b) = (rng.below(@levels.size), rng.below(@levels.size))
@@ -208,7 +211,7 @@ pub fn relays_of(backbone: Backbone) -> List<Int> { backbone.relays().map(relay 
 
 pub fn World.expect_rules(self, backbone: Backbone) {
   relays = relays_of(backbone)
-  expect @broken_rule(relays) is none
+  expect backbone.is_sturdy == @is_sturdy and @broken_rule(relays) is none
 
   expect backbone.weak_points().map(node => Int(node)) == @weak_points(relays)
 

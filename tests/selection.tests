@@ -68,27 +68,28 @@ test "a relay is a weak point if it alone serves a node or joins relays, but not
 
 test "every mesh of five nodes keeps the rules, whichever nodes are barred" {
   set_time_limit(120s)
+  is_sturdy = each(false, true)
   pairs = [(0, 1), (0, 2), (0, 3), (0, 4), (1, 2), (1, 3), (1, 4), (2, 3), (2, 4), (3, 4)]
   for link_bits in 0..1 << 10 {
     links = subset(List.filled_by(10, at => at), link_bits).map(at => pairs[at])
     for barred_bits in 0..1 << 5 {
       barred = subset([0, 1, 2, 3, 4], barred_bits)
-      world = World { measure: :cost, levels: [3, 1, 9, 1, 4], links, barred }
-      world.expect_rules(Backbone(world.mesh()))
+      world = World { measure: :cost, levels: [3, 1, 9, 1, 4], links, barred, is_sturdy }
+      world.expect_rules(world.backbone())
     }
   }
 }
 
 test "a random mesh keeps the rules" (seed: u64) {
   var rng = random.new(seed)
-  world = random_world(edit rng, max_nodes: 24)
-  world.expect_rules(Backbone(world.mesh()))
+  world = random_world(edit rng, max_nodes: 24, is_sturdy: each(false, true))
+  world.expect_rules(world.backbone())
 }
 
 test "each node gets the least tired relay beside it, and of equals the lowest" (seed: u64) {
   var rng = random.new(seed)
-  world = random_world(edit rng, max_nodes: 24)
-  backbone = Backbone(world.mesh())
+  world = random_world(edit rng, max_nodes: 24, is_sturdy: each(false, true))
+  backbone = world.backbone()
   sign = if world.measure == :cost { 1 } else { -1 }
   for node in world.nodes().filter(node => not backbone.is_relay(node)) {
     beside = backbone.relays().filter(relay => world.are_linked(node, relay))
@@ -99,10 +100,10 @@ test "each node gets the least tired relay beside it, and of equals the lowest" 
 
 test "the order and direction of the links make no difference" (seed: u64) {
   var rng = random.new(seed)
-  world = random_world(edit rng, max_nodes: 24)
+  world = random_world(edit rng, max_nodes: 24, is_sturdy: each(false, true))
   var links = world.links.map(((a, b)) => (b, a))
   rng.shuffle(edit links)
-  before = Backbone(world.mesh())
-  after = Backbone(World { ..world, links }.mesh())
+  before = world.backbone()
+  after = World { ..world, links }.backbone()
   expect world.nodes().all(node => before.relay_of(node) == after.relay_of(node))
 }

@@ -1,0 +1,64 @@
+// Worked examples of sturdy backbones. The tests on random meshes are shared with plain ones.
+
+import backbone { Backbone, Mesh }
+import /bench/shapes
+
+const all_four: List<(Int, Int)> = [(0, 1), (0, 2), (0, 3), (1, 2), (1, 3), (2, 3)]
+
+test "a sturdy backbone doubles up wherever the mesh lets it" {
+  links = [(0, 1), (0, 2), (1, 2), (1, 3), (2, 3), (3, 4)]
+  mesh = Mesh.with_energy([50, 90, 80, 70, 60], links, barred: [4])
+  backbone = Backbone(mesh, sturdy: true)
+  expect backbone.relays() == [1, 2, 3] and backbone.weak_points() == [3]
+
+  plain = Backbone(mesh)
+  expect plain.relays() == [1, 3] and plain.weak_points() == [1, 3]
+}
+
+test "a line is all weak points, until it's closed into a ring" {
+  var backbone = Backbone(Mesh.with_costs([1, 1, 1, 1, 1, 1], shapes.line(6)), sturdy: true)
+  expect backbone.relays() == [1, 2, 3, 4] and backbone.weak_points() == [1, 2, 3, 4]
+
+  closing = backbone.mend([:link(0, 5)])
+  expect closing.promoted == [0, 5] and closing.retired == [] and backbone.weak_points() == []
+
+  opening = backbone.mend([:unlink(0, 5)])
+  expect opening.promoted == [] and opening.retired == [0, 5]
+}
+
+test "each side of a bottleneck gets its cheaper second relay" {
+  links = [(0, 1), (0, 2), (1, 2), (2, 3), (2, 4), (3, 4)]
+  backbone = Backbone(Mesh.with_costs([1, 5, 9, 5, 1], links), sturdy: true)
+  expect backbone.relays() == [0, 2, 4] and backbone.weak_points() == [2]
+}
+
+test "a node that loses the link to its second relay gets another" {
+  var backbone = Backbone(Mesh.with_costs([1, 2, 3, 4], all_four), sturdy: true)
+  expect backbone.relays() == [0, 1]
+
+  repair = backbone.mend([:unlink(1, 3)])
+  expect repair.promoted == [2] and repair.retired == [1] and repair.reassigned == [1, 2]
+}
+
+test "a cut piece has one sturdy backbone, and a lone node is no weak point" {
+  links = [(0, 1), (0, 2), (1, 2), (0, 3), (1, 3), (3, 4), (4, 5)]
+  backbone = Backbone(Mesh.with_costs(List.filled(7, 1), links, barred: [3]), sturdy: true)
+  expect backbone.relays() == [0, 1, 6] and backbone.stranded() == [4, 5]
+  expect backbone.weak_points() == []
+}
+
+test "two hubs relay for a ring, though each costs a little more than a node on it" {
+  spokes = [20, 21].flat_map(hub => List.filled_by(20, node => (hub, node)))
+  mesh = Mesh.with_costs(List.filled(20, 2) + [3, 3], shapes.ring(20) + spokes + [(20, 21)])
+  expect Backbone(mesh, sturdy: true).relays() == [20, 21]
+}
+
+test "a sturdy repair takes the cheaper of two nodes that would do, whichever has more links" {
+  // Node 2 can be replaced by 3 or by 4. Only 4 has other neighbors, which don't need it.
+  around_2 = [(0, 1), (2, 0), (2, 1), (3, 0), (3, 1), (4, 0), (4, 1), (2, 3), (2, 4)]
+  links =
+    around_2[..] + [(5, 0), (5, 2), (5, 3), (5, 4), (6, 0), (6, 1), (6, 4), (7, 0), (7, 1), (7, 4)]
+  var backbone = Backbone(Mesh.with_costs([1, 1, 1, 5, 6, 9, 9, 9], links), sturdy: true)
+  expect backbone.relays() == [0, 1, 2]
+  expect backbone.mend([:isolate(2)]).promoted == [3]
+}

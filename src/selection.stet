@@ -1,6 +1,6 @@
 // A mesh together with its relays.
 
-import ./assign { assign }
+import ./assign { assign, assign_backups, switched_over }
 import ./grow { grow }
 import ./hops { hops_from, nearest_first }
 import ./islands
@@ -24,6 +24,8 @@ pub type Backbone {
   relay_flags: List<Bool>,
   // Each node's relay. That's the node itself for a relay, and none for a node that's stranded.
   assigned: List<Node?>,
+  // Each node's backup, if it has one. It's empty in a plain backbone.
+  backups: List<Node?>,
   // Two nodes have the same label here if they're in the same piece of the mesh.
   pieces: List<Node>,
 }
@@ -51,6 +53,8 @@ pub data Repair {
   reassigned: List<Node> = [],
   // The nodes that have lost their relay and got no other, and any new nodes that have none.
   newly_stranded: List<Node> = [],
+  // Every node whose `backup_of` is different. A new node counts as having had none.
+  backup_changed: List<Node> = [],
 }
 
 // A repair's lists hold just the nodes that differ between two backbones.
@@ -119,10 +123,17 @@ fn Backbone.choose(take mesh: Mesh, aim: Aim, is_sturdy: Bool) -> Backbone {
     :least_tired => least_tired_relays(mesh, is_candidate)
   }
 
-  assigned = assign(mesh, is_relay, previous: List.filled(mesh.node_count(), none))
+  nothing: List<Node?> = List.filled(mesh.node_count(), none)
+  assigned = assign(mesh, is_relay, previous: nothing)
+  backups: List<Node?> = if is_sturdy {
+    assign_backups(mesh, is_relay, assigned, previous: nothing)
+  } else {
+    []
+  }
+
   proof lemmas.rules_hold(mesh, pieces, is_candidate, is_relay, assigned)
   proof lemmas.the_tired_rest(mesh, pieces, is_candidate, is_relay)
-  Backbone { mesh, is_sturdy, relay_flags: is_relay, assigned, pieces }
+  Backbone { mesh, is_sturdy, relay_flags: is_relay, assigned, backups, pieces }
 }
 
 // Changes the mesh, and repairs the backbone around the changes. If one of them is refused, nothing
@@ -171,18 +182,36 @@ pub fn Backbone.mend(edit self, changes: [Change]) -> Repair fails Problem {
   }
 
   @relay_flags = is_relay
-  @assigned = assign(@mesh, is_relay, previous)
+  var previous_backups = copy @backups
+  if @is_sturdy {
+    previous_backups.grow_to(@mesh.node_count(), none)
+    @assigned = assign(@mesh, is_relay, switched_over(@mesh, is_relay, previous, previous_backups))
+    @backups = assign_backups(@mesh, is_relay, @assigned, previous_backups)
+  } else {
+    @assigned = assign(@mesh, is_relay, previous)
+  }
+
   proof lemmas.rules_hold(@mesh, @pieces, is_candidate, is_relay, @assigned)
 
   Repair {
     promoted: @mesh.nodes_where(node => is_relay[node] and not was_relay[node]),
     retired: @mesh.nodes_where(node => was_relay[node] and not is_relay[node]),
-    reassigned: flagged_nodes(
-      List.filled_by(previous.size, node => @assigned[node] != previous[node])
-    ),
+    reassigned: differences(previous, @assigned),
     newly_stranded: @stranded()
       .filter(node => node >= before.node_count() or previous[node] is not none),
+    backup_changed: differences(previous_backups, @backups),
   }
+}
+
+// The nodes that two lists give different relays, in ascending order.
+fn differences(before: [Node?], after: [Node?]) -> List<Node> {
+  proved require before.size == after.size
+  claim is_ascending(result)
+  claim every node: Node {
+    result.has(node) == (node < after.size and before[node] != after[node])
+  }
+
+  flagged_nodes(List.filled_by(after.size, node => before[node] != after[node]))
 }
 
 // Whether a change plainly leaves every rule standing, as most do. No such change alters what this
@@ -221,6 +250,14 @@ pub fn Backbone.relay_of(self, node: Node) -> Node? {
   require node < @mesh.node_count()
 
   @assigned[node]
+}
+
+// The relay that a node switches to if it loses its own. In a sturdy backbone, each non-relay that
+// hears two or more relays has one. No other node does.
+pub fn Backbone.backup_of(self, node: Node) -> Node? {
+  require node < @mesh.node_count()
+
+  if @is_sturdy { @backups[node] } else { none }
 }
 
 pub fn Backbone.is_relay(self, node: Node) -> Bool {

@@ -1,6 +1,6 @@
 import backbone { Backbone, Change, Mesh, Node, Repair }
 import random
-import ./model { World, random_world, relays_of, subset }
+import ./model { World, random_world, relays_for, relays_of, subset }
 
 fn line(size: Size) -> Backbone {
   Backbone(Mesh.with_costs(List.filled(size, 1), List.filled_by(size - 1, at => (at, at + 1))))
@@ -111,9 +111,11 @@ test "every repair keeps the rules, and moves nothing that it needn't" (seed: u6
   for _ in 0..20 {
     old_relays = relays_of(backbone)
     old_assignments = assignments(backbone)
+    before = backbone
     _ = backbone.mend(world.disturb(edit rng))
 
     world.expect_rules(backbone)
+    world.expect_choices(before, backbone)
     if world.broken_rule(old_relays) is none { expect relays_of(backbone) == old_relays }
     for node, assigned in old_assignments {
       relay = assigned else continue
@@ -155,6 +157,9 @@ test "a repair reports exactly what changed" (seed: u64) {
       was = if node < before.mesh.node_count() { before.relay_of(node) } else { none }
       backbone.relay_of(node) != was
     })
+
+    expect repair.backup_changed
+      == nodes.filter(node => backbone.backup_of(node) != relays_for(before, node).1)
   }
 }
 

@@ -1,7 +1,7 @@
 // The rules in NOTES.md, written as plainly as possible, on a mesh that's kept apart from the
 // package's own. Nothing here calls the package, other than to build it and read its answers.
 
-import backbone { Backbone, Change, Measure, Mesh }
+import backbone { Backbone, Change, Measure, Mesh, Node }
 import random
 
 pub data World {
@@ -207,6 +207,26 @@ pub fn World.weak_points(self, relays: [Int]) -> List<Int> {
   })
 }
 
+// A node's relay and its backup. A node that the backbone doesn't have has neither.
+pub fn relays_for(backbone: Backbone, node: Int) -> (Node?, Node?) {
+  if node >= backbone.mesh.node_count() { return (none, none) }
+  (backbone.relay_of(node), backbone.backup_of(node))
+}
+
+// Each non-relay has the relay and backup that it had, as far as it can, and then the least tired
+// relays beside it.
+pub fn World.expect_choices(self, before: Backbone, after: Backbone) {
+  sign = if @measure == :cost { 1 } else { -1 }
+  for node in @nodes().filter(node => not after.is_relay(node)) {
+    (relay, backup) = relays_for(before, node)
+    choices = after.relays()
+      .filter(other => @are_linked(node, other))
+      .sorted_by(other => (relay != other, backup != other, sign * @levels[other], other))
+    expect after.relay_of(node) == choices.get(0)
+    expect after.backup_of(node) == if @is_sturdy { choices.get(1) } else { none }
+  }
+}
+
 pub fn relays_of(backbone: Backbone) -> List<Int> { backbone.relays().map(relay => Int(relay)) }
 
 pub fn World.expect_rules(self, backbone: Backbone) {
@@ -223,6 +243,13 @@ pub fn World.expect_rules(self, backbone: Backbone) {
       some(relay) if relays.has(node) => expect relay == node
       some(relay) => expect relays.has(relay) and @are_linked(node, relay)
       none => expect not served.has(node)
+    }
+
+    heard = relays.filter(relay => @are_linked(node, relay))
+    has_backup = @is_sturdy and not relays.has(node) and heard.size >= 2
+    match backbone.backup_of(node) {
+      some(backup) => expect has_backup and heard.has(backup) and backbone.relay_of(node) != backup
+      none => expect not has_backup
     }
   }
 }

@@ -96,6 +96,9 @@ test "each node gets the least tired relay beside it, and of equals the lowest" 
     expect backbone.relay_of(node)
       == beside.sorted_by(relay => (sign * world.levels[relay], relay)).first()
   }
+
+  // The same goes for its backup, among the others.
+  world.expect_choices(before: Backbone(Mesh.with_costs([], [])), after: backbone)
 }
 
 test "the order and direction of the links make no difference" (seed: u64) {

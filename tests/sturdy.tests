@@ -1,7 +1,8 @@
 // Worked examples of sturdy backbones. The tests on random meshes are shared with plain ones.
 
-import backbone { Backbone, Mesh }
+import backbone { Backbone, Mesh, Repair }
 import /bench/shapes
+import ./model { relays_for }
 
 const all_four: List<(Int, Int)> = [(0, 1), (0, 2), (0, 3), (1, 2), (1, 3), (2, 3)]
 
@@ -10,9 +11,11 @@ test "a sturdy backbone doubles up wherever the mesh lets it" {
   mesh = Mesh.with_energy([50, 90, 80, 70, 60], links, barred: [4])
   backbone = Backbone(mesh, sturdy: true)
   expect backbone.relays() == [1, 2, 3] and backbone.weak_points() == [3]
+  expect relays_for(backbone, 0) == (1, 2) and relays_for(backbone, 4) == (3, none)
 
   plain = Backbone(mesh)
   expect plain.relays() == [1, 3] and plain.weak_points() == [1, 3]
+  for node in 0..5 { expect plain.backup_of(node) is none }
 }
 
 test "a line is all weak points, until it's closed into a ring" {
@@ -30,20 +33,35 @@ test "each side of a bottleneck gets its cheaper second relay" {
   links = [(0, 1), (0, 2), (1, 2), (2, 3), (2, 4), (3, 4)]
   backbone = Backbone(Mesh.with_costs([1, 5, 9, 5, 1], links), sturdy: true)
   expect backbone.relays() == [0, 2, 4] and backbone.weak_points() == [2]
+  expect relays_for(backbone, 1) == (0, 2) and relays_for(backbone, 3) == (4, 2)
 }
 
 test "a node that loses the link to its second relay gets another" {
   var backbone = Backbone(Mesh.with_costs([1, 2, 3, 4], all_four), sturdy: true)
   expect backbone.relays() == [0, 1]
+  expect relays_for(backbone, 2) == (0, 1) and relays_for(backbone, 3) == (0, 1)
 
-  repair = backbone.mend([:unlink(1, 3)])
-  expect repair.promoted == [2] and repair.retired == [1] and repair.reassigned == [1, 2]
+  expect backbone.mend([:unlink(1, 3)])
+    == Repair { promoted: [2], retired: [1], reassigned: [1, 2], backup_changed: [1, 2, 3] }
+  expect relays_for(backbone, 1) == (0, 2) and relays_for(backbone, 3) == (0, 2)
+}
+
+test "a node that loses its relay moves to its backup, though a cheaper relay is beside it" {
+  var backbone = Backbone(Mesh.with_costs([5, 5, 1, 1], all_four, barred: [2, 3]), sturdy: true)
+  expect backbone.relays() == [0, 1]
+  expect relays_for(backbone, 2) == (0, 1) and relays_for(backbone, 3) == (0, 1)
+
+  expect backbone.mend([:unbar(2), :bar(0)])
+    == Repair { promoted: [2], retired: [0], reassigned: [0, 2, 3], backup_changed: [0, 2, 3] }
+  expect relays_for(backbone, 3) == (1, 2) and relays_for(backbone, 0) == (2, 1)
 }
 
 test "a cut piece has one sturdy backbone, and a lone node is no weak point" {
   links = [(0, 1), (0, 2), (1, 2), (0, 3), (1, 3), (3, 4), (4, 5)]
   backbone = Backbone(Mesh.with_costs(List.filled(7, 1), links, barred: [3]), sturdy: true)
   expect backbone.relays() == [0, 1, 6] and backbone.stranded() == [4, 5]
+  expect relays_for(backbone, 2) == (0, 1) and relays_for(backbone, 3) == (0, 1)
+  expect relays_for(backbone, 4) == (none, none) and relays_for(backbone, 5) == (none, none)
   expect backbone.weak_points() == []
 }
 

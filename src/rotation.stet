@@ -13,15 +13,22 @@ pub type Rotation {
   pub readonly mesh: Mesh,
   wear: Wear,
   rounds_left: Size,
+  is_sturdy: Bool,
 }
   claim has_room_for(@mesh, @rounds_left, @wear)
 
+// In a sturdy rotation, every round is a sturdy backbone.
+//
 // It's refused if a node's cost would outgrow an Int, given the larger wear in every round.
-pub fn Rotation.new(take mesh: Mesh, rounds: Size, wear: Wear) -> Rotation fails Problem {
+pub fn Rotation.new(take mesh: Mesh, rounds: Size, wear: Wear, sturdy: Bool = false) -> Rotation
+    fails Problem {
   claim terminates
   claim succeeds == has_room_for(old mesh, rounds, wear)
   claim if succeeds {
-    identical(result.mesh, old mesh) and result.wear == wear and result.rounds_left == rounds
+    identical(result.mesh, old mesh)
+      and result.wear == wear
+      and result.rounds_left == rounds
+      and result.is_sturdy == sturdy
   }
 
   most_wear = i128(rounds) * i128(max(wear.relaying, wear.resting))
@@ -31,7 +38,7 @@ pub fn Rotation.new(take mesh: Mesh, rounds: Size, wear: Wear) -> Rotation fails
     }
   }
 
-  Rotation { mesh, wear, rounds_left: rounds }
+  Rotation { mesh, wear, rounds_left: rounds, is_sturdy: sturdy }
 }
 
 pub Rotation is Iterator {
@@ -39,17 +46,18 @@ pub Rotation is Iterator {
     claim terminates
     claim (result is none) == (old @rounds_left == 0)
     claim @rounds_left == max(old @rounds_left - 1, 0) and @wear == old @wear
+    claim @is_sturdy == old @is_sturdy
     claim match result {
       some(round) => is_barred_under(@wear.relaying, old @mesh, round.mesh)
         and is_worn_by(round, @wear, old @mesh, @mesh)
       none => identical(@mesh, old @mesh)
     }
 
-    claim if result is some(round) { round.rests_the_tired() }
+    claim if result is some(round) { round.is_sturdy == @is_sturdy and round.rests_the_tired() }
 
     if @rounds_left == 0 { return none }
     @rounds_left -= 1
-    backbone = Backbone.resting_the_tired(@mesh_for_round())
+    backbone = Backbone.resting_the_tired(@mesh_for_round(), @is_sturdy)
     spent = List.filled_by(@mesh.node_count(), node => if backbone.is_relay(node) {
       @wear.relaying
     } else {

@@ -15,7 +15,7 @@ import ./rules {
   is_subset, keeps_links, keeps_what_it_can, meets_the_rules, rests_the_tired, serves_all,
   strands_fewest, is_weak_point,
 }
-import ./sturdy as sturdiness { few_sturdy_relays, mended_sturdy_relays }
+import ./sturdy as sturdiness { few_sturdy_relays, least_tired_sturdy_relays, mended_sturdy_relays }
 
 pub type Backbone {
   pub readonly mesh: Mesh,
@@ -98,10 +98,11 @@ pub fn Backbone.new(take mesh: Mesh, sturdy: Bool = false) -> Backbone {
 
 // Selects relays so that the most tired one is as fresh as it can be, though that may take a few
 // more of them.
-internal fn Backbone.resting_the_tired(take mesh: Mesh) -> Backbone {
+internal fn Backbone.resting_the_tired(take mesh: Mesh, is_sturdy: Bool) -> Backbone {
   claim identical(result.mesh, old mesh) and result.rests_the_tired()
+  claim result.is_sturdy == is_sturdy
 
-  Backbone.choose(mesh, :least_tired, is_sturdy: false)
+  Backbone.choose(mesh, :least_tired, is_sturdy)
 }
 
 internal spec fn Backbone.rests_the_tired(self) -> Bool {
@@ -120,6 +121,7 @@ fn Backbone.choose(take mesh: Mesh, aim: Aim, is_sturdy: Bool) -> Backbone {
   is_relay = match aim {
     :few if is_sturdy => few_sturdy_relays(mesh, is_candidate)
     :few => few_relays(mesh, is_candidate)
+    :least_tired if is_sturdy => least_tired_sturdy_relays(mesh, is_candidate)
     :least_tired => least_tired_relays(mesh, is_candidate)
   }
 

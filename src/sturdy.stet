@@ -5,12 +5,16 @@
 
 import ./detours { is_bypassed }
 import ./hops { hops_from, nearest_first }
-import ./mesh { Mesh, Node }
+import ./mesh { Mesh, Node, flagged_nodes }
 
 // Selecting is the same as mending a backbone that has no relays and serves nobody.
 internal fn few_sturdy_relays(mesh: Mesh, is_candidate: [Bool]) -> List<Bool> {
   nobody = List.filled(mesh.node_count(), false)
   mended_sturdy_relays(mesh, is_candidate, was_relay: nobody, had_service: nobody, altered: [])
+}
+
+internal fn least_tired_sturdy_relays(mesh: Mesh, is_candidate: [Bool]) -> List<Bool> {
+  prune_sturdily(mesh, is_candidate, mesh.most_tired_first(flagged_nodes(is_candidate)))
 }
 
 // The old relays are judged last, so that a new one only stays if they can't do its work. Where

@@ -4,8 +4,8 @@ import ./model { World, random_world, relays_of }
 
 const triangle: List<(Int, Int)> = [(0, 1), (0, 2), (1, 2)]
 
-fn planned_relays(mesh: Mesh, rounds: Size, wear: Wear) -> List<List<Node>> {
-  Rotation(mesh, rounds, wear).map(backbone => backbone.relays())
+fn planned_relays(mesh: Mesh, rounds: Size, wear: Wear, sturdy: Bool = false) -> List<List<Node>> {
+  Rotation(mesh, rounds, wear, sturdy).map(backbone => backbone.relays())
 }
 
 test "equal nodes take turns, whether they have costs or energy" {
@@ -50,7 +50,8 @@ test "nodes that are all equally tired get the usual backbone" (seed: u64) {
   var rng = random.new(seed)
   world = random_world(edit rng, max_nodes: 24)
   mesh = World { ..world, levels: world.levels.map(_ => 5) }.mesh()
-  expect planned_relays(mesh, 1, Wear { relaying: 1 }) == [Backbone(mesh).relays()]
+  sturdy = each(false, true)
+  expect planned_relays(mesh, 1, Wear { relaying: 1 }, sturdy) == [Backbone(mesh, sturdy).relays()]
 }
 
 fn is_fresher(world: World, a: Int, b: Int) -> Bool {
@@ -60,29 +61,34 @@ fn is_fresher(world: World, a: Int, b: Int) -> Bool {
   }
 }
 
-// In each piece, nodes that are fresher than its most tired relay couldn't serve the same nodes.
+// No relay's work could be done by the other relays and the nodes that are fresher than it.
 fn expect_the_tired_rest(world: World, relays: [Int]) {
   for piece in world.pieces() {
     here = relays.filter(relay => piece.has(relay))
-    most_tired = here.first_where(a => not here.any(b => is_fresher(world, a, b))) else continue
-    fresher = piece.filter(node => world.can_relay(node) and is_fresher(world, node, most_tired))
-    for start in fresher {
-      expect world.served(world.reached(start, fresher)) != world.served(here)
+    for relay in here {
+      others = piece.filter(
+        node => node != relay
+          and (here.has(node) or (world.can_relay(node) and is_fresher(world, node, relay)))
+      )
+      for start in others {
+        expect not world.can_stand_in(world.reached(start, others), here)
+      }
     }
   }
 }
 
 test "every round keeps the rules, rests the most tired and wears each node" (seed: u64) {
   var rng = random.new(seed)
-  var world = random_world(edit rng, max_nodes: 16)
+  var world = random_world(edit rng, max_nodes: 16, is_sturdy: each(false, true))
   wear = Wear { relaying: rng.below(4), resting: rng.below(2) }
-  for backbone in Rotation(world.mesh(), 8, wear) {
+  for backbone in Rotation(world.mesh(), 8, wear, sturdy: world.is_sturdy) {
     expect backbone.mesh.levels.map(level => Int(level)) == world.levels
     if world.measure == :energy {
       world.barred += world.nodes().filter(node => world.levels[node] < wear.relaying)
     }
 
     world.expect_rules(backbone)
+    world.expect_choices(before: Backbone(Mesh.with_costs([], [])), after: backbone)
     expect_the_tired_rest(world, relays_of(backbone))
 
     for node in world.nodes() {

@@ -1,6 +1,6 @@
 // Worked examples of sturdy backbones. The tests on random meshes are shared with plain ones.
 
-import backbone { Backbone, Mesh, Repair }
+import backbone { Backbone, Mesh, Repair, Rotation, Wear }
 import /bench/shapes
 import ./model { relays_for }
 
@@ -63,6 +63,14 @@ test "a cut piece has one sturdy backbone, and a lone node is no weak point" {
   expect relays_for(backbone, 2) == (0, 1) and relays_for(backbone, 3) == (0, 1)
   expect relays_for(backbone, 4) == (none, none) and relays_for(backbone, 5) == (none, none)
   expect backbone.weak_points() == []
+}
+
+test "a sturdy rotation has two relays in each round, for as long as any can last one" {
+  mesh = Mesh.with_energy([40, 35, 32, 9], all_four)
+  plan = Rotation(mesh, rounds: 6, wear: Wear { relaying: 10 }, sturdy: true).list()
+  expect plan.map(round => round.relays()) == [[0, 1], [0, 2], [1, 2], [0, 1], [0, 2], []]
+  expect plan.map(round => round.stranded()) == [[], [], [], [], [], [0, 1, 2, 3]]
+  expect plan.all(round => round.weak_points() == [])
 }
 
 test "two hubs relay for a ring, though each costs a little more than a node on it" {

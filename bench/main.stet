@@ -1,4 +1,4 @@
-// Times each call on large meshes. Its argument is the number of nodes.
+// Times each call on large meshes. Its arguments are the number of nodes, and `sturdy` or nothing.
 
 import backbone { Backbone, Mesh, Rotation, Wear }
 import random
@@ -6,13 +6,13 @@ import ./shapes
 
 const repairs = 10
 
-fn measure(name: Str, size: Size, links: [(Int, Int)]) {
+fn measure(name: Str, size: Size, links: [(Int, Int)], sturdy: Bool) {
   var rng = random.new(2)
   energy = List.filled_by(size, _ => rng.between(500, 1000))
   mesh = Mesh.with_energy(energy, links)
 
   start = Clock.monotonic()
-  var backbone = Backbone(mesh)
+  var backbone = Backbone(mesh, sturdy)
   selected = Clock.monotonic()
   relays = backbone.relays()
 
@@ -23,8 +23,10 @@ fn measure(name: Str, size: Size, links: [(Int, Int)]) {
   }
 
   mended = Clock.monotonic()
-  rounds = Rotation(mesh, 2, Wear { relaying: 100 }).count()
+  rounds = Rotation(mesh, 2, Wear { relaying: 100 }, sturdy).count()
   planned = Clock.monotonic()
+  weak_points = backbone.weak_points()
+  surveyed = Clock.monotonic()
 
   repair_count = min(repairs, relays.size)
   Console.print("{name}: {links.size} links, {relays.size} relays in {(selected - start).ms()} ms")
@@ -32,22 +34,25 @@ fn measure(name: Str, size: Size, links: [(Int, Int)]) {
     "  a repair: {moved / repair_count} moved, {(mended - selected).ms() / repair_count} ms"
   )
   Console.print("  a round: {(planned - mended).ms() / rounds} ms")
+  Console.print("  weak points: {weak_points.size} in {(surveyed - planned).ms()} ms")
 }
 
 fn main() -> u8 {
-  [argument] = Env.args() else return usage()
+  arguments = Env.args()
+  [argument, ..] = arguments else return usage()
   size = argument.to_int() else return usage()
-  if size < 100 { return usage() }
+  sturdy = arguments is [_, "sturdy"]
+  if size < 100 or (arguments.size > 1 and not sturdy) { return usage() }
 
   var rng = random.new(1)
-  measure("scattered", size, shapes.scattered(edit rng, size, degree: 15.0))
-  measure("grid", size, shapes.grid(size, width: size.isqrt()))
-  measure("ring", size, shapes.ring(size))
-  measure("star", size, shapes.star(size))
+  measure("scattered", size, shapes.scattered(edit rng, size, degree: 15.0), sturdy)
+  measure("grid", size, shapes.grid(size, width: size.isqrt()), sturdy)
+  measure("ring", size, shapes.ring(size), sturdy)
+  measure("star", size, shapes.star(size), sturdy)
   0
 }
 
 fn usage() -> u8 {
-  Log.line("give a number of nodes, 100 or more")
+  Log.line("give a number of nodes, 100 or more, and then `sturdy` or nothing")
   2
 }

@@ -78,6 +78,27 @@ test "long, thin meshes and huge hubs are handled quickly" {
   expect Rotation(mesh, 1, Wear { relaying: 1 }).first()?.relays().size == relay_count
 }
 
+// Many relays here can only be got round by going all along the loop, and a search of the loop for
+// each relay on the way would run out of time.
+test "a sturdy backbone is quickly mended on a long loop, two nodes wide" {
+  set_time_limit(30s)
+  size = 8000
+  links = shapes.grid(size, width: 2) + [(0, size - 2), (1, size - 1)]
+  var backbone = Backbone(Mesh.with_costs(List.filled(size, 1), links), sturdy: true)
+  _ = backbone.mend([:isolate(backbone.relays()[0])])
+  expect backbone.weak_points() == []
+}
+
+test "sturdy backbones are quickly found on long lines and rings, and round a huge hub" {
+  set_time_limit(120s)
+  size = 100_000
+  (links, relay_count) =
+    each((shapes.line(size), size - 2), (shapes.ring(size), size), (shapes.star(size), 1))
+
+  mesh = Mesh.with_costs(List.filled(size, 1), links)
+  expect Backbone(mesh, sturdy: true).relays().size == relay_count
+}
+
 // A pass over the gateway's links for each piece would run out of time.
 test "a new gateway joins many pieces quickly" {
   set_time_limit(30s)

@@ -3,7 +3,7 @@
 import backbone { Backbone, Change, Mesh, Node, Repair }
 import random
 import /bench/shapes
-import ./model { World, relays_of }
+import ./model { World, relays_for, relays_of }
 
 const unreached = 1000
 
@@ -31,7 +31,7 @@ fn distances(world: World, starts: [Int]) -> List<Int> {
 
 // A ladder whose ends are joined, with some links missing and a few barred nodes. Its paths and
 // loops are long, where a mesh with random links has every node near every other.
-fn random_ladder(edit rng: random.Rng) -> World {
+fn random_ladder(edit rng: random.Rng, is_sturdy: Bool) -> World {
   size = rng.between(8, 40)
   ladder = shapes.grid(size, width: rng.between(2, 4)) + [(0, size - 1)]
   World {
@@ -39,6 +39,7 @@ fn random_ladder(edit rng: random.Rng) -> World {
     levels: List.filled_by(size, _ => rng.below(9)),
     links: ladder.filter(_ => rng.chance(0.85)),
     barred: List.filled_by(rng.below(3), _ => rng.below(size)),
+    is_sturdy,
   }
 }
 
@@ -92,10 +93,10 @@ fn World.restate(self, node: Int) -> List<Change> {
     + [:set_level(node, @levels[node]), if @barred.has(node) { :bar(node) } else { :unbar(node) }]
 }
 
-fn random_mendings(seed: u64) -> List<Mending> {
+fn random_mendings(seed: u64, is_sturdy: Bool) -> List<Mending> {
   var rng = random.new(seed)
-  var world = random_ladder(edit rng)
-  var backbone = Backbone(world.mesh()), mendings = List<Mending>()
+  var world = random_ladder(edit rng, is_sturdy)
+  var backbone = world.backbone(), mendings = List<Mending>()
   for _ in 0..8 {
     (old_world, before) = (world, backbone)
     changes = if rng.chance(0.7) {
@@ -112,16 +113,11 @@ fn random_mendings(seed: u64) -> List<Mending> {
   mendings
 }
 
-// Whether the others are connected, and serve the same nodes as the relays.
-fn can_stand_in(world: World, others: [Int], relays: [Int]) -> Bool {
-  world.is_connected(others) and world.served(others) == world.served(relays)
-}
-
 test "a piece that no change alters is left alone" (seed: u64) {
-  for mending in random_mendings(seed) {
+  for mending in random_mendings(seed, is_sturdy: each(false, true)) {
     for node, hops in mending.hops {
       if hops == unreached {
-        expect mending.after.relay_of(node) == mending.before.relay_of(node)
+        expect relays_for(mending.after, node) == relays_for(mending.before, node)
       }
     }
   }
@@ -132,7 +128,10 @@ test "a piece that no change alters is left alone" (seed: u64) {
 test "no relay is added more than two hops beyond where the nearest repair would reach" (
   seed: u64,
 ) {
-  for Mending { world, hops, before, after } in random_mendings(seed) {
+  for Mending { world, hops, before, after } in random_mendings(
+    seed,
+    is_sturdy: each(false, true),
+  ) {
     old_relays = relays_of(before)
     for piece in world.pieces() {
       here = relays_of(after).filter(relay => piece.has(relay))
@@ -141,13 +140,34 @@ test "no relay is added more than two hops beyond where the nearest repair would
       nearer = piece.filter(
         node => world.can_relay(node) and (old_relays.has(node) or hops[node] < farthest - 2)
       )
-      expect not nearer.any(start => can_stand_in(world, world.reached(start, nearer), here))
+      expect not nearer.any(start => world.can_stand_in(world.reached(start, nearer), here))
+    }
+  }
+}
+
+// Nodes that had no service are left out, since they need relays however far away they are.
+test "a sturdy repair adds no relay if nearer nodes could do its work" (seed: u64) {
+  for Mending { world, hops, before, after } in random_mendings(seed, is_sturdy: true) {
+    old_relays = relays_of(before)
+    for piece in world.pieces() {
+      here = relays_of(after).filter(relay => piece.has(relay))
+      for added in here.filter(relay => not old_relays.has(relay)) {
+        if relays_for(before, added).0 is none { continue }
+        others = world.side_of(here).filter(node => {
+          node != added and (here.has(node) or old_relays.has(node) or hops[node] < hops[added])
+        })
+
+        expect not world.can_stand_in(others, here)
+      }
     }
   }
 }
 
 test "no relay is retired if a nearer one could have been, or a costlier one as near" (seed: u64) {
-  for Mending { world, hops, before, after } in random_mendings(seed) {
+  for Mending { world, hops, before, after } in random_mendings(
+    seed,
+    is_sturdy: each(false, true),
+  ) {
     old_relays = relays_of(before)
     turns = world.nodes().map(node => (hops[node], -world.levels[node]))
     for piece in world.pieces() {
@@ -155,7 +175,7 @@ test "no relay is retired if a nearer one could have been, or a costlier one as 
       for retired in old_relays.filter(relay => piece.has(relay) and not here.has(relay)) {
         if not world.can_relay(retired) { continue }
         for kept in here.filter(relay => old_relays.has(relay) and turns[relay] < turns[retired]) {
-          expect not can_stand_in(world, here.filter(relay => relay != kept) + [retired], here)
+          expect not world.can_stand_in(here.filter(relay => relay != kept) + [retired], here)
         }
       }
     }
@@ -163,13 +183,13 @@ test "no relay is retired if a nearer one could have been, or a costlier one as 
 }
 
 test "no relay is added if the old ones could have done its work" (seed: u64) {
-  for Mending { world, before, after, .. } in random_mendings(seed) {
+  for Mending { world, before, after, .. } in random_mendings(seed, is_sturdy: each(false, true)) {
     old_relays = relays_of(before).filter(relay => world.can_relay(relay))
     for piece in world.pieces() {
       here = relays_of(after).filter(relay => piece.has(relay))
       for added in here.filter(relay => not old_relays.has(relay)) {
         others = piece.filter(node => node != added and (here.has(node) or old_relays.has(node)))
-        expect not others.any(start => can_stand_in(world, world.reached(start, others), here))
+        expect not others.any(start => world.can_stand_in(world.reached(start, others), here))
       }
     }
   }
@@ -177,8 +197,12 @@ test "no relay is added if the old ones could have done its work" (seed: u64) {
 
 test "a repair is the same with or without changes that do nothing, and new levels" (seed: u64) {
   var rng = random.new(seed)
-  var world = World { ..random_ladder(edit rng), measure: each(:cost, :energy) }
-  var backbone = Backbone(world.mesh())
+  var world = World {
+    ..random_ladder(edit rng, is_sturdy: each(false, true)),
+    measure: each(:cost, :energy),
+  }
+
+  var backbone = world.backbone()
   for _ in 0..8 {
     levels = world.report_levels(edit rng)
     changes = if rng.chance(0.5) {

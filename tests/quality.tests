@@ -23,12 +23,18 @@ fn least_cost(world: World) -> Int {
 
 test "on small meshes, backbones cost little more than the best possible" {
   set_time_limit(120s)
-  max_cost = each(1, 9)
+  (max_cost, is_sturdy) = (each(1, 9), each(false, true))
   var rng = random.new(1), found = 0, best = 0
   for _ in 0..50 {
     levels = List.filled_by(10, _ => rng.between(1, max_cost))
-    world = World { measure: :cost, levels, links: shapes.scattered(edit rng, 10, degree: 7.0) }
-    found += cost_of(world, relays_of(Backbone(world.mesh())))
+    world = World {
+      measure: :cost,
+      levels,
+      links: shapes.scattered(edit rng, 10, degree: 7.0),
+      is_sturdy,
+    }
+
+    found += cost_of(world, relays_of(world.backbone()))
     best += least_cost(world)
   }
 
@@ -40,7 +46,8 @@ test "a repair moves few relays, and many repairs don't swell the backbone" {
   var rng = random.new(1)
   links = shapes.scattered(edit rng, 500, degree: 15.0)
   mesh = Mesh.with_costs(List.filled(500, 1), links)
-  var backbone = Backbone(mesh), moved = 0
+  sturdy = each(false, true)
+  var backbone = Backbone(mesh, sturdy), moved = 0
   for _ in 0..300 {
     relay = rng.choice(backbone.relays()) else panic("the mesh has relays")
     repair = backbone.mend([:isolate(relay)])
@@ -49,7 +56,21 @@ test "a repair moves few relays, and many repairs don't swell the backbone" {
   }
 
   expect moved <= 300 * 2
-  expect backbone.relays().size <= Backbone(mesh).relays().size * 110 / 100
+  expect backbone.relays().size <= Backbone(mesh, sturdy).relays().size * 110 / 100
+}
+
+test "on scattered radios, a sturdy backbone or round has at most twice the plain number of relays" {
+  (degree, least_energy) = (each(8.0, 15.0, 40.0), each(1, 500, 1000))
+  var rng = random.new(1)
+  energy = List.filled_by(500, _ => rng.between(least_energy, 1000))
+  mesh = Mesh.with_energy(energy, shapes.scattered(edit rng, 500, degree))
+  expect Backbone(mesh, sturdy: true).relays().size <= 2 * Backbone(mesh).relays().size
+
+  [plain, sturdy] = [false, true].map(is_sturdy => {
+    Rotation(mesh, 3, Wear { relaying: 1 }, is_sturdy).map(round => round.relays().size).sum()
+  }) else panic("there are two")
+
+  expect sturdy <= 2 * plain
 }
 
 test "with rotation, the first battery lasts several times as long" {

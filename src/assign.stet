@@ -2,6 +2,7 @@
 
 import ./mesh { Mesh, Node }
 import ./rules { can_use, is_assignment, is_right_relay, keeps_what_it_can }
+import ./sturdy_rules { are_backups, keeps_its_backup }
 
 // A relay serves itself. Any other node keeps its previous relay if it can, and otherwise gets its
 // least tired neighbor among the relays, if it has one.
@@ -23,6 +24,7 @@ fn relay_for(mesh: Mesh, is_relay: [Bool], node: Node, previous: Node?) -> Node?
   if is_relay[node] { node } else { relay_beside(mesh, is_relay, node, previous, except: none) }
 }
 
+// Of the relays beside a node, leaving one out, the previous one or else the least tired.
 inline fn relay_beside(
   mesh: Mesh,
   is_relay: [Bool],
@@ -30,6 +32,16 @@ inline fn relay_beside(
   previous: Node?,
   except: Node?,
 ) -> Node? {
+  proved require node < is_relay.size == mesh.neighbors.size
+  claim match result {
+    some(relay) => mesh.neighbors[node].has(relay) and is_relay[relay] and except != relay
+    none => every other in mesh.neighbors[node] { not is_relay[other] or except == other }
+  }
+
+  claim if previous is some(relay) and can_use(mesh, is_relay, node, relay) and except != relay {
+    result == relay
+  }
+
   var best: Node? = none
   for neighbor in mesh.neighbors[node] {
     if not is_relay[neighbor] or except == neighbor { continue }
@@ -41,34 +53,42 @@ inline fn relay_beside(
   best
 }
 
-// Each node's relay as its radio has it before a repair: the previous one if it's still a relay
-// beside the node, and otherwise the backup.
-internal fn switched_over(
+// Gives each node a relay and then a backup. A node that's lost its relay has already switched to
+// its backup, so that counts as its previous one. A backup that can't be kept is replaced by the
+// least tired of the other relays beside the node.
+internal fn assign_with_backups(
   mesh: Mesh,
   is_relay: [Bool],
   previous: [Node?],
-  backups: [Node?],
-) -> List<Node?> {
-  List.filled_by(mesh.node_count(), node => {
-    is_kept =
-      mesh.neighbors[node].any(neighbor => previous[node] == neighbor and is_relay[neighbor])
-    if is_kept { previous[node] } else { backups[node] }
-  })
-}
+  previous_backups: [Node?],
+) -> (List<Node?>, List<Node?>) {
+  require previous.size == previous_backups.size == is_relay.size == mesh.node_count()
+  proved require every node, backup in previous_backups {
+    backup is none or backup != previous[node]
+  }
 
-// A non-relay keeps its previous backup if it can, and otherwise gets the least tired of the relays
-// beside it apart from its own, if there are any.
-internal fn assign_backups(
-  mesh: Mesh,
-  is_relay: [Bool],
-  assigned: [Node?],
-  previous: [Node?],
-) -> List<Node?> {
-  List.filled_by(mesh.node_count(), node => {
-    if is_relay[node] {
-      none
-    } else {
-      relay_beside(mesh, is_relay, node, previous[node], except: assigned[node])
-    }
+  claim is_assignment(mesh, is_relay, result.0) and are_backups(mesh, is_relay, result.0, result.1)
+  claim keeps_what_it_can(mesh, is_relay, previous, result.0)
+  claim every node in 0..is_relay.size {
+    keeps_its_backup(
+      mesh,
+      is_relay,
+      node,
+      (previous[node], previous_backups[node]),
+      (result.0[node], result.1[node]),
+    )
+  }
+
+  in_use = List.filled_by(mesh.node_count(), node => {
+    is_kept = previous[node] is some(relay) and mesh.neighbors[node].has(relay) and is_relay[relay]
+    if is_kept { previous[node] } else { previous_backups[node] }
   })
+
+  assigned = assign(mesh, is_relay, in_use)
+  backups = List.filled_by(mesh.node_count(), node => {
+    if is_relay[node] { return none }
+    relay_beside(mesh, is_relay, node, previous_backups[node], except: assigned[node])
+  })
+
+  (assigned, backups)
 }

@@ -10,7 +10,7 @@ import ./lemmas
 import ./mesh { Mesh, Node }
 import ./rules {
   are_all_able, are_components, are_islands, are_pieces, are_relays_connected, follows_labels,
-  is_able, is_served, is_subset, keeps_backbones, keeps_links, keeps_links_among, meets_the_rules,
+  is_able, is_served, is_subset, keeps_backbones, keeps_links, keeps_links_among, serves_its_best,
   served_in, serves_all, strands_fewest,
 }
 
@@ -86,7 +86,7 @@ internal fn candidates(
   proved require is_relay.size == had_service.size == mesh.neighbors.size
   proved require are_pieces(mesh, pieces)
   claim are_islands(mesh, pieces, result) and strands_fewest(mesh, pieces, result)
-  claim if meets_the_rules(mesh, pieces, is_relay) {
+  claim if serves_its_best(mesh, pieces, is_relay) {
     is_subset(is_relay, result) and serves_all(mesh, is_relay, result)
   }
 

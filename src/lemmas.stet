@@ -21,12 +21,15 @@ internal proof fn rules_hold(
 ) {
   require keeps_links(mesh, pieces), are_islands(mesh, pieces, is_candidate)
   require strands_fewest(mesh, pieces, is_candidate)
-  require is_backbone_of(mesh, is_relay, is_candidate), is_assignment(mesh, is_relay, assigned)
-  claim are_all_able(mesh, is_relay) and are_relays_connected(mesh, pieces, is_relay)
+  require is_subset(is_relay, is_candidate), serves_all(mesh, is_relay, is_candidate)
+  require is_assignment(mesh, is_relay, assigned)
+  claim are_all_able(mesh, is_relay) and strands_fewest(mesh, pieces, is_relay)
   claim has_relay_in_each_piece(mesh, pieces, is_relay) and is_service_spread(mesh, assigned)
-  claim has_no_spare_relay(mesh, pieces, is_relay) and strands_fewest(mesh, pieces, is_relay)
+  claim if is_backbone_of(mesh, is_relay, is_candidate) {
+    are_relays_connected(mesh, pieces, is_relay) and has_no_spare_relay(mesh, pieces, is_relay)
+  }
 
-  pruned_has_no_spare(mesh, pieces, is_relay)
+  if is_pruned(mesh, is_relay) { pruned_has_no_spare(mesh, pieces, is_relay) }
   serve_as_many(mesh, pieces, is_relay, is_candidate)
   prove every node in 0..pieces.size {
     (assigned[node] is not none) == is_served(mesh, is_relay, node)

@@ -264,12 +264,16 @@ internal spec fn are_stand_ins(mesh: Mesh, is_relay: [Bool], relay: Int, rivals:
   }
 }
 
-// The relays would do as a backbone.
-internal spec fn meets_the_rules(mesh: Mesh, pieces: [Node], is_relay: [Bool]) -> Bool {
+// The relays keep the rules that plain and sturdy backbones share.
+internal spec fn serves_its_best(mesh: Mesh, pieces: [Node], is_relay: [Bool]) -> Bool {
   are_all_able(mesh, is_relay)
     and are_relays_connected(mesh, pieces, is_relay)
     and strands_fewest(mesh, pieces, is_relay)
-    and has_no_spare_relay(mesh, pieces, is_relay)
+}
+
+// The relays would do as a plain backbone.
+internal spec fn meets_the_rules(mesh: Mesh, pieces: [Node], is_relay: [Bool]) -> Bool {
+  serves_its_best(mesh, pieces, is_relay) and has_no_spare_relay(mesh, pieces, is_relay)
 }
 
 // Some relays may have been dropped, which has left no node unserved and split no piece's relays.

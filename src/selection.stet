@@ -1,6 +1,6 @@
 // A mesh together with its relays.
 
-import ./assign { assign, assign_backups, switched_over }
+import ./assign { assign, assign_with_backups }
 import ./grow { grow }
 import ./hops { hops_from, nearest_first }
 import ./islands
@@ -16,6 +16,9 @@ import ./rules {
   strands_fewest, is_weak_point,
 }
 import ./sturdy as sturdiness { few_sturdy_relays, least_tired_sturdy_relays, mended_sturdy_relays }
+import ./sturdy_rules {
+  are_backups, is_just_sturdy, keeps_its_backup, meets_the_sturdy_rules, rests_the_tired_sturdily,
+}
 
 pub type Backbone {
   pub readonly mesh: Mesh,
@@ -43,6 +46,13 @@ pub type Backbone {
   claim strands_fewest(@mesh, @pieces, @relay_flags)
   // No single relay can be dropped.
   claim @is_sturdy or has_no_spare_relay(@mesh, @pieces, @relay_flags)
+  // A sturdy backbone survives the loss of a relay, and wouldn't with any one relay fewer.
+  claim if @is_sturdy { is_just_sturdy(@mesh, @pieces, @relay_flags) }
+  claim if @is_sturdy {
+    are_backups(@mesh, @relay_flags, @assigned, @backups)
+  } else {
+    @backups.is_empty()
+  }
 
 // What a repair changed. Each list is in ascending order.
 pub data Repair {
@@ -63,6 +73,7 @@ spec fn is_report(repair: Repair, before: Backbone, after: Backbone) -> Bool {
     and is_ascending(repair.retired)
     and is_ascending(repair.reassigned)
     and is_ascending(repair.newly_stranded)
+    and is_ascending(repair.backup_changed)
     and every node: Node {
       was_relay = before.relay_flags.get(node) == true
       is_relay = after.relay_flags.get(node) == true
@@ -71,6 +82,8 @@ spec fn is_report(repair: Repair, before: Backbone, after: Backbone) -> Bool {
         and repair.reassigned.has(node) == (after.relay_or_none(node) != before.relay_or_none(node))
         and repair.newly_stranded.has(node)
           == (after.is_stranded(node) and not before.is_stranded(node))
+        and repair.backup_changed.has(node)
+          == (after.backup_or_none(node) != before.backup_or_none(node))
     }
 }
 
@@ -81,6 +94,23 @@ spec fn padded(is_relay: [Bool], node_count: Int) -> [Bool] {
 
 spec fn Backbone.relay_or_none(self, node: Node) -> Node? {
   if node < @assigned.size { @relay_of(node) } else { none }
+}
+
+spec fn Backbone.backup_or_none(self, node: Node) -> Node? {
+  if node < @assigned.size { @backup_of(node) } else { none }
+}
+
+spec fn Backbone.relay_and_backup(self, node: Node) -> (Node?, Node?) {
+  (@relay_or_none(node), @backup_or_none(node))
+}
+
+// These relays would do as well as the backbone's own.
+spec fn Backbone.could_have(self, is_relay: [Bool]) -> Bool {
+  if @is_sturdy {
+    meets_the_sturdy_rules(@mesh, @pieces, is_relay)
+  } else {
+    meets_the_rules(@mesh, @pieces, is_relay)
+  }
 }
 
 spec fn Backbone.is_stranded(self, node: Node) -> Bool {
@@ -106,7 +136,11 @@ internal fn Backbone.resting_the_tired(take mesh: Mesh, is_sturdy: Bool) -> Back
 }
 
 internal spec fn Backbone.rests_the_tired(self) -> Bool {
-  rests_the_tired(@mesh, @pieces, @relay_flags)
+  if @is_sturdy {
+    rests_the_tired_sturdily(@mesh, @pieces, @relay_flags)
+  } else {
+    rests_the_tired(@mesh, @pieces, @relay_flags)
+  }
 }
 
 type Aim = few | least_tired
@@ -126,13 +160,13 @@ fn Backbone.choose(take mesh: Mesh, aim: Aim, is_sturdy: Bool) -> Backbone {
   }
 
   nothing: List<Node?> = List.filled(mesh.node_count(), none)
-  assigned = assign(mesh, is_relay, previous: nothing)
-  backups: List<Node?> = if is_sturdy {
-    assign_backups(mesh, is_relay, assigned, previous: nothing)
+  (assigned, backups): (List<Node?>, List<Node?>) = if is_sturdy {
+    assign_with_backups(mesh, is_relay, previous: nothing, previous_backups: nothing)
   } else {
-    []
+    (assign(mesh, is_relay, previous: nothing), [])
   }
 
+  proof sturdiness.sturdy_rules_hold(mesh, pieces, is_candidate, is_relay)
   proof lemmas.rules_hold(mesh, pieces, is_candidate, is_relay, assigned)
   proof lemmas.the_tired_rest(mesh, pieces, is_candidate, is_relay)
   Backbone { mesh, is_sturdy, relay_flags: is_relay, assigned, backups, pieces }
@@ -150,8 +184,19 @@ pub fn Backbone.mend(edit self, changes: [Change]) -> Repair fails Problem {
     keeps_what_it_can(@mesh, @relay_flags, old @assigned, @assigned)
   }
 
+  claim @is_sturdy == old @is_sturdy
+  claim every node in 0..@mesh.neighbors.size {
+    keeps_its_backup(
+      @mesh,
+      @relay_flags,
+      node,
+      (old self).relay_and_backup(node),
+      @relay_and_backup(node),
+    )
+  }
+
   // No relay moves if the old ones still meet the rules.
-  claim if succeeds and meets_the_rules(@mesh, @pieces, padded(old @relay_flags, @pieces.size)) {
+  claim if succeeds and @could_have(padded(old @relay_flags, @pieces.size)) {
     @relay_flags == padded(old @relay_flags, @pieces.size)
   }
 
@@ -160,6 +205,8 @@ pub fn Backbone.mend(edit self, changes: [Change]) -> Repair fails Problem {
     proof lemmas.pieces_survive(old @mesh, @mesh, @pieces, @relay_flags, @assigned)
     proof lemmas.none_becomes_spare(old @mesh, @mesh, @pieces, @relay_flags, @assigned)
     proof lemmas.fewest_stay_stranded(old @mesh, @mesh, @pieces, @relay_flags, @assigned)
+    prove if @is_sturdy { sturdiness.has_same_reach(old @mesh, @mesh) }
+    proof sturdiness.levels_dont_matter(old @mesh, @mesh, @pieces, @relay_flags)
     return Repair {}
   }
 
@@ -177,22 +224,19 @@ pub fn Backbone.mend(edit self, changes: [Change]) -> Repair fails Problem {
   @pieces = islands.piece_labels(@mesh)
   had_service = previous.map(relay => relay is not none)
   is_candidate = islands.candidates(@mesh, @pieces, was_relay, had_service)
-  is_relay = if @is_sturdy {
-    mended_sturdy_relays(@mesh, is_candidate, was_relay, had_service, altered)
-  } else {
-    mended_relays(@mesh, is_candidate, was_relay, altered)
-  }
-
-  @relay_flags = is_relay
   var previous_backups = copy @backups
   if @is_sturdy {
     previous_backups.grow_to(@mesh.node_count(), none)
-    @assigned = assign(@mesh, is_relay, switched_over(@mesh, is_relay, previous, previous_backups))
-    @backups = assign_backups(@mesh, is_relay, @assigned, previous_backups)
+    @relay_flags = mended_sturdy_relays(@mesh, is_candidate, was_relay, had_service, altered)
+    (@assigned, @backups) = assign_with_backups(@mesh, @relay_flags, previous, previous_backups)
+    proof sturdiness.just_sturdy_are_pruned(@mesh, @pieces, is_candidate, was_relay)
+    proof sturdiness.sturdy_rules_hold(@mesh, @pieces, is_candidate, @relay_flags)
   } else {
-    @assigned = assign(@mesh, is_relay, previous)
+    @relay_flags = mended_relays(@mesh, is_candidate, was_relay, altered)
+    @assigned = assign(@mesh, @relay_flags, previous)
   }
 
+  is_relay = @relay_flags
   proof lemmas.rules_hold(@mesh, @pieces, is_candidate, is_relay, @assigned)
 
   Repair {

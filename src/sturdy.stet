@@ -3,18 +3,38 @@
 // The candidates are sturdy if they all relay, and sturdy relays stay so if more join them. So it's
 // enough to start with them all and try dropping each just once. The order decides which stay.
 
+part proofs/sturdy
+
 import ./detours { is_bypassed }
 import ./hops { hops_from, nearest_first }
-import ./mesh { Mesh, Node, flagged_nodes }
+import ./lemmas
+import ./mesh { Mesh, Node, flagged_nodes, has_no_repeats }
+import ./rules {
+  are_all_able, are_islands, are_relays_connected, are_stand_ins, is_able, is_most_tired_first,
+  is_served, is_subset, keeps_links, keeps_links_among, serves_all, serves_its_best,
+}
+import ./sturdy_rules {
+  are_joined, can_replace, has_bypass, has_two_relays, hears_enough, is_just_sturdy, is_sturdy_on,
+  meets_the_sturdy_rules, rests_the_tired_sturdily, side_of, survives, without,
+}
 
 // Selecting is the same as mending a backbone that has no relays and serves nobody.
 internal fn few_sturdy_relays(mesh: Mesh, is_candidate: [Bool]) -> List<Bool> {
+  proved require is_candidate.size == mesh.neighbors.size
+  claim is_pruned_sturdily(mesh, is_candidate, result)
+
   nobody = List.filled(mesh.node_count(), false)
   mended_sturdy_relays(mesh, is_candidate, was_relay: nobody, had_service: nobody, altered: [])
 }
 
 internal fn least_tired_sturdy_relays(mesh: Mesh, is_candidate: [Bool]) -> List<Bool> {
-  prune_sturdily(mesh, is_candidate, mesh.most_tired_first(flagged_nodes(is_candidate)))
+  proved require is_candidate.size == mesh.neighbors.size
+  claim is_pruned_sturdily(mesh, is_candidate, result)
+  claim has_no_stand_ins(mesh, is_candidate, result)
+
+  order = mesh.most_tired_first(flagged_nodes(is_candidate))
+  prove is_most_tired_first(mesh, order)
+  prune_sturdily(mesh, is_candidate, order)
 }
 
 // The old relays are judged last, so that a new one only stays if they can't do its work. Where
@@ -26,16 +46,32 @@ internal fn mended_sturdy_relays(
   had_service: [Bool],
   altered: [Node],
 ) -> List<Bool> {
+  require is_candidate.size == was_relay.size == had_service.size == mesh.node_count()
+  proved require every node in altered { node < mesh.neighbors.size }
+  claim is_pruned_sturdily(mesh, is_candidate, result)
+  claim if is_pruned_sturdily(mesh, is_candidate, was_relay) { result == was_relay }
+
   hops = hops_from(mesh, altered)
   others = mesh.nodes_where(node => is_candidate[node] and not was_relay[node])
   kept = mesh.nodes_where(node => is_candidate[node] and was_relay[node])
   order = least_wanted_first(mesh, hops, had_service, others) + nearest_first(mesh, hops, kept)
-  prune_sturdily(mesh, is_candidate, order)
+  prove every at, node in order {
+    is_candidate.get(node) == true and was_relay[node] == (at >= others.size)
+  }
+
+  is_relay = prune_sturdily(mesh, is_candidate, order)
+  proof old_relays_stay(mesh, is_candidate, was_relay, is_relay, order, others.size)
+  is_relay
 }
 
 // The farthest from a change come first, and then those with the highest price for each node that
 // they could newly serve. Where there was no service, relays are needed however far away that is.
 fn least_wanted_first(mesh: Mesh, hops: [Size], had_service: [Bool], nodes: [Node]) -> List<Node> {
+  proved require hops.size == had_service.size == mesh.neighbors.size
+  proved require every node in nodes { node < hops.size }
+  claim every node in nodes { result.has(node) }
+  claim is_permutation(result, nodes)
+
   prices = List.filled_by(mesh.node_count(), node => {
     mesh.price(node) / F64(1 + mesh.neighbors[node].count(other => not had_service[other]))
   })
@@ -48,12 +84,28 @@ fn least_wanted_first(mesh: Mesh, hops: [Size], had_service: [Bool], nodes: [Nod
 
 // Goes through the candidates in `order`, and drops each one that's spare when its turn comes.
 fn prune_sturdily(mesh: Mesh, is_candidate: [Bool], order: [Node]) -> List<Bool> {
+  proved require is_candidate.size == mesh.neighbors.size and has_no_repeats(order)
+  proved require every node in order { is_candidate.get(node) == true }
+  proved require every node in 0..is_candidate.size { order.has(node) or not is_candidate[node] }
+  claim is_pruned_sturdily(mesh, is_candidate, result)
+  claim is_pruned_in_order(mesh, is_candidate, result, order, order.size)
+
   var is_relay = copy is_candidate
-  for node in order {
+  for at, node in order {
+    invariant is_robust(mesh, is_candidate, is_relay)
+    invariant is_pruned_in_order(mesh, is_candidate, is_relay, order, at)
+    invariant every other in 0..is_relay.size {
+      is_relay[other] or not is_candidate[other] or order[..at].has(other)
+    }
+
+    spec before = is_relay
+    proof spare_shows_beside(mesh, is_candidate, before, node)
     is_relay[node] = false
     is_spare =
       all_hear_enough(mesh, is_candidate, is_relay, node) and is_bypassed(mesh, node, edit is_relay)
     is_relay[node] = not is_spare
+    prove is_relay == if is_spare { without(before, node) } else { before }
+    proof one_more_turn(mesh, is_candidate, before, is_relay, order, at)
   }
 
   is_relay
@@ -61,16 +113,24 @@ fn prune_sturdily(mesh: Mesh, is_candidate: [Bool], order: [Node]) -> List<Bool>
 
 // Whether a candidate that's just been dropped, and the non-relays beside it, hear enough relays.
 fn all_hear_enough(mesh: Mesh, is_candidate: [Bool], is_relay: [Bool], dropped: Node) -> Bool {
+  proved require dropped < is_relay.size
+    and is_relay.size == is_candidate.size == mesh.neighbors.size
+  proved require is_candidate[dropped] and not is_relay[dropped]
+  claim result == is_unmissed(mesh, is_candidate, is_relay, dropped)
+
   neighbors = mesh.neighbors[dropped]
-  able_count = neighbors.count(node => is_candidate[node])
+  has_all_it_can = neighbors.any(node => is_relay[node])
+    and neighbors.all(node => is_relay[node] or not is_candidate[node])
 
   // One relay is never enough for a neighbor, since the dropped node is a second that's able.
-  (hears_two(mesh, is_relay, dropped)
-      or (able_count == 1 and neighbors.any(node => is_relay[node])))
+  (has_all_it_can or hears_two(mesh, is_relay, dropped))
     and neighbors.all(node => is_relay[node] or hears_two(mesh, is_relay, node))
 }
 
 fn hears_two(mesh: Mesh, is_relay: [Bool], node: Node) -> Bool {
+  proved require node < is_relay.size == mesh.neighbors.size
+  claim result == has_two_relays(mesh, is_relay, node)
+
   neighbors = mesh.neighbors[node]
   first = neighbors.find_where(other => is_relay[other]) else return false
   neighbors[first + 1..].any(other => is_relay[other])

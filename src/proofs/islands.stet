@@ -260,11 +260,11 @@ proof fn good_relays_stay(
     }
   }
 
-  claim if meets_the_rules(mesh, pieces, is_relay) {
+  claim if serves_its_best(mesh, pieces, is_relay) {
     is_subset(is_relay, is_candidate) and serves_all(mesh, is_relay, is_candidate)
   }
 
-  if not meets_the_rules(mesh, pieces, is_relay) { return }
+  if not serves_its_best(mesh, pieces, is_relay) { return }
 
   prove follows_labels(pieces, islands)
   prove every relay in 0..pieces.size {

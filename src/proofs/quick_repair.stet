@@ -45,7 +45,6 @@ internal proof fn none_becomes_spare(
   assigned: [Node?],
 ) {
   require before.neighbors.size == is_relay.size, after.neighbors.size == is_relay.size
-  require has_no_spare_relay(before, pieces, is_relay)
   require is_assignment(before, is_relay, assigned), is_assignment(after, is_relay, assigned)
   require every a in 0..is_relay.size {
     every b in after.neighbors[a] {
@@ -53,7 +52,9 @@ internal proof fn none_becomes_spare(
     }
   }
 
-  claim has_no_spare_relay(after, pieces, is_relay)
+  claim if has_no_spare_relay(before, pieces, is_relay) {
+    has_no_spare_relay(after, pieces, is_relay)
+  }
 
   prove every relay in 0..is_relay.size {
     if is_relay[relay] and serves_alone(before, is_relay, relay) {

@@ -9,11 +9,12 @@ internal proof fn the_tired_rest(
   is_relay: [Bool],
 ) {
   require keeps_links(mesh, pieces), are_islands(mesh, pieces, is_candidate)
-  require is_backbone_of(mesh, is_relay, is_candidate)
-  claim if is_pruned_tired_first(mesh, is_candidate, is_relay) {
+  claim if is_backbone_of(mesh, is_relay, is_candidate)
+      and is_pruned_tired_first(mesh, is_candidate, is_relay) {
     rests_the_tired(mesh, pieces, is_relay)
   }
 
+  if not is_backbone_of(mesh, is_relay, is_candidate) { return }
   if not is_pruned_tired_first(mesh, is_candidate, is_relay) { return }
   prove every relay in 0..is_relay.size {
     every rivals: List<Bool> {
@@ -33,7 +34,12 @@ internal proof fn the_tired_rest(
 }
 
 // Connected relays that serve an island are on it.
-proof fn rivals_are_candidates(mesh: Mesh, pieces: [Node], is_candidate: [Bool], rivals: [Bool]) {
+internal proof fn rivals_are_candidates(
+  mesh: Mesh,
+  pieces: [Node],
+  is_candidate: [Bool],
+  rivals: [Bool],
+) {
   require keeps_links(mesh, pieces), are_islands(mesh, pieces, is_candidate)
   require are_all_able(mesh, rivals),
     are_relays_connected(mesh, pieces, rivals),

@@ -1,0 +1,415 @@
+// The terms and steps for the claims about choosing sturdy relays.
+
+part of sturdy
+
+// The relays are candidates, serve them all, and are as well connected as they are, with or without
+// any one node. For whole islands, that's the same as doing all the work of a sturdy backbone.
+spec fn is_robust(mesh: Mesh, side: [Bool], is_relay: [Bool]) -> Bool {
+  is_subset(is_relay, side)
+    and side.size == mesh.neighbors.size
+    and (every node in 0..side.size { is_looked_after(mesh, side, is_relay, node) })
+    and every lost: Node { survives(mesh, side, is_relay, lost) }
+}
+
+spec fn is_looked_after(mesh: Mesh, side: [Bool], is_relay: [Bool], node: Int) -> Bool {
+  hears_enough(mesh, side, is_relay, node) and (not side[node] or is_served(mesh, is_relay, node))
+}
+
+internal spec fn is_pruned_sturdily(mesh: Mesh, side: [Bool], is_relay: [Bool]) -> Bool {
+  is_robust(mesh, side, is_relay) and every relay in 0..is_relay.size {
+    if is_relay[relay] and relay < mesh.neighbors.size {
+      not is_robust(mesh, side, without(is_relay, relay))
+    }
+  }
+}
+
+// Each of the first `count` nodes that's been kept could only go if one that was dropped before it
+// came back.
+spec fn is_pruned_in_order(
+  mesh: Mesh,
+  side: [Bool],
+  is_relay: [Bool],
+  order: [Node],
+  count: Int,
+) -> Bool {
+  is_subset(is_relay, side)
+    and count <= order.size
+    and (every node in order { node < side.size })
+    and every at in 0..count {
+      every rivals: List<Bool> {
+        if is_relay[order[at]] and is_robust(mesh, side, rivals) and not rivals[order[at]] {
+          any earlier in 0..at { rivals[order[earlier]] and not is_relay[order[earlier]] }
+        }
+      }
+    }
+}
+
+internal spec fn has_no_stand_ins(mesh: Mesh, side: [Bool], is_relay: [Bool]) -> Bool {
+  every relay in 0..is_relay.size {
+    every rivals: List<Bool> {
+      if is_relay[relay] and are_stand_ins(mesh, is_relay, relay, rivals) {
+        not is_robust(mesh, side, rivals)
+      }
+    }
+  }
+}
+
+proof fn stays_joined(mesh: Mesh, part: [Bool], whole: [Bool], a: Node, b: Node) {
+  require is_subset(part, whole), are_joined(mesh, part, a, b)
+  claim are_joined(mesh, whole, a, b)
+
+  prove every groups: List<Node> {
+    if keeps_links_among(mesh, whole, groups) { keeps_links_among(mesh, part, groups) }
+  }
+}
+
+// A node that's joined to another has a member beside it.
+proof fn has_a_way_out(mesh: Mesh, is_member: [Bool], a: Node, b: Node) {
+  require is_member.size == mesh.neighbors.size, a < is_member.size, b < is_member.size, a != b
+  require are_joined(mesh, is_member, a, b)
+  claim any other in mesh.neighbors[a] { is_member[other] }
+
+  alone = is_member.map(_ => Node(0)).with_item_at(a, 1)
+  prove not keeps_links_among(mesh, is_member, alone)
+}
+
+// A candidate that the side joins to another is a relay, or has one beside it that isn't lost.
+proof fn has_a_relay_left(
+  mesh: Mesh,
+  side: [Bool],
+  is_relay: [Bool],
+  lost: Node,
+  a: Node,
+  b: Node,
+) {
+  require is_subset(is_relay, side),
+    is_looked_after(mesh, side, is_relay, a),
+    b < side.size,
+    a != b,
+    a != lost
+  require are_joined(mesh, without(side, lost), a, b)
+  claim any relay in mesh.neighbors[a] + [a] { is_relay[relay] and relay != lost }
+
+  has_a_way_out(mesh, without(side, lost), a, b)
+}
+
+proof fn more_stay_joined(
+  mesh: Mesh,
+  side: [Bool],
+  part: [Bool],
+  whole: [Bool],
+  lost: Node,
+  a: Node,
+  b: Node,
+) {
+  require is_robust(mesh, side, part), is_subset(part, whole), is_subset(whole, side)
+  require whole.get(a) == true, whole.get(b) == true, a != lost, b != lost
+  require are_joined(mesh, without(side, lost), a, b)
+  claim are_joined(mesh, without(whole, lost), a, b)
+
+  if a == b { return }
+  has_a_relay_left(mesh, side, part, lost, a, b)
+  has_a_relay_left(mesh, side, part, lost, b, a)
+  near_a = (mesh.neighbors[a] + [a]).first_where(node => part[node] and node != lost) else a
+  near_b = (mesh.neighbors[b] + [b]).first_where(node => part[node] and node != lost) else b
+  prove are_joined(mesh, without(side, lost), near_a, a)
+  prove are_joined(mesh, without(side, lost), near_b, b)
+  prove are_joined(mesh, without(side, lost), near_a, near_b)
+  prove survives(mesh, side, part, lost)
+  stays_joined(mesh, without(part, lost), without(whole, lost), near_a, near_b)
+  prove are_joined(mesh, without(whole, lost), near_a, a)
+  prove are_joined(mesh, without(whole, lost), near_b, b)
+}
+
+// More relays do no harm, so one that's needed stays needed as others are dropped.
+proof fn more_are_robust(mesh: Mesh, side: [Bool], part: [Bool], whole: [Bool]) {
+  require is_robust(mesh, side, part), is_subset(part, whole), is_subset(whole, side)
+  claim is_robust(mesh, side, whole)
+
+  prove every node in 0..side.size { is_looked_after(mesh, side, whole, node) }
+  prove every lost: Node { survives(mesh, side, whole, lost) } by {
+    prove every a in 0..side.size {
+      every b in 0..side.size {
+        if whole[a]
+            and whole[b]
+            and a != lost
+            and b != lost
+            and are_joined(mesh, without(side, lost), a, b) {
+          are_joined(mesh, without(whole, lost), a, b)
+        }
+      }
+    } by {
+      more_stay_joined(mesh, side, part, whole, lost, a, b)
+    }
+  }
+}
+
+// Any grouping of the others extends to a dropped relay that's bypassed, if it's put with its
+// neighbors.
+proof fn bypass_survives(mesh: Mesh, side: [Bool], is_relay: [Bool], dropped: Node, lost: Node) {
+  require is_relay.size == mesh.neighbors.size, survives(mesh, side, is_relay, lost)
+  require has_bypass(mesh, without(is_relay, dropped), dropped)
+  claim survives(mesh, side, without(is_relay, dropped), lost)
+
+  others = without(without(is_relay, dropped), lost)
+  first = mesh.neighbors[dropped].first_where(node => others[node]) else dropped
+  prove every node in mesh.neighbors[dropped] {
+    if others[node] { are_joined(mesh, others, node, first) }
+  }
+
+  prove every groups: List<Node> {
+    if keeps_links_among(mesh, others, groups) {
+      keeps_links_among(mesh, without(is_relay, lost), groups.with_item_at(dropped, groups[first]))
+    }
+  }
+}
+
+// The side joins a candidate's neighbors through it, so robust relays have to join them too.
+proof fn robust_have_bypass(mesh: Mesh, side: [Bool], is_relay: [Bool], node: Node) {
+  require is_robust(mesh, side, is_relay), side.get(node) == true, not is_relay[node]
+  claim has_bypass(mesh, is_relay, node)
+
+  prove every lost: Node {
+    every a in mesh.neighbors[node] {
+      every b in mesh.neighbors[node] {
+        if is_relay[a] and is_relay[b] and a != lost and b != lost {
+          are_joined(mesh, without(is_relay, lost), a, b)
+        }
+      }
+    }
+  } by {
+    other = if lost == node { mesh.node_count() } else { lost }
+    prove without(is_relay, lost) == without(is_relay, other)
+    prove survives(mesh, side, is_relay, other)
+    prove are_joined(mesh, without(side, other), a, b)
+  }
+}
+
+// What has to be true beside a relay that's dropped.
+spec fn is_unmissed(mesh: Mesh, side: [Bool], is_relay: [Bool], node: Node) -> Bool {
+  is_looked_after(mesh, side, is_relay, node) and every other in mesh.neighbors[node] {
+    is_relay[other] or has_two_relays(mesh, is_relay, other)
+  }
+}
+
+// Whether a relay is spare can be told from its neighbors.
+proof fn spare_shows_beside(mesh: Mesh, side: [Bool], is_relay: [Bool], relay: Node) {
+  require is_robust(mesh, side, is_relay), is_relay.get(relay) == true
+  claim is_robust(mesh, side, without(is_relay, relay))
+    == (is_unmissed(mesh, side, without(is_relay, relay), relay)
+      and has_bypass(mesh, without(is_relay, relay), relay))
+
+  others = without(is_relay, relay)
+  if is_robust(mesh, side, others) {
+    robust_have_bypass(mesh, side, others, relay)
+    prove is_unmissed(mesh, side, others, relay)
+  } else if is_unmissed(mesh, side, others, relay) and has_bypass(mesh, others, relay) {
+    prove every node in 0..side.size { is_looked_after(mesh, side, others, node) }
+    prove every lost: Node { survives(mesh, side, others, lost) } by {
+      bypass_survives(mesh, side, is_relay, relay, lost)
+    }
+  }
+}
+
+proof fn one_more_turn(
+  mesh: Mesh,
+  side: [Bool],
+  before: [Bool],
+  after: [Bool],
+  order: [Node],
+  at: Int,
+) {
+  require 0 <= at < order.size, is_pruned_in_order(mesh, side, before, order, at)
+  require every node in 0..side.size { before[node] or not side[node] or order[..at].has(node) }
+  require after
+    == if is_robust(mesh, side, without(before, order[at])) {
+      without(before, order[at])
+    } else {
+      before
+    }
+
+  claim is_pruned_in_order(mesh, side, after, order, at + 1)
+
+  prove every rivals: List<Bool> {
+    if after[order[at]] and is_robust(mesh, side, rivals) {
+      not is_subset(rivals, without(before, order[at]))
+    }
+  } by {
+    if is_subset(rivals, without(before, order[at])) {
+      more_are_robust(mesh, side, rivals, without(before, order[at]))
+    }
+  }
+}
+
+// If the old relays are robust and are judged last, no other stays. And if none of them is spare,
+// none goes.
+proof fn old_relays_stay(
+  mesh: Mesh,
+  side: [Bool],
+  was_relay: [Bool],
+  is_relay: [Bool],
+  order: [Node],
+  first_old: Int,
+) {
+  require is_robust(mesh, side, is_relay),
+    is_pruned_in_order(mesh, side, is_relay, order, order.size)
+  require was_relay.size == side.size,
+    every node in 0..side.size { not side[node] or order.has(node) }
+  require every at, node in order { was_relay[node] == (at >= first_old) }
+  claim if is_pruned_sturdily(mesh, side, was_relay) { is_relay == was_relay }
+
+  if not is_pruned_sturdily(mesh, side, was_relay) { return }
+  prove is_subset(is_relay, was_relay)
+  prove every node in 0..side.size { is_relay[node] or not was_relay[node] } by {
+    if not is_relay[node] {
+      more_are_robust(mesh, side, is_relay, without(was_relay, node))
+    }
+  }
+}
+
+// On whole islands, robust relays keep the rules of a sturdy backbone.
+proof fn robust_are_sturdy(mesh: Mesh, pieces: [Node], side: [Bool], is_relay: [Bool]) {
+  require keeps_links(mesh, pieces),
+    are_islands(mesh, pieces, side),
+    is_robust(mesh, side, is_relay)
+  claim serves_all(mesh, is_relay, side) and are_relays_connected(mesh, pieces, is_relay)
+  claim is_sturdy_on(mesh, side, is_relay)
+
+  prove survives(mesh, side, is_relay, mesh.node_count())
+  prove every a in 0..side.size {
+    every b in 0..side.size {
+      if is_relay[a] and is_relay[b] and pieces[a] == pieces[b] {
+        are_joined(mesh, side, a, b) and are_joined(mesh, is_relay, a, b)
+      }
+    }
+  }
+}
+
+// And the other way round. Connected relays survive the loss of a node that isn't one of them.
+proof fn sturdy_are_robust(mesh: Mesh, pieces: [Node], side: [Bool], is_relay: [Bool]) {
+  require keeps_links(mesh, pieces), is_subset(is_relay, side), is_sturdy_on(mesh, side, is_relay)
+  require serves_all(mesh, is_relay, side), are_relays_connected(mesh, pieces, is_relay)
+  claim is_robust(mesh, side, is_relay)
+
+  prove every lost: Node { survives(mesh, side, is_relay, lost) } by {
+    if is_relay.get(lost) != true {
+      prove without(is_relay, lost) == is_relay
+      prove keeps_links_among(mesh, without(side, lost), pieces)
+    }
+  }
+}
+
+proof fn side_is_the_islands(mesh: Mesh, pieces: [Node], side: [Bool], is_relay: [Bool]) {
+  require are_islands(mesh, pieces, side),
+    is_subset(is_relay, side),
+    serves_all(mesh, is_relay, side)
+  claim side_of(mesh, is_relay) == side
+
+  prove every node in 0..side.size {
+    side[node] == (is_able(mesh, node) and is_served(mesh, is_relay, node))
+  }
+}
+
+// Relays that have been pruned sturdily do all that the candidates could, and none is spare.
+internal proof fn sturdy_rules_hold(mesh: Mesh, pieces: [Node], side: [Bool], is_relay: [Bool]) {
+  require keeps_links(mesh, pieces), are_islands(mesh, pieces, side)
+  claim if is_pruned_sturdily(mesh, side, is_relay) {
+    is_subset(is_relay, side)
+      and serves_all(mesh, is_relay, side)
+      and are_relays_connected(mesh, pieces, is_relay)
+      and is_just_sturdy(mesh, pieces, is_relay)
+      and (rests_the_tired_sturdily(mesh, pieces, is_relay)
+        or not has_no_stand_ins(mesh, side, is_relay))
+  }
+
+  if not is_pruned_sturdily(mesh, side, is_relay) { return }
+  robust_are_sturdy(mesh, pieces, side, is_relay)
+  side_is_the_islands(mesh, pieces, side, is_relay)
+  prove every rivals: List<Bool> {
+    if are_all_able(mesh, rivals) and can_replace(mesh, pieces, rivals, is_relay) {
+      is_robust(mesh, side, rivals)
+    }
+  } by {
+    lemmas.rivals_are_candidates(mesh, pieces, side, rivals)
+    sturdy_are_robust(mesh, pieces, side, rivals)
+  }
+
+  prove every relay in 0..is_relay.size { are_all_able(mesh, without(is_relay, relay)) }
+}
+
+// Relays that meet the sturdy rules are as pruning would leave them.
+internal proof fn just_sturdy_are_pruned(
+  mesh: Mesh,
+  pieces: [Node],
+  side: [Bool],
+  is_relay: [Bool],
+) {
+  require keeps_links(mesh, pieces), are_islands(mesh, pieces, side)
+  require if serves_its_best(mesh, pieces, is_relay) {
+    is_subset(is_relay, side) and serves_all(mesh, is_relay, side)
+  }
+
+  claim if meets_the_sturdy_rules(mesh, pieces, is_relay) {
+    is_pruned_sturdily(mesh, side, is_relay)
+  }
+
+  if not meets_the_sturdy_rules(mesh, pieces, is_relay) { return }
+  side_is_the_islands(mesh, pieces, side, is_relay)
+  sturdy_are_robust(mesh, pieces, side, is_relay)
+  prove every relay in 0..is_relay.size {
+    if is_robust(mesh, side, without(is_relay, relay)) {
+      can_replace(mesh, pieces, without(is_relay, relay), is_relay)
+    }
+  } by {
+    robust_are_sturdy(mesh, pieces, side, without(is_relay, relay))
+  }
+}
+
+// The meshes have the same links, and the same nodes can relay.
+internal spec fn has_same_reach(before: Mesh, after: Mesh) -> Bool {
+  after.neighbors == before.neighbors
+    and every node in 0..before.neighbors.size { is_able(after, node) == is_able(before, node) }
+}
+
+internal proof fn levels_dont_matter(before: Mesh, after: Mesh, pieces: [Node], is_relay: [Bool]) {
+  claim if has_same_reach(before, after) and is_just_sturdy(before, pieces, is_relay) {
+    is_just_sturdy(after, pieces, is_relay)
+  }
+
+  if not has_same_reach(before, after) or not is_just_sturdy(before, pieces, is_relay) { return }
+  side = side_of(before, is_relay)
+  prove side_of(after, is_relay) == side
+  same_links_are_as_sturdy(before, after, pieces, side, is_relay)
+  prove every relay in 0..is_relay.size {
+    if can_replace(after, pieces, without(is_relay, relay), is_relay) {
+      can_replace(before, pieces, without(is_relay, relay), is_relay)
+    }
+  } by {
+    same_links_are_as_sturdy(after, before, pieces, side, without(is_relay, relay))
+  }
+}
+
+proof fn same_links_are_as_sturdy(
+  before: Mesh,
+  after: Mesh,
+  pieces: [Node],
+  side: [Bool],
+  is_relay: [Bool],
+) {
+  require after.neighbors == before.neighbors, is_sturdy_on(before, side, is_relay)
+  claim is_sturdy_on(after, side, is_relay)
+  claim if are_relays_connected(before, pieces, is_relay) {
+    are_relays_connected(after, pieces, is_relay)
+  }
+
+  prove every lost: Node {
+    every a: Node {
+      every b: Node {
+        are_joined(after, without(side, lost), a, b)
+            == are_joined(before, without(side, lost), a, b)
+          and are_joined(after, without(is_relay, lost), a, b)
+            == are_joined(before, without(is_relay, lost), a, b)
+      }
+    }
+  }
+}

@@ -1,28 +1,33 @@
 // Laws about the public calls, in terms of the lists that a user passes in and reads back. This
 // file is only here for its proofs, and users can't import it.
 
-import ./backbone { Backbone, Change, Mesh, Rotation, Wear }
+import ./backbone { Backbone, Change, Mesh, Node, Rotation, Wear }
 
 // A node that was barred or given no energy isn't chosen, and a node only ever uses a link that it
 // was given.
-pub fn select_by_energy(energy: [Int], links: [(Int, Int)], barred: [Int]) -> Backbone {
+pub fn select_by_energy(
+  energy: [Int],
+  links: [(Int, Int)],
+  barred: [Int],
+  sturdy: Bool,
+) -> Backbone {
   claim if succeeds {
     every relay in result.relays() { not barred.has(relay) and energy[relay] > 0 }
   }
 
   claim if succeeds { uses_only(result, links) }
 
-  Backbone(Mesh.with_energy(energy, links, barred))
+  Backbone(Mesh.with_energy(energy, links, barred), sturdy)
 }
 
-pub fn select_by_cost(costs: [Int], links: [(Int, Int)], barred: [Int]) -> Backbone {
+pub fn select_by_cost(costs: [Int], links: [(Int, Int)], barred: [Int], sturdy: Bool) -> Backbone {
   claim if succeeds {
     every relay in result.relays() { not barred.has(relay) }
   }
 
   claim if succeeds { uses_only(result, links) }
 
-  Backbone(Mesh.with_costs(costs, links, barred))
+  Backbone(Mesh.with_costs(costs, links, barred), sturdy)
 }
 
 spec fn uses_only(backbone: Backbone, links: [(Int, Int)]) -> Bool {
@@ -34,7 +39,7 @@ spec fn uses_only(backbone: Backbone, links: [(Int, Int)]) -> Bool {
 }
 
 // No round of a rotation uses a node that was barred, or one without the energy to last it.
-pub fn last_round(take mesh: Mesh, rounds: Size, wear: Wear) -> Backbone? {
+pub fn last_round(take mesh: Mesh, rounds: Size, wear: Wear, sturdy: Bool) -> Backbone? {
   claim if succeeds and result is some(round) {
     round.mesh.neighbors == (old mesh).neighbors and every relay in round.relays() {
       not (old mesh).is_barred[relay]
@@ -42,7 +47,7 @@ pub fn last_round(take mesh: Mesh, rounds: Size, wear: Wear) -> Backbone? {
     }
   }
 
-  var rotation = Rotation(mesh, rounds, wear), last: Backbone? = none
+  var rotation = Rotation(mesh, rounds, wear, sturdy), last: Backbone? = none
   while rotation.next() is some(round) { last = round }
   last
 }
@@ -59,5 +64,25 @@ pub fn bar_then_change(edit backbone: Backbone, node: Int, batches: [List<Change
     invariant backbone.mesh.is_barred.get(node) == true
 
     _ = backbone.mend(batch) catch _ { continue }
+  }
+}
+
+// Whichever relay of a sturdy backbone dies, a non-relay that has another able neighbor on the
+// backbone's side already knows a live relay to use.
+pub fn relay_after_loss(backbone: Backbone, node: Node, lost: Node) -> Node? {
+  require node < backbone.mesh.node_count() and not backbone.is_relay(node)
+  claim if backbone.is_sturdy and has_able_neighbor(backbone, node, except: lost) {
+    result is some(relay)
+      and relay != lost
+      and backbone.mesh.neighbors[node].has(relay)
+      and backbone.is_relay(relay)
+  }
+
+  if backbone.relay_of(node) == lost { backbone.backup_of(node) } else { backbone.relay_of(node) }
+}
+
+spec fn has_able_neighbor(backbone: Backbone, node: Node, except: Node) -> Bool {
+  node < backbone.mesh.node_count() and any other in backbone.mesh.neighbors[node] {
+    other != except and backbone.mesh.can_relay(other) and backbone.relay_of(other) is not none
   }
 }

@@ -83,9 +83,7 @@ fn search(mesh: Mesh, start: Node, targets: Set<Node>, edit is_open: List<Bool>)
   is_open[start] = false
   var steps: List<Step> = [Step { node: start, from: 0 }], from = 0
   while from < steps.size {
-    invariant is_tree(mesh, old is_open, start, targets, steps)
-      and marks_steps(old is_open, is_open, steps)
-    invariant 0 <= from <= steps.size and every target in targets { is_open[target] }
+    // Every relay beside a step that's been spread from has been reached too.
     invariant every at in 0..from { is_spent(mesh, is_open, steps[at].node, none) }
     decreases is_open.count_of(true) + steps.size - from
 

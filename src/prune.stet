@@ -37,12 +37,10 @@ internal fn prune(mesh: Mesh, order: [Node], edit is_relay: List<Bool>) {
   prove if is_most_tired_first(mesh, order) { is_most_tired_first(mesh, doubtful) }
   if doubtful.is_empty() { return }
 
-  prove has_no_repeats(doubtful)
   turns = turns_of(mesh, doubtful)
   var pruning = Pruning { mesh, doubtful, turns, cover, groups: Groups(mesh.node_count()) }
   everyone = Turns { from: 0, to: doubtful.size }
   relays = flagged_nodes(is_relay)
-  prove every node in 0..is_relay.size { not is_relay[node] or relays.has(node) }
   pruning.merge_all(relays, is_relay, everyone)
   pruning.judge(everyone, edit is_relay)
   proof lemmas.all_stay_needed(mesh, old is_relay, is_relay, settled)
@@ -58,11 +56,7 @@ fn turns_of(mesh: Mesh, relays: [Node]) -> List<Size?> {
   }
 
   var turns: List<Size?> = List.filled(mesh.node_count(), none)
-  for turn, relay in relays {
-    invariant every earlier in 0..turn { turns[relays[earlier]] == earlier }
-
-    turns[relay] = turn
-  }
+  for turn, relay in relays { turns[relay] = turn }
 
   turns
 }

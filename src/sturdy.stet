@@ -55,9 +55,6 @@ internal fn mended_sturdy_relays(
   others = mesh.nodes_where(node => is_candidate[node] and not was_relay[node])
   kept = mesh.nodes_where(node => is_candidate[node] and was_relay[node])
   order = least_wanted_first(mesh, hops, had_service, others) + nearest_first(mesh, hops, kept)
-  prove every at, node in order {
-    is_candidate.get(node) == true and was_relay[node] == (at >= others.size)
-  }
 
   is_relay = prune_sturdily(mesh, is_candidate, order)
   proof old_relays_stay(mesh, is_candidate, was_relay, is_relay, order, others.size)
@@ -94,9 +91,6 @@ fn prune_sturdily(mesh: Mesh, is_candidate: [Bool], order: [Node]) -> List<Bool>
   for at, node in order {
     invariant is_robust(mesh, is_candidate, is_relay)
     invariant is_pruned_in_order(mesh, is_candidate, is_relay, order, at)
-    invariant every other in 0..is_relay.size {
-      is_relay[other] or not is_candidate[other] or order[..at].has(other)
-    }
 
     spec before = is_relay
     proof spare_shows_beside(mesh, is_candidate, before, node)
@@ -104,7 +98,6 @@ fn prune_sturdily(mesh: Mesh, is_candidate: [Bool], order: [Node]) -> List<Bool>
     is_spare =
       all_hear_enough(mesh, is_candidate, is_relay, node) and is_bypassed(mesh, node, edit is_relay)
     is_relay[node] = not is_spare
-    prove is_relay == if is_spare { without(before, node) } else { before }
     proof one_more_turn(mesh, is_candidate, before, is_relay, order, at)
   }
 

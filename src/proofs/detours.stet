@@ -146,10 +146,7 @@ proof fn along_the_route(mesh: Mesh, is_relay: [Bool], route: [Node], lost: Node
   require every at in 0..=end { route[at] != lost }
   claim are_joined(mesh, without(is_relay, lost), route[end], route[0])
 
-  if end > 0 {
-    along_the_route(mesh, is_relay, route, lost, end - 1)
-    prove are_joined(mesh, without(is_relay, lost), route[end], route[end - 1])
-  }
+  if end > 0 { along_the_route(mesh, is_relay, route, lost, end - 1) }
 }
 
 // The open nodes are the relays that haven't been reached.
@@ -210,13 +207,9 @@ proof fn step_aside(
     is_progress(mesh, is_relay, start, targets, route, is_open.with_item_at(node, false), next)
   }
 
-  prove every at in 0..=next { are_joined(mesh, without(is_relay, route[at]), start, node) } by {
-    prove are_joined(mesh, without(is_relay, route[at]), start, from)
-    prove are_joined(mesh, without(is_relay, route[at]), from, node)
-  }
+  prove every at in 0..=next { are_joined(mesh, without(is_relay, route[at]), start, node) }
 
   if not targets.has(node) { return }
-  prove every at in 0..route.size - 1 { reaches_despite(mesh, is_relay, start, targets, route[at]) }
   off_the_route(mesh, is_relay, start, targets, route)
 }
 
@@ -249,15 +242,11 @@ proof fn step_past(
   end = route.find(node) else 0
   others = without(is_relay, route[next])
   along_the_route(mesh, is_relay, route, route[next], end)
-  prove are_joined(mesh, others, start, from)
-  prove are_joined(mesh, others, from, node)
   prove are_joined(mesh, others, start, route[0])
-  prove reaches_despite(mesh, is_relay, start, targets, route[next])
   prove every at in 0..next {
     are_joined(mesh, without(is_relay, route[at]), start, route[next])
   } by {
     prove are_joined(mesh, without(is_relay, route[at]), start, route[next + 1])
-    prove are_joined(mesh, without(is_relay, route[at]), route[next + 1], route[next])
   }
 }
 
@@ -280,6 +269,4 @@ proof fn off_the_route(
 proof fn has_another(targets: Set<Node>, target: Node) {
   require targets.has(target)
   claim (targets.size > 1) == any other in targets { other != target }
-
-  if targets.size > 1 { prove targets.key_at(0) != targets.key_at(1) }
 }

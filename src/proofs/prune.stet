@@ -158,7 +158,6 @@ proof fn split_shows_beside(
   if any a in mesh.neighbors[relay] {
     any b in mesh.neighbors[relay] { is_relay[a] and is_relay[b] and leaders[a] != leaders[b] }
   } {
-    prove not keeps_backbones(pieces, others, leaders)
     return
   }
 

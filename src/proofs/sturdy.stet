@@ -57,10 +57,6 @@ internal spec fn has_no_stand_ins(mesh: Mesh, side: [Bool], is_relay: [Bool]) ->
 proof fn stays_joined(mesh: Mesh, part: [Bool], whole: [Bool], a: Node, b: Node) {
   require is_subset(part, whole), are_joined(mesh, part, a, b)
   claim are_joined(mesh, whole, a, b)
-
-  prove every groups: List<Node> {
-    if keeps_links_among(mesh, whole, groups) { keeps_links_among(mesh, part, groups) }
-  }
 }
 
 // A node that's joined to another has a member beside it.
@@ -112,13 +108,8 @@ proof fn more_stay_joined(
   has_a_relay_left(mesh, side, part, lost, b, a)
   near_a = (mesh.neighbors[a] + [a]).first_where(node => part[node] and node != lost) else a
   near_b = (mesh.neighbors[b] + [b]).first_where(node => part[node] and node != lost) else b
-  prove are_joined(mesh, without(side, lost), near_a, a)
-  prove are_joined(mesh, without(side, lost), near_b, b)
   prove are_joined(mesh, without(side, lost), near_a, near_b)
-  prove survives(mesh, side, part, lost)
   stays_joined(mesh, without(part, lost), without(whole, lost), near_a, near_b)
-  prove are_joined(mesh, without(whole, lost), near_a, a)
-  prove are_joined(mesh, without(whole, lost), near_b, b)
 }
 
 // More relays do no harm, so one that's needed stays needed as others are dropped.
@@ -126,7 +117,6 @@ proof fn more_are_robust(mesh: Mesh, side: [Bool], part: [Bool], whole: [Bool]) 
   require is_robust(mesh, side, part), is_subset(part, whole), is_subset(whole, side)
   claim is_robust(mesh, side, whole)
 
-  prove every node in 0..side.size { is_looked_after(mesh, side, whole, node) }
   prove every lost: Node { survives(mesh, side, whole, lost) } by {
     prove every a in 0..side.size {
       every b in 0..side.size {
@@ -180,7 +170,6 @@ proof fn robust_have_bypass(mesh: Mesh, side: [Bool], is_relay: [Bool], node: No
   } by {
     other = if lost == node { mesh.node_count() } else { lost }
     prove without(is_relay, lost) == without(is_relay, other)
-    prove survives(mesh, side, is_relay, other)
     prove are_joined(mesh, without(side, other), a, b)
   }
 }
@@ -202,7 +191,6 @@ proof fn spare_shows_beside(mesh: Mesh, side: [Bool], is_relay: [Bool], relay: N
   others = without(is_relay, relay)
   if is_robust(mesh, side, others) {
     robust_have_bypass(mesh, side, others, relay)
-    prove is_unmissed(mesh, side, others, relay)
   } else if is_unmissed(mesh, side, others, relay) and has_bypass(mesh, others, relay) {
     prove every node in 0..side.size { is_looked_after(mesh, side, others, node) }
     prove every lost: Node { survives(mesh, side, others, lost) } by {
@@ -291,12 +279,7 @@ proof fn sturdy_are_robust(mesh: Mesh, pieces: [Node], side: [Bool], is_relay: [
   require serves_all(mesh, is_relay, side), are_relays_connected(mesh, pieces, is_relay)
   claim is_robust(mesh, side, is_relay)
 
-  prove every lost: Node { survives(mesh, side, is_relay, lost) } by {
-    if is_relay.get(lost) != true {
-      prove without(is_relay, lost) == is_relay
-      prove keeps_links_among(mesh, without(side, lost), pieces)
-    }
-  }
+  prove every lost: Node { survives(mesh, side, is_relay, lost) }
 }
 
 proof fn side_is_the_islands(mesh: Mesh, pieces: [Node], side: [Bool], is_relay: [Bool]) {
@@ -304,10 +287,6 @@ proof fn side_is_the_islands(mesh: Mesh, pieces: [Node], side: [Bool], is_relay:
     is_subset(is_relay, side),
     serves_all(mesh, is_relay, side)
   claim side_of(mesh, is_relay) == side
-
-  prove every node in 0..side.size {
-    side[node] == (is_able(mesh, node) and is_served(mesh, is_relay, node))
-  }
 }
 
 // Relays that have been pruned sturdily do all that the candidates could, and none is spare.
@@ -333,8 +312,6 @@ internal proof fn sturdy_rules_hold(mesh: Mesh, pieces: [Node], side: [Bool], is
     lemmas.rivals_are_candidates(mesh, pieces, side, rivals)
     sturdy_are_robust(mesh, pieces, side, rivals)
   }
-
-  prove every relay in 0..is_relay.size { are_all_able(mesh, without(is_relay, relay)) }
 }
 
 // Relays that meet the sturdy rules are as pruning would leave them.
@@ -400,16 +377,5 @@ proof fn same_links_are_as_sturdy(
   claim is_sturdy_on(after, side, is_relay)
   claim if are_relays_connected(before, pieces, is_relay) {
     are_relays_connected(after, pieces, is_relay)
-  }
-
-  prove every lost: Node {
-    every a: Node {
-      every b: Node {
-        are_joined(after, without(side, lost), a, b)
-            == are_joined(before, without(side, lost), a, b)
-          and are_joined(after, without(is_relay, lost), a, b)
-            == are_joined(before, without(is_relay, lost), a, b)
-      }
-    }
   }
 }

@@ -140,7 +140,7 @@ test "no relay is added more than two hops beyond where the nearest repair would
       nearer = piece.filter(
         node => world.can_relay(node) and (old_relays.has(node) or hops[node] < farthest - 2)
       )
-      expect not nearer.any(start => world.can_stand_in(world.reached(start, nearer), here))
+      expect not world.groups(nearer).any(group => world.can_stand_in(group, here))
     }
   }
 }
@@ -189,7 +189,7 @@ test "no relay is added if the old ones could have done its work" (seed: u64) {
       here = relays_of(after).filter(relay => piece.has(relay))
       for added in here.filter(relay => not old_relays.has(relay)) {
         others = piece.filter(node => node != added and (here.has(node) or old_relays.has(node)))
-        expect not others.any(start => world.can_stand_in(world.reached(start, others), here))
+        expect not world.groups(others).any(group => world.can_stand_in(group, here))
       }
     }
   }

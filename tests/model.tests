@@ -108,14 +108,17 @@ pub fn World.reached(self, start: Int, through: [Int]) -> List<Int> {
   found.sorted()
 }
 
-pub fn World.pieces(self) -> List<List<Int>> {
-  var pieces = List<List<Int>>()
-  for node in @nodes() {
-    if not pieces.any(piece => piece.has(node)) { pieces.push(@reached(node, @nodes())) }
+// Splits some nodes into the groups that are connected among themselves.
+pub fn World.groups(self, nodes: [Int]) -> List<List<Int>> {
+  var groups = List<List<Int>>()
+  for node in nodes {
+    if not groups.any(group => group.has(node)) { groups.push(@reached(node, nodes)) }
   }
 
-  pieces
+  groups
 }
+
+pub fn World.pieces(self) -> List<List<Int>> { @groups(@nodes()) }
 
 pub fn World.served(self, relays: [Int]) -> List<Int> {
   @nodes().filter(node => relays.any(relay => relay == node or @are_linked(node, relay)))
@@ -129,7 +132,7 @@ pub fn World.is_connected(self, relays: [Int]) -> Bool {
 // so it's enough to try all that each node can reach.
 pub fn World.best_side(self, piece: [Int]) -> List<Int> {
   able = piece.filter(node => @can_relay(node))
-  able.map(node => @reached(node, able)).max_by(side => @served(side).size) else []
+  @groups(able).max_by(side => @served(side).size) else []
 }
 
 // The nodes that can relay, on the same side as a piece's relays.

@@ -42,10 +42,15 @@ None.
   a round of a rotation, goes to the side with the lowest node that can relay, however tired it is.
 - A repair joins split relays by the nodes nearest to a change, even if distant ones are cheaper.
   Of spare relays, it retires the nearest first, even if distant ones are more tired.
+- A sturdy repair adds the nodes nearest to a change, even if distant ones are cheaper or fewer would
+  do. A node that had no service counts as at the change, so a newly served area gets cheap relays.
+- Of nodes that are equally near, a sturdy selection or repair prefers the lowest price for each node
+  that it could newly serve. So a hub can win over a cheaper node with few links.
+- Each round of a rotation gives out relays and backups afresh.
 - "Nearest to a change" is measured from the nodes that a batch as a whole leaves with other links,
   or newly able or unable to relay. Changes that do nothing or undo each other don't count.
 - A new cost or energy moves no relay, unless it empties a node or revives one. Rotation does that.
-- Growing and joining weigh levels as floats, so two that agree to 15 digits may count as equal.
+- Selecting and mending weigh levels as floats, so two that agree to 15 digits may count as equal.
 - A round's mesh holds an ordinary bar on each node that can't last the round, so `:set_level` won't
   bring that node back there. `rotation.mesh` has only the user's bars.
 - A rotation runs for all of its rounds, even once nodes are stranded. Energy stops at 0.

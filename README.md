@@ -1,6 +1,7 @@
 # backbone
 Selects a small connected set of relays for a radio mesh, so that every other node sits beside one.
-It mends the set when links change, and plans rotations that rest the most tired nodes.
+It mends the set when links change, and plans rotations that rest the most tired nodes. A
+sturdy backbone also survives the loss of a relay.
 
 Add it to a Stet program with `stet add PATH/TO/THIS/FOLDER mesh/backbone`, and then:
 
@@ -27,18 +28,55 @@ fn main() {
 
 demo/main.stet is a longer example, with named nodes. `stet build demo/main.stet -o tmp/demo` builds it.
 
+## Sturdy backbones
+Losing a relay usually splits a plain backbone, or cuts nodes off, until it's mended. Pass
+`sturdy: true` for one that carries on:
+
+```
+import mesh/backbone { Backbone, Mesh, Rotation, Wear }
+
+fn main() {
+  links = [(0, 1), (0, 2), (1, 2), (1, 3), (2, 3), (3, 4)]
+  mesh = Mesh.with_energy([50, 90, 80, 70, 60], links, barred: [4])
+
+  var backbone = Backbone(mesh, sturdy: true)
+  Console.print("{backbone.relays()}, weak: {backbone.weak_points()}")  // [1, 2, 3], weak: [3]
+  if backbone.backup_of(0) is some(backup) { Console.print("0 falls back on {backup}") }  // on 2
+
+  // Node 4 only hears node 3, so an installer adds node 5, in range of 1, 3 and 4.
+  repair = backbone.mend([:add_node(100), :link(5, 1), :link(5, 3), :link(5, 4)])
+  Console.print("{repair.promoted} in, weak: {backbone.weak_points()}")  // [5] in, weak: []
+  Console.print("new backups: {repair.backup_changed}")  // new backups: [4]
+
+  for round in Rotation(mesh, rounds: 1, wear: Wear { relaying: 15 }, sturdy: true) {
+    Console.print("{round.relays()}")  // [1, 2, 3]
+  }
+}
+```
+
+It keeps two more rules, in which "able" nodes are those that can relay and are on the backbone's
+side of their piece:
+1. Each served non-relay has at least two relays beside it, or one if it has only one able neighbor.
+2. Take away any one relay. Two remaining relays that can still reach each other through able nodes
+   can do so through relays alone.
+
+A mesh with bottlenecks isn't refused, and `weak_points()` shows where they are. In our samples of
+scattered radios, a sturdy backbone had 1.4 to 1.9 times as many relays as a plain one.
+
 ## Calls
 | Call | What it does |
 |-|-|
 | `Mesh.with_costs(costs, links, barred)` | Describes a mesh in which cheaper nodes are preferred. `barred` is optional. |
 | `Mesh.with_energy(energy, links, barred)` | The same, preferring nodes with more energy. A node with none can't relay. |
 | `mesh.apply(changes)` | Changes a mesh that has no backbone yet, and returns the nodes that it touched. |
-| `Backbone(mesh)` | Selects the relays, for each connected piece of the mesh. |
+| `Backbone(mesh, sturdy)` | Selects the relays, for each connected piece of the mesh. `sturdy` is optional, and `backbone.is_sturdy` says what it was. |
 | `backbone.relays()`, `is_relay(node)` | Say which nodes are relays. |
 | `backbone.relay_of(node)` | Returns a node's relay: itself for a relay, and none if it's stranded. |
+| `backbone.backup_of(node)` | Returns the relay that a node switches to if it loses its own. Only a sturdy backbone's non-relays have one, if they hear two or more relays. |
+| `backbone.weak_points()` | Lists the relays whose loss would split the other relays, or leave another node with none. |
 | `backbone.stranded()` | Lists the nodes that have no relay. |
-| `backbone.mend(changes)` | Changes `backbone.mesh` and repairs the backbone. It returns the nodes that were `promoted`, `retired`, `reassigned` and `newly_stranded`. |
-| `Rotation(mesh, rounds, wear)` | Yields a `Backbone` for each round, to a `for` or from `next()`. |
+| `backbone.mend(changes)` | Changes `backbone.mesh` and repairs the backbone. It returns the nodes that were `promoted`, `retired`, `reassigned` and `newly_stranded`, and those whose `backup_changed`. |
+| `Rotation(mesh, rounds, wear, sturdy)` | Yields a `Backbone` for each round, to a `for` or from `next()`. `sturdy` is optional. |
 
 A change is `:link(a, b)`, `:unlink(a, b)`, `:isolate(node)`, `:bar(node)`, `:unbar(node)`,
 `:set_level(node, level)` or `:add_node(level)`. A level is a cost or an amount of energy: a whole
@@ -60,24 +98,31 @@ index does.
   keeps its relay for as long as it can. A new link or relay may make old relays spare, and then the
   nearest of those retire first. A distant one only does if it's still spare after that. But if a
   change lets another side of a cut piece serve more nodes, even one more, the whole backbone moves.
+  A sturdy backbone stays sturdy, and a node that loses its relay moves to its backup if it can.
 - **Rotating** takes `wear.relaying` from each relay's energy in each round, and `wear.resting` from
   the others', or adds those to their costs. A node rests whenever those fresher than it can do its
   work, even if that takes more relays. A node without the energy for a whole round is barred from
   it, so look at each round's `stranded()` to see when the mesh starts to fail.
 
 ## Speed
-Time grows almost in proportion to the links. These are from bench/main.stet, for scattered radios
-with 15 neighbors each.
+These are from bench/main.stet, for scattered radios with 15 neighbors each.
 
-| Nodes | Selecting | Mending a lost relay | A round |
-|-:|-:|-:|-:|
-| 10,000 | 10 ms | 6 ms | 30 ms |
-| 1,000,000 | 2.3 s | 1.7 s | 9 s |
+| Backbone | Nodes | Selecting | Mending a lost relay | A round | Weak points |
+|-|-:|-:|-:|-:|-:|
+| Plain | 10,000 | 10 ms | 6 ms | 30 ms | 1 ms |
+| Plain | 1,000,000 | 2.3 s | 1.7 s | 9 s | 0.3 s |
+| Sturdy | 10,000 | 160 ms | 80 ms | 120 ms | 3 ms |
+| Sturdy | 100,000 | 11 s | 5 s | 12 s | 40 ms |
+
+For a plain backbone, and for weak points, time grows almost in proportion to the links. For a sturdy
+one it grows almost with their square, since showing that a relay is needed can take a search of its
+whole piece. The slowest shape of 10,000 nodes that we tried took 4 s: 15 links each, to nodes drawn
+at random and not to those nearby.
 
 A repair moves few relays, but it reads the whole mesh, so pass changes that come together in one
 call. Many changes need no repair and skip that: a link that comes or goes between two served
 non-relays in one piece, the loss of a non-relay's link to a relay that it doesn't use, and a new
-level that neither empties nor revives a node.
+level that neither empties nor revives a node. A sturdy backbone only skips it for those levels.
 
 Adding or removing a link shifts the sorted lists of its two ends, so changing all of a node's links
 one by one takes quadratic time. That's up to 10 ms for a node with 10,000 links, but 1 s for one
@@ -100,12 +145,24 @@ Of every backbone, whether it's new, mended or a round of a rotation:
   such neighbor, and `stranded()` lists exactly those.
 - No other connected relays would strand fewer nodes in any piece. So nobody is stranded in a piece
   where every node can relay.
-- No relay is spare: dropping any one would leave a node unserved, or split its piece's relays.
+- No relay is spare: dropping any one would leave a node unserved, or split its piece's relays, or
+  in a sturdy backbone break one of its two rules.
+- `weak_points()` lists exactly the relays whose loss would split their piece's other relays or
+  leave another served node with no relay, in ascending order.
+- It's sturdy just if you asked for that. A plain one gives no backups.
+
+Of every sturdy backbone, besides:
+- It keeps the two rules under "Sturdy backbones".
+- Just the non-relays that hear two or more relays have a backup, which is one of those and not the
+  node's own. So whichever relay dies, a non-relay with another able neighbor has a relay or a backup
+  that's still alive.
 
 Of a repair:
-- Its four lists hold exactly the nodes that changed in those ways, in ascending order.
+- Its five lists hold exactly the nodes that changed in those ways, in ascending order.
 - It moves no relay if the old relays still meet all of those rules in the changed mesh.
 - A node that isn't a relay keeps the one it had, if that's still a relay and still its neighbor.
+- If its old backup is still a relay and its neighbor, it keeps that too, or moves to it if it
+  couldn't keep its relay.
 
 Of a rotation:
 - It yields as many rounds as you asked for. It's refused just when some node's cost, plus the
@@ -113,23 +170,27 @@ Of a rotation:
 - Each round has your links and bars, and also bars just the nodes without the energy to last it.
 - Each round wears each node by `wear.relaying` or `wear.resting`, according to what it did.
 - A node doesn't relay if the round's other relays and the nodes that are fresher than it could stay
-  connected and serve the same nodes without it.
+  connected and serve the same nodes without it, and in a sturdy rotation keep the two rules too.
 
-Building or changing a mesh, selecting, mending and planning a round all end, and none of them can
-panic, short of running out of memory or stack. The proofs assume that Stet's standard library keeps
-its own claims. The rules' terms are defined in src/requests.stet and src/rules.stet, and
-proved.stet follows a bar from the call that sets it to the relays that you read.
+Building or changing a mesh, selecting, mending, planning a round and listing weak points all end,
+and none of them can panic, short of running out of memory or stack. The proofs assume that Stet's
+standard library keeps its own claims. The rules' terms are defined in src/requests.stet,
+src/rules.stet and src/sturdy_rules.stet. proved.stet follows a bar from the call that sets it to the
+relays that you read, and a node from a lost relay to a live one.
 
 The rest is **only tested**, mostly against a plain model, which also tests the rules above on random
 meshes, every mesh of five nodes, and every change to the links or bars of a mesh of four:
 - Repairs are local. A piece that no change alters is left alone, no relay is added more than two
   hops beyond where the nearest repair would reach, and none is retired if a nearer one could be. In
-  two sample meshes of 900 nodes, losing a relay or a link adds relays within two hops, and retires
-  them within six. A repair is the same whether or not its batch also has changes that do nothing,
-  or new levels that neither empty nor revive a node.
+  two sample meshes of 900 nodes, a plain backbone that loses a relay or a link adds relays within
+  two hops, and retires them within six. A sturdy repair promotes no node that had service if nearer
+  ones could do its work. A repair is the same whether or not its batch also has changes that do
+  nothing, or new levels that neither empty nor revive a node.
 - Backbones and repairs are small. Over samples of ten-node meshes, backbones cost at most 5% more
-  than the best in total, and in a mesh of 500 a lost relay moves two or fewer on average.
-- Cheaper or fresher nodes are preferred, ties go as NOTES.md says, and the order of the links makes
-  no difference.
+  than the best in total, and in a mesh of 500 a lost relay moves two or fewer on average. On
+  samples of scattered radios, sturdy backbones have at most twice the relays of plain ones.
+- Cheaper or fresher nodes are preferred, also for a vacant relay or backup. Ties go as NOTES.md
+  says, and the order of the links makes no difference.
 - A `Problem` names the right node, and `mesh.apply` returns every node that it altered.
-- Large meshes take little time, even with huge hubs.
+- Large meshes take a plain backbone little time, even with huge hubs. Among 10,000 scattered radios,
+  a sturdy selection, repair or round takes under two seconds.

@@ -1,5 +1,5 @@
 #!/bin/sh
-# Adds the package to a new program and runs the README's example there. `stet add` proves the
+# Adds the package to a new program and runs the README's examples there. `stet add` proves the
 # guards a file at a time, so it can refuse a package whose own proofs pass.
 set -eu
 package=$PWD
@@ -10,8 +10,10 @@ cd "$scratch"
 stet new user tool empty
 cd user
 stet add "$package" mesh/backbone
-awk '/^```/ { fences++; next } fences == 1' "$package/README.md" > src/main.stet
-stet run src/main.stet > "$scratch/printed"
+for fence in 1 3; do
+  awk -v fence=$fence '/^```/ { fences++; next } fences == fence' "$package/README.md" > src/main.stet
+  stet run src/main.stet >> "$scratch/printed"
+done
 
 diff - "$scratch/printed" <<'END'
 [1, 3], stranded: []
@@ -20,4 +22,9 @@ diff - "$scratch/printed" <<'END'
 [1, 3]
 [2, 3]
 [1, 3]
+[1, 2, 3], weak: [3]
+0 falls back on 2
+[5] in, weak: []
+new backups: [4]
+[1, 2, 3]
 END

@@ -1,7 +1,10 @@
 # Notes
 
 ## Open questions
-None.
+- What should resuming do with running relays that break the rules, as when one has run flat or a
+  link was lost during the restart? The ticket says that it takes up the listed relays, but all of
+  its cases keep the rules. Rules 1 to 5, 8 and 9 come first, so such a list is mended, and isn't
+  refused or kept as it is. The caller sees what moved by comparing `relays()` with the list.
 
 ## What must always hold
 1. Within each connected piece, a message can get from any relay to any other through relays alone.
@@ -20,6 +23,10 @@ None.
 9. Losing one relay of a sturdy backbone parts no relays that able nodes could still join.
 10. The weak points of any backbone are exactly the relays whose loss would split their piece's
     other relays, or leave another served node with no relay.
+11. A resumed backbone keeps all the rules of its kind, and has just the listed relays if they do.
+12. Resuming from any backbone's own mesh and relays, as the same kind, gives the same relays,
+    stranded nodes and weak points. From then on, the same changes promote and retire the same nodes
+    in both.
 
 ## Other rules
 - A piece that barred nodes cut in two keeps one backbone, plain or sturdy, on the side that serves
@@ -46,7 +53,11 @@ None.
   do. A node that had no service counts as at the change, so a newly served area gets cheap relays.
 - Of nodes that are equally near, a sturdy selection or repair prefers the lowest price for each node
   that it could newly serve. So a hub can win over a cheaper node with few links.
-- Each round of a rotation gives out relays and backups afresh.
+- Each round of a rotation gives out relays and backups afresh, and so does resuming.
+- Resuming mends a list as a repair would if the listed nodes had been the relays, and they and their
+  neighbors had had service. No change is known, so all nodes are equally near to one.
+- The order of a list of running relays makes no difference, and neither do repeats. So if it has
+  several unknown nodes, the lowest is named.
 - "Nearest to a change" is measured from the nodes that a batch as a whole leaves with other links,
   or newly able or unable to relay. Changes that do nothing or undo each other don't count.
 - A new cost or energy moves no relay, unless it empties a node or revives one. Rotation does that.

@@ -4,6 +4,28 @@ import ./mesh { Mesh, Node }
 import ./rules { can_use, is_assignment, is_right_relay, keeps_what_it_can }
 import ./sturdy_rules { are_backups, keeps_its_backup }
 
+// Each node's relay and backup, with no earlier ones to keep. A plain backbone has no backups.
+internal fn assign_afresh(
+  mesh: Mesh,
+  is_relay: [Bool],
+  is_sturdy: Bool,
+) -> (List<Node?>, List<Node?>) {
+  require is_relay.size == mesh.node_count()
+  claim is_assignment(mesh, is_relay, result.0)
+  claim if is_sturdy {
+    are_backups(mesh, is_relay, result.0, result.1)
+  } else {
+    result.1.is_empty()
+  }
+
+  nothing: List<Node?> = List.filled(mesh.node_count(), none)
+  if is_sturdy {
+    assign_with_backups(mesh, is_relay, previous: nothing, previous_backups: nothing)
+  } else {
+    (assign(mesh, is_relay, previous: nothing), [])
+  }
+}
+
 // A relay serves itself. Any other node keeps its previous relay if it can, and otherwise gets its
 // least tired neighbor among the relays, if it has one.
 internal fn assign(mesh: Mesh, is_relay: [Bool], previous: [Node?]) -> List<Node?> {

@@ -8,33 +8,22 @@ import ./rules {
   follows_labels, has_no_spare_relay, has_relay_in_each_piece, is_able, is_assignment,
   is_backbone_of, is_near, is_needed, is_pruned, is_pruned_tired_first, is_served,
   is_service_spread, is_subset, keeps_backbones, keeps_links, keeps_links_among, rests_the_tired,
-  served_in, serves_all, serves_alone, strands_fewest, with_fresher,
+  served_in, serves_all, serves_all_it_can, serves_alone, strands_fewest, with_fresher,
 }
 
 // Relays that do all that the candidates could keep the rules.
-internal proof fn rules_hold(
-  mesh: Mesh,
-  pieces: [Node],
-  is_candidate: [Bool],
-  is_relay: [Bool],
-  assigned: [Node?],
-) {
+internal proof fn rules_hold(mesh: Mesh, pieces: [Node], is_candidate: [Bool], is_relay: [Bool]) {
   require keeps_links(mesh, pieces), are_islands(mesh, pieces, is_candidate)
   require strands_fewest(mesh, pieces, is_candidate)
   require is_subset(is_relay, is_candidate), serves_all(mesh, is_relay, is_candidate)
-  require is_assignment(mesh, is_relay, assigned)
   claim are_all_able(mesh, is_relay) and strands_fewest(mesh, pieces, is_relay)
-  claim has_relay_in_each_piece(mesh, pieces, is_relay) and is_service_spread(mesh, assigned)
+  claim serves_all_it_can(mesh, pieces, is_relay)
   claim if is_backbone_of(mesh, is_relay, is_candidate) {
     are_relays_connected(mesh, pieces, is_relay) and has_no_spare_relay(mesh, pieces, is_relay)
   }
 
   if is_pruned(mesh, is_relay) { pruned_has_no_spare(mesh, pieces, is_relay) }
   serve_as_many(mesh, pieces, is_relay, is_candidate)
-  prove every node in 0..pieces.size {
-    (assigned[node] is not none) == is_served(mesh, is_relay, node)
-  }
-
   prove every node in 0..pieces.size {
     if is_candidate[node] { is_served(mesh, is_relay, node) }
   }

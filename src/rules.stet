@@ -190,6 +190,17 @@ internal spec fn has_relay_in_each_piece(mesh: Mesh, pieces: [Node], is_relay: [
   }
 }
 
+// Each piece has a relay if it can, and every neighbor of a served node that could relay is served.
+internal spec fn serves_all_it_can(mesh: Mesh, pieces: [Node], is_relay: [Bool]) -> Bool {
+  has_relay_in_each_piece(mesh, pieces, is_relay) and every node in 0..mesh.neighbors.size {
+    every other in mesh.neighbors[node] {
+      if is_able(mesh, other) and is_served(mesh, is_relay, other) {
+        is_served(mesh, is_relay, node)
+      }
+    }
+  }
+}
+
 // No stranded node is beside one that's served and could relay for it.
 internal spec fn is_service_spread(mesh: Mesh, assigned: [Node?]) -> Bool {
   assigned.size == mesh.neighbors.size and every node in 0..assigned.size {

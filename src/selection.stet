@@ -1,6 +1,6 @@
 // A mesh together with its relays.
 
-import ./assign { assign, assign_with_backups }
+import ./assign { assign, assign_afresh, assign_with_backups }
 import ./grow { grow }
 import ./hops { hops_from, nearest_first }
 import ./islands
@@ -13,7 +13,7 @@ import ./rules {
   are_all_able, are_pieces, are_relays_connected, has_no_spare_relay, has_relay_in_each_piece,
   is_assignment, is_backbone_of, is_most_tired_first, is_pruned_tired_first, is_service_spread,
   is_subset, keeps_links, keeps_what_it_can, meets_the_rules, rests_the_tired, serves_all,
-  strands_fewest, is_weak_point,
+  serves_all_it_can, strands_fewest, is_weak_point,
 }
 import ./sturdy as sturdiness { few_sturdy_relays, least_tired_sturdy_relays, mended_sturdy_relays }
 import ./sturdy_rules {
@@ -106,10 +106,15 @@ spec fn Backbone.relay_and_backup(self, node: Node) -> (Node?, Node?) {
 
 // These relays would do as well as the backbone's own.
 spec fn Backbone.could_have(self, is_relay: [Bool]) -> Bool {
-  if @is_sturdy {
-    meets_the_sturdy_rules(@mesh, @pieces, is_relay)
+  would_do(@mesh, @pieces, is_relay, @is_sturdy)
+}
+
+// The relays would do as a backbone of this kind.
+spec fn would_do(mesh: Mesh, pieces: [Node], is_relay: [Bool], is_sturdy: Bool) -> Bool {
+  if is_sturdy {
+    meets_the_sturdy_rules(mesh, pieces, is_relay)
   } else {
-    meets_the_rules(@mesh, @pieces, is_relay)
+    meets_the_rules(mesh, pieces, is_relay)
   }
 }
 
@@ -159,15 +164,9 @@ fn Backbone.choose(take mesh: Mesh, aim: Aim, is_sturdy: Bool) -> Backbone {
     :least_tired => least_tired_relays(mesh, is_candidate)
   }
 
-  nothing: List<Node?> = List.filled(mesh.node_count(), none)
-  (assigned, backups): (List<Node?>, List<Node?>) = if is_sturdy {
-    assign_with_backups(mesh, is_relay, previous: nothing, previous_backups: nothing)
-  } else {
-    (assign(mesh, is_relay, previous: nothing), [])
-  }
-
+  (assigned, backups) = assign_afresh(mesh, is_relay, is_sturdy)
   proof sturdiness.sturdy_rules_hold(mesh, pieces, is_candidate, is_relay)
-  proof lemmas.rules_hold(mesh, pieces, is_candidate, is_relay, assigned)
+  proof lemmas.rules_hold(mesh, pieces, is_candidate, is_relay)
   proof lemmas.the_tired_rest(mesh, pieces, is_candidate, is_relay)
   Backbone { mesh, is_sturdy, relay_flags: is_relay, assigned, backups, pieces }
 }
@@ -223,21 +222,15 @@ pub fn Backbone.mend(edit self, changes: [Change]) -> Repair fails Problem {
   prove was_relay == padded(old @relay_flags, @mesh.neighbors.size)
   @pieces = islands.piece_labels(@mesh)
   had_service = previous.map(relay => relay is not none)
-  is_candidate = islands.candidates(@mesh, @pieces, was_relay, had_service)
+  is_relay = repaired_relays(@mesh, @pieces, was_relay, had_service, altered, @is_sturdy)
+  @relay_flags = is_relay
   var previous_backups = copy @backups
   if @is_sturdy {
     previous_backups.grow_to(@mesh.node_count(), none)
-    @relay_flags = mended_sturdy_relays(@mesh, is_candidate, was_relay, had_service, altered)
-    (@assigned, @backups) = assign_with_backups(@mesh, @relay_flags, previous, previous_backups)
-    proof sturdiness.just_sturdy_are_pruned(@mesh, @pieces, is_candidate, was_relay)
-    proof sturdiness.sturdy_rules_hold(@mesh, @pieces, is_candidate, @relay_flags)
+    (@assigned, @backups) = assign_with_backups(@mesh, is_relay, previous, previous_backups)
   } else {
-    @relay_flags = mended_relays(@mesh, is_candidate, was_relay, altered)
-    @assigned = assign(@mesh, @relay_flags, previous)
+    @assigned = assign(@mesh, is_relay, previous)
   }
-
-  is_relay = @relay_flags
-  proof lemmas.rules_hold(@mesh, @pieces, is_candidate, is_relay, @assigned)
 
   Repair {
     promoted: @mesh.nodes_where(node => is_relay[node] and not was_relay[node]),
@@ -363,6 +356,33 @@ fn least_tired_relays(mesh: Mesh, is_candidate: [Bool]) -> List<Bool> {
   prove is_most_tired_first(mesh, order)
   var is_relay = copy is_candidate
   prune(mesh, order, edit is_relay)
+  is_relay
+}
+
+// Relays that keep all the rules, made from old ones that may not.
+fn repaired_relays(
+  mesh: Mesh,
+  pieces: [Node],
+  was_relay: [Bool],
+  had_service: [Bool],
+  altered: [Node],
+  is_sturdy: Bool,
+) -> List<Bool> {
+  proved require was_relay.size == had_service.size == mesh.neighbors.size
+  proved require are_pieces(mesh, pieces) and every node in altered { node < was_relay.size }
+  claim would_do(mesh, pieces, result, is_sturdy) and serves_all_it_can(mesh, pieces, result)
+  claim if would_do(mesh, pieces, was_relay, is_sturdy) { result == was_relay }
+
+  is_candidate = islands.candidates(mesh, pieces, was_relay, had_service)
+  is_relay = if is_sturdy {
+    mended_sturdy_relays(mesh, is_candidate, was_relay, had_service, altered)
+  } else {
+    mended_relays(mesh, is_candidate, was_relay, altered)
+  }
+
+  proof sturdiness.just_sturdy_are_pruned(mesh, pieces, is_candidate, was_relay)
+  proof sturdiness.sturdy_rules_hold(mesh, pieces, is_candidate, is_relay)
+  proof lemmas.rules_hold(mesh, pieces, is_candidate, is_relay)
   is_relay
 }
 

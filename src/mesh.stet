@@ -282,9 +282,7 @@ fn build(measure: Measure, levels: [Int], links: [(Int, Int)], barred: [Int]) ->
   var checked_levels = List<Level>()
   for node, level in levels { checked_levels.push(checked_level(level, node)) }
 
-  var is_barred = List.filled(levels.size, false)
-  for node in barred { is_barred[checked_node(node, levels.size)] = true }
-
+  is_barred = checked_flags(barred, levels.size)
   Mesh { measure, levels: checked_levels, is_barred, neighbors: neighbor_lists(levels.size, links) }
 }
 
@@ -357,6 +355,19 @@ fn Mesh.check(self, changes: [Change]) fails Problem {
       }
     }
   }
+}
+
+// A flag for each node, which is set for those in a caller's list.
+internal fn checked_flags(nodes: [Int], node_count: Size) -> List<Bool> fails Problem {
+  claim succeeds == every node in nodes { 0 <= node < node_count }
+  claim if succeeds {
+    result.size == node_count and every node, flag in result { flag == nodes.has(node) }
+  }
+
+  var flags = List.filled(node_count, false)
+  for node in nodes { flags[checked_node(node, node_count)] = true }
+
+  flags
 }
 
 fn checked_node(node: Int, node_count: Size) -> Node fails Problem {

@@ -6,7 +6,7 @@ import ./hops { hops_from, nearest_first }
 import ./islands
 import ./join { join }
 import ./lemmas
-import ./mesh { Change, Mesh, Node, Problem, flagged_nodes, is_ascending }
+import ./mesh { Change, Mesh, Node, Problem, checked_flags, flagged_nodes, is_ascending }
 import ./prune { prune, weak_points }
 import ./requests { is_changed_by, is_valid_batch }
 import ./rules {
@@ -129,6 +129,28 @@ pub fn Backbone.new(take mesh: Mesh, sturdy: Bool = false) -> Backbone {
   claim identical(result.mesh, old mesh) and result.is_sturdy == sturdy
 
   Backbone.choose(mesh, :few, sturdy)
+}
+
+// Takes up the relays that are already running, as after a restart. If they break a rule of this
+// kind of backbone, they're mended, and `relays()` then differs from the list.
+pub fn Backbone.resume(take mesh: Mesh, relays: [Int], sturdy: Bool = false) -> Backbone
+    fails Problem {
+  claim terminates
+  claim succeeds == every node in relays { 0 <= node < (old mesh).neighbors.size }
+  claim if succeeds {
+    identical(result.mesh, old mesh) and result.is_sturdy == sturdy
+  }
+
+  // The list is sorted so that its order doesn't decide which unknown node is named.
+  was_relay = checked_flags(relays.sorted(), mesh.node_count())
+  had_service = List.filled_by(mesh.node_count(), node => {
+    was_relay[node] or mesh.neighbors[node].any(neighbor => was_relay[neighbor])
+  })
+
+  pieces = islands.piece_labels(mesh)
+  is_relay = repaired_relays(mesh, pieces, was_relay, had_service, altered: [], is_sturdy: sturdy)
+  (assigned, backups) = assign_afresh(mesh, is_relay, sturdy)
+  Backbone { mesh, is_sturdy: sturdy, relay_flags: is_relay, assigned, backups, pieces }
 }
 
 // Selects relays so that the most tired one is as fresh as it can be, though that may take a few

@@ -1,6 +1,7 @@
-import backbone { Backbone, Mesh }
+import backbone { Backbone, Mesh, Rotation, Wear }
+import random
 import /bench/shapes
-import ./model { relays_for }
+import ./model { World, random_world, relays_for, relays_of }
 
 const all_four: List<(Int, Int)> = [(0, 1), (0, 2), (0, 3), (1, 2), (1, 3), (2, 3)]
 
@@ -8,6 +9,21 @@ const all_four: List<(Int, Int)> = [(0, 1), (0, 2), (0, 3), (1, 2), (1, 3), (2, 
 fn kite() -> Mesh {
   links = [(0, 1), (0, 2), (1, 2), (1, 3), (2, 3), (3, 4)]
   Mesh.with_energy([50, 90, 80, 70, 60], links, barred: [4])
+}
+
+// Resumes from a backbone's relays, and then puts the two through the same changes.
+fn expect_twins(take world: World, take original: Backbone, edit rng: random.Rng) {
+  var resumed = Backbone.resume(original.mesh, relays_of(original), original.is_sturdy)
+  expect resumed.relays() == original.relays() and resumed.stranded() == original.stranded()
+  expect resumed.weak_points() == original.weak_points()
+  world.expect_choices(before: Backbone(Mesh.with_costs([], [])), after: resumed)
+
+  for _ in 0..20 {
+    changes = world.disturb(edit rng)
+    (wanted, repair) = (original.mend(changes), resumed.mend(changes))
+    expect repair.promoted == wanted.promoted and repair.retired == wanted.retired
+    world.expect_rules(resumed)
+  }
 }
 
 test "the running relays are taken up, though others are fresher" {
@@ -65,4 +81,49 @@ test "a relay that isn't in the mesh is refused, and of several the lowest is na
 test "an empty mesh is resumed from an empty list" {
   backbone = Backbone.resume(Mesh.with_costs([], []), [], sturdy: each(false, true))
   expect backbone.relays() == [] and backbone.stranded() == []
+}
+
+test "a mended backbone and one that's resumed from it keep the same relays" (seed: u64) {
+  var rng = random.new(seed)
+  var world = random_world(edit rng, max_nodes: 16, is_sturdy: each(false, true))
+  var backbone = world.backbone()
+  for _ in 0..rng.below(20) { _ = backbone.mend(world.disturb(edit rng)) }
+
+  expect_twins(world, backbone, edit rng)
+}
+
+test "a round of a rotation and one that's resumed from it keep the same relays" (seed: u64) {
+  var rng = random.new(seed)
+  world = random_world(edit rng, max_nodes: 16, is_sturdy: each(false, true))
+  for round in Rotation(world.mesh(), 3, Wear { relaying: 2 }, world.is_sturdy) {
+    levels = round.mesh.levels.map(level => Int(level))
+    barred = world.nodes().filter(node => round.mesh.is_barred[node])
+    expect_twins(World { ..world, levels, barred }, round, edit rng)
+  }
+}
+
+// Losing the link is a repair for the one whose node used it, and no work for the other.
+test "a node may get another relay on resuming, and still the same relays move" {
+  links = [(0, 1), (1, 2), (2, 3), (4, 1), (4, 2)]
+  var original = Backbone(Mesh.with_costs([9, 1, 2, 9, 9], links))
+  _ = original.mend([:set_level(1, 3)])
+  var resumed = Backbone.resume(original.mesh, relays_of(original))
+  expect original.relay_of(4) == 1 and resumed.relay_of(4) == 2
+
+  lost = each(1, 2)
+  _ = original.mend([:unlink(4, lost)])
+  _ = resumed.mend([:unlink(4, lost)])
+  expect original.relays() == [1, 2] and resumed.relays() == [1, 2]
+}
+
+test "the order of the list makes no difference, and neither do repeats" (seed: u64) {
+  var rng = random.new(seed)
+  world = random_world(edit rng, max_nodes: 16, is_sturdy: each(false, true))
+  running = world.nodes().filter(_ => rng.chance(0.4))
+  var jumbled = running + running.filter(_ => rng.chance(0.5))
+  rng.shuffle(edit jumbled)
+
+  wanted = Backbone.resume(world.mesh(), running, world.is_sturdy)
+  backbone = Backbone.resume(world.mesh(), jumbled, world.is_sturdy)
+  expect world.nodes().all(node => relays_for(backbone, node) == relays_for(wanted, node))
 }

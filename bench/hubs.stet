@@ -34,7 +34,7 @@ fn time_of(call: fn() fails Problem) -> Duration {
 
 fn plan_a_round(mesh: Mesh) { _ = Rotation(mesh, 1, Wear { relaying: 1 }).count() }
 
-// Plans a round, and then mends a backbone as the hubs go and come back.
+// Plans a round, mends a backbone as the hubs go and come back, and resumes it.
 fn slowest_call(clusters: Clusters) -> Duration {
   mesh = Mesh.with_costs(List.filled(size, 1), clusters.links)
   losses = clusters.hubs.map(hub => List.filled(1, Change.isolate(hub)))
@@ -46,7 +46,8 @@ fn slowest_call(clusters: Clusters) -> Duration {
     slowest = max(slowest, time_of(() => { _ = backbone.mend(batch) }))
   }
 
-  slowest
+  running = backbone.relays().map(relay => Int(relay))
+  max(slowest, time_of(() => { _ = Backbone.resume(mesh, running) }))
 }
 
 fn main() -> u8 {

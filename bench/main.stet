@@ -5,6 +5,7 @@ import random
 import ./shapes
 
 const repairs = 10
+const restarts = 5
 
 fn measure(name: Str, size: Size, links: [(Int, Int)], sturdy: Bool) {
   var rng = random.new(2)
@@ -28,6 +29,10 @@ fn measure(name: Str, size: Size, links: [(Int, Int)], sturdy: Bool) {
   weak_points = backbone.weak_points()
   surveyed = Clock.monotonic()
 
+  running = backbone.relays().map(relay => Int(relay))
+  for _ in 0..restarts { backbone = Backbone.resume(backbone.mesh, running, sturdy) }
+  resumed = Clock.monotonic()
+
   repair_count = min(repairs, relays.size)
   Console.print("{name}: {links.size} links, {relays.size} relays in {(selected - start).ms()} ms")
   Console.print(
@@ -35,6 +40,9 @@ fn measure(name: Str, size: Size, links: [(Int, Int)], sturdy: Bool) {
   )
   Console.print("  a round: {(planned - mended).ms() / rounds} ms")
   Console.print("  weak points: {weak_points.size} in {(surveyed - planned).ms()} ms")
+  Console.print(
+    "  resuming: {backbone.relays().size} relays in {(resumed - surveyed).ms() / restarts} ms"
+  )
 }
 
 fn main() -> u8 {

@@ -9,16 +9,16 @@ part proofs/islands
 import ./lemmas
 import ./mesh { Mesh, Node }
 import ./rules {
-  are_all_able, are_components, are_islands, are_pieces, are_relays_connected, follows_labels,
-  is_able, is_served, is_subset, keeps_backbones, keeps_links, keeps_links_among, serves_its_best,
-  served_in, serves_all, strands_fewest,
+  are_all_able, are_components, are_islands, are_labels_low, are_pieces, are_relays_connected,
+  follows_labels, is_able, is_served, is_subset, keeps_backbones, keeps_links, keeps_links_among,
+  serves_its_best, served_in, serves_all, strands_fewest,
 }
 
 // Labels each node with the lowest node that it can reach through members alone. A node that isn't
 // a member is its own label.
 internal fn components(mesh: Mesh, is_member: [Bool]) -> List<Node> {
   require is_member.size == mesh.node_count()
-  claim are_components(mesh, is_member, result)
+  claim are_components(mesh, is_member, result) and are_labels_low(result)
 
   var labels: List<Node> = List.filled_by(mesh.node_count(), node => node)
   var is_seen = List.filled(mesh.node_count(), false)
@@ -42,6 +42,9 @@ fn flood(
 ) {
   proved require is_labeled_so_far(mesh, is_member, is_seen, labels, pending: [])
   proved require start < labels.size and is_member[start] and not is_seen[start]
+  proved require are_labels_low(labels)
+    and every node in 0..start { is_seen[node] or not is_member[node] }
+  claim are_labels_low(labels)
   claim is_labeled_so_far(mesh, is_member, is_seen, labels, pending: [])
   claim is_seen[start] and is_subset(old is_seen, is_seen)
 
@@ -68,7 +71,7 @@ fn flood(
 
 // Labels each node with the lowest node in its piece of the mesh.
 internal fn piece_labels(mesh: Mesh) -> List<Node> {
-  claim are_pieces(mesh, result)
+  claim are_pieces(mesh, result) and are_labels_low(result)
 
   components(mesh, List.filled(mesh.node_count(), true))
 }

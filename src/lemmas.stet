@@ -4,9 +4,9 @@ part proofs/quick_repair, proofs/resting
 
 import ./mesh { Mesh, Node }
 import ./rules {
-  are_all_able, are_all_needed, are_islands, are_pieces, are_relays_connected, are_stand_ins,
-  follows_labels, has_no_spare_relay, has_relay_in_each_piece, is_able, is_assignment,
-  is_backbone_of, is_near, is_needed, is_pruned, is_pruned_tired_first, is_served,
+  are_all_able, are_all_needed, are_islands, are_labels_low, are_pieces, are_relays_connected,
+  are_stand_ins, follows_labels, has_no_spare_relay, has_relay_in_each_piece, is_able,
+  is_assignment, is_backbone_of, is_near, is_needed, is_pruned, is_pruned_tired_first, is_served,
   is_service_spread, is_subset, keeps_backbones, keeps_links, keeps_links_among, rests_the_tired,
   served_in, serves_all, serves_all_it_can, serves_alone, strands_fewest, with_fresher,
 }
@@ -27,6 +27,15 @@ internal proof fn rules_hold(mesh: Mesh, pieces: [Node], is_candidate: [Bool], i
   prove every node in 0..pieces.size {
     if is_candidate[node] { is_served(mesh, is_relay, node) }
   }
+}
+
+// There's only one way to label a mesh's pieces by their lowest nodes.
+internal proof fn pieces_are_unique(mesh: Mesh, pieces: [Node], others: [Node]) {
+  require are_pieces(mesh, pieces), are_labels_low(pieces)
+  require are_pieces(mesh, others), are_labels_low(others)
+  claim pieces == others
+
+  prove follows_labels(pieces, others) and follows_labels(others, pieces)
 }
 
 // A relay that's needed stays needed as others are dropped.

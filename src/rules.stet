@@ -119,6 +119,11 @@ internal spec fn are_pieces(mesh: Mesh, pieces: [Node]) -> Bool {
   }
 }
 
+// No node is labeled with a higher one. So a piece's label can only be its lowest node.
+internal spec fn are_labels_low(labels: [Node]) -> Bool {
+  every node, label in labels { label <= node }
+}
+
 // Any two relays of one piece are in the same group.
 internal spec fn keeps_backbones(pieces: [Node], is_relay: [Bool], groups: [Node]) -> Bool {
   pieces.size == groups.size and is_relay.size == groups.size and every a in 0..groups.size {

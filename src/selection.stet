@@ -1,19 +1,23 @@
 // A mesh together with its relays.
 
+part proofs/resuming
+
 import ./assign { assign, assign_afresh, assign_with_backups }
 import ./grow { grow }
 import ./hops { hops_from, nearest_first }
 import ./islands
 import ./join { join }
 import ./lemmas
-import ./mesh { Change, Mesh, Node, Problem, checked_flags, flagged_nodes, is_ascending }
+import ./mesh {
+  Change, Mesh, Node, Problem, checked_flags, flagged_nodes, is_ascending, same_nodes,
+}
 import ./prune { prune, weak_points }
 import ./requests { is_changed_by, is_valid_batch }
 import ./rules {
-  are_all_able, are_pieces, are_relays_connected, has_no_spare_relay, has_relay_in_each_piece,
-  is_assignment, is_backbone_of, is_most_tired_first, is_pruned_tired_first, is_service_spread,
-  is_subset, keeps_links, keeps_what_it_can, meets_the_rules, rests_the_tired, serves_all,
-  serves_all_it_can, strands_fewest, is_weak_point,
+  are_all_able, are_labels_low, are_pieces, are_relays_connected, has_no_spare_relay,
+  has_relay_in_each_piece, is_assignment, is_backbone_of, is_most_tired_first,
+  is_pruned_tired_first, is_service_spread, is_subset, keeps_links, keeps_what_it_can,
+  meets_the_rules, rests_the_tired, serves_all, serves_all_it_can, strands_fewest, is_weak_point,
 }
 import ./sturdy as sturdiness { few_sturdy_relays, least_tired_sturdy_relays, mended_sturdy_relays }
 import ./sturdy_rules {
@@ -32,7 +36,7 @@ pub type Backbone {
   // Two nodes have the same label here if they're in the same piece of the mesh.
   pieces: List<Node>,
 }
-  claim are_pieces(@mesh, @pieces)
+  claim are_pieces(@mesh, @pieces) and are_labels_low(@pieces)
   // Within each piece, the relays are connected.
   claim are_relays_connected(@mesh, @pieces, @relay_flags)
   // A node that's barred, or has no energy left, is never a relay.
@@ -92,6 +96,11 @@ spec fn padded(is_relay: [Bool], node_count: Int) -> [Bool] {
   range_list(0, node_count).map(node => is_relay.get(node) == true)
 }
 
+// A flag for each node, which says whether it's in the list.
+spec fn listed(nodes: [Int], node_count: Int) -> [Bool] {
+  range_list(0, node_count).map(node => nodes.has(node))
+}
+
 spec fn Backbone.relay_or_none(self, node: Node) -> Node? {
   if node < @assigned.size { @relay_of(node) } else { none }
 }
@@ -143,6 +152,7 @@ pub fn Backbone.resume(take mesh: Mesh, relays: [Int], sturdy: Bool = false) -> 
 
   // The list is sorted so that its order doesn't decide which unknown node is named.
   was_relay = checked_flags(relays.sorted(), mesh.node_count())
+  prove was_relay == listed(relays, mesh.neighbors.size)
   had_service = List.filled_by(mesh.node_count(), node => {
     was_relay[node] or mesh.neighbors[node].any(neighbor => was_relay[neighbor])
   })

@@ -20,3 +20,10 @@ proof fn new_nodes_are_blank(changes: [Change], mesh: Mesh, node: Int) {
 
   if changes.size > 0 { new_nodes_are_blank(changes[..changes.size - 1], mesh, node) }
 }
+
+internal proof fn same_nodes(a: [Node], b: [Node]) {
+  require is_ascending(a), is_ascending(b), every node: Node { a.has(node) == b.has(node) }
+  claim a == b
+
+  same_members_sorted(a, b, (x, y) => x < y)
+}

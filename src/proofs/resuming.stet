@@ -1,0 +1,33 @@
+// Laws about a backbone and one that's resumed from it. These functions are only here for their
+// proofs.
+
+part of selection
+
+// Resuming from a backbone's own mesh and relays always works, and gives the same relays, stranded
+// nodes and weak points.
+internal fn resume_from(original: Backbone) -> Backbone {
+  claim succeeds and are_twins(original, result)
+  claim if succeeds {
+    result.relays() == original.relays()
+      and result.stranded() == original.stranded()
+      and result.weak_points() == original.weak_points()
+  }
+
+  running = original.relays().map(relay => Int(relay))
+  resumed = Backbone.resume(original.mesh, running, original.is_sturdy)
+  prove listed(running, original.pieces.size) == original.relay_flags
+  proof lemmas.pieces_are_unique(original.mesh, original.pieces, resumed.pieces)
+  prove original.could_have(original.relay_flags)
+  prove resumed.could_have(original.relay_flags)
+  prove resumed.could_have(listed(running, resumed.pieces.size))
+  prove resumed.relay_flags == original.relay_flags
+  proof same_nodes(resumed.relays(), original.relays())
+  proof same_nodes(resumed.stranded(), original.stranded())
+  proof same_nodes(resumed.weak_points(), original.weak_points())
+  resumed
+}
+
+// They may only differ in which relay and backup each other node uses.
+spec fn are_twins(a: Backbone, b: Backbone) -> Bool {
+  identical(a.mesh, b.mesh) and a.is_sturdy == b.is_sturdy and a.relay_flags == b.relay_flags
+}

@@ -9,14 +9,14 @@ import ./islands
 import ./join { join }
 import ./lemmas
 import ./mesh {
-  Change, Mesh, Node, Problem, checked_flags, flagged_nodes, is_ascending, same_nodes,
+  Change, Mesh, Node, Problem, checked_flags, flagged_nodes, is_ascending, same_changes, same_nodes,
 }
 import ./prune { prune, weak_points }
 import ./requests { is_changed_by, is_valid_batch }
 import ./rules {
   are_all_able, are_labels_low, are_pieces, are_relays_connected, has_no_spare_relay,
   has_relay_in_each_piece, is_assignment, is_backbone_of, is_most_tired_first,
-  is_pruned_tired_first, is_service_spread, is_subset, keeps_links, keeps_what_it_can,
+  is_pruned_tired_first, is_served, is_service_spread, is_subset, keeps_links, keeps_what_it_can,
   meets_the_rules, rests_the_tired, serves_all, serves_all_it_can, strands_fewest, is_weak_point,
 }
 import ./sturdy as sturdiness { few_sturdy_relays, least_tired_sturdy_relays, mended_sturdy_relays }
@@ -94,6 +94,11 @@ spec fn is_report(repair: Repair, before: Backbone, after: Backbone) -> Bool {
 // The same relays, in a mesh that may have gained nodes.
 spec fn padded(is_relay: [Bool], node_count: Int) -> [Bool] {
   range_list(0, node_count).map(node => is_relay.get(node) == true)
+}
+
+// A flag for each node that these relays serve, in a mesh that may since have gained nodes.
+spec fn served_nodes(mesh: Mesh, is_relay: [Bool], node_count: Int) -> [Bool] {
+  range_list(0, node_count).map(node => is_served(mesh, is_relay, node))
 }
 
 // A flag for each node, which says whether it's in the list.
@@ -231,6 +236,18 @@ pub fn Backbone.mend(edit self, changes: [Change]) -> Repair fails Problem {
     @relay_flags == padded(old @relay_flags, @pieces.size)
   }
 
+  // Otherwise the new ones depend on the meshes and the old relays, and not on who used which.
+  claim if succeeds and not @could_have(padded(old @relay_flags, @pieces.size)) {
+    @relay_flags == repaired_relays(
+      @mesh,
+      @pieces,
+      padded(old @relay_flags, @pieces.size),
+      served_nodes(old @mesh, old @relay_flags, @pieces.size),
+      @mesh.altered_since(old @mesh),
+      @is_sturdy,
+    )
+  }
+
   if changes.all(change => @is_unaffected_by(change)) {
     @mesh.apply(changes)
     proof lemmas.pieces_survive(old @mesh, @mesh, @pieces, @relay_flags, @assigned)
@@ -238,6 +255,8 @@ pub fn Backbone.mend(edit self, changes: [Change]) -> Repair fails Problem {
     proof lemmas.fewest_stay_stranded(old @mesh, @mesh, @pieces, @relay_flags, @assigned)
     prove if @is_sturdy { sturdiness.has_same_reach(old @mesh, @mesh) }
     proof sturdiness.levels_dont_matter(old @mesh, @mesh, @pieces, @relay_flags)
+    prove padded(old @relay_flags, @pieces.size) == @relay_flags
+    prove would_do(@mesh, @pieces, @relay_flags, @is_sturdy)
     return Repair {}
   }
 
@@ -254,6 +273,7 @@ pub fn Backbone.mend(edit self, changes: [Change]) -> Repair fails Problem {
   prove was_relay == padded(old @relay_flags, @mesh.neighbors.size)
   @pieces = islands.piece_labels(@mesh)
   had_service = previous.map(relay => relay is not none)
+  prove had_service == served_nodes(old @mesh, old @relay_flags, @pieces.size)
   is_relay = repaired_relays(@mesh, @pieces, was_relay, had_service, altered, @is_sturdy)
   @relay_flags = is_relay
   var previous_backups = copy @backups

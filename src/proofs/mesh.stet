@@ -27,3 +27,15 @@ internal proof fn same_nodes(a: [Node], b: [Node]) {
 
   same_members_sorted(a, b, (x, y) => x < y)
 }
+
+// The same changes make the same mesh.
+internal proof fn same_changes(changes: [Change], before: Mesh, a: Mesh, b: Mesh) {
+  require is_changed_by(changes, before, a), is_changed_by(changes, before, b)
+  claim identical(a, b)
+
+  prove every node in 0..a.neighbors.size { a.neighbors[node] == b.neighbors[node] } by {
+    same_nodes(a.neighbors[node], b.neighbors[node])
+  }
+
+  prove a.neighbors == b.neighbors and a.levels == b.levels and a.is_barred == b.is_barred
+}

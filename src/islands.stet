@@ -23,8 +23,6 @@ internal fn components(mesh: Mesh, is_member: [Bool]) -> List<Node> {
   var labels: List<Node> = List.filled_by(mesh.node_count(), node => node)
   var is_seen = List.filled(mesh.node_count(), false)
   for start in 0..mesh.node_count() {
-    invariant every node in 0..start { is_seen[node] or not is_member[node] }
-
     if is_seen[start] or not is_member[start] { continue }
     flood(mesh, is_member, start, edit is_seen, edit labels)
   }

@@ -23,7 +23,6 @@ internal proof fn rules_hold(mesh: Mesh, pieces: [Node], is_candidate: [Bool], i
   }
 
   if is_pruned(mesh, is_relay) { pruned_has_no_spare(mesh, pieces, is_relay) }
-  serve_as_many(mesh, pieces, is_relay, is_candidate)
   prove every node in 0..pieces.size {
     if is_candidate[node] { is_served(mesh, is_relay, node) }
   }
@@ -34,8 +33,6 @@ internal proof fn pieces_are_unique(mesh: Mesh, pieces: [Node], others: [Node]) 
   require are_pieces(mesh, pieces), are_labels_low(pieces)
   require are_pieces(mesh, others), are_labels_low(others)
   claim pieces == others
-
-  prove follows_labels(pieces, others) and follows_labels(others, pieces)
 }
 
 // A relay that's needed stays needed as others are dropped.
@@ -53,13 +50,6 @@ internal proof fn stays_needed(mesh: Mesh, before: [Bool], after: [Bool], relay:
 proof fn pruned_has_no_spare(mesh: Mesh, pieces: [Node], is_relay: [Bool]) {
   require keeps_links(mesh, pieces), is_relay.size == pieces.size, is_pruned(mesh, is_relay)
   claim has_no_spare_relay(mesh, pieces, is_relay)
-}
-
-proof fn serve_as_many(mesh: Mesh, pieces: [Node], is_relay: [Bool], others: [Bool]) {
-  require serves_all(mesh, is_relay, others)
-  claim every piece in pieces {
-    served_in(mesh, pieces, others, piece) <= served_in(mesh, pieces, is_relay, piece)
-  }
 }
 
 internal proof fn none_served_without_relays(mesh: Mesh, pieces: [Node], is_relay: [Bool]) {

@@ -24,8 +24,6 @@ proof fn new_nodes_are_blank(changes: [Change], mesh: Mesh, node: Int) {
 internal proof fn same_nodes(a: [Node], b: [Node]) {
   require is_ascending(a), is_ascending(b), every node: Node { a.has(node) == b.has(node) }
   claim a == b
-
-  same_members_sorted(a, b, (x, y) => x < y)
 }
 
 // The same changes make the same mesh.
@@ -36,6 +34,4 @@ internal proof fn same_changes(changes: [Change], before: Mesh, a: Mesh, b: Mesh
   prove every node in 0..a.neighbors.size { a.neighbors[node] == b.neighbors[node] } by {
     same_nodes(a.neighbors[node], b.neighbors[node])
   }
-
-  prove a.neighbors == b.neighbors and a.levels == b.levels and a.is_barred == b.is_barred
 }

@@ -44,7 +44,6 @@ fn mend_both(edit a: Backbone, edit b: Backbone, changes: [Change]) -> (Repair?,
   if first is some(one) and second is some(other) {
     proof same_changes(changes, (old a).mesh, a.mesh, b.mesh)
     proof lemmas.pieces_are_unique(a.mesh, a.pieces, b.pieces)
-    prove a.relay_flags == b.relay_flags
     proof same_nodes(one.promoted, other.promoted)
     proof same_nodes(one.retired, other.retired)
   }

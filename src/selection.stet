@@ -155,6 +155,11 @@ pub fn Backbone.resume(take mesh: Mesh, relays: [Int], sturdy: Bool = false) -> 
     identical(result.mesh, old mesh) and result.is_sturdy == sturdy
   }
 
+  // No relay moves if the listed ones meet the rules.
+  claim if succeeds and result.could_have(listed(relays, result.pieces.size)) {
+    result.relay_flags == listed(relays, result.pieces.size)
+  }
+
   // The list is sorted so that its order doesn't decide which unknown node is named.
   was_relay = checked_flags(relays.sorted(), mesh.node_count())
   prove was_relay == listed(relays, mesh.neighbors.size)

@@ -46,7 +46,7 @@ fn slowest_call(clusters: Clusters) -> Duration {
     slowest = max(slowest, time_of(() => { _ = backbone.mend(batch) }))
   }
 
-  running = backbone.relays().map(relay => Int(relay))
+  running = backbone.relays()
   max(slowest, time_of(() => { _ = Backbone.resume(mesh, running) }))
 }
 

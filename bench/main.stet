@@ -29,7 +29,7 @@ fn measure(name: Str, size: Size, links: [(Int, Int)], sturdy: Bool) {
   weak_points = backbone.weak_points()
   surveyed = Clock.monotonic()
 
-  running = backbone.relays().map(relay => Int(relay))
+  running = backbone.relays()
   for _ in 0..restarts { backbone = Backbone.resume(backbone.mesh, running, sturdy) }
   resumed = Clock.monotonic()
 

@@ -1,7 +1,7 @@
 import backbone { Backbone, Mesh, Rotation, Wear }
 import random
 import /bench/shapes
-import ./model { World, random_world, relays_for, relays_of }
+import ./model { World, random_world, relays_for }
 
 const all_four: List<(Int, Int)> = [(0, 1), (0, 2), (0, 3), (1, 2), (1, 3), (2, 3)]
 
@@ -13,7 +13,7 @@ fn kite() -> Mesh {
 
 // Resumes from a backbone's relays, and then puts the two through the same changes.
 fn expect_twins(take world: World, take original: Backbone, edit rng: random.Rng) {
-  var resumed = Backbone.resume(original.mesh, relays_of(original), original.is_sturdy)
+  var resumed = Backbone.resume(original.mesh, original.relays(), original.is_sturdy)
   expect resumed.relays() == original.relays() and resumed.stranded() == original.stranded()
   expect resumed.weak_points() == original.weak_points()
   world.expect_choices(before: Backbone(Mesh.with_costs([], [])), after: resumed)
@@ -107,7 +107,7 @@ test "a node may get another relay on resuming, and still the same relays move" 
   links = [(0, 1), (1, 2), (2, 3), (4, 1), (4, 2)]
   var original = Backbone(Mesh.with_costs([9, 1, 2, 9, 9], links))
   _ = original.mend([:set_level(1, 3)])
-  var resumed = Backbone.resume(original.mesh, relays_of(original))
+  var resumed = Backbone.resume(original.mesh, original.relays())
   expect original.relay_of(4) == 1 and resumed.relay_of(4) == 2
 
   lost = each(1, 2)

@@ -1,7 +1,8 @@
 # backbone
 Selects a small connected set of relays for a radio mesh, so that every other node sits beside one.
 It mends the set when links change, and plans rotations that rest the most tired nodes. A
-sturdy backbone also survives the loss of a relay.
+sturdy backbone also survives the loss of a relay. After a restart, either kind can be resumed from
+the relays that are still running.
 
 Add it to a Stet program with `stet add PATH/TO/THIS/FOLDER mesh/backbone`, and then:
 
@@ -63,6 +64,39 @@ side of their piece:
 A mesh with bottlenecks isn't refused, and `weak_points()` shows where they are. In our samples of
 scattered radios, a sturdy backbone had 1.4 to 1.9 times as many relays as a plain one.
 
+## Restarting
+If your program restarts while the radios carry on, selecting afresh would reshuffle a working
+network. Ask the radios for their links, their levels and whether they're relaying, and resume:
+
+```
+import mesh/backbone { Backbone, Mesh }
+
+fn main() {
+  // What the radios report after the restart. Bars are yours to give again.
+  links = [(0, 1), (0, 2), (1, 2), (1, 3), (2, 3), (3, 4)]
+  mesh = Mesh.with_energy([50, 90, 80, 70, 60], links, barred: [4])
+  running = [2, 3]
+
+  var backbone = Backbone.resume(mesh, running)
+  Console.print("{backbone.relays()}, not {Backbone(mesh).relays()}")  // [2, 3], not [1, 3]
+
+  // If the mesh changed while nobody was mending it, some radios may have to start or stop.
+  to_start = backbone.relays().filter(node => not running.has(node))
+  to_stop = running.filter(node => not backbone.is_relay(node))
+  Console.print("start {to_start}, stop {to_stop}")  // start [], stop []
+
+  repair = backbone.mend([:unlink(2, 3)])
+  Console.print("{repair.promoted} in, {repair.retired} out")  // [1] in, [2] out
+}
+```
+
+Pass `sturdy: true` again to resume a sturdy backbone. Running relays that keep the rules of that
+kind are taken up as they are. If they don't, because one is barred, empty or spare, or they're split
+or too few, they're mended. So compare `relays()` with your list, as the example does. Resuming can't
+tell where the mesh changed, so it may move more relays than `mend` would have, and more distant ones.
+
+Every other node is given its relay and backup afresh, so those may not be the ones that it was using.
+
 ## Calls
 | Call | What it does |
 |-|-|
@@ -70,6 +104,7 @@ scattered radios, a sturdy backbone had 1.4 to 1.9 times as many relays as a pla
 | `Mesh.with_energy(energy, links, barred)` | The same, preferring nodes with more energy. A node with none can't relay. |
 | `mesh.apply(changes)` | Changes a mesh that has no backbone yet, and returns the nodes that it touched. |
 | `Backbone(mesh, sturdy)` | Selects the relays, for each connected piece of the mesh. `sturdy` is optional, and `backbone.is_sturdy` says what it was. |
+| `Backbone.resume(mesh, relays, sturdy)` | Takes up the relays that are already running, in any order, and mends them if they break a rule. `sturdy` is optional. |
 | `backbone.relays()`, `is_relay(node)` | Say which nodes are relays. |
 | `backbone.relay_of(node)` | Returns a node's relay: itself for a relay, and none if it's stranded. |
 | `backbone.backup_of(node)` | Returns the relay that a node switches to if it loses its own. Only a sturdy backbone's non-relays have one, if they hear two or more relays. |
@@ -84,8 +119,8 @@ number from 0 up, in any unit.
 
 An unknown node or a negative level makes a mesh or a batch of changes fail with a `Problem`, and
 then nothing has changed. So does a rotation whose costs might overflow, so bar a node that mustn't
-relay, and don't give it a huge cost. Asking about a node that isn't in the mesh panics, as a bad
-index does.
+relay, and don't give it a huge cost. Resuming fails in the same way on an unknown node. Asking
+about a node that isn't in the mesh panics, as a bad index does.
 
 ## What to expect
 - **Selecting** is greedy, so a backbone is usually small and cheap, but there's no bound on how far
@@ -117,7 +152,7 @@ These are from bench/main.stet, for scattered radios with 15 neighbors each.
 For a plain backbone, and for weak points, time grows almost in proportion to the links. For a sturdy
 one it grows almost with their square, since showing that a relay is needed can take a search of its
 whole piece. The slowest shape of 10,000 nodes that we tried took 4 s: 15 links each, to nodes drawn
-at random and not to those nearby.
+at random and not to those nearby. Resuming takes about as long as mending a lost relay.
 
 A repair moves few relays, but it reads the whole mesh, so pass changes that come together in one
 call. Many changes need no repair and skip that: a link that comes or goes between two served
@@ -137,7 +172,7 @@ Of a mesh:
 - A mesh or a batch is refused just when it has an unknown node or a negative level, and a refused
   batch changes nothing.
 
-Of every backbone, whether it's new, mended or a round of a rotation:
+Of every backbone, whether it's new, resumed, mended or a round of a rotation:
 - Its mesh is the one that you gave, with your changes or the rotation's. A node that's barred or
   has no energy is never a relay.
 - Within each piece, the relays are connected.
@@ -164,6 +199,12 @@ Of a repair:
 - If its old backup is still a relay and its neighbor, it keeps that too, or moves to it if it
   couldn't keep its relay.
 
+Of resuming:
+- It's refused just when the list has a number that isn't a node.
+- The relays are exactly the listed ones, if those meet all of the rules above for that kind.
+- Resuming from any backbone's own mesh and relays, as the same kind, gives the same relays, stranded
+  nodes and weak points. From then on, the same changes promote and retire the same nodes in both.
+
 Of a rotation:
 - It yields as many rounds as you asked for. It's refused just when some node's cost, plus the
   larger of the two wears for every round, wouldn't fit in an Int, even if that node never relays.
@@ -172,11 +213,12 @@ Of a rotation:
 - A node doesn't relay if the round's other relays and the nodes that are fresher than it could stay
   connected and serve the same nodes without it, and in a sturdy rotation keep the two rules too.
 
-Building or changing a mesh, selecting, mending, planning a round and listing weak points all end,
-and none of them can panic, short of running out of memory or stack. The proofs assume that Stet's
-standard library keeps its own claims. The rules' terms are defined in src/requests.stet,
+Building or changing a mesh, selecting, resuming, mending, planning a round and listing weak points
+all end, and none of them can panic, short of running out of memory or stack. The proofs assume that
+Stet's standard library keeps its own claims. The rules' terms are defined in src/requests.stet,
 src/rules.stet and src/sturdy_rules.stet. proved.stet follows a bar from the call that sets it to the
-relays that you read, and a node from a lost relay to a live one.
+relays that you read, and a node from a lost relay to a live one. src/proofs/resuming.stet compares a
+resumed backbone with its original.
 
 The rest is **only tested**, mostly against a plain model, which also tests the rules above on random
 meshes, every mesh of five nodes, and every change to the links or bars of a mesh of four:
@@ -191,6 +233,10 @@ meshes, every mesh of five nodes, and every change to the links or bars of a mes
   samples of scattered radios, sturdy backbones have at most twice the relays of plain ones.
 - Cheaper or fresher nodes are preferred, also for a vacant relay or backup. Ties go as NOTES.md
   says, and the order of the links makes no difference.
+- Resuming gives each node the least tired relay and backup, and ignores the list's order and repeats.
+  In mending a list, it adds no relay whose work the listed ones and its other additions could do.
+  With an empty list, it's the same as selecting.
 - A `Problem` names the right node, and `mesh.apply` returns every node that it altered.
 - Large meshes take a plain backbone little time, even with huge hubs. Among 10,000 scattered radios,
-  a sturdy selection, repair or round takes under two seconds.
+  a sturdy selection, repair or round takes under two seconds. Among scattered radios, resuming takes
+  at most three times as long as a repair.

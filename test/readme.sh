@@ -10,7 +10,7 @@ cd "$scratch"
 stet new user tool empty
 cd user
 stet add "$package" mesh/backbone
-for fence in 1 3; do
+for fence in 1 3 5; do
   awk -v fence=$fence '/^```/ { fences++; next } fences == fence' "$package/README.md" > src/main.stet
   stet run src/main.stet >> "$scratch/printed"
 done
@@ -27,4 +27,7 @@ diff - "$scratch/printed" <<'END'
 [5] in, weak: []
 new backups: [4]
 [1, 2, 3]
+[2, 3], not [1, 3]
+start [], stop []
+[1] in, [2] out
 END

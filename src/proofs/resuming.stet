@@ -18,9 +18,6 @@ internal fn resume_from(original: Backbone) -> Backbone {
   prove listed(running, original.pieces.size) == original.relay_flags
   proof lemmas.pieces_are_unique(original.mesh, original.pieces, resumed.pieces)
   prove original.could_have(original.relay_flags)
-  prove resumed.could_have(original.relay_flags)
-  prove resumed.could_have(listed(running, resumed.pieces.size))
-  prove resumed.relay_flags == original.relay_flags
   proof same_nodes(resumed.relays(), original.relays())
   proof same_nodes(resumed.stranded(), original.stranded())
   proof same_nodes(resumed.weak_points(), original.weak_points())

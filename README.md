@@ -193,11 +193,12 @@ Of every sturdy backbone, besides:
   that's still alive.
 
 Of a repair:
-- Its five lists hold exactly the nodes that changed in those ways, in ascending order.
-- It moves no relay if the old relays still meet all of those rules in the changed mesh.
+- The lists that `mend` returns are exact, and in ascending order: the nodes that were promoted,
+  retired, reassigned or newly stranded, and those whose backup changed.
+- It moves no relay if the old relays still meet all of the rules above in the changed mesh.
 - A node that isn't a relay keeps the one it had, if that's still a relay and still its neighbor.
-- If its old backup is still a relay and its neighbor, it keeps that too, or moves to it if it
-  couldn't keep its relay.
+- Such a node keeps its backup too, if that's still a relay and its neighbor. If the node has lost
+  its own relay, it moves to that backup.
 
 Of resuming:
 - It's refused just when the list has a number that isn't a node.
@@ -208,17 +209,24 @@ Of resuming:
 Of a rotation:
 - It yields as many rounds as you asked for. It's refused just when some node's cost, plus the
   larger of the two wears for every round, wouldn't fit in an Int, even if that node never relays.
-- Each round has your links and bars, and also bars just the nodes without the energy to last it.
+- Each round has your links and bars, and also bars just the nodes with less energy than
+  `wear.relaying`.
 - Each round wears each node by `wear.relaying` or `wear.resting`, according to what it did.
-- A node doesn't relay if the round's other relays and the nodes that are fresher than it could stay
-  connected and serve the same nodes without it, and in a sturdy rotation keep the two rules too.
+- A node rests if the round's other relays, with help from nodes fresher than it, could do its work.
+  That means staying connected and serving the same nodes, and if sturdy, keeping the two rules.
 
 Building or changing a mesh, selecting, resuming, mending, planning a round and listing weak points
-all end, and none of them can panic, short of running out of memory or stack. The proofs assume that
-Stet's standard library keeps its own claims. The rules' terms are defined in src/requests.stet,
-src/rules.stet and src/sturdy_rules.stet. proved.stet follows a bar from the call that sets it to the
-relays that you read, and a node from a lost relay to a live one. src/proofs/resuming.stet compares a
-resumed backbone with its original.
+all end, and none of them can panic, short of running out of memory or stack. But passing a negative
+`rounds` or wear panics before the rotation starts, so check those if they come from outside.
+
+The proofs don't say that a backbone is small: one with no spare relay can still be far larger than
+the best. Nor do they limit how many relays a repair or a resume moves, or how far away, once the old
+relays break a rule anywhere in the mesh.
+
+The proofs assume that Stet's standard library keeps its own claims. The rules' terms are defined in
+src/requests.stet, src/rules.stet and src/sturdy_rules.stet. proved.stet follows a bar from the call
+that sets it to the relays that you read, and a node from a lost relay to a live one.
+src/proofs/resuming.stet compares a resumed backbone with its original.
 
 The rest is **only tested**, mostly against a plain model, which also tests the rules above on random
 meshes, every mesh of five nodes, and every change to the links or bars of a mesh of four:
@@ -226,8 +234,9 @@ meshes, every mesh of five nodes, and every change to the links or bars of a mes
   hops beyond where the nearest repair would reach, and none is retired if a nearer one could be. In
   two sample meshes of 900 nodes, a plain backbone that loses a relay or a link adds relays within
   two hops, and retires them within six. A sturdy repair promotes no node that had service if nearer
-  ones could do its work. A repair is the same whether or not its batch also has changes that do
-  nothing, or new levels that neither empty nor revive a node.
+  ones could do its work. Changes that do nothing make no difference to a repair. New levels can
+  change which nodes it picks, but if they neither empty nor revive a node, it makes no difference
+  whether they come in the same batch or just before it.
 - Backbones and repairs are small. Over samples of ten-node meshes, backbones cost at most 5% more
   than the best in total, and in a mesh of 500 a lost relay moves two or fewer on average. On
   samples of scattered radios, sturdy backbones have at most twice the relays of plain ones.

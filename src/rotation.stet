@@ -54,6 +54,7 @@ pub Rotation is Iterator {
     }
 
     claim if result is some(round) { round.is_sturdy == @is_sturdy and round.rests_the_tired() }
+    claim if result is some(round) { round.is_on_freshest_side() }
 
     if @rounds_left == 0 { return none }
     @rounds_left -= 1

@@ -261,6 +261,23 @@ internal spec fn is_fresher(mesh: Mesh, a: Int, b: Int) -> Bool {
   }
 }
 
+// Any side that would serve as many of a piece's nodes has a node that's at least as tired as each
+// able one on the relays' side.
+internal spec fn is_on_freshest_side(mesh: Mesh, pieces: [Node], is_relay: [Bool]) -> Bool {
+  every rivals: List<Bool> {
+    every node, piece in pieces {
+      if are_islands(mesh, pieces, rivals)
+          and served_in(mesh, pieces, rivals, piece) >= served_in(mesh, pieces, is_relay, piece)
+          and is_able(mesh, node)
+          and is_served(mesh, is_relay, node) {
+        any rival in 0..pieces.size {
+          rivals[rival] and pieces[rival] == piece and not is_fresher(mesh, rival, node)
+        }
+      }
+    }
+  }
+}
+
 // No relay's work could be done by the other relays and the nodes that are fresher than it.
 internal spec fn rests_the_tired(mesh: Mesh, pieces: [Node], is_relay: [Bool]) -> Bool {
   every relay in 0..is_relay.size {

@@ -15,7 +15,7 @@ import ./prune { prune, weak_points }
 import ./requests { is_changed_by, is_valid_batch }
 import ./rules {
   are_all_able, are_labels_low, are_pieces, are_relays_connected, has_no_spare_relay,
-  has_relay_in_each_piece, is_assignment, is_backbone_of, is_most_tired_first,
+  has_relay_in_each_piece, is_assignment, is_backbone_of, is_most_tired_first, is_on_freshest_side,
   is_pruned_tired_first, is_served, is_service_spread, is_subset, keeps_links, keeps_what_it_can,
   meets_the_rules, rests_the_tired, serves_all, serves_all_it_can, strands_fewest, is_weak_point,
 }
@@ -141,6 +141,7 @@ spec fn Backbone.is_stranded(self, node: Node) -> Bool {
 pub fn Backbone.new(take mesh: Mesh, sturdy: Bool = false) -> Backbone {
   claim terminates
   claim identical(result.mesh, old mesh) and result.is_sturdy == sturdy
+  claim result.is_on_freshest_side()
 
   Backbone.choose(mesh, :few, sturdy)
 }
@@ -177,7 +178,7 @@ pub fn Backbone.resume(take mesh: Mesh, relays: [Int], sturdy: Bool = false) -> 
 // more of them.
 internal fn Backbone.resting_the_tired(take mesh: Mesh, is_sturdy: Bool) -> Backbone {
   claim identical(result.mesh, old mesh) and result.rests_the_tired()
-  claim result.is_sturdy == is_sturdy
+  claim result.is_sturdy == is_sturdy and result.is_on_freshest_side()
 
   Backbone.choose(mesh, :least_tired, is_sturdy)
 }
@@ -190,10 +191,15 @@ internal spec fn Backbone.rests_the_tired(self) -> Bool {
   }
 }
 
+internal spec fn Backbone.is_on_freshest_side(self) -> Bool {
+  is_on_freshest_side(@mesh, @pieces, @relay_flags)
+}
+
 type Aim = few | least_tired
 
 fn Backbone.choose(take mesh: Mesh, aim: Aim, is_sturdy: Bool) -> Backbone {
   claim identical(result.mesh, old mesh) and result.is_sturdy == is_sturdy
+  claim result.is_on_freshest_side()
   claim if aim == :least_tired { result.rests_the_tired() }
 
   pieces = islands.piece_labels(mesh)

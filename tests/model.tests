@@ -135,6 +135,11 @@ pub fn World.best_side(self, piece: [Int]) -> List<Int> {
   @groups(able).max_by(side => @served(side).size) else []
 }
 
+// It's higher for a node that costs more or has less energy.
+pub fn World.tiredness(self, node: Int) -> Int {
+  if @measure == :cost { @levels[node] } else { -@levels[node] }
+}
+
 // The nodes that can relay, on the same side as a piece's relays.
 pub fn World.side_of(self, relays: [Int]) -> List<Int> {
   first = relays.first() else return []

@@ -27,6 +27,8 @@
 12. Resuming from any backbone's own mesh and relays, as the same kind, gives the same relays,
     stranded nodes and weak points. From then on, the same changes promote and retire the same nodes
     in both.
+13. A selection or a round never takes a side of a cut piece if another serves equally many nodes,
+    and its most tired node that can relay is less tired.
 
 ## Other rules
 - A piece that barred nodes cut in two keeps one backbone, plain or sturdy, on the side that serves
@@ -45,8 +47,8 @@
   relay, with the least tired of the others, and of equals the lowest.
 - A mesh is never refused for its bottlenecks. A sturdy backbone has weak points there.
 - If two sides of a cut piece can serve equally many nodes, a repair leaves the backbone on the
-  side with more of its relays, or failing that with more nodes that had service. A new backbone, or
-  a round of a rotation, goes to the side with the lowest node that can relay, however tired it is.
+  side with more of its relays, or failing that with more nodes that had service. After that it goes
+  by rule 13, and last to the side with the lowest node that can relay.
 - A repair joins split relays by the nodes nearest to a change, even if distant ones are cheaper.
   Of spare relays, it retires the nearest first, even if distant ones are more tired.
 - A sturdy repair adds the nodes nearest to a change, even if distant ones are cheaper or fewer would

@@ -128,7 +128,11 @@ about a node that isn't in the mesh panics, as a bad index does.
   take half of all the nodes, where four would do.
 - **Stranding** only happens when some nodes can't relay. If they cut a piece in two, the side that
   serves more nodes gets the backbone, and the nodes that it can't reach are stranded. That also
-  goes for two pieces that a new link joins only through a barred node.
+  goes for two pieces that a new link joins only through a barred node. Of sides that serve equally
+  many, a selection or a round takes the one whose most tired able node is least tired, and then the
+  one with the lowest able node. That rule looks at just one node of each side, whether or not it
+  would relay, and not at the side's total. A repair or a resume first prefers the side with more
+  of the old relays, and then the one with more nodes that had service.
 - **Mending** keeps the relays that it can, and adds new ones as near to the change as it can. A node
   keeps its relay for as long as it can. A new link or relay may make old relays spare, and then the
   nearest of those retire first. A distant one only does if it's still spare after that. But if a
@@ -185,6 +189,10 @@ Of every backbone, whether it's new, resumed, mended or a round of a rotation:
 - `weak_points()` lists exactly the relays whose loss would split their piece's other relays or
   leave another served node with no relay, in ascending order.
 - It's sturdy just if you asked for that. A plain one gives no backups.
+
+Of a new backbone or a round, besides:
+- It never takes a side of a cut piece if another serves equally many nodes, and its most tired able
+  node is less tired. How a repair or a resume breaks such a tie is only tested.
 
 Of every sturdy backbone, besides:
 - It keeps the two rules under "Sturdy backbones".

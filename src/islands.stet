@@ -10,8 +10,8 @@ import ./lemmas
 import ./mesh { Mesh, Node }
 import ./rules {
   are_all_able, are_components, are_islands, are_labels_low, are_pieces, are_relays_connected,
-  follows_labels, is_able, is_served, is_subset, keeps_backbones, keeps_links, keeps_links_among,
-  serves_its_best, served_in, serves_all, strands_fewest,
+  follows_labels, is_able, is_fresher, is_on_freshest_side, is_served, is_subset, keeps_backbones,
+  keeps_links, keeps_links_among, serves_its_best, served_in, serves_all, strands_fewest,
 }
 
 // Labels each node with the lowest node that it can reach through members alone. A node that isn't
@@ -77,7 +77,7 @@ internal fn piece_labels(mesh: Mesh) -> List<Node> {
 // Flags the nodes that relays may be chosen from: in each piece, the island that can serve the most
 // nodes. A repair mustn't move the backbone for nothing, so of two that can serve equally many,
 // it's the one with more of the present relays, and then with more nodes that had service. After
-// that it's the one with the lowest node.
+// that it's the one whose most tired node is least tired, and then the one with the lowest node.
 internal fn candidates(
   mesh: Mesh,
   pieces: [Node],
@@ -91,14 +91,19 @@ internal fn candidates(
     is_subset(is_relay, result) and serves_all(mesh, is_relay, result)
   }
 
+  claim if not is_relay.has(true) and not had_service.has(true) {
+    is_on_freshest_side(mesh, pieces, result)
+  }
+
   can_relay = List.filled_by(mesh.node_count(), node => mesh.can_relay(node))
   islands = components(mesh, can_relay)
   served = served_counts(mesh, can_relay, islands)
 
   relay_counts = count_flagged(islands, is_relay)
   service_counts = count_flagged(islands, had_service)
+  freshness = least_freshness(mesh, can_relay, islands)
 
-  best = best_islands(pieces, can_relay, islands, served, relay_counts, service_counts)
+  best = best_islands(pieces, can_relay, islands, served, relay_counts, service_counts, freshness)
   is_candidate = List.filled_by(
     mesh.node_count(),
     node => can_relay[node] and best[pieces[node]] == islands[node],
@@ -110,6 +115,7 @@ internal fn candidates(
   proof good_relays_stay(
     mesh, pieces, can_relay, islands, best, is_candidate, served, relay_counts, is_relay,
   )
+  proof best_are_freshest(mesh, pieces, can_relay, islands, best, is_candidate, served, freshness)
   is_candidate
 }
 
@@ -125,8 +131,26 @@ fn count_flagged(islands: [Node], flags: [Bool]) -> List<Int> {
   counts
 }
 
+// For each island's label, how fresh its most tired node is.
+fn least_freshness(mesh: Mesh, can_relay: [Bool], islands: [Node]) -> List<Int> {
+  proved require are_island_labels(mesh, can_relay, islands)
+  proved require every island in islands { island < islands.size }
+  claim is_least_freshness(mesh, can_relay, islands, result, islands.size)
+
+  var freshness = List.filled(islands.size, Int.max_value())
+  for node, island in islands {
+    invariant is_least_freshness(mesh, can_relay, islands, freshness, node)
+
+    if can_relay[node] {
+      freshness[island] = min(freshness[island], -mesh.tiredness(node))
+    }
+  }
+
+  freshness
+}
+
 // For each piece's label, the label of its island that serves the most, then has the most relays,
-// and then has the most nodes that had service.
+// then has the most nodes that had service, and then is freshest.
 fn best_islands(
   pieces: [Node],
   can_relay: [Bool],
@@ -134,9 +158,14 @@ fn best_islands(
   served: [Int],
   relay_counts: [Int],
   service_counts: [Int],
+  freshness: [Int],
 ) -> List<Node?> {
   proved require pieces.size == can_relay.size == islands.size
-  proved require served.size == relay_counts.size == service_counts.size == pieces.size
+  proved require served.size
+    == relay_counts.size
+    == service_counts.size
+    == freshness.size
+    == pieces.size
   proved require every piece in pieces { piece < pieces.size }
   proved require every island in islands { island < islands.size }
   claim is_one_island_each(pieces, can_relay, islands, result, pieces.size)
@@ -146,12 +175,17 @@ fn best_islands(
     }
   }
 
+  claim if relay_counts.all(count => count == 0) and service_counts.all(count => count == 0) {
+    are_freshest(pieces, can_relay, islands, result, served, freshness)
+  }
+
   var best: List<Node?> = List.filled(pieces.size, none)
   for node, island in islands {
     if not can_relay[node] { continue }
     if best[pieces[node]] is some(rival) {
-      to_beat = (served[rival], relay_counts[rival], service_counts[rival])
-      if (served[island], relay_counts[island], service_counts[island]) <= to_beat { continue }
+      to_beat = (served[rival], relay_counts[rival], service_counts[rival], freshness[rival])
+      merit = (served[island], relay_counts[island], service_counts[island], freshness[island])
+      if merit <= to_beat { continue }
     }
 
     best[pieces[node]] = island

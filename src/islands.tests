@@ -32,6 +32,6 @@ test "a barred node counts once, however many links it has to an island" {
   expect candidates_of(6, links, barred: [2]) == [3, 4, 5]
 }
 
-test "a tie goes to the island with the lowest node" {
+test "a tie between equally tired islands goes to the one with the lowest node" {
   expect candidates_of(3, [(0, 1), (1, 2)], barred: [1]) == [0]
 }

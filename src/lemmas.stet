@@ -6,9 +6,10 @@ import ./mesh { Mesh, Node }
 import ./rules {
   are_all_able, are_all_needed, are_islands, are_labels_low, are_pieces, are_relays_connected,
   are_stand_ins, follows_labels, has_no_spare_relay, has_relay_in_each_piece, is_able,
-  is_assignment, is_backbone_of, is_near, is_needed, is_pruned, is_pruned_tired_first, is_served,
-  is_service_spread, is_subset, keeps_backbones, keeps_links, keeps_links_among, rests_the_tired,
-  served_in, serves_all, serves_all_it_can, serves_alone, strands_fewest, with_fresher,
+  is_assignment, is_backbone_of, is_near, is_needed, is_on_freshest_side, is_pruned,
+  is_pruned_tired_first, is_served, is_service_spread, is_subset, keeps_backbones, keeps_links,
+  keeps_links_among, rests_the_tired, served_in, serves_all, serves_all_it_can, serves_alone,
+  strands_fewest, with_fresher,
 }
 
 // Relays that do all that the candidates could keep the rules.
@@ -25,6 +26,23 @@ internal proof fn rules_hold(mesh: Mesh, pieces: [Node], is_candidate: [Bool], i
   if is_pruned(mesh, is_relay) { pruned_has_no_spare(mesh, pieces, is_relay) }
   prove every node in 0..pieces.size {
     if is_candidate[node] { is_served(mesh, is_relay, node) }
+  }
+}
+
+// Relays that serve the same nodes as the candidates are on the same side.
+internal proof fn side_stays_freshest(
+  mesh: Mesh,
+  pieces: [Node],
+  is_candidate: [Bool],
+  is_relay: [Bool],
+) {
+  require is_on_freshest_side(mesh, pieces, is_candidate)
+  require is_subset(is_relay, is_candidate), serves_all(mesh, is_relay, is_candidate)
+  claim is_on_freshest_side(mesh, pieces, is_relay)
+
+  prove serves_all(mesh, is_candidate, is_relay)
+  prove every piece in pieces {
+    served_in(mesh, pieces, is_candidate, piece) <= served_in(mesh, pieces, is_relay, piece)
   }
 }
 

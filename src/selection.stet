@@ -215,6 +215,7 @@ fn Backbone.choose(take mesh: Mesh, aim: Aim, is_sturdy: Bool) -> Backbone {
   (assigned, backups) = assign_afresh(mesh, is_relay, is_sturdy)
   proof sturdiness.sturdy_rules_hold(mesh, pieces, is_candidate, is_relay)
   proof lemmas.rules_hold(mesh, pieces, is_candidate, is_relay)
+  proof lemmas.side_stays_freshest(mesh, pieces, is_candidate, is_relay)
   proof lemmas.the_tired_rest(mesh, pieces, is_candidate, is_relay)
   Backbone { mesh, is_sturdy, relay_flags: is_relay, assigned, backups, pieces }
 }

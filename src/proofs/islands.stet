@@ -291,3 +291,95 @@ proof fn good_relays_stay(
     lemmas.as_many_are_the_same(mesh, pieces, is_relay, is_candidate, node)
   }
 }
+
+// An island's freshness is that of its most tired node among the first `count`, if it has any.
+spec fn is_least_freshness(
+  mesh: Mesh,
+  can_relay: [Bool],
+  islands: [Node],
+  freshness: [Int],
+  count: Int,
+) -> Bool {
+  count <= islands.size
+    and freshness.size == islands.size == mesh.levels.size
+    and every island, least in freshness {
+      (every node in 0..count {
+        if is_on(can_relay, islands, island, node) { least <= -mesh.tiredness(node) }
+      })
+        and (least == Int.max_value() or any node in 0..count {
+          is_on(can_relay, islands, island, node) and least == -mesh.tiredness(node)
+        })
+    }
+}
+
+// Each piece's choice serves the most, and is the freshest of the islands that do.
+spec fn are_freshest(
+  pieces: [Node],
+  can_relay: [Bool],
+  islands: [Node],
+  best: [Node?],
+  served: [Int],
+  freshness: [Int],
+) -> Bool {
+  pieces.size == can_relay.size == islands.size and every node, piece in pieces {
+    if can_relay[node] {
+      piece < best.size and is_as_good(served, freshness, best[piece], islands[node])
+    }
+  }
+}
+
+// A rival side that serves as many is a whole island that tied with the chosen one, so it has that
+// island's most tired node.
+proof fn best_are_freshest(
+  mesh: Mesh,
+  pieces: [Node],
+  can_relay: [Bool],
+  islands: [Node],
+  best: [Node?],
+  is_candidate: [Bool],
+  served: [Int],
+  freshness: [Int],
+) {
+  require keeps_links(mesh, pieces), are_island_labels(mesh, can_relay, islands)
+  require flags_the_best(pieces, can_relay, islands, best, is_candidate)
+  require are_served_counts(mesh, can_relay, islands, served, pieces.size)
+  require is_least_freshness(mesh, can_relay, islands, freshness, pieces.size)
+  claim if are_freshest(pieces, can_relay, islands, best, served, freshness) {
+    is_on_freshest_side(mesh, pieces, is_candidate)
+  }
+
+  if not are_freshest(pieces, can_relay, islands, best, served, freshness) { return }
+  prove follows_labels(pieces, islands)
+  prove every rivals: List<Bool> {
+    every node, piece in pieces {
+      if are_islands(mesh, pieces, rivals)
+          and served_in(mesh, pieces, rivals, piece) >= served_in(mesh, pieces, is_candidate, piece)
+          and is_candidate[node] {
+        any rival in 0..pieces.size {
+          rivals[rival] and pieces[rival] == piece and not is_fresher(mesh, rival, node)
+        }
+      }
+    }
+  } by {
+    rival = range_list(0, pieces.size)
+        .first_where(other => rivals[other] and pieces[other] == piece)
+      else 0
+    prove rivals[rival] and pieces[rival] == piece
+    serve_no_more_than_island(mesh, pieces, can_relay, islands, served, rivals, rival)
+    candidates_serve_as_counted(
+      mesh,
+      pieces,
+      can_relay,
+      islands,
+      best,
+      is_candidate,
+      served,
+      piece,
+      islands[node],
+    )
+    prove freshness[islands[rival]] <= freshness[islands[node]]
+    sides = rivals.map(flag => if flag { Node(1) } else { Node(0) })
+    prove keeps_links_among(mesh, can_relay, sides)
+    prove follows_labels(sides, islands)
+  }
+}

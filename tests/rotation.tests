@@ -15,6 +15,8 @@ test "equal nodes take turns, whether they have costs or energy" {
 
 test "a plan of no rounds is empty" {
   expect planned_relays(Mesh.with_costs([1], []), 0, Wear { relaying: 1 }) == []
+  mesh = Mesh.with_energy([50, 50, 50], triangle)
+  expect planned_relays(mesh, 0, Wear { relaying: 10 }, sturdy: each(false, true)) == []
 }
 
 test "a tired hub rests, even though it takes more relays to replace it" {
@@ -44,6 +46,24 @@ test "a plan is refused just when the larger wear, in every round, would overflo
   expect Rotation(mesh, 4, Wear { relaying: 2 }) fails :cost_too_large(1)
   expect Rotation(mesh, 4, Wear { relaying: 0, resting: 2 }) fails :cost_too_large(1)
   expect Rotation(Mesh.with_energy([1], []), 4, Wear { relaying: Int.max_value() }).count() == 4
+}
+
+test "the largest number of rounds is yielded as they're taken, unless a cost could overflow" {
+  (rounds, wear) = (Int.max_value(), Wear { relaying: 10 })
+  var rotation = Rotation(Mesh.with_energy([50, 50, 50], triangle), rounds, wear)
+  for _ in 0..15 {
+    expect rotation.next() is some(round) and round.relays().size == 1 and round.stranded() == []
+  }
+
+  expect rotation.next()?.stranded() == [0, 1, 2]
+  expect Rotation(Mesh.with_costs([1, 1, 1], triangle), rounds, wear) fails :cost_too_large(0)
+}
+
+test "a negative number of rounds or a negative wear is refused, and the refusal gives it" {
+  (rounds, relaying, resting, culprit) = each((-1, 10, 0, -1), (5, -2, 0, -2), (5, 10, -3, -3))
+  mesh = Mesh.with_energy([50, 50, 50], triangle)
+  expect Rotation(mesh, rounds, Wear { relaying, resting }, sturdy: each(false, true)) fails problem
+    and "{problem}".contains("{culprit}")
 }
 
 test "nodes that are all equally tired get the usual backbone" (seed: u64) {

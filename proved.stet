@@ -52,6 +52,24 @@ pub fn last_round(take mesh: Mesh, rounds: Size, wear: Wear, sturdy: Bool) -> Ba
   last
 }
 
+// No number of rounds or wear stops a caller's program. With energy, only a negative one is
+// refused.
+pub fn count_rounds(
+  take mesh: Mesh,
+  rounds: Int,
+  relaying: Int,
+  resting: Int,
+  sturdy: Bool,
+) -> Int {
+  claim never panics except ["deep recursion"]
+  claim if (old mesh).measure == :energy { succeeds == (min(rounds, min(relaying, resting)) >= 0) }
+  claim if succeeds { result == rounds }
+
+  var rotation = Rotation(mesh, rounds, Wear { relaying, resting }, sturdy), count = 0
+  while rotation.next() is not none { count += 1 }
+  count
+}
+
 // A node that's been barred doesn't relay, whatever else changes, until it's unbarred.
 pub fn bar_then_change(edit backbone: Backbone, node: Int, batches: [List<Change>]) {
   require every batch in batches { not batch.has(:unbar(node)) }

@@ -29,6 +29,7 @@
     in both.
 13. A selection or a round never takes a side of a cut piece if another serves equally many nodes,
     and its most tired node that can relay is less tired.
+14. No number of rounds or wear stops the caller's program. A rotation runs, or is refused.
 
 ## Other rules
 - A piece that barred nodes cut in two keeps one backbone, plain or sturdy, on the side that serves
@@ -67,3 +68,5 @@
 - A round's mesh holds an ordinary bar on each node that can't last the round, so `:set_level` won't
   bring that node back there. `rotation.mesh` has only the user's bars.
 - A rotation runs for all of its rounds, even once nodes are stranded. Energy stops at 0.
+- If a rotation has several faults, it's refused for the first of its rounds, its relaying wear, its
+  resting wear and a cost that could overflow.

@@ -118,9 +118,10 @@ A change is `:link(a, b)`, `:unlink(a, b)`, `:isolate(node)`, `:bar(node)`, `:un
 number from 0 up, in any unit.
 
 An unknown node or a negative level makes a mesh or a batch of changes fail with a `Problem`, and
-then nothing has changed. So does a rotation whose costs might overflow, so bar a node that mustn't
-relay, and don't give it a huge cost. Resuming fails in the same way on an unknown node. Asking
-about a node that isn't in the mesh panics, as a bad index does.
+then nothing has changed. So does a rotation with a negative number of rounds or a negative wear, and
+the `Problem` gives that number. A rotation also fails if its costs might overflow, so bar a node that
+mustn't relay, and don't give it a huge cost. Resuming fails in the same way on an unknown node.
+Asking about a node that isn't in the mesh panics, as a bad index does.
 
 ## What to expect
 - **Selecting** is greedy, so a backbone is usually small and cheap, but there's no bound on how far
@@ -141,7 +142,8 @@ about a node that isn't in the mesh panics, as a bad index does.
 - **Rotating** takes `wear.relaying` from each relay's energy in each round, and `wear.resting` from
   the others', or adds those to their costs. A node rests whenever those fresher than it can do its
   work, even if that takes more relays. A node without the energy for a whole round is barred from
-  it, so look at each round's `stranded()` to see when the mesh starts to fail.
+  it, so look at each round's `stranded()` to see when the mesh starts to fail. Rounds are planned as
+  you take them, so with energy you can ask for `Int.max_value()` of them, and stop there.
 
 ## Speed
 These are from bench/main.stet, for scattered radios with 15 neighbors each.
@@ -215,8 +217,9 @@ Of resuming:
   nodes and weak points. From then on, the same changes promote and retire the same nodes in both.
 
 Of a rotation:
-- It yields as many rounds as you asked for. It's refused just when some node's cost, plus the
-  larger of the two wears for every round, wouldn't fit in an Int, even if that node never relays.
+- It yields as many rounds as you asked for. It's refused just when the rounds or a wear is negative,
+  or when some node's cost, plus the larger of the two wears for every round, wouldn't fit in an Int,
+  even if that node never relays.
 - Each round has your links and bars, and also bars just the nodes with less energy than
   `wear.relaying`.
 - Each round wears each node by `wear.relaying` or `wear.resting`, according to what it did.
@@ -224,8 +227,8 @@ Of a rotation:
   That means staying connected and serving the same nodes, and if sturdy, keeping the two rules.
 
 Building or changing a mesh, selecting, resuming, mending, planning a round and listing weak points
-all end, and none of them can panic, short of running out of memory or stack. But passing a negative
-`rounds` or wear panics before the rotation starts, so check those if they come from outside.
+all end, and none of them can panic, short of running out of memory or stack. That goes for any Int as a
+rotation's rounds or wear.
 
 The proofs don't say that a backbone is small: one with no spare relay can still be far larger than
 the best. Nor do they limit how many relays a repair or a resume moves, or how far away, once the old
@@ -253,7 +256,7 @@ meshes, every mesh of five nodes, and every change to the links or bars of a mes
 - Resuming gives each node the least tired relay and backup, and ignores the list's order and repeats.
   In mending a list, it adds no relay whose work the listed ones and its other additions could do.
   With an empty list, it's the same as selecting.
-- A `Problem` names the right node, and `mesh.apply` returns every node that it altered.
+- A `Problem` names the right node or number, and `mesh.apply` returns every node that it altered.
 - Large meshes take a plain backbone little time, even with huge hubs. Among 10,000 scattered radios,
   a sturdy selection, repair or round takes under two seconds. Among scattered radios, resuming takes
   at most three times as long as a repair.

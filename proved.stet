@@ -39,7 +39,7 @@ spec fn uses_only(backbone: Backbone, links: [(Int, Int)]) -> Bool {
 }
 
 // No round of a rotation uses a node that was barred, or one without the energy to last it.
-pub fn last_round(take mesh: Mesh, rounds: Size, wear: Wear, sturdy: Bool) -> Backbone? {
+pub fn last_round(take mesh: Mesh, rounds: Int, wear: Wear, sturdy: Bool) -> Backbone? {
   claim if succeeds and result is some(round) {
     round.mesh.neighbors == (old mesh).neighbors and every relay in round.relays() {
       not (old mesh).is_barred[relay]

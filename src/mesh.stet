@@ -25,7 +25,13 @@ pub type Change =
   | set_level(Int, Int)  // A node, and its new cost or energy.
   | add_node(Int)        // The cost or energy of a new node, which gets the next number.
 
-pub type Problem = no_such_node(Int) | negative_level(Int) | cost_too_large(Int)
+// The first three hold a node, and the last two hold the number that was refused.
+pub type Problem =
+  | no_such_node(Int)
+  | negative_level(Int)
+  | cost_too_large(Int)
+  | negative_rounds(Int)
+  | negative_wear(Int)
 
 Problem is Shown {
   fn text(self) -> Text {
@@ -33,6 +39,8 @@ Problem is Shown {
       :no_such_node(node) => "the mesh has no node {node}"
       :negative_level(node) => "the cost or energy of node {node} is negative"
       :cost_too_large(node) => "the cost of node {node} could outgrow an Int in that many rounds"
+      :negative_rounds(rounds) => "the number of rounds, {rounds}, is negative"
+      :negative_wear(wear) => "the wear, {wear}, is negative"
     }
   }
 }

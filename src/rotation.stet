@@ -4,32 +4,39 @@ import ./mesh { Level, Mesh, Problem }
 import ./requests { is_barred_under, worn }
 import ./selection { Backbone }
 
-// What one round takes from a node's energy, or adds to its cost.
-pub data Wear { relaying: Level, resting: Level = 0 }
+// What one round takes from a node's energy, or adds to its cost. These and the number of rounds
+// are plain Ints, so that a bad one is refused, where a narrower type would panic in the caller's
+// code.
+pub data Wear { relaying: Int, resting: Int = 0 }
 
 // Yields a backbone for each round. The mesh in each has the levels at the start of that round.
 pub type Rotation {
   // The mesh as the rounds so far have left it.
   pub readonly mesh: Mesh,
   wear: Wear,
-  rounds_left: Size,
+  rounds_left: Int,
   is_sturdy: Bool,
 }
-  claim has_room_for(@mesh, @rounds_left, @wear)
+  claim is_valid_plan(@mesh, @rounds_left, @wear)
 
 // In a sturdy rotation, every round is a sturdy backbone.
 //
-// It's refused if a node's cost would outgrow an Int, given the larger wear in every round.
-pub fn Rotation.new(take mesh: Mesh, rounds: Size, wear: Wear, sturdy: Bool = false) -> Rotation
+// It's refused if the rounds or a wear is negative, or if a node's cost would outgrow an Int, given
+// the larger wear in every round.
+pub fn Rotation.new(take mesh: Mesh, rounds: Int, wear: Wear, sturdy: Bool = false) -> Rotation
     fails Problem {
   claim terminates
-  claim succeeds == has_room_for(old mesh, rounds, wear)
+  claim succeeds == is_valid_plan(old mesh, rounds, wear)
   claim if succeeds {
     identical(result.mesh, old mesh)
       and result.wear == wear
       and result.rounds_left == rounds
       and result.is_sturdy == sturdy
   }
+
+  if rounds < 0 { fail :negative_rounds(rounds) }
+  if wear.relaying < 0 { fail :negative_wear(wear.relaying) }
+  if wear.resting < 0 { fail :negative_wear(wear.resting) }
 
   most_wear = i128(rounds) * i128(max(wear.relaying, wear.resting))
   if mesh.measure == :cost {
@@ -59,7 +66,7 @@ pub Rotation is Iterator {
     if @rounds_left == 0 { return none }
     @rounds_left -= 1
     backbone = Backbone.resting_the_tired(@mesh_for_round(), @is_sturdy)
-    spent = List.filled_by(@mesh.node_count(), node => if backbone.is_relay(node) {
+    spent: List<Level> = List.filled_by(@mesh.node_count(), node => if backbone.is_relay(node) {
       @wear.relaying
     } else {
       @wear.resting
@@ -76,6 +83,10 @@ fn Rotation.mesh_for_round(self) -> Mesh {
   var mesh = copy @mesh
   mesh.bar_if_energy_under(@wear.relaying)
   mesh
+}
+
+spec fn is_valid_plan(mesh: Mesh, rounds: Int, wear: Wear) -> Bool {
+  rounds >= 0 and wear.relaying >= 0 and wear.resting >= 0 and has_room_for(mesh, rounds, wear)
 }
 
 // No cost could outgrow an Int in that many rounds.

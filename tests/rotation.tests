@@ -4,7 +4,7 @@ import ./model { World, random_world, relays_of }
 
 const triangle: List<(Int, Int)> = [(0, 1), (0, 2), (1, 2)]
 
-fn planned_relays(mesh: Mesh, rounds: Size, wear: Wear, sturdy: Bool = false) -> List<List<Node>> {
+fn planned_relays(mesh: Mesh, rounds: Int, wear: Wear, sturdy: Bool = false) -> List<List<Node>> {
   Rotation(mesh, rounds, wear, sturdy).map(backbone => backbone.relays())
 }
 

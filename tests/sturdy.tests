@@ -88,3 +88,20 @@ test "a sturdy repair takes the cheaper of two nodes that would do, whichever ha
   expect backbone.relays() == [0, 1, 2]
   expect backbone.mend([:isolate(2)]).promoted == [3]
 }
+
+test "when a relay is swapped for a new radio, the fresher of that and its neighbor is promoted" {
+  (energy, promoted) = each((100, 3), (61, 3), (59, 1))
+  var backbone = Backbone(Mesh.with_energy([100, 60, 100], shapes.ring(3)), sturdy: true)
+  expect backbone.relays() == [0, 2]
+
+  repair = backbone.mend([:isolate(2), :add_node(energy), :link(3, 0), :link(3, 1)])
+  expect repair.promoted == [promoted] and repair.retired == []
+  expect relays_for(backbone, if promoted == 3 { 1 } else { 3 }) == (0, promoted)
+}
+
+test "with costs, the cheaper of a new radio and its neighbor is promoted" {
+  (cost, promoted) = each((59, 3), (61, 1))
+  var backbone = Backbone(Mesh.with_costs([10, 60, 10], shapes.ring(3)), sturdy: true)
+  repair = backbone.mend([:isolate(2), :add_node(cost), :link(3, 0), :link(3, 1)])
+  expect repair.promoted == [promoted] and repair.retired == []
+}

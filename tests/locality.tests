@@ -3,7 +3,7 @@
 import backbone { Backbone, Change, Mesh, Node, Repair }
 import random
 import /bench/shapes
-import ./model { World, relays_for, relays_of }
+import ./model { World, random_world, relays_for, relays_of }
 
 const unreached = 1000
 
@@ -158,6 +158,50 @@ test "a sturdy repair adds no relay if nearer nodes could do its work" (seed: u6
         })
 
         expect not world.can_stand_in(others, here)
+      }
+    }
+  }
+}
+
+// Puts a new radio in a node's place, with most of its links, and returns those changes.
+fn World.swap_radio(edit self, node: Int, edit rng: random.Rng) -> List<Change> {
+  links = @nodes()
+    .filter(other => other != node and @are_linked(node, other) and rng.chance(0.8))
+    .map(other => Change.link(@levels.size, other))
+  changes = [Change.isolate(node), :add_node(rng.between(1, 8))] + links
+  for change in changes { @apply(change) }
+  changes
+}
+
+// Whether one node has a lower price than another, for each node that it could newly serve.
+fn World.is_better_value(self, a: Int, b: Int, had_service: [Int]) -> Bool {
+  gains = [a, b].map(node => max(@served([node]).count(other => not had_service.has(other)), 1))
+  match @measure {
+    :cost => @levels[a] * gains[1] < @levels[b] * gains[0]
+    :energy => @levels[a] * gains[0] > @levels[b] * gains[1]
+  }
+}
+
+test "a sturdy repair adds no relay if one as near, at a lower price, could do its work" (
+  seed: u64,
+) {
+  var rng = random.new(seed)
+  var world = random_world(edit rng, max_nodes: 8, is_sturdy: true)
+  var backbone = world.backbone()
+  for _ in 0..8 {
+    (old_world, old_relays) = (world, relays_of(backbone))
+    changes = world.swap_radio(rng.choice(old_relays) else 0, edit rng) + world.disturb(edit rng)
+    repair = backbone.mend(changes)
+
+    had_service = old_world.served(old_relays)
+    hops = distances(world, altered(old_world, world))
+    nearness = world.nodes().map(node => if had_service.has(node) { hops[node] } else { 0 })
+    for added in repair.promoted {
+      here = world.reached(added, relays_of(backbone))
+      for rival in world.side_of(here).filter(node => not here.has(node)) {
+        if nearness[rival] == nearness[added] and world.is_better_value(rival, added, had_service) {
+          expect not world.can_stand_in(here.filter(relay => relay != added) + [rival], here)
+        }
       }
     }
   }

@@ -55,7 +55,8 @@
 - A sturdy repair adds the nodes nearest to a change, even if distant ones are cheaper or fewer would
   do. A node that had no service counts as at the change, so a newly served area gets cheap relays.
 - Of nodes that are equally near, a sturdy selection or repair prefers the lowest price for each node
-  that it could newly serve. So a hub can win over a cheaper node with few links.
+  that it could newly serve. So a hub can win over a cheaper node with few links. A node counts itself
+  only if it had no service, and one that could newly serve nobody is priced as if it served one.
 - Each round of a rotation gives out relays and backups afresh, and so does resuming.
 - Resuming mends a list as a repair would if the listed nodes had been the relays, and they and their
   neighbors had had service. No change is known, so all nodes are equally near to one.

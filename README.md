@@ -245,7 +245,8 @@ meshes, every mesh of five nodes, and every change to the links or bars of a mes
   hops beyond where the nearest repair would reach, and none is retired if a nearer one could be. In
   two sample meshes of 900 nodes, a plain backbone that loses a relay or a link adds relays within
   two hops, and retires them within six. A sturdy repair promotes no node that had service if nearer
-  ones could do its work. Changes that do nothing make no difference to a repair. New levels can
+  ones could do its work, and none if one as near could, at a lower price for each node that it could
+  newly serve. Changes that do nothing make no difference to a repair. New levels can
   change which nodes it picks, but if they neither empty nor revive a node, it makes no difference
   whether they come in the same batch or just before it.
 - Backbones and repairs are small. Over samples of ten-node meshes, backbones cost at most 5% more

@@ -70,7 +70,10 @@ fn least_wanted_first(mesh: Mesh, hops: [Size], had_service: [Bool], nodes: [Nod
   claim is_permutation(result, nodes)
 
   prices = List.filled_by(mesh.node_count(), node => {
-    mesh.price(node) / F64(1 + mesh.neighbors[node].count(other => not had_service[other]))
+    gain = Int(not had_service[node]) + mesh.neighbors[node].count(other => not had_service[other])
+
+    // A node that would serve nobody new may still be wanted as a second relay, at its whole price.
+    mesh.price(node) / F64(max(gain, 1))
   })
 
   nodes.sorted_by(node => {

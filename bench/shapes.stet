@@ -33,3 +33,23 @@ pub fn scattered(edit rng: random.Rng, size: Size, degree: F64) -> List<(Int, In
 
   links
 }
+
+// The first `count` nodes are gateways, and each of the rest is linked to all of those.
+pub fn gateways(size: Size, count: Size) -> List<(Int, Int)> {
+  var links = List<(Int, Int)>()
+  for gateway in 0..count {
+    for sensor in count..size { links.push((gateway, sensor)) }
+  }
+
+  links
+}
+
+// Each node is linked to every other.
+pub fn hall(size: Size) -> List<(Int, Int)> {
+  var links = List<(Int, Int)>()
+  for a in 0..size {
+    for b in a + 1..size { links.push((a, b)) }
+  }
+
+  links
+}

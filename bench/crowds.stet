@@ -2,6 +2,7 @@
 // same others. test/crowds.sh runs this.
 
 import backbone { Backbone, Mesh, Node, Problem, Rotation, Wear }
+import random
 import ./shapes
 
 const limit = 3s
@@ -36,7 +37,41 @@ fn time_each_call(name: Str, mesh: Mesh) -> List<Node> {
   relays
 }
 
+// The levels and the numbering decide the order in which relays are dropped, and so where the
+// dropped ones lie in each node's links.
+fn time_in_any_order(edit rng: random.Rng, name: Str, size: Size, links: [(Int, Int)]) {
+  equal = Mesh.with_costs(List.filled(size, 1), links)
+  _ = time_each_call("{name}, equal", equal)
+
+  rising = List.filled_by(size, node => 1 + node)
+  _ = time_each_call("{name}, dearer by number", Mesh.with_costs(rising, links))
+
+  dear_hubs = equal.neighbors.map(neighbors => neighbors.size * neighbors.size)
+  _ = time_each_call("{name}, dearer by links", Mesh.with_costs(dear_hubs, links))
+
+  mixed = List.filled_by(size, _ => rng.between(1, 9))
+  jumbled = shapes.renumbered(edit rng, size, links)
+  _ = time_each_call("{name}, at random", Mesh.with_costs(mixed, jumbled))
+}
+
+fn time_drawn_crowds() {
+  var rng = random.new(1)
+  size = 60_000
+  time_in_any_order(edit rng, "sensors that hear every gateway", size, shapes.gateways(size, 3))
+
+  links = shapes.gateways(size, 20)
+  time_in_any_order(edit rng, "sensors that hear a few", size, links.filter(_ => rng.chance(0.25)))
+
+  nearest = links.filter(((gateway, sensor)) => 0 <= gateway - sensor * 18 / size <= 2)
+  time_in_any_order(edit rng, "sensors along a row of gateways", size, nearest)
+
+  time_in_any_order(edit rng, "a hall", 2000, shapes.hall(2000).filter(_ => rng.chance(0.95)))
+  time_in_any_order(edit rng, "a dense scatter", 3000, shapes.scattered(edit rng, 3000, 1000.0))
+}
+
 fn main() {
+  time_drawn_crowds()
+
   for (size, count) in [(100_000, 4), (10_000, 30)] {
     costs = List.filled_by(size, node => if node < count { 1 } else { 10 })
     mesh = Mesh.with_costs(costs, shapes.gateways(size, count))

@@ -15,6 +15,13 @@ pub fn grid(size: Size, width: Size) -> List<(Int, Int)> {
   across + List.filled_by(size - width, at => (at, at + width))
 }
 
+// The same mesh, numbered at random.
+pub fn renumbered(edit rng: random.Rng, size: Size, links: [(Int, Int)]) -> List<(Int, Int)> {
+  var numbers = List.filled_by(size, node => Int(node))
+  rng.shuffle(edit numbers)
+  links.map(((a, b)) => (numbers[a], numbers[b]))
+}
+
 // Radios at random places in a square, each linked to those in range. The square is sized so that
 // a radio away from its edge has `degree` neighbors on average.
 pub fn scattered(edit rng: random.Rng, size: Size, degree: F64) -> List<(Int, Int)> {

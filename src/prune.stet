@@ -62,7 +62,7 @@ fn turns_of(mesh: Mesh, relays: [Node]) -> List<Size?> {
 }
 
 // How many of a node and its neighbors are relays.
-fn relays_around(mesh: Mesh, is_relay: [Bool], node: Node) -> Int {
+internal fn relays_around(mesh: Mesh, is_relay: [Bool], node: Node) -> Int {
   require node < is_relay.size == mesh.neighbors.size
 
   Int(is_relay[node]) + mesh.neighbors[node].count(neighbor => is_relay[neighbor])
@@ -216,7 +216,7 @@ fn Pruning.drop_if_spare(edit self, relay: Node, edit is_relay: List<Bool>) {
   drop(@mesh, relay, edit is_relay, edit @cover)
 }
 
-fn drop(mesh: Mesh, relay: Node, edit is_relay: List<Bool>, edit cover: List<Int>) {
+internal fn drop(mesh: Mesh, relay: Node, edit is_relay: List<Bool>, edit cover: List<Int>) {
   proved require is_cover(mesh, is_relay, cover) and is_relay.get(relay) == true
   claim is_relay == (old is_relay).with_item_at(relay, false) and is_cover(mesh, is_relay, cover)
 

@@ -8,7 +8,8 @@ part proofs/sturdy
 import ./detours { is_bypassed }
 import ./hops { hops_from, nearest_first }
 import ./lemmas
-import ./mesh { Mesh, Node, flagged_nodes, has_no_repeats }
+import ./mesh { Mesh, Node, flagged_nodes, has_no_repeats, is_ascending }
+import ./prune { drop, flagged, is_cover, one_fewer, relays_around }
 import ./rules {
   are_all_able, are_islands, are_relays_connected, are_stand_ins, is_able, is_most_tired_first,
   is_served, is_subset, keeps_links, keeps_links_among, serves_all, serves_its_best,
@@ -91,43 +92,65 @@ fn prune_sturdily(mesh: Mesh, is_candidate: [Bool], order: [Node]) -> List<Bool>
   claim is_pruned_in_order(mesh, is_candidate, result, order, order.size)
 
   var is_relay = copy is_candidate
+  var cover = List.filled_by(mesh.node_count(), node => relays_around(mesh, is_relay, node))
   for at, node in order {
-    invariant is_robust(mesh, is_candidate, is_relay)
+    invariant is_robust(mesh, is_candidate, is_relay) and is_cover(mesh, is_relay, cover)
     invariant is_pruned_in_order(mesh, is_candidate, is_relay, order, at)
 
     spec before = is_relay
-    proof spare_shows_beside(mesh, is_candidate, before, node)
-    is_relay[node] = false
-    is_spare =
-      all_hear_enough(mesh, is_candidate, is_relay, node) and is_bypassed(mesh, node, edit is_relay)
-    is_relay[node] = not is_spare
+    drop_if_spare(mesh, is_candidate, node, edit is_relay, edit cover)
     proof one_more_turn(mesh, is_candidate, before, is_relay, order, at)
   }
 
   is_relay
 }
 
-// Whether a candidate that's just been dropped, and the non-relays beside it, hear enough relays.
-fn all_hear_enough(mesh: Mesh, is_candidate: [Bool], is_relay: [Bool], dropped: Node) -> Bool {
-  proved require dropped < is_relay.size
-    and is_relay.size == is_candidate.size == mesh.neighbors.size
-  proved require is_candidate[dropped] and not is_relay[dropped]
-  claim result == is_unmissed(mesh, is_candidate, is_relay, dropped)
+fn drop_if_spare(
+  mesh: Mesh,
+  is_candidate: [Bool],
+  relay: Node,
+  edit is_relay: List<Bool>,
+  edit cover: List<Int>,
+) {
+  proved require is_robust(mesh, is_candidate, is_relay) and is_cover(mesh, is_relay, cover)
+  proved require is_relay.get(relay) == true
+  spec others = without(old is_relay, relay)
+  claim is_relay == if is_robust(mesh, is_candidate, others) { others } else { old is_relay }
+  claim is_cover(mesh, is_relay, cover)
 
-  neighbors = mesh.neighbors[dropped]
+  proof spare_shows_beside(mesh, is_candidate, is_relay, relay)
+  if not all_would_hear_enough(mesh, is_candidate, is_relay, cover, relay) { return }
+  is_relay[relay] = false
+  is_spare = is_bypassed(mesh, relay, edit is_relay)
+  is_relay[relay] = true
+  if is_spare { drop(mesh, relay, edit is_relay, edit cover) }
+}
+
+// Whether a relay, and the non-relays beside it, would hear enough relays if it were dropped.
+fn all_would_hear_enough(
+  mesh: Mesh,
+  is_candidate: [Bool],
+  is_relay: [Bool],
+  cover: [Int],
+  relay: Node,
+) -> Bool {
+  proved require is_cover(mesh, is_relay, cover) and is_subset(is_relay, is_candidate)
+  proved require is_relay.get(relay) == true
+  claim result == is_unmissed(mesh, is_candidate, without(is_relay, relay), relay)
+
+  neighbors = mesh.neighbors[relay]
   has_all_it_can = neighbors.any(node => is_relay[node])
     and neighbors.all(node => is_relay[node] or not is_candidate[node])
 
-  // One relay is never enough for a neighbor, since the dropped node is a second that's able.
-  (has_all_it_can or hears_two(mesh, is_relay, dropped))
-    and neighbors.all(node => is_relay[node] or hears_two(mesh, is_relay, node))
-}
+  // Each count takes in this relay, so three leave two. One is never enough for a neighbor, since
+  // this is a second node that's able.
+  proof three_leave_two(mesh, is_relay, cover, relay, relay)
+  prove every node in neighbors {
+    is_relay[node] or (cover[node] >= 3) == has_two_relays(mesh, without(is_relay, relay), node)
+  } by {
+    if not is_relay[node] { three_leave_two(mesh, is_relay, cover, relay, node) }
+  }
 
-fn hears_two(mesh: Mesh, is_relay: [Bool], node: Node) -> Bool {
-  proved require node < is_relay.size == mesh.neighbors.size
-  claim result == has_two_relays(mesh, is_relay, node)
-
-  neighbors = mesh.neighbors[node]
-  first = neighbors.find_where(other => is_relay[other]) else return false
-  neighbors[first + 1..].any(other => is_relay[other])
+  (has_all_it_can or cover[relay] >= 3)
+    and neighbors.all(node => is_relay[node] or cover[node] >= 3)
 }

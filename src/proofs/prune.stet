@@ -7,18 +7,18 @@ spec fn relay_count(mesh: Mesh, is_relay: [Bool], node: Int) -> Int {
   Int(is_relay.get(node) == true) + flagged(mesh.neighbors[node], is_relay)
 }
 
-spec fn flagged(nodes: [Node], flags: [Bool]) -> Int {
+internal spec fn flagged(nodes: [Node], flags: [Bool]) -> Int {
   nodes.count(node => flags.get(node) == true)
 }
 
 // `cover` says how many relays each node has, at it or beside it.
-spec fn is_cover(mesh: Mesh, is_relay: [Bool], cover: [Int]) -> Bool {
+internal spec fn is_cover(mesh: Mesh, is_relay: [Bool], cover: [Int]) -> Bool {
   is_relay.size == mesh.neighbors.size
     and cover.size == is_relay.size
     and every node in 0..cover.size { cover[node] == relay_count(mesh, is_relay, node) }
 }
 
-proof fn one_fewer(nodes: [Node], flags: [Bool], dropped: Node) {
+internal proof fn one_fewer(nodes: [Node], flags: [Bool], dropped: Node) {
   require is_ascending(nodes), flags.get(dropped) == true
   claim flagged(nodes, flags.with_item_at(dropped, false))
     == flagged(nodes, flags) - Int(nodes.has(dropped))

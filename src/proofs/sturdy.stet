@@ -181,6 +181,26 @@ spec fn is_unmissed(mesh: Mesh, side: [Bool], is_relay: [Bool], node: Node) -> B
   }
 }
 
+// A relay that's dropped leaves one fewer at each node around it.
+proof fn three_leave_two(mesh: Mesh, is_relay: [Bool], cover: [Int], relay: Node, node: Node) {
+  require is_cover(mesh, is_relay, cover), is_relay.get(relay) == true
+  require node == relay or (mesh.neighbors[relay].has(node) and not is_relay[node])
+  claim (cover[node] >= 3) == has_two_relays(mesh, without(is_relay, relay), node)
+
+  one_fewer(mesh.neighbors[node], is_relay, relay)
+  two_are_counted(mesh.neighbors[node], without(is_relay, relay))
+}
+
+proof fn two_are_counted(nodes: [Node], flags: [Bool]) {
+  require is_ascending(nodes)
+  claim (flagged(nodes, flags) >= 2) == any a in nodes {
+    any b in nodes { a != b and flags.get(a) == true and flags.get(b) == true }
+  }
+
+  first = nodes.first_where(node => flags.get(node) == true) else return
+  one_fewer(nodes, flags, first)
+}
+
 // Whether a relay is spare can be told from its neighbors.
 proof fn spare_shows_beside(mesh: Mesh, side: [Bool], is_relay: [Bool], relay: Node) {
   require is_robust(mesh, side, is_relay), is_relay.get(relay) == true

@@ -160,6 +160,10 @@ one it grows almost with their square, since showing that a relay is needed can 
 whole piece. The slowest shape of 10,000 nodes that we tried took 4 s: 15 links each, to nodes drawn
 at random and not to those nearby. Resuming takes about as long as mending a lost relay.
 
+Crowds are quicker, since most of their nodes have a way round them within two links. A sturdy
+selection, resume, repair or round takes about 0.1 s for 100,000 nodes round four gateways, and 0.5 s
+for 3,000 radios that all hear each other. bench/crowds.stet times those and others.
+
 A repair moves few relays, but it reads the whole mesh, so pass changes that come together in one
 call. Many changes need no repair and skip that: a link that comes or goes between two served
 non-relays in one piece, the loss of a non-relay's link to a relay that it doesn't use, and a new
@@ -260,4 +264,5 @@ meshes, every mesh of five nodes, and every change to the links or bars of a mes
 - A `Problem` names the right node or number, and `mesh.apply` returns every node that it altered.
 - Large meshes take a plain backbone little time, even with huge hubs. Among 10,000 scattered radios,
   a sturdy selection, repair or round takes under two seconds. Among scattered radios, resuming takes
-  at most three times as long as a repair.
+  at most three times as long as a repair. On the crowded meshes of bench/crowds.stet, each sturdy
+  call takes under three seconds.

@@ -2,9 +2,10 @@
 //
 // Only a relay on a route can cut that route. So one search finds a route, and a second looks for
 // detours round all the relays on it. Both go breadth first, so they stay near the node if there's
-// a way round nearby. One that fails may cover the whole piece.
+// a way round nearby. One that fails may cover the whole piece. In a crowd even one step covers
+// thousands of nodes, so shortcuts.stet is tried first.
 
-part proofs/detours
+part shortcuts, proofs/detours
 
 import ./mesh { Mesh, Node, has_no_repeats }
 import ./rules { is_subset, keeps_links_among }
@@ -24,9 +25,10 @@ internal fn is_bypassed(mesh: Mesh, node: Node, edit is_relay: List<Bool>) -> Bo
     }
 
     if not is_relay[start] { continue }
-    if not joined.is_empty() and not always_reaches(mesh, start, joined, edit is_relay) {
-      return false
-    }
+    is_joined = joined.is_empty()
+      or has_short_ways(mesh, is_relay, node, start, joined)
+      or always_reaches(mesh, start, joined, edit is_relay)
+    if not is_joined { return false }
 
     spec before = joined
     joined.add(start)

@@ -89,6 +89,13 @@ pub fn Mesh.can_relay(self, node: Node) -> Bool {
   not @is_barred[node] and not @is_empty_at(@levels[node])
 }
 
+internal fn Mesh.are_linked(self, a: Node, b: Node) -> Bool {
+  proved require a < @neighbors.size
+  claim result == @neighbors[a].has(b)
+
+  @neighbors[a].get(@neighbors[a].partition_point(other => other < b)) == b
+}
+
 // Whether a node with this level has run out of energy.
 internal fn Mesh.is_empty_at(self, level: Int) -> Bool { @measure == :energy and level == 0 }
 

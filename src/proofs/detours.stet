@@ -60,6 +60,15 @@ proof fn one_more_joined(
   }
 }
 
+// The way leads from the start to a target, through relays.
+spec fn is_way(mesh: Mesh, is_relay: [Bool], start: Node, targets: Set<Node>, way: Way) -> Bool {
+  start < mesh.neighbors.size
+    and mesh.neighbors[start].has(way.via)
+    and is_relay.get(way.via) == true
+    and targets.has(way.target)
+    and (way.via == way.target or mesh.neighbors[way.via].has(way.target))
+}
+
 // Each step after the first is to a new relay, beside an earlier one. Only the last can be a
 // target.
 spec fn is_tree(

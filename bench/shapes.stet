@@ -7,6 +7,16 @@ pub fn line(size: Size) -> List<(Int, Int)> { List.filled_by(size - 1, at => (at
 
 pub fn ring(size: Size) -> List<(Int, Int)> { line(size) + [(size - 1, 0)] }
 
+// Each node is linked to the next `reach` nodes, as far as the last.
+pub fn road(size: Size, reach: Size) -> List<(Int, Int)> {
+  wide_ring(size, reach).filter(((node, next)) => node < next)
+}
+
+// The same, with the last nodes linked on to the first.
+pub fn wide_ring(size: Size, reach: Size) -> List<(Int, Int)> {
+  List.filled_by(size * reach, at => (at / reach, (at / reach + at % reach + 1) % size))
+}
+
 pub fn star(size: Size) -> List<(Int, Int)> { List.filled_by(size - 1, at => (0, at + 1)) }
 
 // Each node is linked to the next in its row, and to the one below it.

@@ -57,6 +57,9 @@
 - Of nodes that are equally near, a sturdy selection or repair prefers the lowest price for each node
   that it could newly serve. So a hub can win over a cheaper node with few links. A node counts itself
   only if it had no service, and one that could newly serve nobody is priced as if it served one.
+- Of equally good nodes, a sturdy backbone rests the lowest first. But a node waits for the rest of
+  its equals unless the relays beside it are each linked to the next in number, which spares a ring
+  that's numbered in order from being opened into a road.
 - Each round of a rotation gives out relays and backups afresh, and so does resuming.
 - Resuming mends a list as a repair would if the listed nodes had been the relays, and they and their
   neighbors had had service. No change is known, so all nodes are equally near to one.

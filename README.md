@@ -126,7 +126,10 @@ Asking about a node that isn't in the mesh panics, as a bad index does.
 ## What to expect
 - **Selecting** is greedy, so a backbone is usually small and cheap, but there's no bound on how far
   it is from the best. If two hubs are joined only by many separate paths of two nodes each, it may
-  take half of all the nodes, where four would do.
+  take half of all the nodes, where four would do. Ties go by the nodes' numbers, so numbering
+  can affect a backbone's size, and how long a rotation lasts. Take 100 equal radios in a ring, each
+  linked to the next two. Numbered in order, they have 50 sturdy relays. Numbered at random, they
+  usually have about 57, but an unlucky numbering can have 97.
 - **Stranding** only happens when some nodes can't relay. If they cut a piece in two, the side that
   serves more nodes gets the backbone, and the nodes that it can't reach are stranded. That also
   goes for two pieces that a new link joins only through a barred node. Of sides that serve equally
@@ -255,7 +258,9 @@ meshes, every mesh of five nodes, and every change to the links or bars of a mes
   whether they come in the same batch or just before it.
 - Backbones and repairs are small. Over samples of ten-node meshes, backbones cost at most 5% more
   than the best in total, and in a mesh of 500 a lost relay moves two or fewer on average. On
-  samples of scattered radios, sturdy backbones have at most twice the relays of plain ones.
+  samples of scattered radios, sturdy backbones have at most twice the relays of plain ones. On rings
+  and roads of equal radios that are numbered in order, they have close to the fewest possible, and
+  a ring's rotation lasts about as long as if it were numbered at random.
 - Cheaper or fresher nodes are preferred, also for a vacant relay or backup. Ties go as NOTES.md
   says, and the order of the links makes no difference.
 - Resuming gives each node the least tired relay and backup, and ignores the list's order and repeats.

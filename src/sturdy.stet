@@ -6,17 +6,37 @@
 part proofs/sturdy
 
 import ./detours { is_bypassed }
-import ./hops { hops_from, nearest_first }
+import ./hops { hops_from }
 import ./lemmas
 import ./mesh { Mesh, Node, flagged_nodes, has_no_repeats, is_ascending }
 import ./prune { drop, flagged, is_cover, one_fewer, relays_around }
 import ./rules {
-  are_all_able, are_islands, are_relays_connected, are_stand_ins, is_able, is_most_tired_first,
-  is_served, is_subset, keeps_links, keeps_links_among, serves_all, serves_its_best,
+  are_all_able, are_islands, are_relays_connected, are_stand_ins, is_able, is_served, is_subset,
+  keeps_links, keeps_links_among, serves_all, serves_its_best,
 }
 import ./sturdy_rules {
   are_joined, can_replace, has_bypass, has_two_relays, hears_enough, is_just_sturdy, is_sturdy_on,
   meets_the_sturdy_rules, rests_the_tired_sturdily, side_of, survives, without,
+}
+
+// Candidates are judged lowest rank first, going by these fields in turn. A round only uses the
+// last two.
+data Rank {
+  was_relay: Bool = false,
+  // An old relay's hops from a change. For another node they're negated, so the farthest is first.
+  place: Int = 0,
+  // It's higher for a lower price.
+  value: u64 = 0,
+  freshness: Int,
+  links: Size,
+}
+
+Rank is Ordered
+
+fn rank_by_tiredness(mesh: Mesh, node: Node) -> Rank {
+  proved require node < mesh.neighbors.size
+
+  Rank { freshness: -mesh.tiredness(node), links: mesh.neighbors[node].size }
 }
 
 // Selecting is the same as mending a backbone that has no relays and serves nobody.
@@ -33,9 +53,8 @@ internal fn least_tired_sturdy_relays(mesh: Mesh, is_candidate: [Bool]) -> List<
   claim is_pruned_sturdily(mesh, is_candidate, result)
   claim has_no_stand_ins(mesh, is_candidate, result)
 
-  order = mesh.most_tired_first(flagged_nodes(is_candidate))
-  prove is_most_tired_first(mesh, order)
-  prune_sturdily(mesh, is_candidate, order)
+  ranks = List.filled_by(mesh.node_count(), node => rank_by_tiredness(mesh, node))
+  prune_sturdily(mesh, is_candidate, ranks)
 }
 
 // The old relays are judged last, so that a new one only stays if they can't do its work. Where
@@ -53,56 +72,127 @@ internal fn mended_sturdy_relays(
   claim if is_pruned_sturdily(mesh, is_candidate, was_relay) { result == was_relay }
 
   hops = hops_from(mesh, altered)
-  others = mesh.nodes_where(node => is_candidate[node] and not was_relay[node])
-  kept = mesh.nodes_where(node => is_candidate[node] and was_relay[node])
-  order = least_wanted_first(mesh, hops, had_service, others) + nearest_first(mesh, hops, kept)
+  ranks = List.filled_by(mesh.node_count(), node => {
+    rank = rank_by_tiredness(mesh, node)
+    if was_relay[node] { return Rank { ..rank, was_relay: true, place: hops[node] } }
 
-  is_relay = prune_sturdily(mesh, is_candidate, order)
-  proof old_relays_stay(mesh, is_candidate, was_relay, is_relay, order, others.size)
+    // Where there was no service, relays are needed however far away that is. A price is ranked by
+    // its bits, which rise with it, since floats have no total order.
+    distance = if had_service[node] { hops[node] } else { 0 }
+    Rank { ..rank, place: -distance, value: ~price_each(mesh, had_service, node).bits() }
+  })
+
+  is_relay = prune_sturdily(mesh, is_candidate, ranks)
+  proof old_relays_stay(mesh, is_candidate, was_relay, is_relay, ranks)
   is_relay
 }
 
-// The farthest from a change come first, and then those with the highest price for each node that
-// they could newly serve. Where there was no service, relays are needed however far away that is.
-fn least_wanted_first(mesh: Mesh, hops: [Size], had_service: [Bool], nodes: [Node]) -> List<Node> {
-  proved require hops.size == had_service.size == mesh.neighbors.size
-  proved require every node in nodes { node < hops.size }
-  claim every node in nodes { result.has(node) }
-  claim is_permutation(result, nodes)
+// A node's price for each node that it could newly serve. One that would serve nobody new may still
+// be wanted as a second relay, at its whole price.
+fn price_each(mesh: Mesh, had_service: [Bool], node: Node) -> F64 {
+  proved require node < had_service.size == mesh.neighbors.size
 
-  prices = List.filled_by(mesh.node_count(), node => {
-    gain = Int(not had_service[node]) + mesh.neighbors[node].count(other => not had_service[other])
-
-    // A node that would serve nobody new may still be wanted as a second relay, at its whole price.
-    mesh.price(node) / F64(max(gain, 1))
-  })
-
-  nodes.sorted_by(node => {
-    distance = if had_service[node] { hops[node] } else { 0 }
-    (-distance, -prices[node], -mesh.tiredness(node), mesh.neighbors[node].size)
-  })
+  gain = Int(not had_service[node]) + mesh.neighbors[node].count(other => not had_service[other])
+  mesh.price(node) / F64(max(gain, 1))
 }
 
-// Goes through the candidates in `order`, and drops each one that's spare when its turn comes.
-fn prune_sturdily(mesh: Mesh, is_candidate: [Bool], order: [Node]) -> List<Bool> {
-  proved require is_candidate.size == mesh.neighbors.size and has_no_repeats(order)
-  proved require every node in order { is_candidate.get(node) == true }
-  proved require every node in 0..is_candidate.size { order.has(node) or not is_candidate[node] }
+// Goes through the candidates by rank, and drops each one that's spare when its turn comes.
+fn prune_sturdily(mesh: Mesh, is_candidate: [Bool], ranks: [Rank]) -> List<Bool> {
+  proved require is_candidate.size == ranks.size == mesh.neighbors.size
   claim is_pruned_sturdily(mesh, is_candidate, result)
-  claim is_pruned_in_order(mesh, is_candidate, result, order, order.size)
+  claim every node in 0..ranks.size { is_kept_by_rank(mesh, is_candidate, result, ranks, node) }
 
-  var is_relay = copy is_candidate
+  order = flagged_nodes(is_candidate).sorted_by(node => ranks[node])
+  var is_relay = copy is_candidate, from = 0
   var cover = List.filled_by(mesh.node_count(), node => relays_around(mesh, is_relay, node))
-  for at, node in order {
+  while from < order.size {
     invariant is_robust(mesh, is_candidate, is_relay) and is_cover(mesh, is_relay, cover)
-    invariant is_pruned_in_order(mesh, is_candidate, is_relay, order, at)
+    invariant 0 <= from <= order.size and every node in order[from..] { is_relay[node] }
+    invariant every node in order[..from] {
+      is_kept_by_rank(mesh, is_candidate, is_relay, ranks, node)
+    }
 
+    decreases order.size - from
+
+    rest = order[from..]
+    equals = rest[..rest.find_where(node => ranks[node] != ranks[rest[0]]) else rest.size]
     spec before = is_relay
-    drop_if_spare(mesh, is_candidate, node, edit is_relay, edit cover)
-    proof one_more_turn(mesh, is_candidate, before, is_relay, order, at)
+    drop_among_equals(mesh, is_candidate, equals, edit is_relay, edit cover)
+    proof one_more_rank(mesh, is_candidate, before, is_relay, ranks, order[..from], equals)
+    from += equals.size
   }
 
+  prove every node in 0..is_relay.size { not is_relay[node] or order[..from].has(node) }
+
   is_relay
+}
+
+// Equals go in order of number, which packs a road tightly. But on a ring that would soon open a
+// gap, and every node would be needed to make up for it. So those that could open one wait until
+// last.
+fn drop_among_equals(
+  mesh: Mesh,
+  is_candidate: [Bool],
+  equals: [Node],
+  edit is_relay: List<Bool>,
+  edit cover: List<Int>,
+) {
+  proved require is_robust(mesh, is_candidate, is_relay) and is_cover(mesh, is_relay, cover)
+  proved require has_no_repeats(equals) and every node in equals { is_relay.get(node) == true }
+  claim is_robust(mesh, is_candidate, is_relay) and is_cover(mesh, is_relay, cover)
+  claim every node in 0..is_relay.size {
+    is_relay[node] == (old is_relay)[node] or equals.has(node)
+  }
+
+  claim every node in equals { is_indispensable(mesh, is_candidate, is_relay, node) }
+
+  var waiting = List<Node>()
+  for at, node in equals {
+    invariant is_robust(mesh, is_candidate, is_relay) and is_cover(mesh, is_relay, cover)
+    invariant every other in 0..is_relay.size {
+      is_relay[other] == (old is_relay)[other] or equals[..at].has(other)
+    }
+
+    invariant has_no_repeats(waiting)
+      and every other in waiting { equals[..at].has(other) and is_relay[other] }
+    invariant every other in equals[..at] {
+      waiting.has(other) or is_indispensable(mesh, is_candidate, is_relay, other)
+    }
+
+    if could_open_a_gap(mesh, is_relay, node) {
+      waiting.push(node)
+    } else {
+      drop_if_spare(mesh, is_candidate, node, edit is_relay, edit cover)
+    }
+  }
+
+  for at, node in waiting {
+    invariant is_robust(mesh, is_candidate, is_relay) and is_cover(mesh, is_relay, cover)
+    invariant every other in 0..is_relay.size {
+      is_relay[other] == (old is_relay)[other] or equals.has(other)
+    }
+
+    invariant every other in waiting[at..] { is_relay[other] }
+    invariant every other in equals {
+      waiting[at..].has(other) or is_indispensable(mesh, is_candidate, is_relay, other)
+    }
+
+    drop_if_spare(mesh, is_candidate, node, edit is_relay, edit cover)
+  }
+}
+
+// It couldn't if the relays beside it form a chain, each linked to the next in order of number.
+fn could_open_a_gap(mesh: Mesh, is_relay: [Bool], node: Node) -> Bool {
+  proved require node < is_relay.size == mesh.neighbors.size
+
+  var previous: Node? = none
+  for other in mesh.neighbors[node] {
+    if not is_relay[other] { continue }
+    if previous is some(relay) and not mesh.are_linked(other, relay) { return true }
+    previous = other
+  }
+
+  false
 }
 
 fn drop_if_spare(
@@ -114,10 +204,11 @@ fn drop_if_spare(
 ) {
   proved require is_robust(mesh, is_candidate, is_relay) and is_cover(mesh, is_relay, cover)
   proved require is_relay.get(relay) == true
-  spec others = without(old is_relay, relay)
-  claim is_relay == if is_robust(mesh, is_candidate, others) { others } else { old is_relay }
-  claim is_cover(mesh, is_relay, cover)
+  claim is_robust(mesh, is_candidate, is_relay) and is_cover(mesh, is_relay, cover)
+  claim is_relay == (old is_relay).with_item_at(relay, is_relay[relay])
+  claim is_indispensable(mesh, is_candidate, is_relay, relay)
 
+  proof needed_is_indispensable(mesh, is_candidate, is_relay, relay)
   proof spare_shows_beside(mesh, is_candidate, is_relay, relay)
   if not all_would_hear_enough(mesh, is_candidate, is_relay, cover, relay) { return }
   is_relay[relay] = false

@@ -23,25 +23,32 @@ internal spec fn is_pruned_sturdily(mesh: Mesh, side: [Bool], is_relay: [Bool]) 
   }
 }
 
-// Each of the first `count` nodes that's been kept could only go if one that was dropped before it
-// came back.
-spec fn is_pruned_in_order(
+// If the node is one of these relays, no robust part of them leaves it out.
+spec fn is_indispensable(mesh: Mesh, side: [Bool], is_relay: [Bool], node: Node) -> Bool {
+  every rivals: List<Bool> {
+    if is_relay.get(node) == true
+        and is_subset(rivals, is_relay)
+        and is_robust(mesh, side, rivals) {
+      rivals[node]
+    }
+  }
+}
+
+// If the node has been kept, it could only go if a dropped one of no higher rank came back.
+spec fn is_kept_by_rank(
   mesh: Mesh,
   side: [Bool],
   is_relay: [Bool],
-  order: [Node],
-  count: Int,
+  ranks: [Rank],
+  node: Node,
 ) -> Bool {
-  is_subset(is_relay, side)
-    and count <= order.size
-    and (every node in order { node < side.size })
-    and every at in 0..count {
-      every rivals: List<Bool> {
-        if is_relay[order[at]] and is_robust(mesh, side, rivals) and not rivals[order[at]] {
-          any earlier in 0..at { rivals[order[earlier]] and not is_relay[order[earlier]] }
-        }
+  node < ranks.size and ranks.size == is_relay.size == side.size and every rivals: List<Bool> {
+    if is_relay[node] and is_robust(mesh, side, rivals) and not rivals[node] {
+      any other in 0..ranks.size {
+        rivals[other] and not is_relay[other] and ranks[other] <= ranks[node]
       }
     }
+  }
 }
 
 internal spec fn has_no_stand_ins(mesh: Mesh, side: [Bool], is_relay: [Bool]) -> Bool {
@@ -219,34 +226,41 @@ proof fn spare_shows_beside(mesh: Mesh, side: [Bool], is_relay: [Bool], relay: N
   }
 }
 
-proof fn one_more_turn(
+proof fn needed_is_indispensable(mesh: Mesh, side: [Bool], is_relay: [Bool], relay: Node) {
+  require is_subset(is_relay, side)
+  claim is_robust(mesh, side, without(is_relay, relay))
+    or is_indispensable(mesh, side, is_relay, relay)
+
+  others = without(is_relay, relay)
+  prove every rivals: List<Bool> {
+    if is_subset(rivals, others) and is_robust(mesh, side, rivals) { is_robust(mesh, side, others) }
+  } by {
+    more_are_robust(mesh, side, rivals, others)
+  }
+}
+
+// No node that's been dropped so far has a higher rank than the equals that were just judged.
+proof fn one_more_rank(
   mesh: Mesh,
   side: [Bool],
   before: [Bool],
   after: [Bool],
-  order: [Node],
-  at: Int,
+  ranks: [Rank],
+  earlier: [Node],
+  equals: [Node],
 ) {
-  require 0 <= at < order.size, is_pruned_in_order(mesh, side, before, order, at)
-  require every node in 0..side.size { before[node] or not side[node] or order[..at].has(node) }
-  require after
-    == if is_robust(mesh, side, without(before, order[at])) {
-      without(before, order[at])
-    } else {
-      before
-    }
+  require is_subset(after, before), is_subset(before, side), ranks.size == side.size
+  require every node in earlier {
+    not equals.has(node) and is_kept_by_rank(mesh, side, before, ranks, node)
+  }
 
-  claim is_pruned_in_order(mesh, side, after, order, at + 1)
-
-  prove every rivals: List<Bool> {
-    if after[order[at]] and is_robust(mesh, side, rivals) {
-      not is_subset(rivals, without(before, order[at]))
-    }
-  } by {
-    if is_subset(rivals, without(before, order[at])) {
-      more_are_robust(mesh, side, rivals, without(before, order[at]))
+  require every node in equals {
+    node < side.size and is_indispensable(mesh, side, after, node) and every other in 0..side.size {
+      after[other] or not side[other] or ranks[other] <= ranks[node]
     }
   }
+
+  claim every node in earlier + equals { is_kept_by_rank(mesh, side, after, ranks, node) }
 }
 
 // If the old relays are robust and are judged last, no other stays. And if none of them is spare,
@@ -256,14 +270,13 @@ proof fn old_relays_stay(
   side: [Bool],
   was_relay: [Bool],
   is_relay: [Bool],
-  order: [Node],
-  first_old: Int,
+  ranks: [Rank],
 ) {
-  require is_robust(mesh, side, is_relay),
-    is_pruned_in_order(mesh, side, is_relay, order, order.size)
-  require was_relay.size == side.size,
-    every node in 0..side.size { not side[node] or order.has(node) }
-  require every at, node in order { was_relay[node] == (at >= first_old) }
+  require is_robust(mesh, side, is_relay), was_relay.size == ranks.size == side.size
+  require every node in 0..side.size {
+    is_kept_by_rank(mesh, side, is_relay, ranks, node) and ranks[node].was_relay == was_relay[node]
+  }
+
   claim if is_pruned_sturdily(mesh, side, was_relay) { is_relay == was_relay }
 
   if not is_pruned_sturdily(mesh, side, was_relay) { return }

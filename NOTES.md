@@ -1,10 +1,7 @@
 # Notes
 
 ## Open questions
-- What should resuming do with running relays that break the rules, as when one has run flat or a
-  link was lost during the restart? The ticket says that it takes up the listed relays, but all of
-  its cases keep the rules. Rules 1 to 5, 8 and 9 come first, so such a list is mended, and isn't
-  refused or kept as it is. The caller sees what moved by comparing `relays()` with the list.
+None.
 
 ## What must always hold
 1. Within each connected piece, a message can get from any relay to any other through relays alone.
@@ -24,6 +21,7 @@
 10. The weak points of any backbone are exactly the relays whose loss would split their piece's
     other relays, or leave another served node with no relay.
 11. A resumed backbone keeps all the rules of its kind, and has just the listed relays if they do.
+    If they don't, they're mended, and neither refused nor kept.
 12. Resuming from any backbone's own mesh and relays, as the same kind, gives the same relays,
     stranded nodes and weak points. From then on, the same changes promote and retire the same nodes
     in both.

@@ -132,16 +132,19 @@ Asking about a node that isn't in the mesh panics, as a bad index does.
   usually have about 57, but an unlucky numbering can have 97.
 - **Stranding** only happens when some nodes can't relay. If they cut a piece in two, the side that
   serves more nodes gets the backbone, and the nodes that it can't reach are stranded. That also
-  goes for two pieces that a new link joins only through a barred node. Of sides that serve equally
-  many, a selection or a round takes the one whose most tired able node is least tired, and then the
-  one with the lowest able node. That rule looks at just one node of each side, whether or not it
-  would relay, and not at the side's total. A repair or a resume first prefers the side with more
-  of the old relays, and then the one with more nodes that had service.
+  goes for two pieces that a new link joins only through a barred node. Flat radios count among the
+  nodes that a side serves, so live ones may be stranded for them, unless you isolate the flat ones.
+- **Sides that tie** serve equally many nodes. A selection or a round takes the one whose most tired
+  able node is least tired, and then the one with the lowest able node. That rule looks at just that
+  one node of each side, even if it wouldn't relay, and not at the rest. A repair or a resume first
+  prefers the side with more of the old relays, and then the one with more nodes that had service.
 - **Mending** keeps the relays that it can, and adds new ones as near to the change as it can. A node
   keeps its relay for as long as it can. A new link or relay may make old relays spare, and then the
   nearest of those retire first. A distant one only does if it's still spare after that. But if a
   change lets another side of a cut piece serve more nodes, even one more, the whole backbone moves.
   A sturdy backbone stays sturdy, and a node that loses its relay moves to its backup if it can.
+  Since a repair goes by nearness before price, a backbone that's only ever mended can come to cost
+  far more than a fresh one. Compare it with `Backbone(backbone.mesh, sturdy)` now and then.
 - **Rotating** takes `wear.relaying` from each relay's energy in each round, and `wear.resting` from
   the others', or adds those to their costs. A node rests whenever those fresher than it can do its
   work, even if that takes more relays. A node without the energy for a whole round is barred from

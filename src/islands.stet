@@ -139,8 +139,6 @@ fn least_freshness(mesh: Mesh, can_relay: [Bool], islands: [Node]) -> List<Int> 
 
   var freshness = List.filled(islands.size, Int.max_value())
   for node, island in islands {
-    invariant is_least_freshness(mesh, can_relay, islands, freshness, node)
-
     if can_relay[node] {
       freshness[island] = min(freshness[island], -mesh.tiredness(node))
     }

@@ -40,7 +40,6 @@ internal proof fn side_stays_freshest(
   require is_subset(is_relay, is_candidate), serves_all(mesh, is_relay, is_candidate)
   claim is_on_freshest_side(mesh, pieces, is_relay)
 
-  prove serves_all(mesh, is_candidate, is_relay)
   prove every piece in pieces {
     served_in(mesh, pieces, is_candidate, piece) <= served_in(mesh, pieces, is_relay, piece)
   }

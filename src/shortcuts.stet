@@ -22,7 +22,6 @@ fn has_short_ways(
   claim if result { reaches_despite_any(mesh, is_relay, start, targets) }
 
   way = short_way(mesh, is_relay, dropped, start, targets, lost: dropped) else return false
-  proof has_another(targets, way.target)
   (way.via == way.target or short_way(mesh, is_relay, dropped, start, targets, way.via) is not none)
     and (targets.size == 1
       or short_way(mesh, is_relay, dropped, start, targets, way.target) is not none)

@@ -8,8 +8,8 @@ part proofs/sturdy
 import ./detours { is_bypassed }
 import ./hops { hops_from }
 import ./lemmas
-import ./mesh { Mesh, Node, flagged_nodes, has_no_repeats, is_ascending }
-import ./prune { drop, flagged, is_cover, one_fewer, relays_around }
+import ./mesh { Mesh, Node, flagged_nodes, has_no_repeats }
+import ./prune { drop, is_cover, one_fewer, relays_around }
 import ./rules {
   are_all_able, are_islands, are_relays_connected, are_stand_ins, is_able, is_served, is_subset,
   keeps_links, keeps_links_among, serves_all, serves_its_best,
@@ -148,7 +148,6 @@ fn drop_among_equals(
 
   var waiting = List<Node>()
   for at, node in equals {
-    invariant is_robust(mesh, is_candidate, is_relay) and is_cover(mesh, is_relay, cover)
     invariant every other in 0..is_relay.size {
       is_relay[other] == (old is_relay)[other] or equals[..at].has(other)
     }
@@ -167,11 +166,6 @@ fn drop_among_equals(
   }
 
   for at, node in waiting {
-    invariant is_robust(mesh, is_candidate, is_relay) and is_cover(mesh, is_relay, cover)
-    invariant every other in 0..is_relay.size {
-      is_relay[other] == (old is_relay)[other] or equals.has(other)
-    }
-
     invariant every other in waiting[at..] { is_relay[other] }
     invariant every other in equals {
       waiting[at..].has(other) or is_indispensable(mesh, is_candidate, is_relay, other)

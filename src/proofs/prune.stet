@@ -7,7 +7,7 @@ spec fn relay_count(mesh: Mesh, is_relay: [Bool], node: Int) -> Int {
   Int(is_relay.get(node) == true) + flagged(mesh.neighbors[node], is_relay)
 }
 
-internal spec fn flagged(nodes: [Node], flags: [Bool]) -> Int {
+spec fn flagged(nodes: [Node], flags: [Bool]) -> Int {
   nodes.count(node => flags.get(node) == true)
 }
 

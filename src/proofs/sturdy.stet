@@ -195,17 +195,6 @@ proof fn three_leave_two(mesh: Mesh, is_relay: [Bool], cover: [Int], relay: Node
   claim (cover[node] >= 3) == has_two_relays(mesh, without(is_relay, relay), node)
 
   one_fewer(mesh.neighbors[node], is_relay, relay)
-  two_are_counted(mesh.neighbors[node], without(is_relay, relay))
-}
-
-proof fn two_are_counted(nodes: [Node], flags: [Bool]) {
-  require is_ascending(nodes)
-  claim (flagged(nodes, flags) >= 2) == any a in nodes {
-    any b in nodes { a != b and flags.get(a) == true and flags.get(b) == true }
-  }
-
-  first = nodes.first_where(node => flags.get(node) == true) else return
-  one_fewer(nodes, flags, first)
 }
 
 // Whether a relay is spare can be told from its neighbors.
@@ -280,7 +269,6 @@ proof fn old_relays_stay(
   claim if is_pruned_sturdily(mesh, side, was_relay) { is_relay == was_relay }
 
   if not is_pruned_sturdily(mesh, side, was_relay) { return }
-  prove is_subset(is_relay, was_relay)
   prove every node in 0..side.size { is_relay[node] or not was_relay[node] } by {
     if not is_relay[node] {
       more_are_robust(mesh, side, is_relay, without(was_relay, node))

@@ -167,7 +167,7 @@ whole piece. The slowest shape of 10,000 nodes that we tried took 4 s: 15 links 
 at random and not to those nearby. Resuming takes about as long as mending a lost relay.
 
 Crowds are quicker, since most of their nodes have a way round them within two links. A sturdy
-selection, resume, repair or round takes about 0.1 s for 100,000 nodes round four gateways, and 0.5 s
+selection, resume, repair or round takes about 0.1 s for 100,000 nodes round four gateways, and 0.7 s
 for 3,000 radios that all hear each other. bench/crowds.stet times those and others.
 
 A repair moves few relays, but it reads the whole mesh, so pass changes that come together in one
@@ -246,7 +246,8 @@ relays break a rule anywhere in the mesh.
 
 The proofs assume that Stet's standard library keeps its own claims. The rules' terms are defined in
 src/requests.stet, src/rules.stet and src/sturdy_rules.stet. proved.stet follows a bar from the call
-that sets it to the relays that you read, and a node from a lost relay to a live one.
+that sets it to the relays that you read, a node from a lost relay to a live one, and a rotation's
+numbers from the caller's Ints to its last round.
 src/proofs/resuming.stet compares a resumed backbone with its original.
 
 The rest is **only tested**, mostly against a plain model, which also tests the rules above on random

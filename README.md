@@ -129,7 +129,8 @@ Asking about a node that isn't in the mesh panics, as a bad index does.
   take half of all the nodes, where four would do. Ties go by the nodes' numbers, so numbering
   can affect a backbone's size, and how long a rotation lasts. Take 100 equal radios in a ring, each
   linked to the next two. Numbered in order, they have 50 sturdy relays. Numbered at random, they
-  usually have about 57, but an unlucky numbering can have 97.
+  usually have about 57, but an unlucky numbering can have 97. So does any numbering if two radios
+  side by side are more tired than all the rest, or have lost the link between them.
 - **Stranding** only happens when some nodes can't relay. If they cut a piece in two, the side that
   serves more nodes gets the backbone, and the nodes that it can't reach are stranded. That also
   goes for two pieces that a new link joins only through a barred node. Flat radios count among the

@@ -274,6 +274,16 @@ test "a change that does nothing, or a new level, doesn't draw a repair away fro
   expect backbone.mend([:link(1, 10), far_away]).retired == [2, 3]
 }
 
+test "a repair takes a nearly flat node that's near, where a selection takes fresh ones" {
+  links = [(0, 1), (1, 2), (0, 3), (2, 3), (1, 3), (0, 4), (4, 5), (2, 5), (0, 6), (2, 7)]
+  var backbone = Backbone(Mesh.with_energy([100, 100, 100, 1, 100, 100, 100, 100], links))
+  expect backbone.relays() == [0, 1, 2]
+
+  repair = backbone.mend([:bar(1)])
+  expect repair.promoted == [3] and repair.retired == [1]
+  expect Backbone(backbone.mesh).relays() == [0, 2, 4, 5]
+}
+
 test "in a large mesh, a lost relay or link only moves relays within a few hops" {
   set_time_limit(120s)
   var rng = random.new(1)

@@ -1,5 +1,6 @@
-import backbone { Backbone, Mesh, Node, Rotation, Wear }
+import backbone { Backbone, Mesh, Node, Repair, Rotation, Wear }
 import random
+import /bench/shapes
 import ./model { World, random_world, relays_of }
 
 const triangle: List<(Int, Int)> = [(0, 1), (0, 2), (1, 2)]
@@ -64,6 +65,32 @@ test "a negative number of rounds or a negative wear is refused, and the refusal
   mesh = Mesh.with_energy([50, 50, 50], triangle)
   expect Rotation(mesh, rounds, Wear { relaying, resting }, sturdy: each(false, true)) fails problem
     and "{problem}".contains("{culprit}")
+}
+
+test "a plan with several faults is refused for its rounds, then each wear, and then a cost" {
+  sturdy = each(false, true)
+  mesh = Mesh.with_costs([1, Int.max_value(), Int.max_value()], triangle)
+  (rounds, relaying, resting, refusal) = each(
+    (-1, -2, -3, "the number of rounds, -1, is negative"),
+    (5, -2, -3, "the wear, -2, is negative"),
+    (5, 1, -3, "the wear, -3, is negative"),
+    (5, 1, 0, "the cost of node 1 could outgrow an Int in that many rounds"),
+  )
+
+  expect Rotation(mesh, rounds, Wear { relaying, resting }, sturdy) fails problem
+    and "{problem}" == refusal
+}
+
+test "a node that's barred from a round comes back there when it's unbarred, and not recharged" {
+  line = Mesh.with_energy([100, 5, 100], shapes.line(3))
+  var rotation = Rotation(line, 1, Wear { relaying: 10 }, sturdy: each(false, true))
+  var round = rotation.next() else panic("there's one round")
+  expect round.relays() == [0] and round.stranded() == [2]
+  expect round.mesh.is_barred == [false, true, false]
+
+  expect round.mend([:set_level(1, 100)]) == Repair {} and round.stranded() == [2]
+  repair = round.mend([:unbar(1)])
+  expect repair.promoted == [1] and repair.retired == [0] and round.stranded() == []
 }
 
 test "nodes that are all equally tired get the usual backbone" (seed: u64) {

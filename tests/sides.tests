@@ -36,6 +36,22 @@ test "resuming keeps the side that's running, and takes the fresher if neither i
   expect Backbone.resume(cut_line(), [], sturdy).relays() == [3]
 }
 
+test "flat radios count among the nodes that a side serves, until they're isolated" {
+  mesh = Mesh.with_energy([9, 9, 9, 0, 9, 0, 0, 0], shapes.line(6) + [(4, 6), (4, 7)])
+  var backbone = Backbone(mesh, sturdy: each(false, true))
+  expect backbone.relays() == [4] and backbone.stranded() == [0, 1, 2]
+
+  _ = backbone.mend([:isolate(5), :isolate(6), :isolate(7)])
+  expect backbone.relays() == [1, 2] and backbone.stranded() == [4, 5, 6, 7]
+}
+
+test "barred nodes that had service don't break a tie between sides" {
+  mesh = Mesh.with_costs([1, 1, 1, 1], [(1, 2), (2, 3)], barred: [1, 2])
+  var backbone = Backbone(mesh, sturdy: each(false, true))
+  repair = backbone.mend([:link(0, 1)])
+  expect repair.retired == [3] and repair.newly_stranded == [2, 3] and backbone.relays() == [0]
+}
+
 // Many nodes are barred, so that pieces are cut into small sides, which often tie.
 fn random_cut_world(edit rng: random.Rng) -> World {
   world = random_world(edit rng, max_nodes: 10, is_sturdy: each(false, true))

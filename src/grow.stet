@@ -5,10 +5,7 @@
 part proofs/grow
 
 import ./mesh { Mesh, Node, is_ascending }
-import ./rules {
-  are_relays_connected, is_connected_like, is_near, is_served, is_subset, keeps_backbones,
-  keeps_links, keeps_links_among, serves_all,
-}
+import ./rules { is_connected_like, is_near, is_served, is_subset, keeps_links_among, serves_all }
 
 // Adds relays until every node that's a candidate, or beside one, is a relay or beside one. Each
 // new relay is linked to an earlier one, apart from the first on its island.

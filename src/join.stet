@@ -9,8 +9,8 @@ part proofs/join
 import ./groups { Groups, is_coarser }
 import ./mesh { Mesh, Node }
 import ./rules {
-  are_components, are_labels_reachable, are_relays_connected, follows_labels, is_connected_like,
-  is_near, is_served, is_subset, keeps_backbones, keeps_links, keeps_links_among, serves_all,
+  are_components, are_labels_reachable, are_relays_connected, is_connected_like, is_near, is_served,
+  is_subset, keeps_links, keeps_links_among, serves_all,
 }
 
 // Adds relays until those on each island are connected. It adds those with the fewest `hops` from a

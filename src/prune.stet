@@ -15,8 +15,8 @@ import ./mesh { Mesh, Node, flagged_nodes, has_no_repeats, is_ascending }
 import ./rules {
   Gap, are_all_needed, are_components, are_needed_despite_fresher, are_relays_connected,
   follows_labels, has_no_other_relay, is_fresher, is_gap, is_most_tired_first, is_needed,
-  is_pruning_of, is_served, is_subset, keeps_backbones, keeps_links_among, serves_all, serves_alone,
-  with_fresher, is_weak_point, keeps_links,
+  is_pruning_of, is_subset, is_weak_point, keeps_links, keeps_links_among, serves_all, serves_alone,
+  with_fresher,
 }
 
 // Goes through the relays in `order`, and drops each one that's spare when its turn comes.

@@ -3,25 +3,22 @@
 part proofs/resuming
 
 import ./assign { assign, assign_afresh, assign_with_backups }
-import ./grow { grow }
-import ./hops { hops_from, nearest_first }
-import ./islands
-import ./join { join }
+import ./islands { piece_labels }
 import ./lemmas
 import ./mesh {
   Change, Mesh, Node, Problem, checked_flags, flagged_nodes, is_ascending, same_changes, same_nodes,
 }
-import ./prune { prune, weak_points }
+import ./prune { weak_points }
+import ./relays { Aim, fresh_relays, repaired_relays }
 import ./requests { is_changed_by, is_valid_batch }
 import ./rules {
   are_all_able, are_labels_low, are_pieces, are_relays_connected, has_no_spare_relay,
-  has_relay_in_each_piece, is_assignment, is_backbone_of, is_most_tired_first, is_on_freshest_side,
-  is_pruned_tired_first, is_served, is_service_spread, is_subset, keeps_links, keeps_what_it_can,
-  meets_the_rules, rests_the_tired, serves_all, serves_all_it_can, strands_fewest, is_weak_point,
+  has_relay_in_each_piece, is_assignment, is_on_freshest_side, is_served, is_service_spread,
+  is_weak_point, keeps_what_it_can, strands_fewest,
 }
-import ./sturdy as sturdiness { few_sturdy_relays, least_tired_sturdy_relays, mended_sturdy_relays }
+import ./sturdy { has_same_reach, levels_dont_matter }
 import ./sturdy_rules {
-  are_backups, is_just_sturdy, keeps_its_backup, meets_the_sturdy_rules, rests_the_tired_sturdily,
+  are_backups, is_just_sturdy, keeps_its_backup, rests_the_tired_as, would_do,
 }
 
 pub type Backbone {
@@ -123,15 +120,6 @@ spec fn Backbone.could_have(self, is_relay: [Bool]) -> Bool {
   would_do(@mesh, @pieces, is_relay, @is_sturdy)
 }
 
-// The relays would do as a backbone of this kind.
-spec fn would_do(mesh: Mesh, pieces: [Node], is_relay: [Bool], is_sturdy: Bool) -> Bool {
-  if is_sturdy {
-    meets_the_sturdy_rules(mesh, pieces, is_relay)
-  } else {
-    meets_the_rules(mesh, pieces, is_relay)
-  }
-}
-
 spec fn Backbone.is_stranded(self, node: Node) -> Bool {
   node < @assigned.size and @assigned[node] is none
 }
@@ -168,7 +156,7 @@ pub fn Backbone.resume(take mesh: Mesh, relays: [Int], sturdy: Bool = false) -> 
     was_relay[node] or mesh.neighbors[node].any(neighbor => was_relay[neighbor])
   })
 
-  pieces = islands.piece_labels(mesh)
+  pieces = piece_labels(mesh)
   is_relay = repaired_relays(mesh, pieces, was_relay, had_service, altered: [], is_sturdy: sturdy)
   (assigned, backups) = assign_afresh(mesh, is_relay, sturdy)
   Backbone { mesh, is_sturdy: sturdy, relay_flags: is_relay, assigned, backups, pieces }
@@ -184,39 +172,21 @@ internal fn Backbone.resting_the_tired(take mesh: Mesh, is_sturdy: Bool) -> Back
 }
 
 internal spec fn Backbone.rests_the_tired(self) -> Bool {
-  if @is_sturdy {
-    rests_the_tired_sturdily(@mesh, @pieces, @relay_flags)
-  } else {
-    rests_the_tired(@mesh, @pieces, @relay_flags)
-  }
+  rests_the_tired_as(@mesh, @pieces, @relay_flags, @is_sturdy)
 }
 
 internal spec fn Backbone.is_on_freshest_side(self) -> Bool {
   is_on_freshest_side(@mesh, @pieces, @relay_flags)
 }
 
-type Aim = few | least_tired
-
 fn Backbone.choose(take mesh: Mesh, aim: Aim, is_sturdy: Bool) -> Backbone {
   claim identical(result.mesh, old mesh) and result.is_sturdy == is_sturdy
   claim result.is_on_freshest_side()
   claim if aim == :least_tired { result.rests_the_tired() }
 
-  pieces = islands.piece_labels(mesh)
-  nobody = List.filled(mesh.node_count(), false)
-  is_candidate = islands.candidates(mesh, pieces, is_relay: nobody, had_service: nobody)
-  is_relay = match aim {
-    :few if is_sturdy => few_sturdy_relays(mesh, is_candidate)
-    :few => few_relays(mesh, is_candidate)
-    :least_tired if is_sturdy => least_tired_sturdy_relays(mesh, is_candidate)
-    :least_tired => least_tired_relays(mesh, is_candidate)
-  }
-
+  pieces = piece_labels(mesh)
+  is_relay = fresh_relays(mesh, pieces, aim, is_sturdy)
   (assigned, backups) = assign_afresh(mesh, is_relay, is_sturdy)
-  proof sturdiness.sturdy_rules_hold(mesh, pieces, is_candidate, is_relay)
-  proof lemmas.rules_hold(mesh, pieces, is_candidate, is_relay)
-  proof lemmas.side_stays_freshest(mesh, pieces, is_candidate, is_relay)
-  proof lemmas.the_tired_rest(mesh, pieces, is_candidate, is_relay)
   Backbone { mesh, is_sturdy, relay_flags: is_relay, assigned, backups, pieces }
 }
 
@@ -265,8 +235,8 @@ pub fn Backbone.mend(edit self, changes: [Change]) -> Repair fails Problem {
     proof lemmas.pieces_survive(old @mesh, @mesh, @pieces, @relay_flags, @assigned)
     proof lemmas.none_becomes_spare(old @mesh, @mesh, @pieces, @relay_flags, @assigned)
     proof lemmas.fewest_stay_stranded(old @mesh, @mesh, @pieces, @relay_flags, @assigned)
-    prove if @is_sturdy { sturdiness.has_same_reach(old @mesh, @mesh) }
-    proof sturdiness.levels_dont_matter(old @mesh, @mesh, @pieces, @relay_flags)
+    prove if @is_sturdy { has_same_reach(old @mesh, @mesh) }
+    proof levels_dont_matter(old @mesh, @mesh, @pieces, @relay_flags)
     prove padded(old @relay_flags, @pieces.size) == @relay_flags
     prove would_do(@mesh, @pieces, @relay_flags, @is_sturdy)
     return Repair {}
@@ -283,7 +253,7 @@ pub fn Backbone.mend(edit self, changes: [Change]) -> Repair fails Problem {
 
   was_relay = List.filled_by(previous.size, node => previous[node] == node)
   prove was_relay == padded(old @relay_flags, @mesh.neighbors.size)
-  @pieces = islands.piece_labels(@mesh)
+  @pieces = piece_labels(@mesh)
   had_service = previous.map(relay => relay is not none)
   prove had_service == served_nodes(old @mesh, old @relay_flags, @pieces.size)
   is_relay = repaired_relays(@mesh, @pieces, was_relay, had_service, altered, @is_sturdy)
@@ -395,92 +365,4 @@ pub fn Backbone.weak_points(self) -> List<Node> {
   }
 
   weak_points(@mesh, @relay_flags, proof_only(@pieces))
-}
-
-fn few_relays(mesh: Mesh, is_candidate: [Bool]) -> List<Bool> {
-  require is_candidate.size == mesh.node_count()
-  claim is_backbone_of(mesh, result, is_candidate)
-
-  var is_relay = List.filled(mesh.node_count(), false)
-  grow(mesh, is_candidate, edit is_relay)
-  prune(mesh, mesh.most_tired_first(flagged_nodes(is_relay)), edit is_relay)
-  is_relay
-}
-
-// Starts with every candidate as a relay, and rests each one that it can, most tired first. Among
-// equals, those of a small backbone are judged last, which tends to leave fewer.
-fn least_tired_relays(mesh: Mesh, is_candidate: [Bool]) -> List<Bool> {
-  proved require is_candidate.size == mesh.neighbors.size
-  claim is_backbone_of(mesh, result, is_candidate)
-    and is_pruned_tired_first(mesh, is_candidate, result)
-
-  is_favored = few_relays(mesh, is_candidate)
-  var order = flagged_nodes(is_candidate)
-  order.sort_by(node => (-mesh.tiredness(node), is_favored[node], mesh.neighbors[node].size))
-  prove is_most_tired_first(mesh, order)
-  var is_relay = copy is_candidate
-  prune(mesh, order, edit is_relay)
-  is_relay
-}
-
-// Relays that keep all the rules, made from old ones that may not.
-fn repaired_relays(
-  mesh: Mesh,
-  pieces: [Node],
-  was_relay: [Bool],
-  had_service: [Bool],
-  altered: [Node],
-  is_sturdy: Bool,
-) -> List<Bool> {
-  proved require was_relay.size == had_service.size == mesh.neighbors.size
-  proved require are_pieces(mesh, pieces) and every node in altered { node < was_relay.size }
-  claim would_do(mesh, pieces, result, is_sturdy) and serves_all_it_can(mesh, pieces, result)
-  claim if would_do(mesh, pieces, was_relay, is_sturdy) { result == was_relay }
-
-  is_candidate = islands.candidates(mesh, pieces, was_relay, had_service)
-  is_relay = if is_sturdy {
-    mended_sturdy_relays(mesh, is_candidate, was_relay, had_service, altered)
-  } else {
-    mended_relays(mesh, is_candidate, was_relay, altered)
-  }
-
-  proof sturdiness.just_sturdy_are_pruned(mesh, pieces, is_candidate, was_relay)
-  proof sturdiness.sturdy_rules_hold(mesh, pieces, is_candidate, is_relay)
-  proof lemmas.rules_hold(mesh, pieces, is_candidate, is_relay)
-  is_relay
-}
-
-fn mended_relays(
-  mesh: Mesh,
-  is_candidate: [Bool],
-  was_relay: [Bool],
-  altered: [Node],
-) -> List<Bool> {
-  proved require was_relay.size == is_candidate.size
-    and every node in altered { node < was_relay.size }
-  require is_candidate.size == mesh.node_count()
-  claim is_backbone_of(mesh, result, is_candidate)
-  claim if is_subset(was_relay, is_candidate) and serves_all(mesh, was_relay, is_candidate) {
-    every pieces: List<Node> {
-      if keeps_links(mesh, pieces) and meets_the_rules(mesh, pieces, was_relay) {
-        result == was_relay
-      }
-    }
-  }
-
-  var is_relay = List.filled_by(mesh.node_count(), node => was_relay[node] and is_candidate[node])
-  prove if is_subset(was_relay, is_candidate) { is_relay == was_relay }
-  grow(mesh, is_candidate, edit is_relay)
-  hops = hops_from(mesh, altered)
-  join(mesh, is_candidate, hops, edit is_relay)
-
-  // The new relays are judged first, so that one only stays if the old ones can't do its work.
-  // Where a new link or relay closes a loop, any of several old ones could go, so the nearest are
-  // next.
-  added = mesh.nodes_where(node => is_relay[node] and not was_relay[node])
-  kept = mesh.nodes_where(node => is_relay[node] and was_relay[node])
-  order = mesh.most_tired_first(added) + nearest_first(mesh, hops, kept)
-  prove every node in 0..is_relay.size { not is_relay[node] or order.has(node) }
-  prune(mesh, order, edit is_relay)
-  is_relay
 }

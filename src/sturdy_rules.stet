@@ -2,8 +2,8 @@
 
 import ./mesh { Mesh, Node }
 import ./rules {
-  are_relays_connected, are_stand_ins, can_use, is_able, is_served, keeps_links_among, serves_all,
-  serves_its_best,
+  are_relays_connected, are_stand_ins, can_use, is_able, is_served, keeps_links_among,
+  meets_the_rules, rests_the_tired, serves_all, serves_its_best,
 }
 
 // The same flags without one node's. A number that isn't a node leaves them as they are.
@@ -94,6 +94,29 @@ internal spec fn rests_the_tired_sturdily(mesh: Mesh, pieces: [Node], is_relay: 
         not can_replace(mesh, pieces, rivals, is_relay)
       }
     }
+  }
+}
+
+// The relays would do as a backbone of this kind.
+internal spec fn would_do(mesh: Mesh, pieces: [Node], is_relay: [Bool], is_sturdy: Bool) -> Bool {
+  if is_sturdy {
+    meets_the_sturdy_rules(mesh, pieces, is_relay)
+  } else {
+    meets_the_rules(mesh, pieces, is_relay)
+  }
+}
+
+// The most tired rest, as far as they can in a backbone of this kind.
+internal spec fn rests_the_tired_as(
+  mesh: Mesh,
+  pieces: [Node],
+  is_relay: [Bool],
+  is_sturdy: Bool,
+) -> Bool {
+  if is_sturdy {
+    rests_the_tired_sturdily(mesh, pieces, is_relay)
+  } else {
+    rests_the_tired(mesh, pieces, is_relay)
   }
 }
 

@@ -4,37 +4,59 @@ import ./mesh { Mesh, Node }
 import ./rules { can_use, is_assignment, is_right_relay, keeps_what_it_can }
 import ./sturdy_rules { are_backups, keeps_its_backup }
 
-// Each node's relay and backup, with no earlier ones to keep. A plain backbone has no backups.
-internal fn assign_afresh(
+// Each node's relay and backup. A plain backbone has no backups. The previous lists may stop short,
+// and the nodes beyond their ends had none.
+internal fn assign(
   mesh: Mesh,
   is_relay: [Bool],
   is_sturdy: Bool,
+  previous: [Node?] = [],
+  previous_backups: [Node?] = [],
 ) -> (List<Node?>, List<Node?>) {
   require is_relay.size == mesh.node_count()
+  proved require every node, backup in previous_backups {
+    backup is none or backup != entry_for(previous, node)
+  }
+
   claim is_assignment(mesh, is_relay, result.0)
+  claim keeps_what_it_can(mesh, is_relay, previous, result.0)
   claim if is_sturdy {
-    are_backups(mesh, is_relay, result.0, result.1)
+    are_backups(mesh, is_relay, result.0, result.1) and every node in 0..is_relay.size {
+      keeps_its_backup(
+        mesh,
+        is_relay,
+        node,
+        (entry_for(previous, node), entry_for(previous_backups, node)),
+        (result.0[node], result.1[node]),
+      )
+    }
   } else {
     result.1.is_empty()
   }
 
-  nothing: List<Node?> = List.filled(mesh.node_count(), none)
   if is_sturdy {
-    assign_with_backups(mesh, is_relay, previous: nothing, previous_backups: nothing)
+    assign_with_backups(mesh, is_relay, previous, previous_backups)
   } else {
-    (assign(mesh, is_relay, previous: nothing), [])
+    (assign_relays(mesh, is_relay, previous), [])
   }
+}
+
+// What a list of relays or backups gives a node. That's none if the node is newer than the list.
+internal fn entry_for(list: [Node?], node: Node) -> Node? {
+  if node < list.size { list[node] } else { none }
 }
 
 // A relay serves itself. Any other node keeps its previous relay if it can, and otherwise gets its
 // least tired neighbor among the relays, if it has one.
-internal fn assign(mesh: Mesh, is_relay: [Bool], previous: [Node?]) -> List<Node?> {
-  proved require previous.size == mesh.neighbors.size
+fn assign_relays(mesh: Mesh, is_relay: [Bool], previous: [Node?]) -> List<Node?> {
   require is_relay.size == mesh.node_count()
   claim is_assignment(mesh, is_relay, result)
   claim keeps_what_it_can(mesh, is_relay, previous, result)
 
-  List.filled_by(mesh.node_count(), node => relay_for(mesh, is_relay, node, previous[node]))
+  List.filled_by(
+    mesh.node_count(),
+    node => relay_for(mesh, is_relay, node, entry_for(previous, node)),
+  )
 }
 
 fn relay_for(mesh: Mesh, is_relay: [Bool], node: Node, previous: Node?) -> Node? {
@@ -78,15 +100,15 @@ inline fn relay_beside(
 // Gives each node a relay and then a backup. A node that's lost its relay has already switched to
 // its backup, so that counts as its previous one. A backup that can't be kept is replaced by the
 // least tired of the other relays beside the node.
-internal fn assign_with_backups(
+fn assign_with_backups(
   mesh: Mesh,
   is_relay: [Bool],
   previous: [Node?],
   previous_backups: [Node?],
 ) -> (List<Node?>, List<Node?>) {
-  require previous.size == previous_backups.size == is_relay.size == mesh.node_count()
+  require is_relay.size == mesh.node_count()
   proved require every node, backup in previous_backups {
-    backup is none or backup != previous[node]
+    backup is none or backup != entry_for(previous, node)
   }
 
   claim is_assignment(mesh, is_relay, result.0) and are_backups(mesh, is_relay, result.0, result.1)
@@ -96,20 +118,21 @@ internal fn assign_with_backups(
       mesh,
       is_relay,
       node,
-      (previous[node], previous_backups[node]),
+      (entry_for(previous, node), entry_for(previous_backups, node)),
       (result.0[node], result.1[node]),
     )
   }
 
   in_use = List.filled_by(mesh.node_count(), node => {
-    is_kept = previous[node] is some(relay) and mesh.neighbors[node].has(relay) and is_relay[relay]
-    if is_kept { previous[node] } else { previous_backups[node] }
+    own = entry_for(previous, node)
+    is_kept = own is some(relay) and mesh.neighbors[node].has(relay) and is_relay[relay]
+    if is_kept { own } else { entry_for(previous_backups, node) }
   })
 
-  assigned = assign(mesh, is_relay, in_use)
+  assigned = assign_relays(mesh, is_relay, in_use)
   backups = List.filled_by(mesh.node_count(), node => {
     if is_relay[node] { return none }
-    relay_beside(mesh, is_relay, node, previous_backups[node], except: assigned[node])
+    relay_beside(mesh, is_relay, node, entry_for(previous_backups, node), except: assigned[node])
   })
 
   (assigned, backups)

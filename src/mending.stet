@@ -28,22 +28,11 @@ pub fn Backbone.mend(edit self, changes: [Change]) -> Repair fails Problem {
   }
 
   claim @is_sturdy == old @is_sturdy
-  claim every node in 0..@mesh.neighbors.size {
-    keeps_its_backup(
-      @mesh,
-      @relay_flags,
-      node,
-      (old self).relay_and_backup(node),
-      @relay_and_backup(node),
-    )
-  }
+  claim keeps_backups(old self, self)
+  claim if succeeds { keeps_good_relays(old self, self) }
 
-  // No relay moves if the old ones still meet the rules.
-  claim if succeeds and @could_have(padded(old @relay_flags, @pieces.size)) {
-    @relay_flags == padded(old @relay_flags, @pieces.size)
-  }
-
-  // Otherwise the new ones depend on the meshes and the old relays, and not on who used which.
+  // If relays move, the new ones depend on the meshes and the old relays, and not on who used
+  // which.
   claim if succeeds and not @could_have(padded(old @relay_flags, @pieces.size)) {
     @relay_flags == repaired_relays(
       @mesh,
@@ -56,60 +45,87 @@ pub fn Backbone.mend(edit self, changes: [Change]) -> Repair fails Problem {
   }
 
   if changes.all(change => @is_unaffected_by(change)) {
-    @mesh.apply(changes)
-    proof lemmas.pieces_survive(old @mesh, @mesh, @pieces, @relay_flags, @assigned)
-    proof lemmas.none_becomes_spare(old @mesh, @mesh, @pieces, @relay_flags, @assigned)
-    proof lemmas.fewest_stay_stranded(old @mesh, @mesh, @pieces, @relay_flags, @assigned)
-    prove if @is_sturdy { has_same_reach(old @mesh, @mesh) }
-    proof levels_dont_matter(old @mesh, @mesh, @pieces, @relay_flags)
-    prove padded(old @relay_flags, @pieces.size) == @relay_flags
-    prove would_do(@mesh, @pieces, @relay_flags, @is_sturdy)
+    @apply_without_repair(changes)
     return Repair {}
   }
 
-  // A batch may name nodes that it leaves as they were, so the meshes are compared to find where to
-  // repair. The copy costs little beside the other passes over the mesh.
-  before = copy @mesh
-  @mesh.apply(changes)
-  altered = @mesh.altered_since(before)
+  // The old mesh is kept to compare with. The copy costs little beside the repair's other passes.
+  var mesh = copy @mesh
+  mesh.apply(changes)
+  repaired = @repaired_for(mesh)
+  repair = report(self, repaired)
+  self = repaired
+  repair
+}
 
-  var previous = copy @assigned
-  previous.grow_to(@mesh.node_count(), none)
-
-  was_relay = List.filled_by(previous.size, node => previous[node] == node)
-  prove was_relay == padded(old @relay_flags, @mesh.neighbors.size)
-  @pieces = piece_labels(@mesh)
-  had_service = previous.map(relay => relay is not none)
-  prove had_service == served_nodes(old @mesh, old @relay_flags, @pieces.size)
-  is_relay = repaired_relays(@mesh, @pieces, was_relay, had_service, altered, @is_sturdy)
-  @relay_flags = is_relay
-  var previous_backups = copy @backups
-  if @is_sturdy {
-    previous_backups.grow_to(@mesh.node_count(), none)
-    (@assigned, @backups) = assign_with_backups(@mesh, is_relay, previous, previous_backups)
-  } else {
-    @assigned = assign(@mesh, is_relay, previous)
+// A backbone for the changed mesh, which keeps what it can of this one.
+fn Backbone.repaired_for(self, take mesh: Mesh) -> Backbone {
+  proved require mesh.neighbors.size >= @mesh.neighbors.size
+  claim identical(result.mesh, old mesh) and result.is_sturdy == @is_sturdy
+  claim keeps_what_it_can(result.mesh, result.relay_flags, @assigned, result.assigned)
+  claim keeps_backups(self, result) and keeps_good_relays(self, result)
+  claim if not result.could_have(padded(@relay_flags, result.pieces.size)) {
+    result.relay_flags == repaired_relays(
+      result.mesh,
+      result.pieces,
+      padded(@relay_flags, result.pieces.size),
+      served_nodes(@mesh, @relay_flags, result.pieces.size),
+      result.mesh.altered_since(@mesh),
+      @is_sturdy,
+    )
   }
 
+  was_relay = List.filled_by(mesh.node_count(), node => @relay_flags.get(node) == true)
+  had_service = List.filled_by(mesh.node_count(), node => entry_for(@assigned, node) is not none)
+  prove was_relay == padded(@relay_flags, mesh.neighbors.size)
+  prove had_service == served_nodes(@mesh, @relay_flags, mesh.neighbors.size)
+
+  // A batch may name nodes that it leaves as they were, so the meshes show where to repair.
+  altered = mesh.altered_since(@mesh)
+  pieces = piece_labels(mesh)
+  is_relay = repaired_relays(mesh, pieces, was_relay, had_service, altered, @is_sturdy)
+  (assigned, backups) = assign(mesh, is_relay, @is_sturdy, @assigned, @backups)
+  Backbone { mesh, is_sturdy: @is_sturdy, relay_flags: is_relay, assigned, backups, pieces }
+}
+
+fn report(before: Backbone, after: Backbone) -> Repair {
+  proved require before.pieces.size <= after.pieces.size and before.is_sturdy == after.is_sturdy
+  claim is_report(result, before, after)
+
   Repair {
-    promoted: @mesh.nodes_where(node => is_relay[node] and not was_relay[node]),
-    retired: @mesh.nodes_where(node => was_relay[node] and not is_relay[node]),
-    reassigned: differences(previous, @assigned),
-    newly_stranded: @stranded()
-      .filter(node => node >= before.node_count() or previous[node] is not none),
-    backup_changed: differences(previous_backups, @backups),
+    promoted: after.relays().filter(node => before.relay_flags.get(node) != true),
+    retired: before.relays().filter(node => not after.is_relay(node)),
+    reassigned: differences(before.assigned, after.assigned),
+    newly_stranded: after.stranded()
+      .filter(node => node >= before.assigned.size or before.assigned[node] is not none),
+    backup_changed: differences(before.backups, after.backups),
   }
 }
 
 // The nodes that two lists give different relays, in ascending order.
 fn differences(before: [Node?], after: [Node?]) -> List<Node> {
-  proved require before.size == after.size
   claim is_ascending(result)
   claim every node: Node {
-    result.has(node) == (node < after.size and before[node] != after[node])
+    result.has(node) == (node < after.size and entry_for(before, node) != after[node])
   }
 
-  flagged_nodes(List.filled_by(after.size, node => before[node] != after[node]))
+  flagged_nodes(List.filled_by(after.size, node => entry_for(before, node) != after[node]))
+}
+
+// Changes just the mesh, which saves the passes over it that a repair makes.
+fn Backbone.apply_without_repair(edit self, changes: [Change]) fails Problem {
+  proved require every change in changes { @is_unaffected_by(change) }
+  claim succeeds == is_valid_batch(changes, old @mesh.neighbors.size)
+  claim if succeeds { is_changed_by(changes, old @mesh, @mesh) } else { identical(self, old self) }
+  claim @is_sturdy == old @is_sturdy and @relay_flags == old @relay_flags and @pieces == old @pieces
+  claim @assigned == old @assigned and @backups == old @backups
+
+  @mesh.apply(changes)
+  proof lemmas.pieces_survive(old @mesh, @mesh, @pieces, @relay_flags, @assigned)
+  proof lemmas.none_becomes_spare(old @mesh, @mesh, @pieces, @relay_flags, @assigned)
+  proof lemmas.fewest_stay_stranded(old @mesh, @mesh, @pieces, @relay_flags, @assigned)
+  prove if @is_sturdy { has_same_reach(old @mesh, @mesh) }
+  proof levels_dont_matter(old @mesh, @mesh, @pieces, @relay_flags)
 }
 
 // Whether a change plainly leaves every rule standing, as most do. No such change alters what this

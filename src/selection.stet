@@ -2,7 +2,7 @@
 
 part mending, selection_rules, proofs/resuming
 
-import ./assign { assign, assign_afresh, assign_with_backups }
+import ./assign { assign, entry_for }
 import ./islands { piece_labels }
 import ./lemmas
 import ./mesh {
@@ -89,7 +89,7 @@ pub fn Backbone.resume(take mesh: Mesh, relays: [Int], sturdy: Bool = false) -> 
 
   pieces = piece_labels(mesh)
   is_relay = repaired_relays(mesh, pieces, was_relay, had_service, altered: [], is_sturdy: sturdy)
-  (assigned, backups) = assign_afresh(mesh, is_relay, sturdy)
+  (assigned, backups) = assign(mesh, is_relay, sturdy)
   Backbone { mesh, is_sturdy: sturdy, relay_flags: is_relay, assigned, backups, pieces }
 }
 
@@ -109,7 +109,7 @@ fn Backbone.choose(take mesh: Mesh, aim: Aim, is_sturdy: Bool) -> Backbone {
 
   pieces = piece_labels(mesh)
   is_relay = fresh_relays(mesh, pieces, aim, is_sturdy)
-  (assigned, backups) = assign_afresh(mesh, is_relay, is_sturdy)
+  (assigned, backups) = assign(mesh, is_relay, is_sturdy)
   Backbone { mesh, is_sturdy, relay_flags: is_relay, assigned, backups, pieces }
 }
 

@@ -23,6 +23,25 @@ spec fn is_report(repair: Repair, before: Backbone, after: Backbone) -> Bool {
     }
 }
 
+// Each node keeps its backup if it can, or moves to it if its own relay is gone.
+spec fn keeps_backups(before: Backbone, after: Backbone) -> Bool {
+  every node in 0..after.mesh.neighbors.size {
+    keeps_its_backup(
+      after.mesh,
+      after.relay_flags,
+      node,
+      before.relay_and_backup(node),
+      after.relay_and_backup(node),
+    )
+  }
+}
+
+// No relay moves if the old ones still meet the rules.
+spec fn keeps_good_relays(before: Backbone, after: Backbone) -> Bool {
+  was_relay = padded(before.relay_flags, after.pieces.size)
+  not after.could_have(was_relay) or after.relay_flags == was_relay
+}
+
 // The same relays, in a mesh that may have gained nodes.
 spec fn padded(is_relay: [Bool], node_count: Int) -> [Bool] {
   range_list(0, node_count).map(node => is_relay.get(node) == true)

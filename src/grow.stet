@@ -8,7 +8,7 @@ import ./mesh { Mesh, Node, is_ascending }
 import ./rules { is_connected_like, is_near, is_served, is_subset, keeps_links_among, serves_all }
 
 // Adds relays until every node that's a candidate, or beside one, is a relay or beside one. Each
-// new relay is linked to an earlier one, apart from the first on its island.
+// new relay is linked to an earlier one, apart from the first on its side.
 internal fn grow(mesh: Mesh, is_candidate: [Bool], edit is_relay: List<Bool>) {
   proved require is_candidate.size == mesh.neighbors.size and is_subset(is_relay, is_candidate)
   claim is_subset(old is_relay, is_relay) and is_subset(is_relay, is_candidate)
@@ -93,7 +93,7 @@ fn Growth.offer(self, node: Node) -> Offer {
   Offer { node, gain: @gains[node], price_each: @mesh.price(node) / F64(@gains[node]) }
 }
 
-// The candidates that are unserved, best first. Once spreading is done, each is on an island that
+// The candidates that are unserved, best first. Once spreading is done, each is on a side that
 // has no relay to grow from.
 fn Growth.seeds(self) -> List<Offer> {
   claim every seed in result { @is_candidate.get(seed.node) == true }

@@ -1,6 +1,6 @@
 // Joins relays that a change has split apart.
 //
-// Once every candidate is served, separate groups of relays on an island lie at most two nodes from
+// Once every candidate is served, separate groups of relays on a side lie at most two nodes from
 // the next group. So each link between nodes that different groups serve is a possible bridge, and
 // the best are taken until there's one group, as in Kruskal's method.
 
@@ -13,7 +13,7 @@ import ./rules {
   is_subset, keeps_links, keeps_links_among, serves_all,
 }
 
-// Adds relays until those on each island are connected. It adds those with the fewest `hops` from a
+// Adds relays until those on each side are connected. It adds those with the fewest `hops` from a
 // change, and among those at the lowest price. Every candidate has to be served already.
 internal fn join(mesh: Mesh, is_candidate: [Bool], hops: [Size], edit is_relay: List<Bool>) {
   proved require hops.size == mesh.neighbors.size

@@ -4,7 +4,7 @@ part proofs/quick_repair, proofs/resting
 
 import ./mesh { Mesh, Node }
 import ./rules {
-  are_all_able, are_all_needed, are_islands, are_labels_low, are_pieces, are_relays_connected,
+  are_all_able, are_all_needed, are_sides, are_labels_low, are_pieces, are_relays_connected,
   are_stand_ins, follows_labels, has_no_spare_relay, is_able, is_assignment, is_backbone_of,
   is_near, is_needed, is_on_freshest_side, is_pruned, is_pruned_tired_first, is_served,
   is_service_spread, is_subset, keeps_backbones, keeps_links, keeps_links_among, rests_the_tired,
@@ -13,7 +13,7 @@ import ./rules {
 
 // Relays that do all that the candidates could keep the rules.
 internal proof fn rules_hold(mesh: Mesh, pieces: [Node], is_candidate: [Bool], is_relay: [Bool]) {
-  require keeps_links(mesh, pieces), are_islands(mesh, pieces, is_candidate)
+  require keeps_links(mesh, pieces), are_sides(mesh, pieces, is_candidate)
   require strands_fewest(mesh, pieces, is_candidate)
   require is_subset(is_relay, is_candidate), serves_all(mesh, is_relay, is_candidate)
   claim are_all_able(mesh, is_relay) and strands_fewest(mesh, pieces, is_relay)

@@ -1,7 +1,7 @@
 // Works out which nodes relay. It picks a side of each piece, and then the method in plain.stet or
 // sturdy.stet that suits the job.
 
-import ./islands { candidates }
+import ./sides { candidates }
 import ./lemmas
 import ./mesh { Mesh, Node }
 import ./plain { few_relays, least_tired_relays, mended_relays }
@@ -23,7 +23,7 @@ internal fn fresh_relays(mesh: Mesh, pieces: [Node], aim: Aim, is_sturdy: Bool) 
   claim if aim == :least_tired { rests_the_tired_as(mesh, pieces, result, is_sturdy) }
 
   nobody = List.filled(mesh.node_count(), false)
-  is_candidate = candidates(mesh, pieces, is_relay: nobody, had_service: nobody)
+  is_candidate = candidates(mesh, pieces, was_relay: nobody, had_service: nobody)
   is_relay = match aim {
     :few if is_sturdy => few_sturdy_relays(mesh, is_candidate)
     :few => few_relays(mesh, is_candidate)

@@ -166,8 +166,8 @@ internal spec fn served_in(mesh: Mesh, pieces: [Node], is_relay: [Bool], piece: 
     .count(node => pieces.get(node) == piece and is_served(mesh, is_relay, node))
 }
 
-// The candidates are one whole island from each piece that has any.
-internal spec fn are_islands(mesh: Mesh, pieces: [Node], is_candidate: [Bool]) -> Bool {
+// The candidates are one whole side from each piece that has any.
+internal spec fn are_sides(mesh: Mesh, pieces: [Node], is_candidate: [Bool]) -> Bool {
   are_all_able(mesh, is_candidate)
     and are_relays_connected(mesh, pieces, is_candidate)
     and has_relay_in_each_piece(mesh, pieces, is_candidate)
@@ -266,7 +266,7 @@ internal spec fn is_fresher(mesh: Mesh, a: Int, b: Int) -> Bool {
 internal spec fn is_on_freshest_side(mesh: Mesh, pieces: [Node], is_relay: [Bool]) -> Bool {
   every rivals: List<Bool> {
     every node, piece in pieces {
-      if are_islands(mesh, pieces, rivals)
+      if are_sides(mesh, pieces, rivals)
           and served_in(mesh, pieces, rivals, piece) >= served_in(mesh, pieces, is_relay, piece)
           and is_able(mesh, node)
           and is_served(mesh, is_relay, node) {

@@ -3,7 +3,7 @@
 part mending, selection_rules, proofs/resuming
 
 import ./assign { assign, entry_for }
-import ./islands { piece_labels }
+import ./sides { piece_labels }
 import ./lemmas
 import ./mesh {
   Change, Mesh, Node, Problem, checked_flags, flagged_nodes, is_ascending, same_changes, same_nodes,

@@ -11,7 +11,7 @@ import ./lemmas
 import ./mesh { Mesh, Node, flagged_nodes, has_no_repeats }
 import ./prune { drop, is_cover, one_fewer, relays_around }
 import ./rules {
-  are_all_able, are_islands, are_relays_connected, are_stand_ins, is_able, is_served, is_subset,
+  are_all_able, are_sides, are_relays_connected, are_stand_ins, is_able, is_served, is_subset,
   keeps_links, keeps_links_among, serves_all, serves_its_best,
 }
 import ./sturdy_rules {

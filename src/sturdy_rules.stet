@@ -18,7 +18,7 @@ internal spec fn are_joined(mesh: Mesh, is_member: [Bool], a: Node, b: Node) -> 
   }
 }
 
-// The nodes that can relay, on the same side of their piece as its relays.
+// The candidates that these relays were chosen from: the nodes on the same side of each piece.
 internal spec fn side_of(mesh: Mesh, is_relay: [Bool]) -> [Bool] {
   range_list(0, mesh.neighbors.size)
     .map(node => is_able(mesh, node) and is_served(mesh, is_relay, node))
@@ -32,24 +32,29 @@ internal spec fn has_two_relays(mesh: Mesh, is_relay: [Bool], node: Int) -> Bool
     }
 }
 
-// A node is a relay, or has two beside it, or else all of its neighbors on the side are relays.
-internal spec fn hears_enough(mesh: Mesh, side: [Bool], is_relay: [Bool], node: Int) -> Bool {
-  0 <= node < side.size
-    and side.size == is_relay.size == mesh.neighbors.size
+// A node is a relay, or has two beside it, or else all the candidates beside it are relays.
+internal spec fn hears_enough(
+  mesh: Mesh,
+  is_candidate: [Bool],
+  is_relay: [Bool],
+  node: Int,
+) -> Bool {
+  0 <= node < is_candidate.size
+    and is_candidate.size == is_relay.size == mesh.neighbors.size
     and (is_relay[node]
       or has_two_relays(mesh, is_relay, node)
-      or every other in mesh.neighbors[node] { is_relay[other] or not side[other] })
+      or every other in mesh.neighbors[node] { is_relay[other] or not is_candidate[other] })
 }
 
-// After this loss, any two remaining relays that the side could join are joined by relays alone.
-internal spec fn survives(mesh: Mesh, side: [Bool], is_relay: [Bool], lost: Node) -> Bool {
+// After this loss, any two remaining relays that candidates could join are joined by relays alone.
+internal spec fn survives(mesh: Mesh, is_candidate: [Bool], is_relay: [Bool], lost: Node) -> Bool {
   is_relay.size == mesh.neighbors.size and every a in 0..is_relay.size {
     every b in 0..is_relay.size {
       if is_relay[a]
           and is_relay[b]
           and a != lost
           and b != lost
-          and are_joined(mesh, without(side, lost), a, b) {
+          and are_joined(mesh, without(is_candidate, lost), a, b) {
         are_joined(mesh, without(is_relay, lost), a, b)
       }
     }
@@ -57,10 +62,10 @@ internal spec fn survives(mesh: Mesh, side: [Bool], is_relay: [Bool], lost: Node
 }
 
 // The two rules that a sturdy backbone adds to those of a plain one.
-internal spec fn is_sturdy_on(mesh: Mesh, side: [Bool], is_relay: [Bool]) -> Bool {
+internal spec fn is_sturdy_on(mesh: Mesh, is_candidate: [Bool], is_relay: [Bool]) -> Bool {
   is_relay.size == mesh.neighbors.size and every node in 0..is_relay.size {
-    hears_enough(mesh, side, is_relay, node)
-      and (not is_relay[node] or survives(mesh, side, is_relay, node))
+    hears_enough(mesh, is_candidate, is_relay, node)
+      and (not is_relay[node] or survives(mesh, is_candidate, is_relay, node))
   }
 }
 

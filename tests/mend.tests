@@ -83,12 +83,12 @@ test "a relay whose energy runs out is replaced" {
   expect repair == Repair { promoted: [1], retired: [0], reassigned: [0, 1] }
 }
 
-test "the backbone doesn't move to an island that's only as good as its own" {
+test "the backbone doesn't move to a side that's only as good as its own" {
   var backbone = Backbone(Mesh.with_costs([1, 1, 1], [(0, 1), (1, 2)], barred: [0, 1]))
   expect backbone.mend([:unbar(0)]) == Repair {} and backbone.relays() == [2]
 }
 
-test "the backbone doesn't move to such an island when it loses its only relay" {
+test "the backbone doesn't move to such a side when it loses its only relay" {
   links = [(0, 1), (1, 2), (1, 3), (2, 3), (0, 4)]
   var backbone = Backbone(Mesh.with_costs([1, 1, 1, 1, 1], links, barred: [0, 1, 4]))
   expect backbone.mend([:unbar(0)]) == Repair {} and backbone.relays() == [2]

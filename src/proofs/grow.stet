@@ -86,8 +86,8 @@ proof fn seed_is_first(
     is_connected_like(mesh, is_relay.with_item_at(seed, true), is_candidate)
   }
 
-  sides = served.map(flag => if flag { Node(1) } else { Node(0) })
-  prove keeps_links_among(mesh, is_candidate, sides)
+  two_groups = served.map(flag => if flag { Node(1) } else { Node(0) })
+  prove keeps_links_among(mesh, is_candidate, two_groups)
 }
 
 proof fn all_are_served(growth: Growth, is_relay: [Bool]) {

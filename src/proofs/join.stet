@@ -75,7 +75,7 @@ proof fn homes_stay(
   claim are_homes(mesh, is_candidate, is_relay.with_item_at(promoted, true), after, homes)
 }
 
-// With every bridge closed, linked candidates have their homes in one group. So all of an island's
+// With every bridge closed, linked candidates have their homes in one group. So all of a side's
 // candidates do, and that group holds its relays.
 proof fn all_are_joined(
   mesh: Mesh,

@@ -133,9 +133,9 @@ proof fn rivals_gain_nothing(
   require served_in(before, pieces, is_relay, piece) == served_in(after, pieces, is_relay, piece)
   claim served_in(after, pieces, rivals, piece) <= served_in(after, pieces, is_relay, piece)
 
-  sides = assigned.map(relay => if relay is none { Node(0) } else { Node(1) })
-  prove keeps_links_among(after, rivals, sides)
-  prove keeps_backbones(pieces, rivals, sides)
+  two_groups = assigned.map(relay => if relay is none { Node(0) } else { Node(1) })
+  prove keeps_links_among(after, rivals, two_groups)
+  prove keeps_backbones(pieces, rivals, two_groups)
   if any rival in 0..pieces.size {
     rivals[rival] and pieces[rival] == piece and assigned[rival] is not none
   } {

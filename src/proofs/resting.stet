@@ -8,7 +8,7 @@ internal proof fn the_tired_rest(
   is_candidate: [Bool],
   is_relay: [Bool],
 ) {
-  require keeps_links(mesh, pieces), are_islands(mesh, pieces, is_candidate)
+  require keeps_links(mesh, pieces), are_sides(mesh, pieces, is_candidate)
   claim if is_backbone_of(mesh, is_relay, is_candidate)
       and is_pruned_tired_first(mesh, is_candidate, is_relay) {
     rests_the_tired(mesh, pieces, is_relay)
@@ -33,22 +33,22 @@ internal proof fn the_tired_rest(
   }
 }
 
-// Connected relays that serve an island are on it.
+// Connected relays that serve a side are on it.
 internal proof fn rivals_are_candidates(
   mesh: Mesh,
   pieces: [Node],
   is_candidate: [Bool],
   rivals: [Bool],
 ) {
-  require keeps_links(mesh, pieces), are_islands(mesh, pieces, is_candidate)
+  require keeps_links(mesh, pieces), are_sides(mesh, pieces, is_candidate)
   require are_all_able(mesh, rivals),
     are_relays_connected(mesh, pieces, rivals),
     serves_all(mesh, rivals, is_candidate)
   claim is_subset(rivals, is_candidate)
 
-  sides = is_candidate.map(flag => if flag { Node(1) } else { Node(0) })
-  prove keeps_links_among(mesh, rivals, sides)
-  prove keeps_backbones(pieces, rivals, sides)
+  two_groups = is_candidate.map(flag => if flag { Node(1) } else { Node(0) })
+  prove keeps_links_among(mesh, rivals, two_groups)
+  prove keeps_backbones(pieces, rivals, two_groups)
 }
 
 // Without a relay that's needed, the others are split or leave a node beside it unserved.

@@ -1,15 +1,15 @@
 // Decides where each piece of a mesh has its backbone.
 //
-// An island is a largest connected group of nodes that can all relay. Without barred nodes, each
-// piece of the mesh is one island. With them it may have several, and its relays have to be on just
-// one, since they're connected.
+// A side is a largest connected group of nodes that can all relay. Without barred nodes, each piece
+// of the mesh is one side. With them it may have several, and its relays have to be on just one,
+// since they're connected. The nodes of the chosen sides are the candidates.
 
-part proofs/islands
+part proofs/sides
 
 import ./lemmas
 import ./mesh { Mesh, Node }
 import ./rules {
-  are_all_able, are_components, are_islands, are_labels_low, are_pieces, are_relays_connected,
+  are_all_able, are_components, are_sides, are_labels_low, are_pieces, are_relays_connected,
   follows_labels, is_able, is_fresher, is_on_freshest_side, is_served, is_subset, keeps_backbones,
   keeps_links, keeps_links_among, serves_its_best, served_in, serves_all, strands_fewest,
 }
@@ -74,153 +74,149 @@ internal fn piece_labels(mesh: Mesh) -> List<Node> {
   components(mesh, List.filled(mesh.node_count(), true))
 }
 
-// Flags the nodes that relays may be chosen from: in each piece, the island that can serve the most
+// Flags the nodes that relays may be chosen from: in each piece, the side that can serve the most
 // nodes. A repair mustn't move the backbone for nothing, so of two that can serve equally many,
 // it's the one with more of the present relays, and then with more nodes that had service. After
 // that it's the one whose most tired node is least tired, and then the one with the lowest node.
 internal fn candidates(
   mesh: Mesh,
   pieces: [Node],
-  is_relay: [Bool],
+  was_relay: [Bool],
   had_service: [Bool],
 ) -> List<Bool> {
-  proved require is_relay.size == had_service.size == mesh.neighbors.size
+  proved require was_relay.size == had_service.size == mesh.neighbors.size
   proved require are_pieces(mesh, pieces)
-  claim are_islands(mesh, pieces, result) and strands_fewest(mesh, pieces, result)
-  claim if serves_its_best(mesh, pieces, is_relay) {
-    is_subset(is_relay, result) and serves_all(mesh, is_relay, result)
+  claim are_sides(mesh, pieces, result) and strands_fewest(mesh, pieces, result)
+  claim if serves_its_best(mesh, pieces, was_relay) {
+    is_subset(was_relay, result) and serves_all(mesh, was_relay, result)
   }
 
-  claim if not is_relay.has(true) and not had_service.has(true) {
+  claim if not was_relay.has(true) and not had_service.has(true) {
     is_on_freshest_side(mesh, pieces, result)
   }
 
   can_relay = List.filled_by(mesh.node_count(), node => mesh.can_relay(node))
-  islands = components(mesh, can_relay)
-  served = served_counts(mesh, can_relay, islands)
+  sides = components(mesh, can_relay)
+  served = served_counts(mesh, can_relay, sides)
 
-  relay_counts = count_flagged(islands, is_relay)
-  service_counts = count_flagged(islands, had_service)
-  freshness = least_freshness(mesh, can_relay, islands)
+  relay_counts = count_flagged(sides, was_relay)
+  service_counts = count_flagged(sides, had_service)
+  freshness = least_freshness(mesh, can_relay, sides)
 
-  best = best_islands(pieces, can_relay, islands, served, relay_counts, service_counts, freshness)
-  is_candidate = List.filled_by(
-    mesh.node_count(),
-    node => can_relay[node] and best[pieces[node]] == islands[node],
-  )
-  proof are_whole_islands(mesh, pieces, can_relay, islands, best, is_candidate)
-  proof best_strand_fewest(
-    mesh, pieces, can_relay, islands, best, is_candidate, served, relay_counts,
-  )
+  best = best_sides(pieces, can_relay, sides, served, relay_counts, service_counts, freshness)
+  is_candidate =
+    List.filled_by(mesh.node_count(), node => can_relay[node] and best[pieces[node]] == sides[node])
+  proof are_whole_sides(mesh, pieces, can_relay, sides, best, is_candidate)
+  proof best_strand_fewest(mesh, pieces, can_relay, sides, best, is_candidate, served, relay_counts)
   proof good_relays_stay(
-    mesh, pieces, can_relay, islands, best, is_candidate, served, relay_counts, is_relay,
+    mesh, pieces, can_relay, sides, best, is_candidate, served, relay_counts, was_relay,
   )
-  proof best_are_freshest(mesh, pieces, can_relay, islands, best, is_candidate, served, freshness)
+  proof best_are_freshest(mesh, pieces, can_relay, sides, best, is_candidate, served, freshness)
   is_candidate
 }
 
-// For each island's label, the number of flagged nodes on that island.
-fn count_flagged(islands: [Node], flags: [Bool]) -> List<Int> {
-  proved require flags.size == islands.size
-  proved require every island in islands { island < islands.size }
-  claim shows_who_has_flags(islands, flags, result, islands.size)
+// For each side's label, the number of flagged nodes on that side.
+fn count_flagged(sides: [Node], flags: [Bool]) -> List<Int> {
+  proved require flags.size == sides.size
+  proved require every side in sides { side < sides.size }
+  claim shows_who_has_flags(sides, flags, result, sides.size)
 
-  var counts = List.filled(islands.size, 0)
-  for node, island in islands { counts[island] += Int(flags[node]) }
+  var counts = List.filled(sides.size, 0)
+  for node, side in sides { counts[side] += Int(flags[node]) }
 
   counts
 }
 
-// For each island's label, how fresh its most tired node is.
-fn least_freshness(mesh: Mesh, can_relay: [Bool], islands: [Node]) -> List<Int> {
-  proved require are_island_labels(mesh, can_relay, islands)
-  proved require every island in islands { island < islands.size }
-  claim is_least_freshness(mesh, can_relay, islands, result, islands.size)
+// For each side's label, how fresh its most tired node is.
+fn least_freshness(mesh: Mesh, can_relay: [Bool], sides: [Node]) -> List<Int> {
+  proved require are_side_labels(mesh, can_relay, sides)
+  proved require every side in sides { side < sides.size }
+  claim is_least_freshness(mesh, can_relay, sides, result, sides.size)
 
-  var freshness = List.filled(islands.size, Int.max_value())
-  for node, island in islands {
+  var freshness = List.filled(sides.size, Int.max_value())
+  for node, side in sides {
     if can_relay[node] {
-      freshness[island] = min(freshness[island], -mesh.tiredness(node))
+      freshness[side] = min(freshness[side], -mesh.tiredness(node))
     }
   }
 
   freshness
 }
 
-// For each piece's label, the label of its island that serves the most, then has the most relays,
+// For each piece's label, the label of its side that serves the most, then has the most relays,
 // then has the most nodes that had service, and then is freshest.
-fn best_islands(
+fn best_sides(
   pieces: [Node],
   can_relay: [Bool],
-  islands: [Node],
+  sides: [Node],
   served: [Int],
   relay_counts: [Int],
   service_counts: [Int],
   freshness: [Int],
 ) -> List<Node?> {
-  proved require pieces.size == can_relay.size == islands.size
+  proved require pieces.size == can_relay.size == sides.size
   proved require served.size
     == relay_counts.size
     == service_counts.size
     == freshness.size
     == pieces.size
   proved require every piece in pieces { piece < pieces.size }
-  proved require every island in islands { island < islands.size }
-  claim is_one_island_each(pieces, can_relay, islands, result, pieces.size)
+  proved require every side in sides { side < sides.size }
+  claim is_one_side_each(pieces, can_relay, sides, result, pieces.size)
   claim every node in 0..pieces.size {
     if can_relay[node] {
-      is_as_good(served, relay_counts, result[pieces[node]], islands[node])
+      is_as_good(served, relay_counts, result[pieces[node]], sides[node])
     }
   }
 
   claim if relay_counts.all(count => count == 0) and service_counts.all(count => count == 0) {
-    are_freshest(pieces, can_relay, islands, result, served, freshness)
+    are_freshest(pieces, can_relay, sides, result, served, freshness)
   }
 
   var best: List<Node?> = List.filled(pieces.size, none)
-  for node, island in islands {
+  for node, side in sides {
     if not can_relay[node] { continue }
     if best[pieces[node]] is some(rival) {
       to_beat = (served[rival], relay_counts[rival], service_counts[rival], freshness[rival])
-      merit = (served[island], relay_counts[island], service_counts[island], freshness[island])
+      merit = (served[side], relay_counts[side], service_counts[side], freshness[side])
       if merit <= to_beat { continue }
     }
 
-    best[pieces[node]] = island
+    best[pieces[node]] = side
   }
 
   best
 }
 
-// For each island's label, the number of nodes that are on that island or beside it.
-fn served_counts(mesh: Mesh, can_relay: [Bool], islands: [Node]) -> List<Int> {
-  proved require are_island_labels(mesh, can_relay, islands)
-  claim are_served_counts(mesh, can_relay, islands, result, can_relay.size)
+// For each side's label, the number of nodes that are on that side or beside it.
+fn served_counts(mesh: Mesh, can_relay: [Bool], sides: [Node]) -> List<Int> {
+  proved require are_side_labels(mesh, can_relay, sides)
+  claim are_served_counts(mesh, can_relay, sides, result, can_relay.size)
 
   var counts = List.filled(mesh.node_count(), 0)
   var last_counted: List<Node?> = List.filled(mesh.node_count(), none)
   for node, neighbors in mesh.neighbors {
     // The counts are right for the nodes so far, and none of those still to come has been counted.
-    invariant are_served_counts(mesh, can_relay, islands, counts, node)
+    invariant are_served_counts(mesh, can_relay, sides, counts, node)
     invariant every found in last_counted { (found else -1) < node }
 
     if can_relay[node] {
-      counts[islands[node]] += 1
+      counts[sides[node]] += 1
       continue
     }
 
     spec before = counts
     for at, neighbor in neighbors {
-      invariant every island in 0..counts.size {
-        counts[island] == before[island] + Int(last_counted[island] == node)
-          and (last_counted[island] == node)
-            == any other in neighbors[..at] { can_relay[other] and islands[other] == island }
+      invariant every side in 0..counts.size {
+        counts[side] == before[side] + Int(last_counted[side] == node)
+          and (last_counted[side] == node)
+            == any other in neighbors[..at] { can_relay[other] and sides[other] == side }
       }
 
-      island = islands[neighbor]
-      if can_relay[neighbor] and last_counted[island] != node {
-        last_counted[island] = node
-        counts[island] += 1
+      side = sides[neighbor]
+      if can_relay[neighbor] and last_counted[side] != node {
+        last_counted[side] = node
+        counts[side] += 1
       }
     }
   }

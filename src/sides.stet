@@ -74,10 +74,21 @@ internal fn piece_labels(mesh: Mesh) -> List<Node> {
   components(mesh, List.filled(mesh.node_count(), true))
 }
 
-// Flags the nodes that relays may be chosen from: in each piece, the side that can serve the most
-// nodes. A repair mustn't move the backbone for nothing, so of two that can serve equally many,
-// it's the one with more of the present relays, and then with more nodes that had service. After
-// that it's the one whose most tired node is least tired, and then the one with the lowest node.
+// Sides are compared by these fields in turn. The middle two keep a repair from moving the backbone
+// for nothing.
+data Merit {
+  // How many nodes are on the side or beside it.
+  served: Int,
+  // How many of its own nodes were relays, and how many had service.
+  old_relays: Int,
+  had_service: Int,
+  // How fresh its most tired node is.
+  freshness: Int,
+}
+
+Merit is Ordered
+
+// Flags the nodes that relays may be chosen from: in each piece, the side with the most merit.
 internal fn candidates(
   mesh: Mesh,
   pieces: [Node],
@@ -97,91 +108,65 @@ internal fn candidates(
 
   can_relay = List.filled_by(mesh.node_count(), node => mesh.can_relay(node))
   sides = components(mesh, can_relay)
-  served = served_counts(mesh, can_relay, sides)
-
-  relay_counts = count_flagged(sides, was_relay)
-  service_counts = count_flagged(sides, had_service)
-  freshness = least_freshness(mesh, can_relay, sides)
-
-  best = best_sides(pieces, can_relay, sides, served, relay_counts, service_counts, freshness)
+  merits = merits_of(mesh, can_relay, sides, was_relay, had_service)
+  best = best_sides(pieces, can_relay, sides, merits)
   is_candidate =
     List.filled_by(mesh.node_count(), node => can_relay[node] and best[pieces[node]] == sides[node])
+
   proof are_whole_sides(mesh, pieces, can_relay, sides, best, is_candidate)
-  proof best_strand_fewest(mesh, pieces, can_relay, sides, best, is_candidate, served, relay_counts)
-  proof good_relays_stay(
-    mesh, pieces, can_relay, sides, best, is_candidate, served, relay_counts, was_relay,
-  )
-  proof best_are_freshest(mesh, pieces, can_relay, sides, best, is_candidate, served, freshness)
+  proof best_strand_fewest(mesh, pieces, can_relay, sides, best, is_candidate, merits)
+  proof good_relays_stay(mesh, pieces, can_relay, sides, best, is_candidate, merits, was_relay)
+  proof best_are_freshest(mesh, pieces, can_relay, sides, best, is_candidate, merits)
   is_candidate
 }
 
-// For each side's label, the number of flagged nodes on that side.
-fn count_flagged(sides: [Node], flags: [Bool]) -> List<Int> {
-  proved require flags.size == sides.size
-  proved require every side in sides { side < sides.size }
-  claim shows_who_has_flags(sides, flags, result, sides.size)
-
-  var counts = List.filled(sides.size, 0)
-  for node, side in sides { counts[side] += Int(flags[node]) }
-
-  counts
-}
-
-// For each side's label, how fresh its most tired node is.
-fn least_freshness(mesh: Mesh, can_relay: [Bool], sides: [Node]) -> List<Int> {
-  proved require are_side_labels(mesh, can_relay, sides)
-  proved require every side in sides { side < sides.size }
-  claim is_least_freshness(mesh, can_relay, sides, result, sides.size)
-
-  var freshness = List.filled(sides.size, Int.max_value())
-  for node, side in sides {
-    if can_relay[node] {
-      freshness[side] = min(freshness[side], -mesh.tiredness(node))
-    }
-  }
-
-  freshness
-}
-
-// For each piece's label, the label of its side that serves the most, then has the most relays,
-// then has the most nodes that had service, and then is freshest.
-fn best_sides(
-  pieces: [Node],
+// For each side's label, that side's merit.
+fn merits_of(
+  mesh: Mesh,
   can_relay: [Bool],
   sides: [Node],
-  served: [Int],
-  relay_counts: [Int],
-  service_counts: [Int],
-  freshness: [Int],
-) -> List<Node?> {
-  proved require pieces.size == can_relay.size == sides.size
-  proved require served.size
-    == relay_counts.size
-    == service_counts.size
-    == freshness.size
-    == pieces.size
+  was_relay: [Bool],
+  had_service: [Bool],
+) -> List<Merit> {
+  proved require are_side_labels(mesh, can_relay, sides)
+  proved require was_relay.size == had_service.size == sides.size
+  proved require every side in sides { side < sides.size }
+  claim counts_the_served(mesh, can_relay, sides, result)
+  claim shows_old_relays(can_relay, sides, was_relay, result, sides.size)
+  claim is_least_freshness(mesh, can_relay, sides, result, sides.size)
+  claim if not was_relay.has(true) and not had_service.has(true) { have_no_past(result) }
+
+  var merits = served_counts(mesh, can_relay, sides)
+    .map(served => Merit { served, old_relays: 0, had_service: 0, freshness: Int.max_value() })
+  for node, side in sides {
+    invariant counts_the_served(mesh, can_relay, sides, merits)
+    invariant shows_old_relays(can_relay, sides, was_relay, merits, node)
+    invariant is_least_freshness(mesh, can_relay, sides, merits, node)
+    invariant every merit in merits { 0 <= merit.had_service <= node }
+    invariant if not was_relay.has(true) and not had_service.has(true) { have_no_past(merits) }
+
+    if not can_relay[node] { continue }
+    edit merit = merits[side]
+    merit.old_relays += Int(was_relay[node])
+    merit.had_service += Int(had_service[node])
+    merit.freshness = min(merit.freshness, -mesh.tiredness(node))
+  }
+
+  merits
+}
+
+// For each piece's label, the label of its side with the most merit, and of equals the lowest.
+fn best_sides(pieces: [Node], can_relay: [Bool], sides: [Node], merits: [Merit]) -> List<Node?> {
+  proved require pieces.size == can_relay.size == sides.size == merits.size
   proved require every piece in pieces { piece < pieces.size }
   proved require every side in sides { side < sides.size }
   claim is_one_side_each(pieces, can_relay, sides, result, pieces.size)
-  claim every node in 0..pieces.size {
-    if can_relay[node] {
-      is_as_good(served, relay_counts, result[pieces[node]], sides[node])
-    }
-  }
-
-  claim if relay_counts.all(count => count == 0) and service_counts.all(count => count == 0) {
-    are_freshest(pieces, can_relay, sides, result, served, freshness)
-  }
+  claim have_most_merit(pieces, can_relay, sides, result, merits, pieces.size)
 
   var best: List<Node?> = List.filled(pieces.size, none)
   for node, side in sides {
     if not can_relay[node] { continue }
-    if best[pieces[node]] is some(rival) {
-      to_beat = (served[rival], relay_counts[rival], service_counts[rival], freshness[rival])
-      merit = (served[side], relay_counts[side], service_counts[side], freshness[side])
-      if merit <= to_beat { continue }
-    }
-
+    if best[pieces[node]] is some(rival) and merits[side] <= merits[rival] { continue }
     best[pieces[node]] = side
   }
 

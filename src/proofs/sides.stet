@@ -103,7 +103,11 @@ spec fn is_on_or_beside(
       or any other in mesh.neighbors[node] { is_on(can_relay, sides, side, other) })
 }
 
-// For each side, how many of the first `count` nodes it would serve.
+// How many of the first `count` nodes a side would serve.
+spec fn served_by(mesh: Mesh, can_relay: [Bool], sides: [Node], side: Int, count: Int) -> Int {
+  range_list(0, count).count(node => is_on_or_beside(mesh, can_relay, sides, side, node))
+}
+
 spec fn are_served_counts(
   mesh: Mesh,
   can_relay: [Bool],
@@ -112,18 +116,36 @@ spec fn are_served_counts(
   count: Int,
 ) -> Bool {
   served.size == mesh.neighbors.size and every side in 0..served.size {
-    served[side]
-      == range_list(0, count).count(node => is_on_or_beside(mesh, can_relay, sides, side, node))
+    served[side] == served_by(mesh, can_relay, sides, side, count)
   }
 }
 
-spec fn is_as_good(served: [Int], relay_counts: [Int], best: Node?, side: Node) -> Bool {
+spec fn counts_the_served(mesh: Mesh, can_relay: [Bool], sides: [Node], merits: [Merit]) -> Bool {
+  merits.size == mesh.neighbors.size and every side in 0..merits.size {
+    merits[side].served == served_by(mesh, can_relay, sides, side, sides.size)
+  }
+}
+
+// None of the first `count` nodes is on a side with more merit than its piece's choice.
+spec fn have_most_merit(
+  pieces: [Node],
+  can_relay: [Bool],
+  sides: [Node],
+  best: [Node?],
+  merits: [Merit],
+  count: Int,
+) -> Bool {
+  pieces.size == can_relay.size == sides.size == best.size == merits.size
+    and every node in 0..pieces.size {
+      if node < count and can_relay[node] {
+        pieces[node] < best.size and is_as_good(merits, best[pieces[node]], sides[node])
+      }
+    }
+}
+
+spec fn is_as_good(merits: [Merit], best: Node?, side: Node) -> Bool {
   chosen = best else return false
-  chosen < served.size
-    and side < served.size
-    and served.size == relay_counts.size
-    and served[chosen] >= served[side]
-    and (served[chosen] > served[side] or relay_counts[chosen] >= relay_counts[side])
+  chosen < merits.size and side < merits.size and merits[chosen] >= merits[side]
 }
 
 // Connected relays are all on one side in each piece, so they serve no more than it would.
@@ -132,17 +154,17 @@ proof fn serve_no_more_than_side(
   pieces: [Node],
   can_relay: [Bool],
   sides: [Node],
-  served: [Int],
+  merits: [Merit],
   rivals: [Bool],
   rival: Node,
 ) {
   require keeps_links(mesh, pieces), are_side_labels(mesh, can_relay, sides)
-  require are_served_counts(mesh, can_relay, sides, served, pieces.size)
+  require counts_the_served(mesh, can_relay, sides, merits)
   require are_all_able(mesh, rivals),
     are_relays_connected(mesh, pieces, rivals),
     rivals.get(rival) == true
-  claim keeps_backbones(pieces, rivals, sides) and sides[rival] < served.size
-  claim served_in(mesh, pieces, rivals, pieces[rival]) <= served[sides[rival]]
+  claim keeps_backbones(pieces, rivals, sides) and sides[rival] < merits.size
+  claim served_in(mesh, pieces, rivals, pieces[rival]) <= merits[sides[rival]].served
 
   prove every node in 0..pieces.size {
     if pieces[node] == pieces[rival] and is_served(mesh, rivals, node) {
@@ -158,15 +180,15 @@ proof fn candidates_serve_as_counted(
   sides: [Node],
   best: [Node?],
   is_candidate: [Bool],
-  served: [Int],
+  merits: [Merit],
   piece: Node,
   side: Node,
 ) {
   require keeps_links(mesh, pieces), are_side_labels(mesh, can_relay, sides)
   require flags_the_best(pieces, can_relay, sides, best, is_candidate)
-  require are_served_counts(mesh, can_relay, sides, served, pieces.size)
-  require piece < best.size, best[piece] == side, side < served.size
-  claim served[side] <= served_in(mesh, pieces, is_candidate, piece)
+  require counts_the_served(mesh, can_relay, sides, merits)
+  require piece < best.size, best[piece] == side, side < merits.size
+  claim merits[side].served <= served_in(mesh, pieces, is_candidate, piece)
 
   prove keeps_links_among(mesh, can_relay, pieces)
   prove every node in 0..pieces.size {
@@ -183,18 +205,12 @@ proof fn best_strand_fewest(
   sides: [Node],
   best: [Node?],
   is_candidate: [Bool],
-  served: [Int],
-  relay_counts: [Int],
+  merits: [Merit],
 ) {
   require keeps_links(mesh, pieces), are_side_labels(mesh, can_relay, sides)
   require flags_the_best(pieces, can_relay, sides, best, is_candidate)
-  require are_served_counts(mesh, can_relay, sides, served, pieces.size)
-  require every node in 0..pieces.size {
-    if can_relay[node] {
-      is_as_good(served, relay_counts, best[pieces[node]], sides[node])
-    }
-  }
-
+  require counts_the_served(mesh, can_relay, sides, merits)
+  require have_most_merit(pieces, can_relay, sides, best, merits, pieces.size)
   claim strands_fewest(mesh, pieces, is_candidate)
 
   prove every rivals: List<Bool> {
@@ -210,7 +226,7 @@ proof fn best_strand_fewest(
           <= served_in(mesh, pieces, is_candidate, pieces[rival])
       }
     } by {
-      serve_no_more_than_side(mesh, pieces, can_relay, sides, served, rivals, rival)
+      serve_no_more_than_side(mesh, pieces, can_relay, sides, merits, rivals, rival)
       candidates_serve_as_counted(
         mesh,
         pieces,
@@ -218,7 +234,7 @@ proof fn best_strand_fewest(
         sides,
         best,
         is_candidate,
-        served,
+        merits,
         pieces[rival],
         best[pieces[rival]] else 0,
       )
@@ -228,11 +244,19 @@ proof fn best_strand_fewest(
   }
 }
 
-// A side's count is above 0 just if one of the first `count` nodes is on it and flagged.
-spec fn shows_who_has_flags(sides: [Node], flags: [Bool], counts: [Int], count: Int) -> Bool {
-  counts.size == sides.size and every side in 0..counts.size {
-    0 <= counts[side] <= count
-      and (counts[side] > 0) == any node in 0..count { is_on(flags, sides, side, node) }
+// A side has old relays just if one of the first `count` nodes is on it and was a relay.
+spec fn shows_old_relays(
+  can_relay: [Bool],
+  sides: [Node],
+  was_relay: [Bool],
+  merits: [Merit],
+  count: Int,
+) -> Bool {
+  merits.size == sides.size and every side in 0..merits.size {
+    0 <= merits[side].old_relays <= count
+      and (merits[side].old_relays > 0) == any node in 0..count {
+        is_on(can_relay, sides, side, node) and was_relay.get(node) == true
+      }
   }
 }
 
@@ -245,33 +269,27 @@ proof fn good_relays_stay(
   sides: [Node],
   best: [Node?],
   is_candidate: [Bool],
-  served: [Int],
-  relay_counts: [Int],
-  is_relay: [Bool],
+  merits: [Merit],
+  was_relay: [Bool],
 ) {
   require keeps_links(mesh, pieces), are_side_labels(mesh, can_relay, sides)
   require flags_the_best(pieces, can_relay, sides, best, is_candidate),
     are_sides(mesh, pieces, is_candidate)
-  require are_served_counts(mesh, can_relay, sides, served, pieces.size)
-  require shows_who_has_flags(sides, is_relay, relay_counts, sides.size)
-  require every node in 0..pieces.size {
-    if can_relay[node] {
-      is_as_good(served, relay_counts, best[pieces[node]], sides[node])
-    }
+  require counts_the_served(mesh, can_relay, sides, merits)
+  require shows_old_relays(can_relay, sides, was_relay, merits, sides.size)
+  require have_most_merit(pieces, can_relay, sides, best, merits, pieces.size)
+  claim if serves_its_best(mesh, pieces, was_relay) {
+    is_subset(was_relay, is_candidate) and serves_all(mesh, was_relay, is_candidate)
   }
 
-  claim if serves_its_best(mesh, pieces, is_relay) {
-    is_subset(is_relay, is_candidate) and serves_all(mesh, is_relay, is_candidate)
-  }
-
-  if not serves_its_best(mesh, pieces, is_relay) { return }
+  if not serves_its_best(mesh, pieces, was_relay) { return }
 
   prove follows_labels(pieces, sides)
   prove every relay in 0..pieces.size {
-    if is_relay[relay] { is_candidate[relay] }
+    if was_relay[relay] { is_candidate[relay] }
   } by {
     chosen = best[pieces[relay]] else 0
-    serve_no_more_than_side(mesh, pieces, can_relay, sides, served, is_relay, relay)
+    serve_no_more_than_side(mesh, pieces, can_relay, sides, merits, was_relay, relay)
     candidates_serve_as_counted(
       mesh,
       pieces,
@@ -279,16 +297,16 @@ proof fn good_relays_stay(
       sides,
       best,
       is_candidate,
-      served,
+      merits,
       pieces[relay],
       chosen,
     )
   }
 
   prove every node in 0..pieces.size {
-    if is_served(mesh, is_candidate, node) { is_served(mesh, is_relay, node) }
+    if is_served(mesh, is_candidate, node) { is_served(mesh, was_relay, node) }
   } by {
-    lemmas.as_many_are_the_same(mesh, pieces, is_relay, is_candidate, node)
+    lemmas.as_many_are_the_same(mesh, pieces, was_relay, is_candidate, node)
   }
 }
 
@@ -297,38 +315,27 @@ spec fn is_least_freshness(
   mesh: Mesh,
   can_relay: [Bool],
   sides: [Node],
-  freshness: [Int],
+  merits: [Merit],
   count: Int,
 ) -> Bool {
   count <= sides.size
-    and freshness.size == sides.size == mesh.levels.size
-    and every side, least in freshness {
+    and merits.size == sides.size == mesh.levels.size
+    and every side, merit in merits {
       (every node in 0..count {
-        if is_on(can_relay, sides, side, node) { least <= -mesh.tiredness(node) }
+        if is_on(can_relay, sides, side, node) { merit.freshness <= -mesh.tiredness(node) }
       })
-        and (least == Int.max_value() or any node in 0..count {
-          is_on(can_relay, sides, side, node) and least == -mesh.tiredness(node)
+        and (merit.freshness == Int.max_value() or any node in 0..count {
+          is_on(can_relay, sides, side, node) and merit.freshness == -mesh.tiredness(node)
         })
     }
 }
 
-// Each piece's choice serves the most, and is the freshest of the sides that do.
-spec fn are_freshest(
-  pieces: [Node],
-  can_relay: [Bool],
-  sides: [Node],
-  best: [Node?],
-  served: [Int],
-  freshness: [Int],
-) -> Bool {
-  pieces.size == can_relay.size == sides.size and every node, piece in pieces {
-    if can_relay[node] {
-      piece < best.size and is_as_good(served, freshness, best[piece], sides[node])
-    }
-  }
+// No side had relays or service, so freshness breaks the ties between them.
+spec fn have_no_past(merits: [Merit]) -> Bool {
+  every merit in merits { merit.old_relays == 0 and merit.had_service == 0 }
 }
 
-// A rival side that serves as many is a whole side that tied with the chosen one, so it has that
+// Rivals that serve as many are a whole side that tied with the chosen one, so they include that
 // side's most tired node.
 proof fn best_are_freshest(
   mesh: Mesh,
@@ -337,18 +344,16 @@ proof fn best_are_freshest(
   sides: [Node],
   best: [Node?],
   is_candidate: [Bool],
-  served: [Int],
-  freshness: [Int],
+  merits: [Merit],
 ) {
   require keeps_links(mesh, pieces), are_side_labels(mesh, can_relay, sides)
   require flags_the_best(pieces, can_relay, sides, best, is_candidate)
-  require are_served_counts(mesh, can_relay, sides, served, pieces.size)
-  require is_least_freshness(mesh, can_relay, sides, freshness, pieces.size)
-  claim if are_freshest(pieces, can_relay, sides, best, served, freshness) {
-    is_on_freshest_side(mesh, pieces, is_candidate)
-  }
+  require counts_the_served(mesh, can_relay, sides, merits)
+  require is_least_freshness(mesh, can_relay, sides, merits, pieces.size)
+  require have_most_merit(pieces, can_relay, sides, best, merits, pieces.size)
+  claim if have_no_past(merits) { is_on_freshest_side(mesh, pieces, is_candidate) }
 
-  if not are_freshest(pieces, can_relay, sides, best, served, freshness) { return }
+  if not have_no_past(merits) { return }
   prove follows_labels(pieces, sides)
   prove every rivals: List<Bool> {
     every node, piece in pieces {
@@ -365,7 +370,7 @@ proof fn best_are_freshest(
         .first_where(other => rivals[other] and pieces[other] == piece)
       else 0
     prove rivals[rival] and pieces[rival] == piece
-    serve_no_more_than_side(mesh, pieces, can_relay, sides, served, rivals, rival)
+    serve_no_more_than_side(mesh, pieces, can_relay, sides, merits, rivals, rival)
     candidates_serve_as_counted(
       mesh,
       pieces,
@@ -373,11 +378,11 @@ proof fn best_are_freshest(
       sides,
       best,
       is_candidate,
-      served,
+      merits,
       piece,
       sides[node],
     )
-    prove freshness[sides[rival]] <= freshness[sides[node]]
+    prove merits[sides[rival]].freshness <= merits[sides[node]].freshness
     two_groups = rivals.map(flag => if flag { Node(1) } else { Node(0) })
     prove keeps_links_among(mesh, can_relay, two_groups)
     prove follows_labels(two_groups, sides)

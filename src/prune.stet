@@ -9,6 +9,7 @@
 
 part weak_points, proofs/prune
 
+import ./cover { cover_of, drop, is_cover }
 import ./groups { Groups, is_coarser }
 import ./lemmas
 import ./mesh { Mesh, Node, flagged_nodes, has_no_repeats, is_ascending }
@@ -29,10 +30,9 @@ internal fn prune(mesh: Mesh, order: [Node], edit is_relay: List<Bool>) {
     are_needed_despite_fresher(mesh, old is_relay, is_relay, order)
   }
 
-  cover = List.filled_by(mesh.node_count(), node => relays_around(mesh, is_relay, node))
+  cover = cover_of(mesh, is_relay)
   doubtful = covered_twice(mesh, cover, order)
   spec settled = order.filter(relay => not doubtful.has(relay))
-  prove is_cover(mesh, is_relay, cover)
 
   prove if is_most_tired_first(mesh, order) { is_most_tired_first(mesh, doubtful) }
   if doubtful.is_empty() { return }
@@ -61,13 +61,6 @@ fn turns_of(mesh: Mesh, relays: [Node]) -> List<Size?> {
   turns
 }
 
-// How many of a node and its neighbors are relays.
-internal fn relays_around(mesh: Mesh, is_relay: [Bool], node: Node) -> Int {
-  require node < is_relay.size == mesh.neighbors.size
-
-  Int(is_relay[node]) + mesh.neighbors[node].count(neighbor => is_relay[neighbor])
-}
-
 fn covered_twice(mesh: Mesh, cover: [Int], relays: [Node]) -> List<Node> {
   proved require cover.size == mesh.neighbors.size and every relay in relays { relay < cover.size }
 
@@ -94,7 +87,6 @@ type Pruning {
   // The relays to judge, in order, and each node's position among them.
   doubtful: [Node],
   turns: List<Size?>,
-  // `relays_around` for each node.
   cover: List<Int>,
   groups: Groups,
 }
@@ -214,26 +206,6 @@ fn Pruning.drop_if_spare(edit self, relay: Node, edit is_relay: List<Bool>) {
 
   proof drop_is_harmless(@mesh, is_relay, relay, @groups.leaders())
   drop(@mesh, relay, edit is_relay, edit @cover)
-}
-
-internal fn drop(mesh: Mesh, relay: Node, edit is_relay: List<Bool>, edit cover: List<Int>) {
-  proved require is_cover(mesh, is_relay, cover) and is_relay.get(relay) == true
-  claim is_relay == (old is_relay).with_item_at(relay, false) and is_cover(mesh, is_relay, cover)
-
-  is_relay[relay] = false
-  cover[relay] -= 1
-  for done, neighbor in mesh.neighbors[relay] {
-    invariant every node in 0..cover.size {
-      cover[node]
-        == (old cover)[node] - Int(node == relay or mesh.neighbors[relay][..done].has(node))
-    }
-
-    cover[neighbor] -= 1
-  }
-
-  prove every node in 0..cover.size { cover[node] == relay_count(mesh, is_relay, node) } by {
-    one_fewer(mesh.neighbors[node], old is_relay, relay)
-  }
 }
 
 // Two relays beside this one that are in different groups, if there are any.

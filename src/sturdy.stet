@@ -5,13 +5,13 @@
 
 part proofs/sturdy
 
+import ./cover { cover_of, drop, is_cover, one_fewer }
 import ./detours { is_bypassed }
 import ./hops { hops_from }
 import ./lemmas
 import ./mesh { Mesh, Node, flagged_nodes, has_no_repeats }
-import ./prune { drop, is_cover, one_fewer, relays_around }
 import ./rules {
-  are_all_able, are_sides, are_relays_connected, are_stand_ins, is_able, is_served, is_subset,
+  are_all_able, are_relays_connected, are_sides, are_stand_ins, is_able, is_served, is_subset,
   keeps_links, keeps_links_among, serves_all, serves_its_best,
 }
 import ./sturdy_rules {
@@ -104,7 +104,7 @@ fn prune_sturdily(mesh: Mesh, is_candidate: [Bool], ranks: [Rank]) -> List<Bool>
 
   order = flagged_nodes(is_candidate).sorted_by(node => ranks[node])
   var is_relay = copy is_candidate, from = 0
-  var cover = List.filled_by(mesh.node_count(), node => relays_around(mesh, is_relay, node))
+  var cover = cover_of(mesh, is_relay)
   while from < order.size {
     invariant is_robust(mesh, is_candidate, is_relay) and is_cover(mesh, is_relay, cover)
     invariant 0 <= from <= order.size and every node in order[from..] { is_relay[node] }

@@ -15,8 +15,7 @@ internal fn weak_points(mesh: Mesh, is_relay: [Bool], pieces: ProofOnly<[Node]>)
   relays = flagged_nodes(is_relay)
   if relays.is_empty() { return [] }
 
-  cover = List.filled_by(mesh.node_count(), node => relays_around(mesh, is_relay, node))
-  prove is_cover(mesh, is_relay, cover)
+  cover = cover_of(mesh, is_relay)
   is_only_relay = List.filled_by(mesh.node_count(), node => {
     is_relay[node] and has_sole_client(mesh, cover, node)
   })

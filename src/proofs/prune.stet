@@ -2,28 +2,6 @@
 
 part of prune
 
-spec fn relay_count(mesh: Mesh, is_relay: [Bool], node: Int) -> Int {
-  if not 0 <= node < mesh.neighbors.size { return 0 }
-  Int(is_relay.get(node) == true) + flagged(mesh.neighbors[node], is_relay)
-}
-
-spec fn flagged(nodes: [Node], flags: [Bool]) -> Int {
-  nodes.count(node => flags.get(node) == true)
-}
-
-// `cover` says how many relays each node has, at it or beside it.
-internal spec fn is_cover(mesh: Mesh, is_relay: [Bool], cover: [Int]) -> Bool {
-  is_relay.size == mesh.neighbors.size
-    and cover.size == is_relay.size
-    and every node in 0..cover.size { cover[node] == relay_count(mesh, is_relay, node) }
-}
-
-internal proof fn one_fewer(nodes: [Node], flags: [Bool], dropped: Node) {
-  require is_ascending(nodes), flags.get(dropped) == true
-  claim flagged(nodes, flags.with_item_at(dropped, false))
-    == flagged(nodes, flags) - Int(nodes.has(dropped))
-}
-
 // Whether a node is a relay whose turn, if it has one, isn't in the range.
 spec fn is_outside(is_relay: [Bool], turns: [Size?], range: Turns, node: Int) -> Bool {
   0 <= node < is_relay.size

@@ -3,12 +3,10 @@
 part mending, selection_rules, proofs/resuming
 
 import ./assign { assign, entry_for }
-import ./sides { piece_labels }
 import ./lemmas
 import ./mesh {
   Change, Mesh, Node, Problem, checked_flags, flagged_nodes, is_ascending, same_changes, same_nodes,
 }
-import ./prune { weak_points }
 import ./relays { Aim, fresh_relays, repaired_relays }
 import ./requests { is_changed_by, is_valid_batch }
 import ./rules {
@@ -16,10 +14,12 @@ import ./rules {
   has_relay_in_each_piece, is_assignment, is_on_freshest_side, is_served, is_service_spread,
   is_weak_point, keeps_what_it_can, strands_fewest,
 }
+import ./sides { piece_labels }
 import ./sturdy { has_same_reach, levels_dont_matter }
 import ./sturdy_rules {
   are_backups, is_just_sturdy, keeps_its_backup, rests_the_tired_as, would_do,
 }
+import ./weak_points { weak_points }
 
 pub type Backbone {
   pub readonly mesh: Mesh,

@@ -36,12 +36,11 @@ internal fn hops_from(mesh: Mesh, starts: [Node]) -> List<Size> {
   hops
 }
 
-// Of two nodes that are equally near, the more tired comes first, and then the one with fewer
-// links.
+// Of two nodes that are equally near, the less fit comes first.
 internal fn nearest_first(mesh: Mesh, hops: [Size], nodes: [Node]) -> List<Node> {
   proved require hops.size == mesh.neighbors.size and every node in nodes { node < hops.size }
   claim every node in nodes { result.has(node) }
   claim is_permutation(result, nodes)
 
-  nodes.sorted_by(node => (hops[node], -mesh.tiredness(node), mesh.neighbors[node].size))
+  nodes.sorted_by(node => (hops[node], mesh.fitness(node)))
 }

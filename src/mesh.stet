@@ -267,13 +267,29 @@ internal fn Mesh.tiredness(self, node: Node) -> Int {
   }
 }
 
-// Of two nodes that are equally tired, the one with fewer links comes first, as it can serve fewer.
-internal fn Mesh.most_tired_first(self, nodes: [Node]) -> List<Node> {
+// How fit a node is to relay, going by these fields in turn. The least fit is the first to rest.
+internal data Fitness {
+  freshness: Int,
+  // Whether the caller would rather keep it than others that are as tired.
+  is_favored: Bool,
+  // A node with fewer links can serve fewer.
+  links: Size,
+}
+
+Fitness is Ordered
+
+internal fn Mesh.fitness(self, node: Node, is_favored: Bool = false) -> Fitness {
+  proved require node < @levels.size
+
+  Fitness { freshness: -@tiredness(node), is_favored, links: @neighbors[node].size }
+}
+
+internal fn Mesh.least_fit_first(self, nodes: [Node]) -> List<Node> {
   proved require every node in nodes { node < @levels.size }
   claim every node in nodes { result.has(node) }
   claim is_permutation(result, nodes)
 
-  nodes.sorted_by(node => (-@tiredness(node), @neighbors[node].size))
+  nodes.sorted_by(node => @fitness(node))
 }
 
 // The price of a node as a relay, to be weighed against the number of nodes that it would serve.

@@ -16,7 +16,7 @@ internal fn few_relays(mesh: Mesh, is_candidate: [Bool]) -> List<Bool> {
 
   var is_relay = List.filled(mesh.node_count(), false)
   grow(mesh, is_candidate, edit is_relay)
-  prune(mesh, mesh.most_tired_first(flagged_nodes(is_relay)), edit is_relay)
+  prune(mesh, mesh.least_fit_first(flagged_nodes(is_relay)), edit is_relay)
   is_relay
 }
 
@@ -29,7 +29,7 @@ internal fn least_tired_relays(mesh: Mesh, is_candidate: [Bool]) -> List<Bool> {
 
   is_favored = few_relays(mesh, is_candidate)
   var order = flagged_nodes(is_candidate)
-  order.sort_by(node => (-mesh.tiredness(node), is_favored[node], mesh.neighbors[node].size))
+  order.sort_by(node => mesh.fitness(node, is_favored[node]))
   prove is_most_tired_first(mesh, order)
   var is_relay = copy is_candidate
   prune(mesh, order, edit is_relay)
@@ -66,7 +66,7 @@ internal fn mended_relays(
   // next.
   added = mesh.nodes_where(node => is_relay[node] and not was_relay[node])
   kept = mesh.nodes_where(node => is_relay[node] and was_relay[node])
-  order = mesh.most_tired_first(added) + nearest_first(mesh, hops, kept)
+  order = mesh.least_fit_first(added) + nearest_first(mesh, hops, kept)
   prove every node in 0..is_relay.size { not is_relay[node] or order.has(node) }
   prune(mesh, order, edit is_relay)
   is_relay

@@ -9,7 +9,7 @@ import ./cover { cover_of, drop, is_cover, one_fewer }
 import ./detours { is_bypassed }
 import ./hops { hops_from }
 import ./lemmas
-import ./mesh { Mesh, Node, flagged_nodes, has_no_repeats }
+import ./mesh { Fitness, Mesh, Node, flagged_nodes, has_no_repeats }
 import ./rules {
   are_all_able, are_relays_connected, are_sides, are_stand_ins, is_able, is_served, is_subset,
   keeps_links, keeps_links_among, serves_all, serves_its_best,
@@ -19,25 +19,19 @@ import ./sturdy_rules {
   meets_the_sturdy_rules, rests_the_tired_sturdily, side_of, survives, without,
 }
 
-// Candidates are judged lowest rank first, going by these fields in turn. A round only uses the
-// last two.
+// How much a candidate is worth keeping, going by these fields in turn. The lowest rank is judged
+// first. A round only uses the last.
 data Rank {
   was_relay: Bool = false,
-  // An old relay's hops from a change. For another node they're negated, so the farthest is first.
-  place: Int = 0,
-  // It's higher for a lower price.
-  value: u64 = 0,
-  freshness: Int,
-  links: Size,
+  // An old relay is worth more the farther it is from a change. This is 0 for other nodes.
+  distance: Size = 0,
+  // Another node is worth more the nearer it is, and then the cheaper. These are 0 for old relays.
+  nearness: Int = 0,
+  cheapness: u64 = 0,
+  fitness: Fitness,
 }
 
 Rank is Ordered
-
-fn rank_by_tiredness(mesh: Mesh, node: Node) -> Rank {
-  proved require node < mesh.neighbors.size
-
-  Rank { freshness: -mesh.tiredness(node), links: mesh.neighbors[node].size }
-}
 
 // Selecting is the same as mending a backbone that has no relays and serves nobody.
 internal fn few_sturdy_relays(mesh: Mesh, is_candidate: [Bool]) -> List<Bool> {
@@ -53,7 +47,7 @@ internal fn least_tired_sturdy_relays(mesh: Mesh, is_candidate: [Bool]) -> List<
   claim is_pruned_sturdily(mesh, is_candidate, result)
   claim has_no_stand_ins(mesh, is_candidate, result)
 
-  ranks = List.filled_by(mesh.node_count(), node => rank_by_tiredness(mesh, node))
+  ranks = List.filled_by(mesh.node_count(), node => Rank { fitness: mesh.fitness(node) })
   prune_sturdily(mesh, is_candidate, ranks)
 }
 
@@ -73,13 +67,14 @@ internal fn mended_sturdy_relays(
 
   hops = hops_from(mesh, altered)
   ranks = List.filled_by(mesh.node_count(), node => {
-    rank = rank_by_tiredness(mesh, node)
-    if was_relay[node] { return Rank { ..rank, was_relay: true, place: hops[node] } }
+    fitness = mesh.fitness(node)
+    if was_relay[node] {
+      return Rank { was_relay: true, distance: hops[node], fitness }
+    }
 
-    // Where there was no service, relays are needed however far away that is. A price is ranked by
-    // its bits, which rise with it, since floats have no total order.
-    distance = if had_service[node] { hops[node] } else { 0 }
-    Rank { ..rank, place: -distance, value: ~price_each(mesh, had_service, node).bits() }
+    // Where there was no service, relays are needed however far away that is.
+    nearness = if had_service[node] { -hops[node] } else { 0 }
+    Rank { nearness, cheapness: cheapness(price_each(mesh, had_service, node)), fitness }
   })
 
   is_relay = prune_sturdily(mesh, is_candidate, ranks)
@@ -95,6 +90,9 @@ fn price_each(mesh: Mesh, had_service: [Bool], node: Node) -> F64 {
   gain = Int(not had_service[node]) + mesh.neighbors[node].count(other => not had_service[other])
   mesh.price(node) / F64(max(gain, 1))
 }
+
+// It's higher for a lower price. Floats have no total order, but a price's bits rise with it.
+fn cheapness(price: F64) -> u64 { ~price.bits() }
 
 // Goes through the candidates by rank, and drops each one that's spare when its turn comes.
 fn prune_sturdily(mesh: Mesh, is_candidate: [Bool], ranks: [Rank]) -> List<Bool> {

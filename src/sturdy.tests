@@ -42,7 +42,8 @@ test "it drops the same relays as a test of every rule for each one would" (seed
   // With few places there are many equals, and with many there are next to none.
   place_count = each(3, 1000)
   places = world.nodes().map(_ => rng.below(place_count))
-  ranks = places.map(place => Rank { place, freshness: 0, links: 0 })
+  ranks =
+    places.map(place => Rank { fitness: Fitness { freshness: place, is_favored: false, links: 0 } })
   is_relay = prune_sturdily(world.mesh(), world.nodes().map(node => candidates.has(node)), ranks)
   expect world.nodes().filter(node => is_relay[node]) == plain_prune(world, candidates, places)
 }

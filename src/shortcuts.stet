@@ -21,23 +21,24 @@ fn has_short_ways(
   proved require is_errand(mesh, is_relay, start, targets)
   claim if result { reaches_despite_any(mesh, is_relay, start, targets) }
 
-  way = short_way(mesh, is_relay, dropped, start, targets, lost: dropped) else return false
+  way = short_way(mesh, is_relay, dropped, start, targets, lost: none) else return false
   (way.via == way.target or short_way(mesh, is_relay, dropped, start, targets, way.via) is not none)
     and (targets.size == 1
       or short_way(mesh, is_relay, dropped, start, targets, way.target) is not none)
 }
 
+// A way of one or two links to a target, which avoids the lost relay if there is one.
 fn short_way(
   mesh: Mesh,
   is_relay: [Bool],
   dropped: Node,
   start: Node,
   targets: Set<Node>,
-  lost: Node,
+  lost: Node?,
 ) -> Way? {
   proved require is_errand(mesh, is_relay, start, targets)
   claim if result is some(way) {
-    way.via != lost and way.target != lost and is_way(mesh, is_relay, start, targets, way)
+    lost != way.via and lost != way.target and is_way(mesh, is_relay, start, targets, way)
   }
 
   if target_beside(mesh, start, targets, lost) is some(target) {
@@ -51,7 +52,7 @@ fn short_way(
   for distance in 1..neighbors.size {
     for at in [middle + distance, middle - distance] {
       via = neighbors.get(at) else continue
-      if via == lost or not is_relay[via] { continue }
+      if lost == via or not is_relay[via] { continue }
       if target_beside(mesh, via, targets, lost) is some(target) { return Way { via, target } }
     }
   }
@@ -60,22 +61,22 @@ fn short_way(
 }
 
 // It goes through the node's neighbors or the targets, whichever are fewer.
-fn target_beside(mesh: Mesh, node: Node, targets: Set<Node>, lost: Node) -> Node? {
+fn target_beside(mesh: Mesh, node: Node, targets: Set<Node>, lost: Node?) -> Node? {
   proved require node < mesh.neighbors.size
     and every target in targets { target < mesh.neighbors.size }
   claim if result is some(target) {
-    target != lost and targets.has(target) and mesh.neighbors[node].has(target)
+    lost != target and targets.has(target) and mesh.neighbors[node].has(target)
   }
 
   if mesh.neighbors[node].size <= targets.size {
-    return mesh.neighbors[node].first_where(other => other != lost and targets.has(other))
+    return mesh.neighbors[node].first_where(other => lost != other and targets.has(other))
   }
 
   // The first two targets are tried for every node, so their links are in the processor's cache.
   // After those, the latest are the likeliest to be near this node.
   for turn in 0..targets.size {
     target = targets.key_at(if turn < 2 { turn } else { targets.size + 1 - turn })
-    if target != lost and mesh.are_linked(target, node) { return target }
+    if lost != target and mesh.are_linked(target, node) { return target }
   }
 
   none

@@ -125,8 +125,8 @@ fn prune_sturdily(mesh: Mesh, is_candidate: [Bool], ranks: [Rank]) -> List<Bool>
   is_relay
 }
 
-// Equals go in order of number, which packs a road tightly. But on a ring that would soon open a
-// gap, and every node would be needed to make up for it. So those that could open one wait until
+// Equals go in order of number, which packs a road tightly. But that would soon open a ring into a
+// road, and every node would be needed to make up for it. So those that could open one wait until
 // last.
 fn drop_among_equals(
   mesh: Mesh,
@@ -156,7 +156,7 @@ fn drop_among_equals(
       waiting.has(other) or is_indispensable(mesh, is_candidate, is_relay, other)
     }
 
-    if could_open_a_gap(mesh, is_relay, node) {
+    if could_open_a_ring(mesh, is_relay, node) {
       waiting.push(node)
     } else {
       drop_if_spare(mesh, is_candidate, node, edit is_relay, edit cover)
@@ -174,7 +174,7 @@ fn drop_among_equals(
 }
 
 // It couldn't if the relays beside it form a chain, each linked to the next in order of number.
-fn could_open_a_gap(mesh: Mesh, is_relay: [Bool], node: Node) -> Bool {
+fn could_open_a_ring(mesh: Mesh, is_relay: [Bool], node: Node) -> Bool {
   proved require node < is_relay.size == mesh.neighbors.size
 
   var previous: Node? = none

@@ -8,8 +8,9 @@
 part shortcuts, proofs/detours
 
 import ./mesh { Mesh, Node, has_no_repeats }
-import ./rules { is_subset, keeps_links_among }
-import ./sturdy_rules { are_joined, has_bypass, without }
+import ./proof_terms { has_bypass, is_subset }
+import ./rules { keeps_links_among }
+import ./sturdy_rules { are_joined, without }
 
 // Whether the relays beside a non-relay are connected, and the rest of them still would be after
 // the loss of any one relay. The searches borrow `is_relay` for their marks, and put it back.

@@ -5,7 +5,8 @@
 part proofs/grow
 
 import ./mesh { Mesh, Node, is_ascending }
-import ./rules { is_connected_like, is_near, is_served, is_subset, keeps_links_among, serves_all }
+import ./proof_terms { is_connected_like, is_subset }
+import ./rules { is_near, is_served, keeps_links_among, serves_all }
 
 // Adds relays until every node that's a candidate, or beside one, is a relay or beside one. Each
 // new relay is linked to an earlier one, apart from the first on its side.

@@ -8,7 +8,8 @@ part proofs/halving
 
 import ./groups { Groups, is_coarser }
 import ./mesh { Mesh, Node, flagged_nodes, has_no_repeats }
-import ./rules { are_components, follows_labels, is_subset }
+import ./proof_terms { are_components, is_subset }
+import ./rules { follows_labels }
 
 // A range of positions in the list of relays. It stops short of `to`.
 internal data Turns { from: Size, to: Size }

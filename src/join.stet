@@ -8,9 +8,9 @@ part proofs/join
 
 import ./groups { Groups, is_coarser }
 import ./mesh { Mesh, Node }
+import ./proof_terms { are_components, are_labels_reachable, is_connected_like, is_subset }
 import ./rules {
-  are_components, are_labels_reachable, are_relays_connected, is_connected_like, is_near, is_served,
-  is_subset, keeps_links, keeps_links_among, serves_all,
+  are_relays_connected, is_near, is_served, keeps_links, keeps_links_among, serves_all,
 }
 
 // Adds relays until those on each side are connected. It adds those with the fewest `hops` from a

@@ -3,12 +3,15 @@
 part proofs/quick_repair, proofs/resting
 
 import ./mesh { Mesh, Node }
+import ./proof_terms {
+  are_all_needed, is_backbone_of, is_needed, is_pruned, is_pruned_tired_first, is_subset,
+  serves_all_it_can, with_fresher,
+}
 import ./rules {
-  are_all_able, are_all_needed, are_sides, are_labels_low, are_pieces, are_relays_connected,
-  are_stand_ins, follows_labels, has_no_spare_relay, is_able, is_assignment, is_backbone_of,
-  is_near, is_needed, is_on_freshest_side, is_pruned, is_pruned_tired_first, is_served,
-  is_service_spread, is_subset, keeps_backbones, keeps_links, keeps_links_among, rests_the_tired,
-  served_in, serves_all, serves_all_it_can, serves_alone, strands_fewest, with_fresher,
+  are_all_able, are_labels_low, are_pieces, are_relays_connected, are_sides, are_stand_ins,
+  follows_labels, has_no_spare_relay, is_able, is_assignment, is_near, is_on_freshest_side,
+  is_served, is_service_spread, keeps_backbones, keeps_links, keeps_links_among, rests_the_tired,
+  served_in, serves_all, serves_alone, strands_fewest,
 }
 
 // Relays that do all that the candidates could keep the rules.

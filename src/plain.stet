@@ -4,11 +4,9 @@ import ./grow { grow }
 import ./hops { hops_from, nearest_first }
 import ./join { join }
 import ./mesh { Mesh, Node, flagged_nodes }
+import ./proof_terms { is_backbone_of, is_most_tired_first, is_pruned_tired_first, is_subset }
 import ./prune { prune }
-import ./rules {
-  is_backbone_of, is_most_tired_first, is_pruned_tired_first, is_subset, keeps_links,
-  meets_the_rules, serves_all,
-}
+import ./rules { keeps_links, meets_the_rules, serves_all }
 
 internal fn few_relays(mesh: Mesh, is_candidate: [Bool]) -> List<Bool> {
   require is_candidate.size == mesh.node_count()

@@ -9,11 +9,11 @@ import ./cover { cover_of, drop, is_cover }
 import ./halving { Halving, Turns, is_outside, last_turn, stays_ready }
 import ./lemmas
 import ./mesh { Mesh, Node, has_no_repeats }
-import ./rules {
-  Gap, are_all_needed, are_components, are_needed_despite_fresher, is_fresher, is_gap,
-  is_most_tired_first, is_needed, is_pruning_of, is_subset, keeps_links_among, serves_all,
-  serves_alone, with_fresher,
+import ./proof_terms {
+  Gap, are_all_needed, are_components, are_needed_despite_fresher, is_gap, is_most_tired_first,
+  is_needed, is_pruning_of, is_subset, with_fresher,
 }
+import ./rules { is_fresher, keeps_links_among, serves_all, serves_alone }
 
 // Goes through the relays in `order`, and drops each one that's spare when its turn comes.
 internal fn prune(mesh: Mesh, order: [Node], edit is_relay: List<Bool>) {

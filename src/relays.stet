@@ -1,11 +1,12 @@
 // Works out which nodes relay. It picks a side of each piece, and then the method in plain.stet or
 // sturdy.stet that suits the job.
 
-import ./sides { candidates }
 import ./lemmas
 import ./mesh { Mesh, Node }
 import ./plain { few_relays, least_tired_relays, mended_relays }
-import ./rules { are_pieces, is_on_freshest_side, serves_all_it_can }
+import ./proof_terms { serves_all_it_can }
+import ./rules { are_pieces, is_on_freshest_side }
+import ./sides { candidates }
 import ./sturdy {
   few_sturdy_relays, just_sturdy_are_pruned, least_tired_sturdy_relays, mended_sturdy_relays,
   sturdy_rules_hold,

@@ -8,10 +8,11 @@ part proofs/sides
 
 import ./lemmas
 import ./mesh { Mesh, Node }
+import ./proof_terms { are_components, is_subset }
 import ./rules {
-  are_all_able, are_components, are_sides, are_labels_low, are_pieces, are_relays_connected,
-  follows_labels, is_able, is_fresher, is_on_freshest_side, is_served, is_subset, keeps_backbones,
-  keeps_links, keeps_links_among, serves_its_best, served_in, serves_all, strands_fewest,
+  are_all_able, are_labels_low, are_pieces, are_relays_connected, are_sides, follows_labels,
+  is_able, is_fresher, is_on_freshest_side, is_served, keeps_backbones, keeps_links,
+  keeps_links_among, served_in, serves_all, serves_its_best, strands_fewest,
 }
 
 // Labels each node with the lowest node that it can reach through members alone. A node that isn't

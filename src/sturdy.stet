@@ -10,12 +10,13 @@ import ./detours { is_bypassed }
 import ./hops { hops_from }
 import ./lemmas
 import ./mesh { Fitness, Mesh, Node, flagged_nodes, has_no_repeats }
+import ./proof_terms { has_bypass, is_subset }
 import ./rules {
-  are_all_able, are_relays_connected, are_sides, are_stand_ins, is_able, is_served, is_subset,
-  keeps_links, keeps_links_among, serves_all, serves_its_best,
+  are_all_able, are_relays_connected, are_sides, are_stand_ins, is_able, is_served, keeps_links,
+  keeps_links_among, serves_all, serves_its_best,
 }
 import ./sturdy_rules {
-  are_joined, can_replace, has_bypass, has_two_relays, hears_enough, is_just_sturdy, is_sturdy_on,
+  are_joined, can_replace, has_two_relays, hears_enough, is_just_sturdy, is_sturdy_on,
   meets_the_sturdy_rules, rests_the_tired_sturdily, side_of, survives, without,
 }
 

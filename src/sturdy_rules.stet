@@ -125,19 +125,6 @@ internal spec fn rests_the_tired_as(
   }
 }
 
-// The relays beside a node are connected, and the rest of them still are after any one loss.
-internal spec fn has_bypass(mesh: Mesh, is_relay: [Bool], node: Node) -> Bool {
-  node < is_relay.size and is_relay.size == mesh.neighbors.size and every lost: Node {
-    every a in mesh.neighbors[node] {
-      every b in mesh.neighbors[node] {
-        if is_relay[a] and is_relay[b] and a != lost and b != lost {
-          are_joined(mesh, without(is_relay, lost), a, b)
-        }
-      }
-    }
-  }
-}
-
 // Just the non-relays that hear two relays have backups, and each is a relay beside its node that
 // isn't the node's own.
 internal spec fn are_backups(

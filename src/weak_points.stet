@@ -5,9 +5,9 @@ part proofs/weak_points
 import ./cover { cover_of, is_cover }
 import ./halving { Halving, Turns, last_turn }
 import ./mesh { Mesh, Node, flagged_nodes, is_ascending }
+import ./proof_terms { are_components }
 import ./rules {
-  are_components, are_relays_connected, has_no_other_relay, is_weak_point, keeps_links,
-  keeps_links_among,
+  are_relays_connected, has_no_other_relay, is_weak_point, keeps_links, keeps_links_among,
 }
 
 // The relays of each piece have to be connected.

@@ -105,7 +105,6 @@ pub fn Mesh.apply(edit self, changes: [Change]) -> ignorable List<Node> fails Pr
   claim terminates
   claim succeeds == is_valid_batch(changes, old @neighbors.size)
   claim if succeeds { is_changed_by(changes, old self, self) } else { identical(self, old self) }
-  claim is_changed_only_by(changes, old self, self)
   claim if succeeds {
     every node in result { node < @neighbors.size }
   }
@@ -114,7 +113,6 @@ pub fn Mesh.apply(edit self, changes: [Change]) -> ignorable List<Node> fails Pr
   var touched = List<Node>()
   for at, change in changes {
     invariant is_changed_by(changes[..at], old self, self)
-    invariant is_changed_only_by(changes, old self, self)
 
     spec before = self
     touched.append(@apply_checked(change))
@@ -127,7 +125,6 @@ pub fn Mesh.apply(edit self, changes: [Change]) -> ignorable List<Node> fails Pr
 fn Mesh.apply_checked(edit self, change: Change) -> List<Node> {
   proved require is_valid_change(change, @neighbors.size)
   claim is_changed_by([change], old self, self)
-  claim is_changed_only_by([change], old self, self)
   claim every node in result { node < @neighbors.size }
 
   match change {
@@ -200,6 +197,7 @@ fn Mesh.unlink_all(edit self, node: Node, others: [Node]) {
     }
   }
 
+  // Taking the node's last link each time shifts none of its others, which keeps a hub quick.
   for other in reverse others { @unlink(node, other) }
 }
 
@@ -427,23 +425,4 @@ internal spec fn is_two_way(neighbors: [List<Node>]) -> Bool {
   every a in 0..neighbors.size {
     every b in neighbors[a] { b < neighbors.size and b != a and neighbors[b].has(a) }
   }
-}
-
-// Every difference between two meshes is one that some change asked for. It only speaks of batches
-// that add no node and isolate none.
-internal spec fn is_changed_only_by(changes: [Change], before: Mesh, after: Mesh) -> Bool {
-  if changes.any(change => change is :add_node(_) | :isolate(_)) { return true }
-  after.measure == before.measure
-    and after.neighbors.size == before.neighbors.size
-    and every a in 0..before.neighbors.size {
-      (after.levels[a] == before.levels[a] or changes.has(:set_level(a, after.levels[a])))
-        and (not after.is_barred[a] or before.is_barred[a] or changes.has(:bar(a)))
-        and (after.is_barred[a] or not before.is_barred[a] or changes.has(:unbar(a)))
-        and (every b in after.neighbors[a] {
-          before.neighbors[a].has(b) or changes.has(:link(a, b)) or changes.has(:link(b, a))
-        })
-        and every b in before.neighbors[a] {
-          after.neighbors[a].has(b) or changes.has(:unlink(a, b)) or changes.has(:unlink(b, a))
-        }
-    }
 }

@@ -2,6 +2,62 @@
 
 part of lemmas
 
+// Every difference between two meshes is one that some change asked for.
+spec fn is_changed_only_by(changes: [Change], before: Mesh, after: Mesh) -> Bool {
+  after.measure == before.measure
+    and after.neighbors.size == before.neighbors.size
+    and every a in 0..before.neighbors.size {
+      (after.levels[a] == before.levels[a] or changes.has(:set_level(a, after.levels[a])))
+        and (not after.is_barred[a] or before.is_barred[a] or changes.has(:bar(a)))
+        and (after.is_barred[a] or not before.is_barred[a] or changes.has(:unbar(a)))
+        and (every b in after.neighbors[a] {
+          before.neighbors[a].has(b) or changes.has(:link(a, b)) or changes.has(:link(b, a))
+        })
+        and every b in before.neighbors[a] {
+          after.neighbors[a].has(b) or changes.has(:unlink(a, b)) or changes.has(:unlink(b, a))
+        }
+    }
+}
+
+// That's so for a batch that adds no node and isolates none.
+internal proof fn only_as_asked(changes: [Change], before: Mesh, after: Mesh) {
+  require is_changed_by(changes, before, after)
+  require every change in changes { change is not (:add_node(_) | :isolate(_)) }
+  claim is_changed_only_by(changes, before, after)
+
+  prove every a in 0..before.neighbors.size {
+    every b: Node { is_as_asked(changes, before, a, b) }
+  } by {
+    each_is_as_asked(changes, before, a, b)
+  }
+}
+
+spec fn is_as_asked(changes: [Change], mesh: Mesh, a: Int, b: Node) -> Bool {
+  if not 0 <= a < mesh.neighbors.size { return false }
+  level = level_after(changes, mesh, a)
+  is_barred = is_barred_after(changes, mesh, a)
+  is_linked = is_linked_after(changes, mesh, a, b)
+  (level == mesh.levels[a]
+      or any change in changes { change is :set_level(node, to) and node == a and to == level })
+    and (is_barred == mesh.is_barred[a] or changes.has(if is_barred { :bar(a) } else { :unbar(a) }))
+    and (not is_linked
+      or mesh.neighbors[a].has(b)
+      or changes.has(:link(a, b))
+      or changes.has(:link(b, a)))
+    and (is_linked
+      or not mesh.neighbors[a].has(b)
+      or changes.has(:unlink(a, b))
+      or changes.has(:unlink(b, a)))
+}
+
+proof fn each_is_as_asked(changes: [Change], mesh: Mesh, a: Int, b: Node) {
+  require 0 <= a < mesh.neighbors.size
+  require every change in changes { change is not (:add_node(_) | :isolate(_)) }
+  claim is_as_asked(changes, mesh, a, b)
+
+  if changes.size > 0 { each_is_as_asked(changes[..changes.size - 1], mesh, a, b) }
+}
+
 // No piece splits if it only loses links that the backbone can route around.
 internal proof fn pieces_survive(
   before: Mesh,

@@ -7,7 +7,7 @@ import ./proof_terms {
   are_all_needed, is_backbone_of, is_needed, is_pruned, is_pruned_tired_first, is_subset,
   serves_all_it_can, with_fresher,
 }
-import ./requests { is_barred_after, is_changed_by, is_linked_after, level_after }
+import ./requests { is_barred_after, is_linked_after, level_after }
 import ./rules {
   are_all_able, are_labels_low, are_pieces, are_relays_connected, are_sides, are_stand_ins,
   follows_labels, has_no_spare_relay, is_able, is_assignment, is_near, is_on_freshest_side,

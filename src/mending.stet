@@ -121,7 +121,7 @@ fn Backbone.apply_without_repair(edit self, changes: [Change]) fails Problem {
   claim @assigned == old @assigned and @backups == old @backups
 
   @mesh.apply(changes)
-  proof lemmas.only_as_asked(changes, old @mesh, @mesh)
+  proof lemmas.only_as_asked(changes, old @mesh)
   proof lemmas.pieces_survive(old @mesh, @mesh, @pieces, @relay_flags, @assigned)
   proof lemmas.none_becomes_spare(old @mesh, @mesh, @pieces, @relay_flags, @assigned)
   proof lemmas.fewest_stay_stranded(old @mesh, @mesh, @pieces, @relay_flags, @assigned)

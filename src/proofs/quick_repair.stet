@@ -2,36 +2,18 @@
 
 part of lemmas
 
-// Every difference between two meshes is one that some change asked for.
-spec fn is_changed_only_by(changes: [Change], before: Mesh, after: Mesh) -> Bool {
-  after.measure == before.measure
-    and after.neighbors.size == before.neighbors.size
-    and every a in 0..before.neighbors.size {
-      (after.levels[a] == before.levels[a] or changes.has(:set_level(a, after.levels[a])))
-        and (not after.is_barred[a] or before.is_barred[a] or changes.has(:bar(a)))
-        and (after.is_barred[a] or not before.is_barred[a] or changes.has(:unbar(a)))
-        and (every b in after.neighbors[a] {
-          before.neighbors[a].has(b) or changes.has(:link(a, b)) or changes.has(:link(b, a))
-        })
-        and every b in before.neighbors[a] {
-          after.neighbors[a].has(b) or changes.has(:unlink(a, b)) or changes.has(:unlink(b, a))
-        }
-    }
-}
-
-// That's so for a batch that adds no node and isolates none.
-internal proof fn only_as_asked(changes: [Change], before: Mesh, after: Mesh) {
-  require is_changed_by(changes, before, after)
+// If a batch adds no node and isolates none, every difference that it makes is one that some change
+// asked for.
+internal proof fn only_as_asked(changes: [Change], mesh: Mesh) {
   require every change in changes { change is not (:add_node(_) | :isolate(_)) }
-  claim is_changed_only_by(changes, before, after)
-
-  prove every a in 0..before.neighbors.size {
-    every b: Node { is_as_asked(changes, before, a, b) }
+  claim every a in 0..mesh.neighbors.size {
+    every b: Node { is_as_asked(changes, mesh, a, b) }
   } by {
-    each_is_as_asked(changes, before, a, b)
+    each_is_as_asked(changes, mesh, a, b)
   }
 }
 
+// A node's level, its bar and its link to another are each as they were, or as some change asks.
 spec fn is_as_asked(changes: [Change], mesh: Mesh, a: Int, b: Node) -> Bool {
   if not 0 <= a < mesh.neighbors.size { return false }
   level = level_after(changes, mesh, a)

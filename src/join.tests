@@ -1,3 +1,4 @@
+import /bench/shapes
 import ./hops { hops_from }
 
 // Two rows of relays, 0 to 3 and 4 to 7, which any one of the nodes 8, 9 and 10 could join. The
@@ -34,7 +35,7 @@ test "of two bridges that are equally near, the cheaper is taken" {
 }
 
 test "a bridge may need two nodes, and both have to be candidates" {
-  mesh = Mesh.with_costs([1, 1, 1, 1, 1], [(0, 1), (1, 2), (2, 3), (0, 4), (4, 3)], barred: [4])
+  mesh = Mesh.with_costs([1, 1, 1, 1, 1], shapes.ring(5), barred: [4])
   var is_relay: List<Bool> = [true, false, false, true, false]
   join(mesh, [true, true, true, true, false], hops_from(mesh, [0]), edit is_relay)
   expect is_relay == [true, true, true, true, false]

@@ -1,4 +1,5 @@
 import random
+import /bench/shapes
 import /tests/model { random_world }
 
 test "a link works both ways, and repeats and links from a node to itself add nothing" {
@@ -54,7 +55,7 @@ test "a batch returns every node that it has altered" (seed: u64) {
 }
 
 test "isolating a node touches its former neighbors too" {
-  var mesh = Mesh.with_costs([1, 1, 1, 1], [(0, 1), (1, 2), (2, 3)])
+  var mesh = Mesh.with_costs([1, 1, 1, 1], shapes.line(4))
   expect mesh.apply([:isolate(1)]).sorted() == [0, 1, 2]
 }
 

@@ -1,4 +1,5 @@
 import random
+import /bench/shapes
 import /tests/model { World, random_world }
 
 // Tries dropping each relay in turn, and searches the mesh to see what that would do.
@@ -28,6 +29,6 @@ test "it drops the same relays as a search for each one would" (seed: u64) {
 
 test "a relay that isn't in the order stays" {
   var is_relay: List<Bool> = [true, true, true]
-  prune(Mesh.with_costs([1, 1, 1], [(0, 1), (1, 2)]), [0], edit is_relay)
+  prune(Mesh.with_costs([1, 1, 1], shapes.line(3)), [0], edit is_relay)
   expect is_relay == [false, true, true]
 }

@@ -1,3 +1,5 @@
+import /bench/shapes
+
 fn candidates_of(node_count: Size, links: [(Int, Int)], barred: [Int]) -> List<Int> {
   mesh = Mesh.with_costs(List.filled(node_count, 1), links, barred)
   nobody = List.filled(node_count, false)
@@ -11,7 +13,7 @@ test "a component is labeled by its lowest member" {
 }
 
 test "without barred nodes, every node of every piece is a candidate" {
-  expect candidates_of(4, [(0, 1), (1, 2)], barred: []) == [0, 1, 2, 3]
+  expect candidates_of(4, shapes.line(3), barred: []) == [0, 1, 2, 3]
 }
 
 test "a piece in which every node is barred has no candidates" {
@@ -19,7 +21,7 @@ test "a piece in which every node is barred has no candidates" {
 }
 
 test "when a barred node cuts a piece in two, the larger side is chosen" {
-  expect candidates_of(4, [(0, 1), (1, 2), (2, 3)], barred: [1]) == [2, 3]
+  expect candidates_of(4, shapes.line(4), barred: [1]) == [2, 3]
 }
 
 test "a small side beats a large one if it serves more barred nodes" {
@@ -33,5 +35,5 @@ test "a barred node counts once, however many links it has to a side" {
 }
 
 test "a tie between equally tired sides goes to the one with the lowest node" {
-  expect candidates_of(3, [(0, 1), (1, 2)], barred: [1]) == [0]
+  expect candidates_of(3, shapes.line(3), barred: [1]) == [0]
 }

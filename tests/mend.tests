@@ -1,9 +1,11 @@
 import backbone { Backbone, Change, Mesh, Node, Repair }
 import random
-import ./model { World, random_world, relays_for, relays_of, subset }
+import /bench/shapes
+import ./model { World, random_world, relays_for, relays_of }
+import ./samples { every_world }
 
 fn line(size: Size) -> Backbone {
-  Backbone(Mesh.with_costs(List.filled(size, 1), List.filled_by(size - 1, at => (at, at + 1))))
+  Backbone(Mesh.with_costs(List.filled(size, 1), shapes.line(size)))
 }
 
 fn assignments(backbone: Backbone) -> List<Node?> {
@@ -84,7 +86,7 @@ test "a relay whose energy runs out is replaced" {
 }
 
 test "the backbone doesn't move to a side that's only as good as its own" {
-  var backbone = Backbone(Mesh.with_costs([1, 1, 1], [(0, 1), (1, 2)], barred: [0, 1]))
+  var backbone = Backbone(Mesh.with_costs([1, 1, 1], shapes.line(3), barred: [0, 1]))
   expect backbone.mend([:unbar(0)]) == Repair {} and backbone.relays() == [2]
 }
 
@@ -166,11 +168,8 @@ test "a repair reports exactly what changed" (seed: u64) {
 // Random meshes seldom put just the right change beside a stranded node, or between two pieces.
 test "every change to every mesh of four nodes keeps the rules" {
   set_time_limit(120s)
-  is_sturdy = each(false, true)
-  second_level = each(0, 3)
-  pairs = [(0, 1), (0, 2), (0, 3), (1, 2), (1, 3), (2, 3)]
   var changes = List<Change>()
-  for (a, b) in pairs { changes.append([:link(a, b), :unlink(a, b)]) }
+  for (a, b) in shapes.hall(4) { changes.append([:link(a, b), :unlink(a, b)]) }
   for node in 0..4 {
     changes.append([
       :isolate(node),
@@ -181,19 +180,14 @@ test "every change to every mesh of four nodes keeps the rules" {
     ])
   }
 
-  for link_bits in 0..1 << 6 {
-    links = subset([0, 1, 2, 3, 4, 5], link_bits).map(at => pairs[at])
-    for barred_bits in 0..1 << 4 {
-      barred = subset([0, 1, 2, 3], barred_bits)
-      start = World { measure: :energy, levels: [2, second_level, 1, 4], links, barred, is_sturdy }
-      before = start.backbone()
-      for change in changes {
-        var world = copy start, backbone = copy before
-        world.apply(change)
-        _ = backbone.mend([change])
-        world.expect_rules(backbone)
-        expect_no_needless_move(world, before, backbone)
-      }
+  for start in every_world(:energy, [2, each(0, 3), 1, 4], is_sturdy: each(false, true)) {
+    before = start.backbone()
+    for change in changes {
+      var world = copy start, backbone = copy before
+      world.apply(change)
+      _ = backbone.mend([change])
+      world.expect_rules(backbone)
+      expect_no_needless_move(world, before, backbone)
     }
   }
 }

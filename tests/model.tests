@@ -27,11 +27,11 @@ pub fn random_world(edit rng: random.Rng, max_nodes: Size, is_sturdy: Bool = fal
   }
 }
 
-// The nodes whose bits are set.
-pub fn subset(nodes: [Int], bits: Int) -> List<Int> {
-  var chosen = List<Int>()
-  for at, node in nodes {
-    if (bits >> at) & 1 == 1 { chosen.push(node) }
+// The items whose bits are set.
+pub fn subset<T: Copy>(items: [T], bits: Int) -> List<T> {
+  var chosen = List<T>()
+  for at, item in items {
+    if (bits >> at) & 1 == 1 { chosen.push(item) }
   }
 
   chosen

@@ -2,14 +2,7 @@ import backbone { Backbone, Mesh, Rotation, Wear }
 import random
 import /bench/shapes
 import ./model { World, random_world, relays_for }
-
-const all_four: List<(Int, Int)> = [(0, 1), (0, 2), (0, 3), (1, 2), (1, 3), (2, 3)]
-
-// A diamond with a barred node at one tip.
-fn kite() -> Mesh {
-  links = [(0, 1), (0, 2), (1, 2), (1, 3), (2, 3), (3, 4)]
-  Mesh.with_energy([50, 90, 80, 70, 60], links, barred: [4])
-}
+import ./samples { kite }
 
 // Resumes from a backbone's relays, and then puts the two through the same changes.
 fn expect_twins(take world: World, take original: Backbone, edit rng: random.Rng) {
@@ -43,7 +36,7 @@ test "a resumed backbone is mended like any other" {
 }
 
 test "a resumed sturdy backbone gives out backups, and stays sturdy" {
-  mesh = Mesh.with_costs([1, 2, 3, 4], all_four)
+  mesh = Mesh.with_costs([1, 2, 3, 4], shapes.hall(4))
   expect Backbone(mesh, sturdy: true).relays() == [0, 1]
 
   var backbone = Backbone.resume(mesh, [2, 3], sturdy: true)
@@ -104,7 +97,7 @@ test "a round of a rotation and one that's resumed from it keep the same relays"
 
 // Losing the link is a repair for the one whose node used it, and no work for the other.
 test "a node may get another relay on resuming, and still the same relays move" {
-  links = [(0, 1), (1, 2), (2, 3), (4, 1), (4, 2)]
+  links = shapes.line(4) + [(4, 1), (4, 2)]
   var original = Backbone(Mesh.with_costs([9, 1, 2, 9, 9], links))
   _ = original.mend([:set_level(1, 3)])
   var resumed = Backbone.resume(original.mesh, original.relays())

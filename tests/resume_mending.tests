@@ -4,6 +4,7 @@ import backbone { Backbone, Mesh }
 import random
 import /bench/shapes
 import ./model { World, random_world, relays_for, relays_of, subset }
+import ./samples { every_world }
 
 fn resumed(mesh: Mesh, running: [Int], sturdy: Bool = false) -> List<Int> {
   relays_of(Backbone.resume(mesh, running, sturdy))
@@ -83,14 +84,7 @@ test "relays that missed some changes are mended" (seed: u64) {
 
 test "every list for every mesh of four nodes is taken up or mended" {
   set_time_limit(120s)
-  is_sturdy = each(false, true)
-  pairs = [(0, 1), (0, 2), (0, 3), (1, 2), (1, 3), (2, 3)]
-  for link_bits in 0..1 << 6 {
-    links = subset([0, 1, 2, 3, 4, 5], link_bits).map(at => pairs[at])
-    for barred_bits in 0..1 << 4 {
-      barred = subset([0, 1, 2, 3], barred_bits)
-      world = World { measure: :cost, levels: [2, 1, 4, 1], links, barred, is_sturdy }
-      for running_bits in 0..1 << 4 { expect_mended(world, subset(world.nodes(), running_bits)) }
-    }
+  for world in every_world(:cost, [2, 1, 4, 1], is_sturdy: each(false, true)) {
+    for running_bits in 0..1 << 4 { expect_mended(world, subset(world.nodes(), running_bits)) }
   }
 }

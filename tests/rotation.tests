@@ -3,7 +3,7 @@ import random
 import /bench/shapes
 import ./model { World, random_world, relays_of }
 
-const triangle: List<(Int, Int)> = [(0, 1), (0, 2), (1, 2)]
+const triangle: List<(Int, Int)> = shapes.ring(3)
 
 fn planned_relays(mesh: Mesh, rounds: Int, wear: Wear, sturdy: Bool = false) -> List<List<Node>> {
   Rotation(mesh, rounds, wear, sturdy).map(backbone => backbone.relays())
@@ -21,14 +21,14 @@ test "a plan of no rounds is empty" {
 }
 
 test "a tired hub rests, even though it takes more relays to replace it" {
-  rim = [(1, 2), (2, 3), (3, 4), (4, 5), (5, 1)]
-  wheel = Mesh.with_energy([9, 10, 10, 10, 10, 10], rim + [(0, 1), (0, 2), (0, 3), (0, 4), (0, 5)])
+  rim = shapes.ring(5).map(((a, b)) => (a + 1, b + 1))
+  wheel = Mesh.with_energy([9, 10, 10, 10, 10, 10], rim + shapes.star(6))
   expect Backbone(wheel).relays() == [0]
   expect planned_relays(wheel, 1, Wear { relaying: 1 }) == [[3, 4, 5]]
 }
 
 test "a node that can't be spared relays until it can't last a round" {
-  line = Mesh.with_energy([100, 25, 100], [(0, 1), (1, 2)])
+  line = Mesh.with_energy([100, 25, 100], shapes.line(3))
   plan = Rotation(line, 3, Wear { relaying: 10 }).list()
   expect plan.map(backbone => backbone.relays()) == [[1], [1], [0]]
   expect plan.map(backbone => backbone.stranded()) == [[], [], [2]]

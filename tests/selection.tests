@@ -1,9 +1,8 @@
 import backbone { Backbone, Mesh }
 import random
-import ./model { World, random_world, subset }
-
-// Nodes 0 and 3 can only reach each other through 1 or 2, which are linked too.
-const diamond: List<(Int, Int)> = [(0, 1), (0, 2), (1, 2), (1, 3), (2, 3)]
+import /bench/shapes
+import ./model { World, random_world }
+import ./samples { diamond, every_world }
 
 test "an empty mesh has no relays" {
   backbone = Backbone(Mesh.with_costs([], []))
@@ -27,19 +26,18 @@ test "a barred node is served, but never relays" {
 }
 
 test "the nodes behind a barred node are reported as stranded" {
-  line = [(0, 1), (1, 2), (2, 3), (3, 4), (4, 5)]
-  backbone = Backbone(Mesh.with_costs([1, 1, 1, 1, 1, 1], line, barred: [2]))
+  backbone = Backbone(Mesh.with_costs([1, 1, 1, 1, 1, 1], shapes.line(6), barred: [2]))
   expect backbone.relays() == [3, 4] and backbone.stranded() == [0, 1]
 }
 
 test "a node beside two relays gets the less tired one" {
-  links = [(0, 1), (1, 2), (2, 3), (4, 1), (4, 2)]
+  links = shapes.line(4) + [(4, 1), (4, 2)]
   expect Backbone(Mesh.with_costs([9, 2, 1, 9, 9], links)).relay_of(4) == 2
   expect Backbone(Mesh.with_energy([1, 9, 8, 1, 1], links)).relay_of(4) == 1
 }
 
 test "a cheap node that growth began from is dropped if it isn't needed" {
-  expect Backbone(Mesh.with_costs([0, 9, 9], [(0, 1), (1, 2)])).relays() == [1]
+  expect Backbone(Mesh.with_costs([0, 9, 9], shapes.line(3))).relays() == [1]
 }
 
 test "where either of two relays could be dropped, the costlier is" {
@@ -49,8 +47,7 @@ test "where either of two relays could be dropped, the costlier is" {
 }
 
 test "a ring needs all but two of its nodes, and the two most costly rest" {
-  ring = [(0, 1), (1, 2), (2, 3), (3, 4), (4, 5), (5, 0)]
-  expect Backbone(Mesh.with_costs([1, 1, 7, 8, 1, 1], ring)).relays() == [0, 1, 4, 5]
+  expect Backbone(Mesh.with_costs([1, 1, 7, 8, 1, 1], shapes.ring(6))).relays() == [0, 1, 4, 5]
 }
 
 test "levels may be as small or as large as an Int allows" {
@@ -61,22 +58,15 @@ test "levels may be as small or as large as an Int allows" {
 
 test "a relay is a weak point if it alone serves a node or joins relays, but not if it's alone" {
   // Node 2 serves nobody else, and node 5 has no links.
-  backbone = Backbone(Mesh.with_costs([1, 1, 1, 1, 1, 1], [(0, 1), (1, 2), (2, 3), (3, 4)]))
+  backbone = Backbone(Mesh.with_costs([1, 1, 1, 1, 1, 1], shapes.line(5)))
   expect backbone.relays() == [1, 2, 3, 5] and backbone.weak_points() == [1, 2, 3]
   expect Backbone(Mesh.with_costs([], [])).weak_points() == []
 }
 
 test "every mesh of five nodes keeps the rules, whichever nodes are barred" {
   set_time_limit(120s)
-  is_sturdy = each(false, true)
-  pairs = [(0, 1), (0, 2), (0, 3), (0, 4), (1, 2), (1, 3), (1, 4), (2, 3), (2, 4), (3, 4)]
-  for link_bits in 0..1 << 10 {
-    links = subset(List.filled_by(10, at => at), link_bits).map(at => pairs[at])
-    for barred_bits in 0..1 << 5 {
-      barred = subset([0, 1, 2, 3, 4], barred_bits)
-      world = World { measure: :cost, levels: [3, 1, 9, 1, 4], links, barred, is_sturdy }
-      world.expect_rules(world.backbone())
-    }
+  for world in every_world(:cost, [3, 1, 9, 1, 4], is_sturdy: each(false, true)) {
+    world.expect_rules(world.backbone())
   }
 }
 

@@ -6,7 +6,7 @@ import /bench/shapes
 import ./model { World, random_world, relays_of }
 
 // Two gateways that don't hear each other, and three sensors that hear both.
-const shared_sensors: List<(Int, Int)> = [(0, 2), (0, 3), (0, 4), (1, 2), (1, 3), (1, 4)]
+const shared_sensors: List<(Int, Int)> = shapes.gateways(5, count: 2)
 
 fn cut_line() -> Mesh {
   Mesh.with_energy([95, 20, 9, 50, 60], shapes.line(5), barred: [2])

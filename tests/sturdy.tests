@@ -3,17 +3,14 @@
 import backbone { Backbone, Mesh, Repair, Rotation, Wear }
 import /bench/shapes
 import ./model { relays_for }
-
-const all_four: List<(Int, Int)> = [(0, 1), (0, 2), (0, 3), (1, 2), (1, 3), (2, 3)]
+import ./samples { kite }
 
 test "a sturdy backbone doubles up wherever the mesh lets it" {
-  links = [(0, 1), (0, 2), (1, 2), (1, 3), (2, 3), (3, 4)]
-  mesh = Mesh.with_energy([50, 90, 80, 70, 60], links, barred: [4])
-  backbone = Backbone(mesh, sturdy: true)
+  backbone = Backbone(kite(), sturdy: true)
   expect backbone.relays() == [1, 2, 3] and backbone.weak_points() == [3]
   expect relays_for(backbone, 0) == (1, 2) and relays_for(backbone, 4) == (3, none)
 
-  plain = Backbone(mesh)
+  plain = Backbone(kite())
   expect plain.relays() == [1, 3] and plain.weak_points() == [1, 3]
   for node in 0..5 { expect plain.backup_of(node) is none }
 }
@@ -37,7 +34,7 @@ test "each side of a bottleneck gets its cheaper second relay" {
 }
 
 test "a node that loses the link to its second relay gets another" {
-  var backbone = Backbone(Mesh.with_costs([1, 2, 3, 4], all_four), sturdy: true)
+  var backbone = Backbone(Mesh.with_costs([1, 2, 3, 4], shapes.hall(4)), sturdy: true)
   expect backbone.relays() == [0, 1]
   expect relays_for(backbone, 2) == (0, 1) and relays_for(backbone, 3) == (0, 1)
 
@@ -47,7 +44,8 @@ test "a node that loses the link to its second relay gets another" {
 }
 
 test "a node that loses its relay moves to its backup, though a cheaper relay is beside it" {
-  var backbone = Backbone(Mesh.with_costs([5, 5, 1, 1], all_four, barred: [2, 3]), sturdy: true)
+  var backbone =
+    Backbone(Mesh.with_costs([5, 5, 1, 1], shapes.hall(4), barred: [2, 3]), sturdy: true)
   expect backbone.relays() == [0, 1]
   expect relays_for(backbone, 2) == (0, 1) and relays_for(backbone, 3) == (0, 1)
 
@@ -66,7 +64,7 @@ test "a cut piece has one sturdy backbone, and a lone node is no weak point" {
 }
 
 test "a sturdy rotation has two relays in each round, for as long as any can last one" {
-  mesh = Mesh.with_energy([40, 35, 32, 9], all_four)
+  mesh = Mesh.with_energy([40, 35, 32, 9], shapes.hall(4))
   plan = Rotation(mesh, rounds: 6, wear: Wear { relaying: 10 }, sturdy: true).list()
   expect plan.map(round => round.relays()) == [[0, 1], [0, 2], [1, 2], [0, 1], [0, 2], []]
   expect plan.map(round => round.stranded()) == [[], [], [], [], [], [0, 1, 2, 3]]

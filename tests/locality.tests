@@ -213,7 +213,7 @@ test "no relay is retired if a nearer one could have been, or a costlier one as 
     is_sturdy: each(false, true),
   ) {
     old_relays = relays_of(before)
-    turns = world.nodes().map(node => (hops[node], -world.levels[node]))
+    turns = world.nodes().map(node => (hops[node], -world.tiredness(node)))
     for piece in world.pieces() {
       here = relays_of(after).filter(relay => piece.has(relay))
       for retired in old_relays.filter(relay => piece.has(relay) and not here.has(relay)) {

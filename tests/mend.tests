@@ -12,23 +12,6 @@ fn assignments(backbone: Backbone) -> List<Node?> {
   List.filled_by(backbone.mesh.node_count(), node => backbone.relay_of(node))
 }
 
-// Where a piece is cut into sides, the backbone only leaves those that had relays, or those that
-// had service, for a side that serves more.
-fn expect_no_needless_move(world: World, before: Backbone, after: Backbone) {
-  had_service = world.nodes().filter(node => assignments(before).get(node) is some(some(_)))
-  for piece in world.pieces() {
-    able = piece.filter(node => world.can_relay(node))
-    relay = able.first_where(node => after.is_relay(node)) else continue
-    side = world.reached(relay, able)
-    for incumbents in [relays_of(before), had_service] {
-      if side.any(node => incumbents.has(node)) { continue }
-      for rival in able.filter(node => incumbents.has(node)) {
-        expect world.served(world.reached(rival, able)).size < world.served(side).size
-      }
-    }
-  }
-}
-
 test "a broken link between relays is bridged by a node beside it" {
   var backbone = line(7)
   _ = backbone.mend([:add_node(1), :link(7, 2), :link(7, 3)])
@@ -112,34 +95,12 @@ test "every repair keeps the rules, and moves nothing that it needn't" (seed: u6
   var backbone = world.backbone()
   for _ in 0..20 {
     old_relays = relays_of(backbone)
-    old_assignments = assignments(backbone)
     before = backbone
     _ = backbone.mend(world.disturb(edit rng))
 
     world.expect_rules(backbone)
     world.expect_choices(before, backbone)
     if world.broken_rule(old_relays) is none { expect relays_of(backbone) == old_relays }
-    for node, assigned in old_assignments {
-      relay = assigned else continue
-      if backbone.is_relay(relay)
-          and world.are_linked(node, relay)
-          and not backbone.is_relay(node) {
-        expect backbone.relay_of(node) == relay
-      }
-    }
-  }
-}
-
-// Many nodes are barred, so that pieces are cut into small sides, which often tie.
-test "a backbone only moves to another side of a cut piece to serve more nodes" (seed: u64) {
-  var rng = random.new(seed)
-  var world = random_world(edit rng, max_nodes: 10, is_sturdy: each(false, true))
-  world.barred = world.nodes().filter(_ => rng.chance(0.4))
-  var backbone = world.backbone()
-  for _ in 0..40 {
-    before = backbone
-    _ = backbone.mend(world.disturb(edit rng))
-    expect_no_needless_move(world, before, backbone)
   }
 }
 
@@ -182,12 +143,14 @@ test "every change to every mesh of four nodes keeps the rules" {
 
   for start in every_world(:energy, [2, each(0, 3), 1, 4], is_sturdy: each(false, true)) {
     before = start.backbone()
+    old_relays = relays_of(before)
+    had_service = start.served(old_relays)
     for change in changes {
       var world = copy start, backbone = copy before
       world.apply(change)
       _ = backbone.mend([change])
       world.expect_rules(backbone)
-      expect_no_needless_move(world, before, backbone)
+      world.expect_best_sides(backbone, old_relays, had_service)
     }
   }
 }

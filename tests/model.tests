@@ -224,14 +224,41 @@ pub fn relays_for(backbone: Backbone, node: Int) -> (Node?, Node?) {
 // Each non-relay has the relay and backup that it had, as far as it can, and then the least tired
 // relays beside it.
 pub fn World.expect_choices(self, before: Backbone, after: Backbone) {
-  sign = if @measure == :cost { 1 } else { -1 }
-  for node in @nodes().filter(node => not after.is_relay(node)) {
-    (relay, backup) = relays_for(before, node)
-    choices = after.relays()
-      .filter(other => @are_linked(node, other))
-      .sorted_by(other => (relay != other, backup != other, sign * @levels[other], other))
-    expect after.relay_of(node) == choices.get(0)
-    expect after.backup_of(node) == if @is_sturdy { choices.get(1) } else { none }
+  for node in @nodes() {
+    @expect_choice(after, node, earlier: relays_for(before, node))
+  }
+}
+
+// The same, where no node had a relay or a backup to keep.
+pub fn World.expect_fresh_choices(self, backbone: Backbone) {
+  for node in @nodes() { @expect_choice(backbone, node, earlier: (none, none)) }
+}
+
+fn World.expect_choice(self, backbone: Backbone, node: Int, earlier: (Node?, Node?)) {
+  if backbone.is_relay(node) { return }
+  (relay, backup) = earlier
+  choices = backbone.relays()
+    .filter(other => @are_linked(node, other))
+    .sorted_by(other => (relay != other, backup != other, @tiredness(other), other))
+  expect backbone.relay_of(node) == choices.get(0)
+  expect backbone.backup_of(node) == if @is_sturdy { choices.get(1) } else { none }
+}
+
+// Each piece's relays are on the side that NOTES.md asks for.
+pub fn World.expect_best_sides(self, backbone: Backbone, old_relays: [Int], had_service: [Int]) {
+  for piece in @pieces() {
+    sides = @groups(piece.filter(node => @can_relay(node)))
+    best = sides.min_by(
+      side => (
+        -@served(side).size,
+        -side.count(node => old_relays.has(node)),
+        -side.count(node => had_service.has(node)),
+        side.map(node => @tiredness(node)).max() else panic("no side is empty"),
+        side[0],
+      )
+    )
+
+    expect @side_of(relays_of(backbone).filter(relay => piece.has(relay))) == (best else [])
   }
 }
 

@@ -9,7 +9,7 @@ fn expect_twins(take world: World, take original: Backbone, edit rng: random.Rng
   var resumed = Backbone.resume(original.mesh, original.relays(), original.is_sturdy)
   expect resumed.relays() == original.relays() and resumed.stranded() == original.stranded()
   expect resumed.weak_points() == original.weak_points()
-  world.expect_choices(before: Backbone(Mesh.with_costs([], [])), after: resumed)
+  world.expect_fresh_choices(resumed)
 
   for _ in 0..20 {
     changes = world.disturb(edit rng)

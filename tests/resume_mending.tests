@@ -14,7 +14,7 @@ fn resumed(mesh: Mesh, running: [Int], sturdy: Bool = false) -> List<Int> {
 fn expect_mended(world: World, running: [Int]) {
   backbone = Backbone.resume(world.mesh(), running, world.is_sturdy)
   world.expect_rules(backbone)
-  world.expect_choices(before: Backbone(Mesh.with_costs([], [])), after: backbone)
+  world.expect_fresh_choices(backbone)
 
   relays = relays_of(backbone)
   if world.broken_rule(running) is none { expect relays == running }

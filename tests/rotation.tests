@@ -101,13 +101,6 @@ test "nodes that are all equally tired get the usual backbone" (seed: u64) {
   expect planned_relays(mesh, 1, Wear { relaying: 1 }, sturdy) == [Backbone(mesh, sturdy).relays()]
 }
 
-fn is_fresher(world: World, a: Int, b: Int) -> Bool {
-  match world.measure {
-    :cost => world.levels[a] < world.levels[b]
-    :energy => world.levels[a] > world.levels[b]
-  }
-}
-
 // No relay's work could be done by the other relays and the nodes that are fresher than it.
 fn expect_the_tired_rest(world: World, relays: [Int]) {
   for piece in world.pieces() {
@@ -115,7 +108,8 @@ fn expect_the_tired_rest(world: World, relays: [Int]) {
     for relay in here {
       others = piece.filter(
         node => node != relay
-          and (here.has(node) or (world.can_relay(node) and is_fresher(world, node, relay)))
+          and (here.has(node)
+            or (world.can_relay(node) and world.tiredness(node) < world.tiredness(relay)))
       )
       for start in others {
         expect not world.can_stand_in(world.reached(start, others), here)
@@ -135,7 +129,7 @@ test "every round keeps the rules, rests the most tired and wears each node" (se
     }
 
     world.expect_rules(backbone)
-    world.expect_choices(before: Backbone(Mesh.with_costs([], [])), after: backbone)
+    world.expect_fresh_choices(backbone)
     expect_the_tired_rest(world, relays_of(backbone))
 
     for node in world.nodes() {

@@ -76,19 +76,10 @@ test "a random mesh keeps the rules" (seed: u64) {
   world.expect_rules(world.backbone())
 }
 
-test "each node gets the least tired relay beside it, and of equals the lowest" (seed: u64) {
+test "each node gets the least tired relay and backup, and of equals the lowest" (seed: u64) {
   var rng = random.new(seed)
   world = random_world(edit rng, max_nodes: 24, is_sturdy: each(false, true))
-  backbone = world.backbone()
-  sign = if world.measure == :cost { 1 } else { -1 }
-  for node in world.nodes().filter(node => not backbone.is_relay(node)) {
-    beside = backbone.relays().filter(relay => world.are_linked(node, relay))
-    expect backbone.relay_of(node)
-      == beside.sorted_by(relay => (sign * world.levels[relay], relay)).first()
-  }
-
-  // The same goes for its backup, among the others.
-  world.expect_choices(before: Backbone(Mesh.with_costs([], [])), after: backbone)
+  world.expect_fresh_choices(world.backbone())
 }
 
 test "the order and direction of the links make no difference" (seed: u64) {

@@ -55,24 +55,8 @@ test "barred nodes that had service don't break a tie between sides" {
 // Many nodes are barred, so that pieces are cut into small sides, which often tie.
 fn random_cut_world(edit rng: random.Rng) -> World {
   world = random_world(edit rng, max_nodes: 10, is_sturdy: each(false, true))
-  World { ..world, barred: world.nodes().filter(_ => rng.chance(0.5)) }
-}
-
-fn expect_best_sides(world: World, backbone: Backbone, old_relays: [Int], had_service: [Int]) {
-  for piece in world.pieces() {
-    sides = world.groups(piece.filter(node => world.can_relay(node)))
-    best = sides.min_by(
-      side => (
-        -world.served(side).size,
-        -side.count(node => old_relays.has(node)),
-        -side.count(node => had_service.has(node)),
-        side.map(node => world.tiredness(node)).max() else panic("no side is empty"),
-        side[0],
-      )
-    )
-
-    expect world.side_of(relays_of(backbone).filter(relay => piece.has(relay))) == (best else [])
-  }
+  share_barred = each(0.4, 0.5)
+  World { ..world, barred: world.nodes().filter(_ => rng.chance(share_barred)) }
 }
 
 test "a selection or a round goes by nodes served, the most tired node and then the lowest" (
@@ -80,11 +64,11 @@ test "a selection or a round goes by nodes served, the most tired node and then 
 ) {
   var rng = random.new(seed)
   var world = random_cut_world(edit rng)
-  expect_best_sides(world, world.backbone(), old_relays: [], had_service: [])
+  world.expect_best_sides(world.backbone(), old_relays: [], had_service: [])
   for round in Rotation(world.mesh(), 6, Wear { relaying: 2 }, world.is_sturdy) {
     world.levels = round.mesh.levels.map(level => Int(level))
     world.barred = world.nodes().filter(node => round.mesh.is_barred[node])
-    expect_best_sides(world, round, old_relays: [], had_service: [])
+    world.expect_best_sides(round, old_relays: [], had_service: [])
   }
 }
 
@@ -92,14 +76,14 @@ test "a repair or a resume goes by relays and service before the most tired node
   var rng = random.new(seed)
   var world = random_cut_world(edit rng)
   var backbone = world.backbone()
-  for _ in 0..20 {
+  for _ in 0..40 {
     old_relays = relays_of(backbone)
     had_service = world.served(old_relays)
     _ = backbone.mend(world.disturb(edit rng))
-    expect_best_sides(world, backbone, old_relays, had_service)
+    world.expect_best_sides(backbone, old_relays, had_service)
 
     running = world.nodes().filter(_ => rng.chance(0.2))
     resumed = Backbone.resume(world.mesh(), running, world.is_sturdy)
-    expect_best_sides(world, resumed, running, had_service: world.served(running))
+    world.expect_best_sides(resumed, running, had_service: world.served(running))
   }
 }

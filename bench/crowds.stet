@@ -1,37 +1,29 @@
 // Fails if a call on a sturdy backbone takes three seconds, on meshes where many nodes hear the
 // same others. test/crowds.sh runs this.
 
-import backbone { Backbone, Mesh, Node, Problem, Rotation, Wear }
+import backbone { Backbone, Mesh, Node, Rotation, Wear }
 import random
 import ./shapes
+import ./timing { time }
 
 const limit = 3s
 
-data TooSlow { call: Text, ms: Int }
 data WrongRelays { count: Int }
-
-fn time(name: Str, call: fn() fails Problem) {
-  start = Clock.monotonic()
-  call()
-  taken = Clock.monotonic() - start
-  Console.print("  {name}: {taken.ms()} ms")
-  if taken >= limit { fail TooSlow { call: name, ms: taken.ms() } }
-}
 
 // Returns the relays that were selected.
 fn time_each_call(name: Str, mesh: Mesh) -> List<Node> {
   Console.print(name)
   var backbone = Backbone(Mesh.with_costs([], []))
-  time("selecting", () => { backbone = Backbone(mesh, sturdy: true) })
+  time("selecting", () => { backbone = Backbone(mesh, sturdy: true) }).check_under(limit)
   relays = backbone.relays()
-  time("resuming", () => { _ = Backbone.resume(mesh, relays, sturdy: true) })
+  time("resuming", () => { _ = Backbone.resume(mesh, relays, sturdy: true) }).check_under(limit)
   time("a round", () => {
     _ = Rotation(mesh, 1, Wear { relaying: 1 }, sturdy: true).count()
-  })
+  }).check_under(limit)
 
   for relay in relays.first_items(1) + relays.last_items(1) {
     var mended = copy backbone
-    time("barring {relay}", () => { _ = mended.mend([:bar(relay)]) })
+    time("barring {relay}", () => { _ = mended.mend([:bar(relay)]) }).check_under(limit)
   }
 
   relays

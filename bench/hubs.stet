@@ -1,9 +1,10 @@
 // Fails if any call takes much longer on a mesh with huge hubs than a round does on a ring of the
 // same size. Work that was quadratic in a hub's links would. test/hubs.sh runs this.
 
-import backbone { Backbone, Change, Mesh, Problem, Rotation, Wear }
+import backbone { Backbone, Change, Mesh, Rotation, Wear }
 import random
 import ./shapes
+import ./timing { Timing, time }
 
 const size = 300_000
 
@@ -26,43 +27,38 @@ fn random_clusters(edit rng: random.Rng, width: Size, are_hubs_first: Bool) -> C
   Clusters { hubs, links }
 }
 
-fn time_of(call: fn() fails Problem) -> Duration {
-  start = Clock.monotonic()
-  call()
-  Clock.monotonic() - start
+fn time_a_round(mesh: Mesh) -> Timing {
+  time("a round", () => { _ = Rotation(mesh, 1, Wear { relaying: 1 }).count() })
 }
 
-fn plan_a_round(mesh: Mesh) { _ = Rotation(mesh, 1, Wear { relaying: 1 }).count() }
-
 // Plans a round, mends a backbone as the hubs go and come back, and resumes it.
-fn slowest_call(clusters: Clusters) -> Duration {
+fn time_each_call(clusters: Clusters, limit: Duration) {
   mesh = Mesh.with_costs(List.filled(size, 1), clusters.links)
-  losses = clusters.hubs.map(hub => List.filled(1, Change.isolate(hub)))
-  returns = clusters.hubs.map(hub => mesh.neighbors[hub].map(node => Change.link(hub, node)))
+  time_a_round(mesh).check_under(limit)
 
-  var slowest = time_of(() => plan_a_round(mesh))
   var backbone = Backbone(mesh)
-  for batch in losses + returns {
-    slowest = max(slowest, time_of(() => { _ = backbone.mend(batch) }))
+  for hub in clusters.hubs {
+    time("isolating {hub}", () => { _ = backbone.mend([:isolate(hub)]) }).check_under(limit)
+  }
+
+  for hub in clusters.hubs {
+    links = mesh.neighbors[hub].map(node => Change.link(hub, node))
+    time("linking {hub}", () => { _ = backbone.mend(links) }).check_under(limit)
   }
 
   running = backbone.relays()
-  max(slowest, time_of(() => { _ = Backbone.resume(mesh, running) }))
+  time("resuming", () => { _ = Backbone.resume(mesh, running) }).check_under(limit)
 }
 
-fn main() -> u8 {
-  ring = Mesh.with_costs(List.filled(size, 1), shapes.ring(size))
-  limit = time_of(() => plan_a_round(ring)) * 5
+fn main() {
+  Console.print("a ring")
+  limit = time_a_round(Mesh.with_costs(List.filled(size, 1), shapes.ring(size))).taken * 5
 
-  var rng = random.new(1), status: u8 = 0
+  var rng = random.new(1)
   for width in 1..=4 {
     for are_hubs_first in [true, false] {
-      slowest = slowest_call(random_clusters(edit rng, width, are_hubs_first))
-      Console.print("clusters of {width}, hubs first: {are_hubs_first}: {slowest.ms()} ms")
-      if slowest > limit { status = 1 }
+      Console.print("clusters of {width}, hubs first: {are_hubs_first}")
+      time_each_call(random_clusters(edit rng, width, are_hubs_first), limit)
     }
   }
-
-  Console.print("the limit: {limit.ms()} ms")
-  status
 }

@@ -33,25 +33,35 @@ Meshes:
 - A node with no links is a piece by itself, and so is its own relay, or is stranded if it isn't
   able. Nodes are never removed, so one that has left the mesh shows up in one of those two ways.
 - A repeated link, a link from a node to itself and the removal of a link that isn't there do
-  nothing. The order of the links makes no difference.
+  nothing. The same mesh always gets the same backbone, whatever the order of its links.
 - Selecting and mending weigh levels as floats, so two that agree to 15 digits may count as equal.
 
 Which nodes relay:
 - Of sides that serve equally many nodes, the backbone takes the one with more of the old relays,
   then the one with more able nodes that had service, then the one whose most tired node is least
   tired, and last the one with the lowest node. The first two don't apply to a selection or a round.
-- A repair goes by nearness to a change before price. It joins split relays, or makes them sturdy,
-  with the nearest nodes, even if distant ones are cheaper or fewer would do. Of spare relays, it
-  retires the nearest first, even if distant ones are more tired. Nearness is measured from the
-  nodes that the batch as a whole leaves with other links, or newly able or unable, so changes that
-  do nothing or undo each other don't count. In a sturdy repair, a node that had no service counts
-  as at the change, so a newly served area gets cheap relays.
-- Of nodes that are equally near, a sturdy selection or repair prefers the lowest price for each node
-  that it could newly serve. So a hub can win over a cheaper node with few links. A node counts itself
-  only if it had no service, and one that could newly serve nobody is priced as if it served one.
+- A repair adds no relay whose work the old ones and its other additions could do. It goes by
+  nearness to a change before price. It joins split relays, or makes them sturdy, with the nearest
+  nodes, even if distant ones are cheaper or fewer would do. Of spare relays, it retires the nearest
+  first, even if distant ones are more tired. Nearness is measured from the nodes that the batch as
+  a whole leaves with other links, or newly able or unable, so changes that do nothing or undo each
+  other don't count. In a sturdy repair, a node that had no service counts as at the change, so a
+  newly served area gets cheap relays.
+- Of nodes that are equally near, a sturdy selection or repair prefers the lowest price for each
+  node that it could newly serve. So a hub can win over a cheaper node with few links. A node counts
+  itself only if it had no service, and one that could newly serve nobody is priced as if it served
+  one.
 - Of equally good nodes, a sturdy backbone rests the lowest first. But a node waits for the rest of
   its equals unless the relays beside it are each linked to the next in number, which spares a ring
   that's numbered in order from being opened into a road.
+
+Mending:
+- Some changes skip the repair and its pass over the mesh: a link that comes or goes between two
+  served non-relays in one piece, the loss of a non-relay's link to a relay that it doesn't use, a
+  bar on a served non-relay, and a new level that neither empties nor revives a node. A sturdy
+  backbone only skips it for those levels.
+- Such levels can change which nodes a repair picks. It makes no difference whether they come in the
+  same batch or just before it.
 
 Which relay a node uses:
 - A non-relay takes its relay and then, if the backbone is sturdy, its backup from the relays beside
@@ -60,7 +70,8 @@ Which relay a node uses:
 
 Resuming:
 - A list is mended as a repair would if the listed nodes had been the relays, and they and their
-  neighbors had had service. No change is known, so all nodes are equally near to one.
+  neighbors had had service. No change is known, so all nodes are equally near to one. With an empty
+  list, it's the same as selecting.
 - The order of the list makes no difference, and neither do repeats. So if it has several unknown
   nodes, the lowest is named.
 

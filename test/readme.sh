@@ -1,6 +1,6 @@
 #!/bin/sh
-# Adds the package to a new program and runs the README's examples there. `stet add` proves the
-# guards a file at a time, so it can refuse a package whose own proofs pass.
+# Adds the package to a new program and checks that the README's examples print there what it shows.
+# `stet add` proves the guards a file at a time, so it can refuse a package whose own proofs pass.
 set -eu
 package=$PWD
 scratch=$(mktemp -d)
@@ -10,24 +10,16 @@ cd "$scratch"
 stet new user tool empty
 cd user
 stet add "$package" mesh/backbone
-for fence in 1 3 5; do
-  awk -v fence=$fence '/^```/ { fences++; next } fences == fence' "$package/README.md" > src/main.stet
-  stet run src/main.stet >> "$scratch/printed"
-done
 
-diff - "$scratch/printed" <<'END'
-[1, 3], stranded: []
-0 uses 1
-[2] in, [1] out
-[1, 3]
-[2, 3]
-[1, 3]
-[1, 2, 3], weak: [3]
-0 falls back on 2
-[5] in, weak: []
-new backups: [4]
-[1, 2, 3]
-[2, 3], not [1, 3]
-start [], stop []
-[1] in, [2] out
-END
+# Prints the README's first or second block of one kind.
+block() {
+  awk -v kind="$1" -v wanted="$2" '
+    /^```/ { inside = $0 == "```" kind && ++seen == wanted; next }
+    inside' "$package/README.md"
+}
+
+for example in 1 2; do
+  block stet $example > src/main.stet
+  stet run src/main.stet > "$scratch/printed"
+  block text $example | diff - "$scratch/printed"
+done

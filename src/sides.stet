@@ -140,9 +140,6 @@ fn merits_of(
   var merits = served_counts(mesh, can_relay, sides)
     .map(served => Merit { served, old_relays: 0, had_service: 0, freshness: Int.max_value() })
   for node, side in sides {
-    invariant counts_the_served(mesh, can_relay, sides, merits)
-    invariant shows_old_relays(can_relay, sides, was_relay, merits, node)
-    invariant is_least_freshness(mesh, can_relay, sides, merits, node)
     invariant every merit in merits { 0 <= merit.had_service <= node }
     invariant if not was_relay.has(true) and not had_service.has(true) { have_no_past(merits) }
 

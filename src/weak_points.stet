@@ -66,6 +66,8 @@ fn find_splits(
 
   if range.to - range.from == 1 {
     relay = halving.relays[range.from]
+
+    // The groups now show what's connected without this relay.
     proof last_turn(halving, range, is_relay)
     proof split_shows_beside(halving.mesh, pieces, is_relay, relay, halving.groups.leaders())
     splits[relay] = halving.split_neighbors(relay, is_relay) is not none

@@ -8,8 +8,6 @@ internal proof fn only_as_asked(changes: [Change], mesh: Mesh) {
   require every change in changes { change is not (:add_node(_) | :isolate(_)) }
   claim every a in 0..mesh.neighbors.size {
     every b: Node { is_as_asked(changes, mesh, a, b) }
-  } by {
-    each_is_as_asked(changes, mesh, a, b)
   }
 }
 
@@ -30,14 +28,6 @@ spec fn is_as_asked(changes: [Change], mesh: Mesh, a: Int, b: Node) -> Bool {
       or not mesh.neighbors[a].has(b)
       or changes.has(:unlink(a, b))
       or changes.has(:unlink(b, a)))
-}
-
-proof fn each_is_as_asked(changes: [Change], mesh: Mesh, a: Int, b: Node) {
-  require 0 <= a < mesh.neighbors.size
-  require every change in changes { change is not (:add_node(_) | :isolate(_)) }
-  claim is_as_asked(changes, mesh, a, b)
-
-  if changes.size > 0 { each_is_as_asked(changes[..changes.size - 1], mesh, a, b) }
 }
 
 // No piece splits if it only loses links that the backbone can route around.

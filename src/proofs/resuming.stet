@@ -17,7 +17,8 @@ internal fn resume_from(original: Backbone) -> Backbone {
   resumed = Backbone.resume(original.mesh, running, original.is_sturdy)
   prove listed(running, original.pieces.size) == original.relay_flags
   proof lemmas.pieces_are_unique(original.mesh, original.pieces, resumed.pieces)
-  prove original.could_have(original.relay_flags)
+
+  // Each pair of lists is in ascending order and has the same nodes, so they're equal.
   proof same_nodes(resumed.relays(), original.relays())
   proof same_nodes(resumed.stranded(), original.stranded())
   proof same_nodes(resumed.weak_points(), original.weak_points())

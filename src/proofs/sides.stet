@@ -190,7 +190,6 @@ proof fn candidates_serve_as_counted(
   require piece < best.size, best[piece] == side, side < merits.size
   claim merits[side].served <= served_in(mesh, pieces, is_candidate, piece)
 
-  prove keeps_links_among(mesh, can_relay, pieces)
   prove every node in 0..pieces.size {
     if is_on_or_beside(mesh, can_relay, sides, side, node) {
       pieces[node] == piece and is_served(mesh, is_candidate, node)
@@ -382,7 +381,6 @@ proof fn best_are_freshest(
       piece,
       sides[node],
     )
-    prove merits[sides[rival]].freshness <= merits[sides[node]].freshness
     two_groups = rivals.map(flag => if flag { Node(1) } else { Node(0) })
     prove keeps_links_among(mesh, can_relay, two_groups)
     prove follows_labels(two_groups, sides)

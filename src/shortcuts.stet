@@ -52,7 +52,7 @@ fn short_way(
   for distance in 1..neighbors.size {
     for at in [middle + distance, middle - distance] {
       via = neighbors.get(at) else continue
-      if lost == via or not is_relay[via] { continue }
+      if not is_relay[via] or lost == via { continue }
       if target_beside(mesh, via, targets, lost) is some(target) { return Way { via, target } }
     }
   }
@@ -61,7 +61,7 @@ fn short_way(
 }
 
 // It goes through the node's neighbors or the targets, whichever are fewer.
-fn target_beside(mesh: Mesh, node: Node, targets: Set<Node>, lost: Node?) -> Node? {
+inline fn target_beside(mesh: Mesh, node: Node, targets: Set<Node>, lost: Node?) -> Node? {
   proved require node < mesh.neighbors.size
     and every target in targets { target < mesh.neighbors.size }
   claim if result is some(target) {
